@@ -1,0 +1,53 @@
+// Heights that were measured or predicted over time: the sea, the tide or the waves.
+
+// Points that are further apart than this have a gap between them.
+pub const max_step = 1h
+
+pub data Point { time: Moment, mm: Int }
+
+// A stretch of time, which includes its start but not its end.
+pub data Span { start: Moment, end: Moment }
+
+pub fn Span.has(self, time: Moment) -> Bool { @start <= time < @end }
+
+pub data Series { points: List<Point> }
+  where every i in 1..points.size { points[i - 1].time < points[i].time }
+
+// Returns the index of the first point at or after this time.
+fn Series.index_from(self, time: Moment) -> Int {
+  @points.partition_point(point => point.time < time)
+}
+
+// Returns the highest point in the span, or the earliest of them if there's a tie.
+pub fn Series.highest(self, span: Span) -> Point? {
+  later = @points[@index_from(span.start)..]
+  later[..later.partition_point(point => point.time < span.end)].max_by(point => point.mm)
+}
+
+// Returns whether the points reach from `first` to `last` with no gap.
+pub fn Series.covers(self, first: Moment, last: Moment) -> Bool {
+  start = @points.partition_point(point => point.time <= first)
+  end = @index_from(last)
+  if start == 0 or end == @points.size { return false }
+
+  for i in start..=end {
+    if @points[i].time - @points[i - 1].time > max_step { return false }
+  }
+
+  true
+}
+
+// Returns the height on a straight line between the nearest points, or none in a gap.
+pub fn Series.height_at(self, time: Moment) -> Int? {
+  index = @index_from(time)
+  after = try @points.get(index)
+  if after.time == time { return after.mm }
+
+  before = try @points.get(index - 1)
+  step = after.time - before.time
+  if step > max_step { return none }
+
+  change = (after.mm - before.mm).mul_div((time - before.time).micros(), step.micros(), :half_even)
+    else panic("a part of a step is no larger than the step")
+  before.mm + change
+}
