@@ -8,3 +8,21 @@ pub fn hour(number: Int) -> Moment { Moment.epoch() + 1h * number }
 pub fn series_of(pairs: [(Int, Int)]) -> Series {
   Series { points: pairs.map(((number, mm)) => Point { time: hour(number), mm }) }
 }
+
+// Makes an hourly series with a tide every 12 hours. The first has its low water at hour 0 and its
+// crest at hour 6. The water is at 0 at each low, and rises and falls in straight lines.
+pub fn tides_of(crests: [Int]) -> Series {
+  var pairs: List<(Int, Int)> = [(0, 0)]
+  for index, crest in crests {
+    for step in 1..=12 {
+      pairs.push((12 * index + step, crest * (6 - (step - 6).abs()) / 6))
+    }
+  }
+
+  series_of(pairs)
+}
+
+// Leaves out the points from one hour to another, including both.
+pub fn without_hours(whole: Series, first: Int, last: Int) -> Series {
+  Series { points: whole.points.filter(point => not (hour(first) <= point.time <= hour(last))) }
+}

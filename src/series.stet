@@ -18,11 +18,13 @@ fn Series.index_from(self, time: Moment) -> Int {
   @points.partition_point(point => point.time < time)
 }
 
-// Returns the highest point in the span, or the earliest of them if there's a tie.
-pub fn Series.highest(self, span: Span) -> Point? {
+pub fn Series.during(self, span: Span) -> [Point] {
   later = @points[@index_from(span.start)..]
-  later[..later.partition_point(point => point.time < span.end)].max_by(point => point.mm)
+  later[..later.partition_point(point => point.time < span.end)]
 }
+
+// Returns the highest point in the span, or the earliest of them if there's a tie.
+pub fn Series.highest(self, span: Span) -> Point? { @during(span).max_by(point => point.mm) }
 
 // Returns whether the points reach from `first` to `last` with no gap.
 pub fn Series.covers(self, first: Moment, last: Moment) -> Bool {
