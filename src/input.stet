@@ -1,0 +1,108 @@
+// Reads the observers' CSV files. Rows may come in any order, and other columns are ignored.
+import csv
+import unicode
+import ./gauge { ZeroChange }
+import ./series { Point, Series }
+import ./times { UtcOffset }
+
+// This is beyond any real sea or wave, but refuses marks for missing data such as -32767 and 99999.
+type Millimeters = Int where -30_000 <= it <= 30_000
+
+type Meters = Decimal(3)
+pub type WaveHeight = Meters where 0 <= it <= 30
+
+pub data InputError { line: Int, message: Text }
+
+fn each_row(text: Str, columns: [Str], handle: fn(csv.Reader) fails InputError) {
+  {
+    var reader = csv.named_reader(text, ',')
+    reader.rename_columns(name => name.trim().lower_ascii())
+    for column in columns {
+      if not reader.names.any(name => name == column) {
+        fail InputError { line: 1, message: "there's no column called {column}" }
+      }
+    }
+
+    while reader.next() {
+      if not reader.row.all(value => value.is_blank()) { handle(reader) }
+    }
+  } catch csv.ParseError(e) {
+    fail InputError { line: e.line, message: "{e.kind.message()}" }
+  }
+}
+
+fn cell(row: csv.Reader, column: Str) -> Str {
+  unicode.trim(row.get(column) else panic("each_row checked the columns"))
+}
+
+fn bad_cell(row: csv.Reader, column: Str, problem: Str) -> InputError {
+  InputError { line: row.line, message: "{column} \"{cell(row, column)}\" {problem}" }
+}
+
+fn time_of(row: csv.Reader, local: UtcOffset?) -> Moment {
+  times.read_time(cell(row, "time"), local) catch e { fail bad_cell(row, "time", e.message) }
+}
+
+fn millimeters(row: csv.Reader, column: Str) -> Int {
+  if cell(row, column).to_int() is some(number) and Millimeters.of(number) is some(mm) { return mm }
+  fail bad_cell(row, column, "isn't a whole number of millimeters from -30000 to 30000")
+}
+
+fn wave_millimeters(row: csv.Reader, column: Str) -> Int {
+  if Meters.read(cell(row, column)) is some(meters) and WaveHeight.of(meters) is some(height) {
+    return height.units
+  }
+
+  fail bad_cell(row, column, "isn't a number of meters from 0 to 30, with at most 3 decimals")
+}
+
+// A blank height is a gap. Downloads often overlap, so a row may be repeated, but not contradicted.
+fn read_series(
+  text: Str,
+  local: UtcOffset?,
+  column: Str,
+  height: fn(csv.Reader, Str) -> Int fails InputError,
+) -> Series {
+  var rows = List<(Point, Int)>()
+  each_row(text, ["time", column], row => {
+    time = time_of(row, local)
+    if not cell(row, column).is_empty() {
+      rows.push((Point { time, mm: height(row, column) }, row.line))
+    }
+  })
+
+  rows.sort_by_int(((point, _)) => point.time.micros())
+
+  var points = List<Point>()
+  for i, (point, line) in rows {
+    if i == 0 or rows[i - 1].0.time != point.time {
+      points.push(point)
+    } else if rows[i - 1].0 != point {
+      fail InputError { line, message: "line {rows[i - 1].1} has another height for this time" }
+    }
+  }
+
+  Series { points }
+}
+
+// Reads gauge readings or tide predictions.
+pub fn read_levels(text: Str, local: UtcOffset?) -> Series {
+  read_series(text, local, "level_mm", millimeters)
+}
+
+pub fn read_waves(text: Str, local: UtcOffset?) -> Series {
+  read_series(text, local, "height_m", wave_millimeters)
+}
+
+// A change that was logged twice would move the sea, so two at the same time are refused.
+pub fn read_zero_changes(text: Str, local: UtcOffset?) -> List<ZeroChange> {
+  var changes = List<ZeroChange>(), seen = Set<Moment>()
+  each_row(text, ["time", "raised_mm"], row => {
+    time = time_of(row, local)
+    if seen.has(time) { fail bad_cell(row, "time", "already has a change") }
+    seen.add(time)
+    changes.push(ZeroChange { time, raised_mm: millimeters(row, "raised_mm") })
+  })
+
+  changes.sorted_by(change => change.time)
+}

@@ -1,0 +1,50 @@
+import ./fixtures { hour, series_of }
+
+test "levels are sorted, a blank is a gap, and a repeated row counts once" {
+  text = "\u{feff}Station, Time ,LEVEL_MM\r\n"
+    + "a,1970-01-01 02:00,-5\r\n"
+    + "a,1970-01-01 01:00,\r\n"
+    + ",,\r\n"
+    + "a, 1970-01-01 00:00 , 12 \r\n"
+    + "b,1970-01-01T14:00+12:00,-5\r\n"
+  expect read_levels(text, times.utc) == series_of([(0, 12), (2, -5)])
+}
+
+test "two heights for one time are refused" {
+  expect read_levels(
+    "time,level_mm\n1970-01-01 02:00,1\n1970-01-01 02:00,2\n",
+    times.utc,
+  ) fails InputError { line: 3, message: "line 2 has another height for this time" }
+}
+
+test "a level is in whole millimeters, and isn't a mark for missing data" {
+  level = each("1.5", "-32767", "99999", "NaN", "9223372036854775808")
+  expect read_levels("time,level_mm\n1970-01-01 02:00,{level}\n", times.utc) fails InputError {
+    line: 2,
+    ..,
+  }
+}
+
+test "a missing column, a short row and a bad time are refused with their lines" {
+  expect read_levels(each("", "time,level\n"), none) fails InputError { line: 1, .. }
+  expect read_levels("time,level_mm\n\n1970-01-01 02:00Z\n", none) fails InputError { line: 3, .. }
+  expect read_levels("time,level_mm\n1970-01-01 02:00,1\n", none) fails InputError { line: 2, .. }
+}
+
+test "waves are read in meters" {
+  expect read_waves("time,height_m\n1970-01-01 00:00,2.75\n1970-01-01 03:00,3\n", times.utc)
+    == series_of([(0, 2750), (3, 3000)])
+  expect read_waves(
+    "time,height_m\n1970-01-01 00:00,{each("-1", "99.00", "1.2345")}\n",
+    times.utc,
+  ) fails InputError { line: 2, .. }
+}
+
+test "a change of the zero needs an amount, and can't be logged twice" {
+  log = "time,raised_mm\n1970-01-01 05:00,+120\n"
+  expect read_zero_changes(log, times.utc) == [ZeroChange { time: hour(5), raised_mm: 120 }]
+  expect read_zero_changes(
+    log + each("1970-01-01 05:00,120", "1970-01-01 06:00,"),
+    times.utc,
+  ) fails InputError { line: 3, .. }
+}
