@@ -8,7 +8,7 @@ import ./times { UtcOffset }
 // This is beyond any real sea or wave, but refuses marks for missing data such as -32767 and 99999.
 type Millimeters = Int where -30_000 <= it <= 30_000
 
-type Meters = Decimal(3)
+pub type Meters = Decimal(3)
 pub type WaveHeight = Meters where 0 <= it <= 30
 
 pub data InputError { line: Int, message: Text }
