@@ -1,4 +1,6 @@
 // Helpers that the tests of several modules share.
+import ./notes { Note }
+import ./sea { Sea }
 import ./series { Point, Series }
 
 // Returns the time this many hours after the start of 1970.
@@ -13,9 +15,9 @@ pub fn series_of(pairs: [(Int, Int)]) -> Series {
 // crest at hour 6. The water is at 0 at each low, and rises and falls in straight lines.
 pub fn tides_of(crests: [Int]) -> Series {
   var pairs: List<(Int, Int)> = [(0, 0)]
-  for index, crest in crests {
+  for index, height in crests {
     for step in 1..=12 {
-      pairs.push((12 * index + step, crest * (6 - (step - 6).abs()) / 6))
+      pairs.push((12 * index + step, height * (6 - (step - 6).abs()) / 6))
     }
   }
 
@@ -26,3 +28,15 @@ pub fn tides_of(crests: [Int]) -> Series {
 pub fn without_hours(whole: Series, first: Int, last: Int) -> Series {
   Series { points: whole.points.filter(point => not (hour(first) <= point.time <= hour(last))) }
 }
+
+// Makes a sea with these crests, predicted and measured, and no record of waves.
+pub fn sea_of(predicted: [Int], measured: [Int]) -> Sea {
+  Sea.new(tides_of(measured), [], tides_of(predicted), series_of([]))
+}
+
+// Returns the time of a crest of `tides_of`, counting from 0.
+pub fn crest(index: Int) -> Moment { hour(12 * index + 6) }
+
+pub fn wet(place: Str, time: Moment) -> Note { Note { time, place, state: :wet } }
+
+pub fn dry(place: Str, time: Moment) -> Note { Note { time, place, state: :dry } }

@@ -2,6 +2,7 @@
 import csv
 import unicode
 import ./gauge { ZeroChange }
+import ./notes { Note, State }
 import ./series { Point, Series }
 import ./times { UtcOffset }
 
@@ -105,4 +106,19 @@ pub fn read_zero_changes(text: Str, local: UtcOffset?) -> List<ZeroChange> {
   })
 
   changes.sorted_by(change => change.time)
+}
+
+pub fn read_notes(text: Str, local: UtcOffset?) -> List<Note> {
+  var found = List<Note>()
+  each_row(text, ["time", "place", "state"], row => {
+    time = time_of(row, local)
+    place = cell(row, "place")
+    if place.is_empty() { fail bad_cell(row, "place", "is blank") }
+
+    state = State.from_name(cell(row, "state").lower_ascii())
+      else fail bad_cell(row, "state", "isn't wet or dry")
+    found.push(Note { time, place, state })
+  })
+
+  found
 }

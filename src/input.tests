@@ -48,3 +48,12 @@ test "a change of the zero needs an amount, and can't be logged twice" {
     times.utc,
   ) fails InputError { line: 3, .. }
 }
+
+test "a note names a place, and says wet or dry" {
+  expect read_notes("time,place,state,by\n1970-01-01 05:00,\" Pit, north \",Wet,Sina\n", times.utc)
+    == [Note { time: hour(5), place: "Pit, north", state: :wet }]
+  expect read_notes(
+    "time,place,state\n1970-01-01 05:00,{each("Pit,", "Pit,damp", " ,dry")}",
+    times.utc,
+  ) fails InputError { line: 2, .. }
+}
