@@ -1,0 +1,76 @@
+import ./fixtures { crest, dry, sea_of, series_of, tides_of, wet, without_hours }
+import ./notes { Note }
+
+const crests: List<Int> = [1200, 1500, 1800, 1380]
+
+fn learn_from(written: [Note], sea: Sea = sea_of(crests, crests)) -> Place {
+  learn(notes.sort_notes(written, sea.tides).places[0], sea, 2500)
+}
+
+fn with_waves(waves: [(Int, Int)]) -> Sea {
+  Sea.new(tides_of(crests), [], tides_of(crests), series_of(waves))
+}
+
+test "the delay is the median time from a peak to the middle of its wet notes" {
+  written = [
+    wet("Pit", crest(1) + 100m),
+    wet("Pit", crest(2) + 1h),
+    wet("Pit", crest(2) + 3h),
+    wet("Pit", crest(3) + 7h),
+  ]
+  expect learn_from(written).delay == 2h
+  expect learn_from(written[..3]).delay == 110m
+  expect learn_from([wet("Pit", crest(1) - 1h)]).delay == 0s
+  expect learn_from([dry("Pit", crest(1))]).delay is none
+}
+
+test "a late or lingering flood is put down to its peak, and not to the sea at the time" {
+  expect learn_from([wet("Pit", crest(1) + 5h)]).levels.floods_at == 1500
+}
+
+test "a higher tide with no note doesn't raise the flooding level" {
+  place = learn_from([wet("Pit", crest(0))])
+  expect place.levels == Levels { floods_at: 1200, dry_at: none, overruled: 0 }
+  expect place.evidence == [:wet(none), :unknown, :unknown, :unknown]
+}
+
+test "a dry note only speaks for the sea level that had reached the place by then" {
+  place = learn_from([
+    wet("Pit", crest(1) + 3h),
+    dry("Pit", crest(2)),
+    dry("Pit", crest(3) + 3h + 30m),
+    dry("Pit", crest(0) - 4h),
+  ])
+  expect place.evidence == [:unknown, :wet(none), :dry_up_to(900), :dry_up_to(1380)]
+  expect place.levels == Levels { floods_at: 1500, dry_at: 1380, overruled: 0 }
+}
+
+test "a place that was seen both dry and wet during a tide flooded" {
+  expect learn_from([dry("Pit", crest(0)), wet("Pit", crest(0))]).evidence[0] == :wet(none)
+}
+
+test "a flood in high waves teaches no level, and no delay if there's a calm flood" {
+  written = [wet("Road", crest(0) + 1h), wet("Road", crest(1) + 2h)]
+  place = learn_from(written, with_waves([(6, 2500), (18, 2499)]))
+  expect place.levels.floods_at == 1500 and place.delay == 2h
+
+  stormy = learn_from(written, with_waves([(6, 2500), (18, 2500)]))
+  expect stormy.levels.floods_at is none and stormy.delay == 90m
+}
+
+test "a flood with no record of the waves gives way to one in a known calm" {
+  written = [wet("Road", crest(0)), wet("Road", crest(1))]
+  expect learn_from(written, with_waves([(18, 900)])).levels.floods_at == 1500
+  expect learn_from(written, with_waves([(18, 3000)])).levels.floods_at == 1200
+}
+
+test "waves that rise after low water count for a wet note that's as late" {
+  place = learn_from([wet("Road", crest(0) + 7h)], with_waves([(6, 900), (13, 3000), (14, 4000)]))
+  expect place.evidence[0] == :wet(3000)
+}
+
+test "a flood whose peak the gauge missed teaches nothing" {
+  sea = Sea.new(without_hours(tides_of(crests), 16, 20), [], tides_of(crests), series_of([]))
+  place = learn_from([wet("Pit", crest(1))], sea)
+  expect place.levels.floods_at is none and place.delay is none
+}
