@@ -1,0 +1,48 @@
+// Says what best explains a flood at one place.
+import ./levels { Levels }
+import ./peaks { Peak }
+import ./places
+
+// A cause has a question mark unless a dry note shows that the place stays dry without it.
+pub table Cause    | label: Str {
+  tide             | "tide alone"
+  raised_sea       | "raised sea"
+  maybe_raised_sea | "raised sea?"
+  waves            | "waves"
+  maybe_waves      | "waves?"
+  unexplained      | "unexplained"
+  gauge_gap        | "unknown (gauge gap)"
+  no_wave_record   | "unknown (no wave record)"
+}
+
+pub fn Cause.blames_waves(self) -> Bool { self is :waves | :maybe_waves }
+
+fn stays_dry_at(levels: Levels, mm: Int) -> Bool { levels.dry_at is some(dry) and mm <= dry }
+
+pub fn explain(peak: Peak?, waves: Int?, levels: Levels, high_waves: Int) -> Cause {
+  // Waves are blamed just when they were high, and the whole peak was below the flooding level.
+  claim (result is :waves | :maybe_waves)
+    == (waves is some(height)
+      and height >= high_waves
+      and peak is some(top)
+      and top.is_complete
+      and not (levels.floods_at is some(level) and top.measured >= level))
+
+  // A raised sea is never blamed unless the sea was higher than predicted.
+  claim if result is :raised_sea | :maybe_raised_sea { peak is some(top) and top.rise > 0 }
+
+  // A cause that needs the place to stay dry without it is never sure without a dry note.
+  claim if result is :raised_sea | :waves { levels.dry_at is not none }
+
+  highest = peak else return :gauge_gap
+  if levels.floods_at is some(floods_at) and highest.measured >= floods_at {
+    if highest.predicted >= floods_at { return :tide }
+    return if stays_dry_at(levels, highest.predicted) { :raised_sea } else { :maybe_raised_sea }
+  }
+
+  if not highest.is_complete { return :gauge_gap }
+  if waves is none { return :no_wave_record }
+  if not places.are_high(waves, high_waves) { return :unexplained }
+
+  if stays_dry_at(levels, highest.measured) { :waves } else { :maybe_waves }
+}
