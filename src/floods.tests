@@ -1,0 +1,50 @@
+import ./fixtures { crest, dry, sea_of, series_of, tides_of, wet, without_hours }
+import ./notes { Note }
+import ./sea { Sea }
+
+// Returns a letter for each tide: S if a flood was seen, L if one is likely, and otherwise a dash.
+fn letters(written: [Note], sea: Sea) -> Text {
+  place = places.learn(notes.sort_notes(written, sea.tides).places[0], sea, 2500)
+  floods_of(place, sea.tides, 2500)
+    .map(flood => match flood {
+      some(found) => if found.is_seen { "S" } else { "L" }
+      none => "-"
+    })
+    .join("")
+}
+
+const crests: List<Int> = [1500, 1499, 1500, 1800, 1600]
+
+test "a tide with no note is a likely flood if it was as high as one that was seen" {
+  expect letters([wet("Pit", crest(0))], sea_of(crests, crests)) == "S-LLL"
+}
+
+test "a dry note rules a flood out only if it was made when the flood would have shown" {
+  written = [wet("Pit", crest(0) + 2h), wet("Pit", crest(2) + 2h), dry("Pit", crest(3))]
+  expect letters(written + [dry("Pit", crest(4) + 2h)], sea_of(crests, crests)) == "S-SL-"
+}
+
+test "in a gap of the gauge, a flood is kept if it was seen, or if the level was already reached" {
+  readings = without_hours(without_hours(tides_of(crests), 12, 36), 42, 58)
+  sea = Sea.new(readings, [], tides_of(crests), series_of([]))
+  expect letters([wet("Pit", crest(0)), wet("Pit", crest(1))], sea) == "SS-L-"
+}
+
+fn swell() -> Sea {
+  measured = tides_of([1000, 1000, 999, 1100, 1100])
+  Sea.new(measured, [], measured, series_of([
+    (6, 3000),
+    (18, 3000),
+    (30, 5000),
+    (42, 2999),
+    (54, 3100),
+  ]))
+}
+
+test "a flood by waves is likely again when both the sea and the waves are as high" {
+  expect letters([wet("Road", crest(0))], swell()) == "SL--L"
+}
+
+test "a flood by waves predicts no others if the place stayed dry in worse" {
+  expect letters([wet("Road", crest(0)), dry("Road", crest(4))], swell()) == "S----"
+}
