@@ -1,5 +1,6 @@
 // Writes results as CSV, for a spreadsheet. A cell is blank where nothing is known.
 import csv
+import ./findings { Findings }
 import ./input { Meters }
 import ./sea { Tide }
 import ./times { UtcOffset }
@@ -38,6 +39,18 @@ pub fn tides_csv(tides: [Tide], offset: UtcOffset) -> Text {
   writer.write_row(peak_columns + ["waves_m"])
   for tide in tides {
     writer.write_row(peak_cells(tide, offset) + [meters(tide.waves)])
+  }
+
+  writer.take_text()
+}
+
+pub fn floods_csv(findings: Findings, offset: UtcOffset) -> Text {
+  var writer = csv.Writer.for_people(',', line_ending: :lf)
+  writer.write_row(["episode", "place", "flood", "cause"] + peak_columns + ["waves_m"])
+  for entry in findings.entries() {
+    flood = entry.flood
+    about: List<Text> = ["{entry.episode_number}", flood.place, flood.status(), flood.cause.label]
+    writer.write_row(about + peak_cells(entry.tide, offset) + [meters(flood.waves)])
   }
 
   writer.take_text()

@@ -5,6 +5,10 @@ import ./sea { Tide }
 
 pub data Flood { place: Text, is_seen: Bool, waves: Int?, cause: Cause }
 
+pub fn Flood.status(self) -> Str {
+  if @is_seen { "seen" } else { "likely" }
+}
+
 // A sea level and a wave height that were seen to flood a place together.
 data WaveFlood { sea: Int, waves: Int }
 

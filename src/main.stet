@@ -5,7 +5,8 @@ import cli
 import io
 import system
 import ./export
-import ./input { InputError }
+import ./findings { Findings }
+import ./input { InputError, WaveHeight }
 import ./sea { Sea }
 import ./times { UtcOffset }
 
@@ -14,13 +15,22 @@ import ./times { UtcOffset }
 //   predictions.csv  time, level_mm
 //   zero.csv         time, raised_mm
 //   waves.csv        time, height_m
+//   notes.csv        time, place, state (wet or dry)
 data Options {
   folder: cli.File,
-  // local time, such as +12:00, for the output and for times with no offset
-  utc_offset: UtcOffset?,
+  utc_offset: UtcOffset?,        // local time, such as +12:00, for output and times with no offset
+  high_waves: WaveHeight = 2.5,  // the height from which waves may flood a place
+  csv: Table = :floods,          // print this table as CSV
 }
 
-Options is cli.Cli { folder as "FOLDER", utc_offset as "--utc-offset OFFSET" }
+type Table = floods | tides
+
+Options is cli.Cli {
+  folder as "FOLDER",
+  utc_offset as "--utc-offset OFFSET",
+  high_waves as "--high-waves METERS",
+  csv as "--csv"
+}
 
 data BadRecords { message: Text }
 
@@ -46,8 +56,15 @@ fn load_sea(folder: Path, local: UtcOffset?) -> Sea {
 }
 
 fn run(options: Options) -> Text {
-  loaded = load_sea(options.folder.path(), options.utc_offset)
-  export.tides_csv(loaded.tides, options.utc_offset else times.utc)
+  folder = options.folder.path()
+  loaded = load_sea(folder, options.utc_offset)
+  notes = load(folder, "notes.csv", text => input.read_notes(text, options.utc_offset))
+  found = Findings.new(loaded, notes, options.high_waves.units)
+  offset = options.utc_offset else times.utc
+  match options.csv {
+    :floods => export.floods_csv(found, offset)
+    :tides => export.tides_csv(found.tides, offset)
+  }
 }
 
 fn main() -> u8 {

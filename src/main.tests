@@ -16,12 +16,23 @@ fn gauge_csv() -> Text {
   levels_csv(without_hours(Series { points }, 30, 36))
 }
 
+const notes_csv = """
+  time,place,state
+  1970-01-01 06:00Z,Road,wet
+  1970-01-01 18:00Z,Road,dry
+  1970-01-01 20:00Z,Pit,wet
+  1970-01-01 08:00Z,Pit,dry
+  1970-01-02 20:00Z,Pit,wet
+  1970-01-05 20:00Z,Pit,wet
+  """
+
 fn with_tool(scene: fn()) {
   scenarios.run(main, autostart: false, files: [("in/zero.csv", "")], () => {
     write_file("in/gauge.csv", gauge_csv())
     write_file("in/predictions.csv", levels_csv(tides_of([1250, 1200, 1200, 1200])))
     write_file("in/zero.csv", "time,raised_mm\n1970-01-01 12:00Z,100\n")
     write_file("in/waves.csv", "time,height_m\n1970-01-01 03:00Z,1.5\n1970-01-01 09:00Z,2.25\n")
+    write_file("in/notes.csv", notes_csv)
     scene()
   })
 }
@@ -36,7 +47,21 @@ test "each tide is split, after the zero is corrected" with scenarios {
       1970-01-02 07:00-11:00,,missing,,1200,,
 
       """
-    expect run_command("in --utc-offset -11:00") == CommandResult { stdout: expected }
+    expect run_command("in --csv tides --utc-offset -11:00") == CommandResult { stdout: expected }
+  })
+}
+
+test "each flood is listed with its episode and its cause" with scenarios {
+  with_tool(() => {
+    expected = """
+      episode,place,flood,cause,high_tide,peak_time,gauge,measured_mm,predicted_mm,rise_mm,waves_m
+      "1","Road","seen","waves","1970-01-01 06:00+00:00","1970-01-01 06:00+00:00","complete","1200","1250","-50","2.25"
+      1,Pit,seen,raised sea,1970-01-01 18:00+00:00,1970-01-01 18:00+00:00,complete,1500,1200,300,
+      2,Pit,seen,unknown (gauge gap),1970-01-02 18:00+00:00,,missing,,1200,,
+
+      """
+    expect run_command("in --csv floods --high-waves 2.25") == CommandResult { stdout: expected }
+    expect run_command("in --csv floods").stdout.contains("unexplained")
   })
 }
 

@@ -22,7 +22,8 @@ printf 'time,level_mm\n2026-01-01 05:00Z,900\n2026-01-01 06:00Z,1000\n2026-01-01
 cp gauge.csv predictions.csv
 echo time,height_m > waves.csv
 printf 'time,raised_mm\n2025-01-01 00:00Z,25\n' > zero.csv
-expect_exit 0 "$PROGRAM" .
+echo time,place,state > notes.csv
+expect_exit 0 "$PROGRAM" . --csv tides
 expect_text out complete,1025,1000,25
 
 expect_exit 2 "$PROGRAM" missing
