@@ -16,7 +16,7 @@ const peak_columns: List<Text> = [
 
 fn timestamp(moment: Moment, offset: UtcOffset) -> Text { "{offset.show(moment)}{offset}" }
 
-fn meters(mm: Int?) -> Text {
+pub fn meters(mm: Int?) -> Text {
   mm.map(n => Meters.units(n).text().without_trailing_zeros()) else ""
 }
 

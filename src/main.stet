@@ -7,6 +7,7 @@ import system
 import ./export
 import ./findings { Findings }
 import ./input { InputError, WaveHeight }
+import ./report
 import ./sea { Sea }
 import ./times { UtcOffset }
 
@@ -20,7 +21,7 @@ data Options {
   folder: cli.File,
   utc_offset: UtcOffset?,        // local time, such as +12:00, for output and times with no offset
   high_waves: WaveHeight = 2.5,  // the height from which waves may flood a place
-  csv: Table = :floods,          // print this table as CSV
+  csv: Table?,                   // print a table as CSV, in place of the report
 }
 
 type Table = floods | tides
@@ -62,8 +63,9 @@ fn run(options: Options) -> Text {
   found = Findings.new(loaded, notes, options.high_waves.units)
   offset = options.utc_offset else times.utc
   match options.csv {
-    :floods => export.floods_csv(found, offset)
-    :tides => export.tides_csv(found.tides, offset)
+    none => report.report(found, offset)
+    some(:floods) => export.floods_csv(found, offset)
+    some(:tides) => export.tides_csv(found.tides, offset)
   }
 }
 

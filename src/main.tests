@@ -65,6 +65,57 @@ test "each flood is listed with its episode and its cause" with scenarios {
   })
 }
 
+test "the report has the places, the episodes, the likely floods and the waves" with scenarios {
+  with_tool(() => {
+    write_file("in/notes.csv", notes_csv + "\n1970-01-01 06:10Z,Wharf,wet")
+    expected = """
+      4 high tides, from 1970-01-01 06:00 to 1970-01-02 18:00 (UTC+00:00).
+      2 episodes, with 4 floods seen and 1 more likely.
+      Levels are in millimeters above the gauge's original zero, and waves are in meters.
+      A cause has a "?" if no dry note shows that the place stays dry without it.
+
+      Places
+        Place  Floods at  Dry at  Delay  Tides wet  Tides dry  Overruled
+        Pit         1500    1200   2h00          2          1          0
+        Road           -    1500   0h00          1          1          1
+        Wharf       1200       -   0h10          1          0          0
+
+      Episode 1: 2 high tides
+        Peak              Measured  Predicted  Rise  Waves  Place  Flood   Cause
+        1970-01-01 06:00      1200       1250   -50   2.25  Road   seen    unexplained
+                                                      2.25  Wharf  seen    tide alone
+        1970-01-01 18:00      1500       1200  +300      -  Pit    seen    raised sea
+                                                         -  Wharf  likely  tide alone
+        It may have begun earlier: the tide before it wasn't fully measured.
+        It may have gone on: the tide after it wasn't fully measured.
+
+      Episode 2: 1 high tide
+        Peak              Measured  Predicted  Rise  Waves  Place  Flood  Cause
+        1970-01-02 18:00         -       1200     -      -  Pit    seen   unknown (gauge gap)
+        It may have begun earlier: the tide before it wasn't fully measured.
+        It may have gone on: the tide after it wasn't fully measured.
+
+      Likely floods that nobody noted
+        Peak              Measured  Predicted  Rise  Waves  Place  Flood   Cause
+        1970-01-01 18:00      1500       1200  +300      -  Wharf  likely  tide alone
+
+      Floods better explained by waves
+        None.
+
+      """
+    expect run_command("in") == CommandResult { stdout: expected }
+  })
+}
+
+test "a peak that the gauge may have missed is shown as a lower limit" with scenarios {
+  with_tool(() => {
+    write_file("in/notes.csv", "time,place,state\n1970-01-02 06:00Z,Pit\u{1b},wet")
+    expect run_command("in").stdout.contains(
+      "  1970-01-02 05:00    >=1000       1200  >=-200      -  Pit\u{fffd}   seen   unknown (gauge gap)\n"
+    )
+  })
+}
+
 test "a mistake in a file is reported with its line" with scenarios {
   with_tool(() => {
     write_file("in/zero.csv", "time,raised_mm\n1970-01-01 12:00,100\n")

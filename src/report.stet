@@ -1,0 +1,152 @@
+// Writes the findings for a person to read.
+import unicode { Align }
+import ./episodes { Episode }
+import ./export
+import ./findings { Entry, Findings }
+import ./places { Place }
+import ./sea { Tide }
+import ./times { UtcOffset }
+
+// Lays out a table under its headings, or says that there's nothing to put in it.
+fn section(title: Str, columns: [(Str, Align)], rows: [List<Text>]) -> Text {
+  if rows.is_empty() { return "{title}\n  None.\n" }
+
+  headings: List<Text> = columns.map(((heading, _)) => "{heading}")
+  lines = unicode.format_table([headings] + rows, columns.map(((_, align)) => align))
+  "{title}\n" + lines.lines().map(line => "  {line}\n").join("")
+}
+
+fn height(mm: Int?) -> Text {
+  if mm is some(known) { "{known}" } else { "-" }
+}
+
+fn delay(duration: Duration?) -> Text {
+  known = duration else return "-"
+  minutes = known / 1m
+  "{minutes / 60}h{(minutes % 60).zero_pad(2)}"
+}
+
+const place_columns: List<(Str, Align)> = [
+  ("Place", :left),
+  ("Floods at", :right),
+  ("Dry at", :right),
+  ("Delay", :right),
+  ("Tides wet", :right),
+  ("Tides dry", :right),
+  ("Overruled", :right),
+]
+
+fn place_row(place: Place) -> List<Text> {
+  [
+    place.name,
+    height(place.levels.floods_at),
+    height(place.levels.dry_at),
+    delay(place.delay),
+    "{place.evidence.count(shown => shown is :wet(_))}",
+    "{place.evidence.count(shown => shown is :dry_up_to(_))}",
+    "{place.levels.overruled}",
+  ]
+}
+
+const flood_columns: List<(Str, Align)> = [
+  ("Peak", :left),
+  ("Measured", :right),
+  ("Predicted", :right),
+  ("Rise", :right),
+  ("Waves", :right),
+  ("Place", :left),
+  ("Flood", :left),
+  ("Cause", :left),
+]
+
+fn time_of(tide: Tide, offset: UtcOffset) -> Text {
+  offset.show(tide.peak?.time else tide.high.crest.time)
+}
+
+fn peak_cells(tide: Tide, offset: UtcOffset) -> List<Text> {
+  peak = tide.peak else return [time_of(tide, offset), "-", "{tide.high.crest.mm}", "-"]
+  at_least = if peak.is_complete { "" } else { ">=" }
+  sign = if peak.rise > 0 { "+" } else { "" }
+  [
+    time_of(tide, offset),
+    "{at_least}{peak.measured}",
+    "{peak.predicted}",
+    "{at_least}{sign}{peak.rise}",
+  ]
+}
+
+// Each peak is written once, beside the first place that it flooded.
+fn flood_section(title: Str, entries: [Entry], offset: UtcOffset) -> Text {
+  var rows = List<List<Text>>()
+  for same_tide in entries.chunks_by(entry => entry.tide.high.crest.time) {
+    for i, entry in same_tide {
+      flood = entry.flood
+      peak: List<Text> = if i == 0 { peak_cells(entry.tide, offset) } else { ["", "", "", ""] }
+      waves = if flood.waves is none { "-" } else { export.meters(flood.waves) }
+      rows.push(peak + [waves, flood.place, flood.status(), flood.cause.label])
+    }
+  }
+
+  section(title, flood_columns, rows)
+}
+
+// Whether the gauge shows the peak of the tide that comes just before, or just after, an episode.
+fn is_measured_before(episode: Episode, tides: [Tide]) -> Bool {
+  tides[episode.first].high.follows_previous
+    and tides[episode.first - 1].complete_peak() is not none
+}
+
+fn is_measured_after(episode: Episode, tides: [Tide]) -> Bool {
+  next = tides.get(episode.last + 1) else return false
+  next.high.follows_previous and next.complete_peak() is not none
+}
+
+fn episode_section(entries: [Entry], findings: Findings, offset: UtcOffset) -> Text {
+  number = entries[0].episode_number
+  episode = findings.episodes[number - 1]
+  length = episode.last - episode.first + 1
+  var title = "Episode {number}: {length.with_noun("high tide", "high tides")}"
+  if not entries.any(entry => entry.flood.is_seen) { title.add(", which nobody noted") }
+
+  var text = flood_section(title, entries, offset)
+  if not is_measured_before(episode, findings.tides) {
+    text.add("  It may have begun earlier: the tide before it wasn't fully measured.\n")
+  }
+
+  if not is_measured_after(episode, findings.tides) {
+    text.add("  It may have gone on: the tide after it wasn't fully measured.\n")
+  }
+
+  text
+}
+
+fn summary(findings: Findings, entries: [Entry], offset: UtcOffset) -> Text {
+  tides = findings.tides
+  seen = entries.count(entry => entry.flood.is_seen)
+  """
+    {tides.size.with_noun("high tide", "high tides")}, from {time_of(tides[0], offset)} to {time_of(tides[tides.size - 1], offset)} (UTC{offset}).
+    {findings.episodes.size.with_noun("episode", "episodes")}, with {seen.with_noun("flood", "floods")} seen and {entries.size - seen} more likely.
+    Levels are in millimeters above the gauge's original zero, and waves are in meters.
+    A cause has a "?" if no dry note shows that the place stays dry without it.
+
+    """
+}
+
+pub fn report(findings: Findings, offset: UtcOffset) -> Text {
+  require not findings.tides.is_empty()
+
+  entries = findings.entries()
+  var parts: List<Text> = [
+    summary(findings, entries, offset),
+    section("Places", place_columns, findings.places.map(place_row)),
+  ]
+  for of_episode in entries.chunks_by(entry => entry.episode_number) {
+    parts.push(episode_section(of_episode, findings, offset))
+  }
+
+  unobserved = entries.filter(entry => not entry.flood.is_seen)
+  by_waves = entries.filter(entry => entry.flood.cause.blames_waves())
+  parts.push(flood_section("Likely floods that nobody noted", unobserved, offset))
+  parts.push(flood_section("Floods better explained by waves", by_waves, offset))
+  parts.join("\n")
+}
