@@ -1,6 +1,7 @@
 // Joins the sea's record and the notes.
 import ./episodes { Episode, Step }
 import ./floods { Flood }
+import ./gauge { ZeroChange }
 import ./notes { Note }
 import ./places { Place }
 import ./sea { Sea, Tide }
@@ -11,6 +12,7 @@ pub data Findings {
   episodes: List<Episode>,
   places: List<Place>,
   unmatched_notes: List<Note>,
+  zero_changes: List<ZeroChange>,
 }
 
 // `high_waves` is the height, in millimeters, from which waves may flood a place.
@@ -38,6 +40,7 @@ pub fn Findings.new(sea: Sea, written: [Note], high_waves: Int) -> Findings {
     episodes: episodes.group(steps),
     places: learned,
     unmatched_notes: sorted.unmatched,
+    zero_changes: sea.zero_changes,
   }
 }
 

@@ -7,6 +7,7 @@ import system
 import ./export
 import ./findings { Findings }
 import ./input { InputError, WaveHeight }
+import ./remarks
 import ./report
 import ./sea { Sea }
 import ./times { UtcOffset }
@@ -62,10 +63,13 @@ fn run(options: Options) -> Text {
   notes = load(folder, "notes.csv", text => input.read_notes(text, options.utc_offset))
   found = Findings.new(loaded, notes, options.high_waves.units)
   offset = options.utc_offset else times.utc
-  match options.csv {
-    none => report.report(found, offset)
-    some(:floods) => export.floods_csv(found, offset)
-    some(:tides) => export.tides_csv(found.tides, offset)
+  chosen = options.csv else return report.report(found, offset)
+
+  // A table has no place for the remarks, and some of them are about floods that it leaves out.
+  for remark in remarks.remarks(found, offset) { io.print_error("water-rise: {remark}") }
+  match chosen {
+    :floods => export.floods_csv(found, offset)
+    :tides => export.tides_csv(found.tides, offset)
   }
 }
 

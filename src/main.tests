@@ -47,7 +47,15 @@ test "each tide is split, after the zero is corrected" with scenarios {
       1970-01-02 07:00-11:00,,missing,,1200,,
 
       """
-    expect run_command("in --csv tides --utc-offset -11:00") == CommandResult { stdout: expected }
+    warnings = """
+      water-rise: The gauge's zero was raised 100 mm at 1970-01-01 01:00, so that's added to its readings from then on.
+      water-rise: The gauge didn't fully measure the 2 high tides from 1970-01-01 19:00 to 1970-01-02 07:00.
+      water-rise: There's no wave record for the 3 high tides from 1970-01-01 07:00 to 1970-01-02 07:00.
+      water-rise: Pit was seen wet at 1970-01-05 09:00, but the predictions don't cover that tide.
+
+      """
+    expect run_command("in --csv tides --utc-offset -11:00")
+      == CommandResult { stdout: expected, stderr: warnings }
   })
 }
 
@@ -60,7 +68,15 @@ test "each flood is listed with its episode and its cause" with scenarios {
       2,Pit,seen,unknown (gauge gap),1970-01-02 18:00+00:00,,missing,,1200,,
 
       """
-    expect run_command("in --csv floods --high-waves 2.25") == CommandResult { stdout: expected }
+    warnings = """
+      water-rise: The gauge's zero was raised 100 mm at 1970-01-01 12:00, so that's added to its readings from then on.
+      water-rise: The gauge didn't fully measure the 2 high tides from 1970-01-02 06:00 to 1970-01-02 18:00.
+      water-rise: There's no wave record for the 3 high tides from 1970-01-01 18:00 to 1970-01-02 18:00.
+      water-rise: Pit was seen wet at 1970-01-05 20:00, but the predictions don't cover that tide.
+
+      """
+    expect run_command("in --csv floods --high-waves 2.25")
+      == CommandResult { stdout: expected, stderr: warnings }
     expect run_command("in --csv floods").stdout.contains("unexplained")
   })
 }
@@ -101,6 +117,12 @@ test "the report has the places, the episodes, the likely floods and the waves" 
 
       Floods better explained by waves
         None.
+
+      About the records
+        The gauge's zero was raised 100 mm at 1970-01-01 12:00, so that's added to its readings from then on.
+        The gauge didn't fully measure the 2 high tides from 1970-01-02 06:00 to 1970-01-02 18:00.
+        There's no wave record for the 3 high tides from 1970-01-01 18:00 to 1970-01-02 18:00.
+        Pit was seen wet at 1970-01-05 20:00, but the predictions don't cover that tide.
 
       """
     expect run_command("in") == CommandResult { stdout: expected }

@@ -4,6 +4,7 @@ import ./episodes { Episode }
 import ./export
 import ./findings { Entry, Findings }
 import ./places { Place }
+import ./remarks
 import ./sea { Tide }
 import ./times { UtcOffset }
 
@@ -148,5 +149,11 @@ pub fn report(findings: Findings, offset: UtcOffset) -> Text {
   by_waves = entries.filter(entry => entry.flood.cause.blames_waves())
   parts.push(flood_section("Likely floods that nobody noted", unobserved, offset))
   parts.push(flood_section("Floods better explained by waves", by_waves, offset))
+
+  about = remarks.remarks(findings, offset)
+  if not about.is_empty() {
+    parts.push("About the records\n" + about.map(remark => "  {remark}\n").join(""))
+  }
+
   parts.join("\n")
 }

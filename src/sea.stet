@@ -19,6 +19,7 @@ pub fn Tide.complete_peak(self) -> Peak? {
 // This doesn't keep the raw readings, so nothing that comes later can use them by mistake.
 pub type Sea {
   pub readonly levels: Series,
+  pub readonly zero_changes: List<ZeroChange>,
   pub readonly waves: Series,
   pub readonly tides: List<Tide>,
 }
@@ -34,5 +35,5 @@ pub fn Sea.new(
     Tide { high, peak: peaks.peak_of(high, levels), waves: waves.highest(high.span)?.mm }
   })
 
-  Sea { levels, waves, tides: measured }
+  Sea { levels, zero_changes, waves, tides: measured }
 }

@@ -1,0 +1,82 @@
+// Says what was corrected in the records, and what they leave out.
+import printf
+import ./findings { Findings }
+import ./gauge { ZeroChange }
+import ./sea { Tide }
+import ./times { UtcOffset }
+
+// This spells out the direction, so that a wrong sign in the log is noticed.
+fn zero_remark(change: ZeroChange, offset: UtcOffset) -> Text {
+  (moved, corrected) = if change.raised_mm < 0 {
+    ("lowered", "taken off")
+  } else {
+    ("raised", "added to")
+  }
+
+  "The gauge's zero was {moved} {change.raised_mm.abs()} mm at {offset.show(change.time)}, "
+    + "so that's {corrected} its readings from then on."
+}
+
+// Makes a remark about each run of tides that lack something.
+fn gap_remarks(
+  tides: [Tide],
+  lack: Str,
+  offset: UtcOffset,
+  is_lacking: fn(Tide) -> Bool,
+) -> List<Text> {
+  var found = List<Text>()
+  for run in tides.chunks_by(tide => is_lacking(tide)) {
+    if not is_lacking(run[0]) { continue }
+
+    first = offset.show(run[0].high.crest.time)
+    last = offset.show(run[run.size - 1].high.crest.time)
+    found.push(
+      if run.size == 1 {
+        "{lack} the high tide of {first}."
+      } else {
+        "{lack} the {run.size} high tides from {first} to {last}."
+      }
+    )
+  }
+
+  found
+}
+
+pub fn remarks(findings: Findings, offset: UtcOffset) -> List<Text> {
+  tides = findings.tides
+  var found = findings.zero_changes.map(change => zero_remark(change, offset))
+  for i in 1..tides.size {
+    if tides[i].high.follows_previous { continue }
+
+    found.push(
+      "The predictions have a gap between the high tides of "
+        + "{offset.show(tides[i - 1].high.crest.time)} and {offset.show(tides[i].high.crest.time)}."
+    )
+  }
+
+  found.append(
+    gap_remarks(
+      tides,
+      "The gauge didn't fully measure",
+      offset,
+      tide => tide.complete_peak() is none,
+    )
+  )
+  found.append(gap_remarks(tides, "There's no wave record for", offset, tide => tide.waves is none))
+
+  for note in findings.unmatched_notes {
+    if note.state is :dry { continue }
+
+    place = printf.replace_control_chars(note.place)
+    found.push(
+      "{place} was seen wet at {offset.show(note.time)}, but the predictions don't cover that tide."
+    )
+  }
+
+  unused = findings.unmatched_notes.count(note => note.state is :dry)
+  if unused > 0 {
+    found.push("The predictions don't cover {unused.with_noun("dry note", "dry notes")}.")
+  }
+
+  found
+}

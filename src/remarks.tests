@@ -1,0 +1,26 @@
+import ./fixtures { dry, hour, series_of, tides_of, wet, without_hours }
+import ./sea { Sea }
+
+test "whole records need no remark" {
+  sea = Sea.new(tides_of([900]), [], tides_of([900]), series_of([(6, 1000)]))
+  expect remarks(Findings.new(sea, [wet("Pit", hour(6))], 2500), times.utc).is_empty()
+}
+
+test "each correction, each gap and each wet note outside the predictions gets a remark" {
+  whole = tides_of([900, 900, 900, 900])
+  sea = Sea.new(
+    without_hours(whole, 7, 7),
+    [ZeroChange { time: hour(0), raised_mm: -40 }],
+    without_hours(whole, 26, 34),
+    series_of([(6, 1000)]),
+  )
+  written = [wet("Pit", hour(30)), dry("Pit", hour(31)), dry("Pit", hour(99))]
+  expect remarks(Findings.new(sea, written, 2500), times.utc) == [
+    "The gauge's zero was lowered 40 mm at 1970-01-01 00:00, so that's taken off its readings from then on.",
+    "The predictions have a gap between the high tides of 1970-01-01 18:00 and 1970-01-02 18:00.",
+    "The gauge didn't fully measure the high tide of 1970-01-01 06:00.",
+    "There's no wave record for the 2 high tides from 1970-01-01 18:00 to 1970-01-02 18:00.",
+    "Pit was seen wet at 1970-01-02 06:00, but the predictions don't cover that tide.",
+    "The predictions don't cover 2 dry notes.",
+  ]
+}
