@@ -1,0 +1,142 @@
+// These tests compare the whole analysis with a plain model, and check the rules on any records.
+import ./fixtures { crest, dry, hour, series_of, tides_of, wet }
+import ./series { Point, Series }
+
+type Grade = Int where 0 <= it <= 3
+type Said = wet | dry | nothing
+
+// What happened on one tide, and what was noted at its peak at each of two places.
+data Event { tide: Grade, rise: Grade, waves: Grade?, said: [Said; 2] }
+
+const names: List<Text> = ["Pit", "Road"]
+
+fn Event.predicted(self) -> Int { 1000 + 100 * @tide }
+fn Event.measured(self) -> Int { @predicted() + 100 * (@rise - 1) }
+fn Event.is_rough(self) -> Bool { @waves is some(meters) and meters >= 2 }
+
+fn analyze(events: [Event], changes: [ZeroChange] = []) -> Findings {
+  var waves = List<(Int, Int)>(), written = List<Note>()
+  for i, event in events {
+    if event.waves is some(meters) { waves.push((12 * i + 6, 1000 * meters)) }
+    for place, said in event.said {
+      if said == :wet { written.push(wet(names[place], crest(i))) }
+      if said == :dry { written.push(dry(names[place], crest(i))) }
+    }
+  }
+
+  var readings = tides_of(events.map(event => event.measured())).points
+  for change in changes {
+    for edit reading in readings {
+      if reading.time >= change.time { reading.mm -= change.raised_mm }
+    }
+  }
+
+  predictions = tides_of(events.map(event => event.predicted()))
+  sea = Sea.new(Series { points: readings }, changes, predictions, series_of(waves))
+  Findings.new(sea, written.reversed(), 2000)
+}
+
+// Tries every level from the top down, where 1600 is above any sea.
+fn model_level(events: [Event], place: Int) -> Int {
+  flooded = events.filter(event => event.said[place] == :wet and not event.is_rough())
+  calm = flooded.filter(event => event.waves is not none)
+  teaching = if calm.is_empty() { flooded } else { calm }
+  [1600, 1500, 1400, 1300, 1200, 1100, 1000, 900].min_by(level => {
+    teaching.count(event => event.measured() < level)
+      + events.count(event => event.said[place] == :dry and event.measured() >= level)
+  }) else panic("there are levels")
+}
+
+fn is_as_bad(event: Event, other: Event) -> Bool {
+  event.measured() >= other.measured()
+    and event.waves is some(these)
+    and other.waves is some(those)
+    and these >= those
+}
+
+fn model_flooded(events: [Event], event: Event, place: Int) -> Bool {
+  if event.said[place] != :nothing { return event.said[place] == :wet }
+
+  event.measured() >= model_level(events, place) or events.any(earlier => {
+    earlier.said[place] == :wet
+      and earlier.is_rough()
+      and is_as_bad(event, earlier)
+      and not events.any(other => other.said[place] == :dry and is_as_bad(other, earlier))
+  })
+}
+
+fn model_cause(events: [Event], event: Event, place: Int) -> Text {
+  level = model_level(events, place)
+  if event.measured() >= level and event.predicted() >= level { return "tide alone" }
+  if event.measured() < level and event.waves is none { return "unknown (no wave record)" }
+  if event.measured() < level and not event.is_rough() { return "unexplained" }
+
+  (cause, without) = if event.measured() >= level {
+    ("raised sea", event.predicted())
+  } else {
+    ("waves", event.measured())
+  }
+
+  is_sure = events.any(other => other.said[place] == :dry and without <= other.measured() < level)
+  if is_sure { "{cause}" } else { "{cause}?" }
+}
+
+type Events = List<Event> where it.size <= 12
+
+test "the floods, their causes and their episodes match a plain model" (events: Events) {
+  var expected = List<Text>(), episode = 0, was_flooding = false
+  for i, event in events {
+    flooded = [0, 1].filter(place => model_flooded(events, event, place))
+    if not flooded.is_empty() and not was_flooding { episode += 1 }
+    was_flooding = not flooded.is_empty()
+    for place in flooded {
+      expected.push(
+        "{episode} {crest(i)} {event.predicted()} {100 * (event.rise - 1)} {names[place]} "
+          + "{event.said[place] == :wet} {model_cause(events, event, place)}"
+      )
+    }
+  }
+
+  found = analyze(events).entries().map(entry => {
+    peak = entry.tide.peak else panic("the gauge has no gap")
+    "{entry.episode_number} {peak.time} {peak.predicted} {peak.rise} {entry.flood.place} "
+      + "{entry.flood.is_seen} {entry.flood.cause.label}"
+  })
+
+  expect found == expected
+}
+
+test "logged changes of the zero make no difference to what's found" (
+  events: Events,
+  logged: List<(u8, i16)>,
+) {
+  changes = logged.map(((at, mm)) => ZeroChange { time: hour(0) + 30m * at, raised_mm: mm })
+  expect Findings { ..analyze(events, changes), zero_changes: [] } == analyze(events)
+}
+
+test "tides that nobody noted teach nothing about a place" (events: Events, later: Events) {
+  silent = later.map(event => Event { ..event, said: [:nothing, :nothing] })
+  expect analyze(events + silent).places.map(place => (place.levels, place.delay))
+    == analyze(events).places.map(place => (place.levels, place.delay))
+}
+
+test "whatever the gauge read, each wet note is in a seen flood or is set apart" (
+  heights: List<i16?>,
+  wet_hours: List<u8>,
+) {
+  var pairs = List<(Int, Int)>()
+  for i, height in heights {
+    if height is some(mm) { pairs.push((i, Int(mm))) }
+  }
+
+  sea = Sea.new(series_of(pairs), [], tides_of([900, 900, 900]), series_of([]))
+  written = wet_hours.map(number => wet("Pit", hour(Int(number) % 48)))
+  found = Findings.new(sea, written, 2000)
+  seen = found.entries().filter(entry => entry.flood.is_seen)
+  for note in written {
+    expect found.unmatched_notes.has(note)
+      != seen.any(entry => entry.tide.high.notes_span.has(note.time))
+  }
+
+  expect seen.all(entry => written.any(note => entry.tide.high.notes_span.has(note.time)))
+}
