@@ -4,8 +4,10 @@ import ./notes { PlaceNotes, Sightings }
 import ./sea { Sea, Tide }
 import ./series { Span }
 
-// A dry note this near to a place's own high water shows that it stayed dry at the peak.
-const near_peak = 30m
+// A dry note this near to a place's own high water shows that it stayed dry at the peak. The
+// sea falls by only a few millimeters in this time. Any longer, and a note could miss a brief
+// flood.
+const near_peak = 10m
 
 // What the notes show about one place during one tide.
 pub type Evidence =

@@ -38,11 +38,15 @@ test "a dry note only speaks for the sea level that had reached the place by the
   place = learn_from([
     wet("Pit", crest(1) + 3h),
     dry("Pit", crest(2)),
-    dry("Pit", crest(3) + 3h + 30m),
+    dry("Pit", crest(3) + 3h + 10m),
     dry("Pit", crest(0) - 4h),
   ])
   expect place.evidence == [:unknown, :wet(none), :dry_up_to(900), :dry_up_to(1380)]
   expect place.levels == Levels { floods_at: 1500, dry_at: 1380, overruled: 0 }
+}
+
+test "a dry note half an hour from the peak may have missed a brief flood" {
+  expect learn_from([dry("Pit", crest(0) + 30m)]).evidence[0] == :dry_up_to(1100)
 }
 
 test "a place that was seen both dry and wet during a tide flooded" {
