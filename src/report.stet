@@ -21,6 +21,12 @@ fn height(mm: Int?) -> Text {
   if mm is some(known) { "{known}" } else { "-" }
 }
 
+// A whole number keeps its decimal point, so that it lines up with the heights around it.
+fn wave_height(mm: Int?) -> Text {
+  known = mm else return "-"
+  export.meters(known) + if known % 1000 == 0 { ".0" } else { "" }
+}
+
 fn delay(duration: Duration?) -> Text {
   known = duration else return "-"
   minutes = known / 1m
@@ -83,7 +89,7 @@ fn flood_section(title: Str, entries: [Entry], offset: UtcOffset) -> Text {
     for i, entry in same_tide {
       flood = entry.flood
       peak: List<Text> = if i == 0 { peak_cells(entry.tide, offset) } else { ["", "", "", ""] }
-      waves = if flood.waves is none { "-" } else { export.meters(flood.waves) }
+      waves = wave_height(flood.waves)
       rows.push(peak + [waves, flood.place, flood.status(), flood.cause.label])
     }
   }

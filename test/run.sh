@@ -18,13 +18,12 @@ expect_text() {
   grep -qF -- "$2" "$1" || { echo "expected '$2' in $1, but got: $(cat "$1")"; exit 1; }
 }
 
-printf 'time,level_mm\n2026-01-01 05:00Z,900\n2026-01-01 06:00Z,1000\n2026-01-01 07:00Z,900\n' > gauge.csv
-cp gauge.csv predictions.csv
-echo time,height_m > waves.csv
-printf 'time,raised_mm\n2025-01-01 00:00Z,25\n' > zero.csv
-echo time,place,state > notes.csv
-expect_exit 0 "$PROGRAM" . --csv tides
-expect_text out complete,1025,1000,25
+here=$(dirname "$0")
+expect_exit 0 "$PROGRAM" "$here/../example" --utc-offset +12:00
+diff "$here/example-report.txt" out
+
+expect_exit 1 "$PROGRAM" "$here/../example"
+expect_text err 'notes.csv, line 2'
 
 expect_exit 2 "$PROGRAM" missing
 expect_text err 'no such file or folder'
