@@ -18,5 +18,37 @@
 3. A logged change to the gauge's zero point never appears as a change in the sea.
 4. No flood that somebody saw is left out, and none that nobody saw is reported as seen.
 5. Floods on successive high tides are in the same episode, and each flood is in just one.
-6. Waves are only blamed when they were high, and the sea was below the place's flooding level.
+6. Waves are only blamed when they were high, and the sea alone isn't known to have been enough.
 7. A gap in the gauge's record is never taken for a low sea.
+
+## Other rules
+- A high tide is a prediction that's the highest within 3 hours on each side, with an hour of
+  predictions on each side. A table of just the high and low waters is refused.
+- Readings or predictions more than an hour apart have a gap between them.
+- Two high tides are successive if the predictions have no gap between them, or if they're at most
+  15 hours apart.
+- A tide's peak is its highest reading from low water to low water, or the earliest of a tie. It's
+  fully measured if there's no gap from an hour before to an hour after both it and the predicted
+  high water. A tide's waves are the highest in that same span, or until the place's last wet note if
+  that's later.
+- A note belongs to a tide from 4 hours before its predicted high water until 4 hours before the
+  next one, or for 8 hours after it if the next isn't known. So delays of more than about 8 hours
+  can't be learned. A wet note that matches no tide is listed under "About the records".
+- A place that's noted both wet and dry during one tide flooded.
+- A dry note shows that the place was dry at the level that the sea had one delay earlier, or at the
+  peak if that's within 10 minutes. An unknown delay counts as none.
+- A place's delay is the median over its floods, is never negative, and only comes from floods in
+  high waves if there are no others.
+- A flood teaches no level if the waves were high or its peak wasn't fully measured. One with no wave
+  record only teaches a level if the place has no fully measured flood in waves known to be low.
+- Where notes disagree, the flooding level overrules as few tides as it can, and a tie goes to the
+  higher level, or to none. An overruled wet note is still reported as a flood.
+- A flood by waves predicts no others if the place was seen dry in a sea and waves as high.
+- Likely floods count toward episodes. A tide that wasn't fully measured, and has no seen or likely
+  flood, ends an episode, and the report says that it may have gone on.
+- Names that differ only in case are one place, spelled as in its earliest note.
+- A reading at the very time of a change of the zero uses the new zero.
+- A repeated reading counts once, but two heights for one time are refused, and so are two changes
+  of the zero at one time.
+- Levels and changes beyond 30,000 mm either way, and waves above 30 m, are refused, since they're
+  marks for missing data.
