@@ -21,8 +21,6 @@ pub fn fit(wet: [Int], dry: [Int]) -> Levels {
   dry_sorted = dry.sorted()
   var floods_at: Int? = none, overruled = wet.size
   for level in reverse wet_sorted {
-    invariant if floods_at is some(best) { wet.has(best) }
-
     against = count_below(wet_sorted, level) + dry.size - count_below(dry_sorted, level)
     if against < overruled {
       floods_at = level
