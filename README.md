@@ -36,9 +36,10 @@ blank out any faulty readings, since each one is believed.
 
 ## Reading the report
 A place's **Floods at** is the lowest peak that was seen to flood it without high waves, and **Dry
-at** is the highest sea below that at which it was seen dry. Its true flooding level is between them.
-**Overruled** counts the tides whose notes disagree. **Delay** runs from the sea's peak to the middle
-of a flood there. A peak with `>=` is near a gap in the readings, and may have been higher.
+at** is the highest sea below that at which it was seen dry. Its true flooding level should be
+between them. **Overruled** counts the tides that were left out of both because their notes
+disagree. **Delay** runs from the sea's peak to the middle of a flood there. A peak with `>=` is
+near a gap in the readings, and may have been higher.
 
 A flood is **seen** if it has a wet note. It's **likely** if the sea reached the flooding level, or
 if both the sea and the waves were as high as in a flood by waves that was seen there, unless a dry
@@ -59,7 +60,7 @@ note rules it out.
   time, so one more logged change leaves every corrected level as it was.
 - Given a place's notes for each tide, it counts as wet on just the tides with a wet note, and as dry
   only on tides with a dry note. Its floods are marked as seen on just the tides where it was wet.
-- If the sea reached a place's flooding level, only a dry note can keep that from being a flood.
+- If a tide's peak reached a place's flooding level, only a dry note can keep that from being a flood.
 - Waves are blamed just when they were high and a fully measured peak didn't reach a known flooding
   level. A raised sea is only blamed when the sea was above its prediction.
 - Given which tides flooded and which are successive, each flooded tide is in exactly one episode,

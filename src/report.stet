@@ -129,10 +129,14 @@ fn episode_section(entries: [Entry], findings: Findings, offset: UtcOffset) -> T
 
 fn summary(findings: Findings, entries: [Entry], offset: UtcOffset) -> Text {
   tides = findings.tides
+  first = time_of(tides[0], offset)
+  last = time_of(tides[tides.size - 1], offset)
+  episode_count = findings.episodes.size.with_noun("episode", "episodes")
   seen = entries.count(entry => entry.flood.is_seen)
+  likely = (entries.size - seen).with_commas()
   """
-    {tides.size.with_noun("high tide", "high tides")}, from {time_of(tides[0], offset)} to {time_of(tides[tides.size - 1], offset)} (UTC{offset}).
-    {findings.episodes.size.with_noun("episode", "episodes")}, with {seen.with_noun("flood", "floods")} seen and {entries.size - seen} more likely.
+    {tides.size.with_noun("high tide", "high tides")}, from {first} to {last} (UTC{offset}).
+    {episode_count}, with {seen.with_noun("flood", "floods")} seen and {likely} more likely.
     Levels are in millimeters above the gauge's original zero, and waves are in meters.
     A cause has a "?" if no dry note shows that the place stays dry without it.
 
