@@ -44,6 +44,8 @@
 - Where notes disagree, the flooding level overrules as few tides as it can, and a tie goes to the
   higher level, or to none. An overruled wet note is still reported as a flood.
 - A flood by waves predicts no others if the place was seen dry in a sea and waves as high.
+- A peak that wasn't fully measured still counts as reaching any level that its readings reached,
+  whether that's a flooding level or the sea of a flood by waves.
 - Likely floods count toward episodes. A tide that wasn't fully measured, and has no seen or likely
   flood, ends an episode, and the report says that it may have gone on.
 - Names that differ only in case are one place, spelled as in its earliest note.

@@ -14,8 +14,9 @@ data WaveFlood { sea: Int, waves: Int }
 
 fn was_dry_at(evidence: Evidence, level: Int) -> Bool { evidence is :dry_up_to(mm) and mm >= level }
 
+// A partial peak counts too, since the sea was at least that high.
 fn WaveFlood.is_matched_by(self, tide: Tide) -> Bool {
-  peak = tide.complete_peak() else return false
+  peak = tide.peak else return false
   waves = tide.waves else return false
   peak.measured >= @sea and waves >= @waves
 }

@@ -48,3 +48,18 @@ test "a flood by waves is likely again when both the sea and the waves are as hi
 test "a flood by waves predicts no others if the place stayed dry in worse" {
   expect letters([wet("Road", crest(0)), dry("Road", crest(4))], swell()) == "S----"
 }
+
+// The readings stop just after the second crest, so that tide's sea was at least as high as the
+// first.
+fn swell_with_gap() -> Sea {
+  whole = tides_of([1000, 1000, 1000])
+  Sea.new(without_hours(whole, 19, 21), [], whole, series_of([(6, 3000), (18, 3000), (30, 3000)]))
+}
+
+test "a gap in the gauge doesn't hide a sea that was already as high as in a flood by waves" {
+  expect letters([wet("Road", crest(0))], swell_with_gap()) == "SLL"
+}
+
+test "a gap in the gauge doesn't hide that a place stayed dry in as high a sea and waves" {
+  expect letters([wet("Road", crest(0)), dry("Road", crest(1))], swell_with_gap()) == "S--"
+}
