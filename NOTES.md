@@ -36,7 +36,8 @@
   can't be learned. A wet note that matches no tide is listed under "About the records".
 - A place that's noted both wet and dry during one tide flooded.
 - A dry note shows that the place was dry at the level that the sea had one delay earlier, or at the
-  peak if that's within 10 minutes. An unknown delay counts as none.
+  peak if that's within 10 minutes and was fully measured. It shows nothing if that time is in a
+  gap, or beyond its tide's low waters. An unknown delay counts as none.
 - A place's delay is the median over its floods, is never negative, and only comes from floods in
   high waves if there are no others.
 - A flood teaches no level if the waves were high or its peak wasn't fully measured. One with no wave

@@ -55,9 +55,12 @@ fn learn_delay(place: PlaceNotes, sea: Sea, high_waves: Int) -> Duration? {
 
 // Returns the sea level that the place was feeling at this time, if the gauge shows it.
 fn felt_level(time: Moment, delay: Duration, tide: Tide, sea: Sea) -> Int? {
-  peak = try tide.peak
   earlier = time - delay
-  if (earlier - peak.time).abs() <= near_peak { return peak.measured }
+
+  // The highest reading beside a gap may be on a slope, where the sea changes quickly.
+  if tide.complete_peak() is some(peak) and (earlier - peak.time).abs() <= near_peak {
+    return peak.measured
+  }
 
   if tide.high.span.has(earlier) { sea.levels.height_at(earlier) } else { none }
 }

@@ -78,3 +78,11 @@ test "a flood whose peak the gauge missed teaches nothing" {
   place = learn_from([wet("Pit", crest(1))], sea)
   expect place.levels.floods_at is none and place.delay is none
 }
+
+test "the last reading before a gap isn't the top, so a dry note near it only shows the sea then" {
+  sea = Sea.new(without_hours(tides_of(crests), 5, 8), [], tides_of(crests), series_of([]))
+  last_reading = crest(0) - 2h
+  expect learn_from([dry("Pit", last_reading - 9m)], sea).evidence[0] == :dry_up_to(770)
+  expect learn_from([dry("Pit", last_reading)], sea).evidence[0] == :dry_up_to(800)
+  expect learn_from([dry("Pit", last_reading + 9m)], sea).evidence[0] == :unknown
+}
