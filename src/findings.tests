@@ -1,5 +1,8 @@
-// These tests compare the whole analysis with a plain model, and check the rules on any records.
+// These tests compare the whole analysis with plain models, and check the rules on any records.
 import ./fixtures { crest, dry, hour, series_of, tides_of, wet }
+import ./causes { Cause }
+import ./model
+import ./samples { Records }
 import ./series { Point, Series }
 
 type Grade = Int where 0 <= it <= 3
@@ -139,4 +142,80 @@ test "whatever the gauge read, each wet note is in a seen flood or is set apart"
   }
 
   expect seen.all(entry => written.any(note => entry.tide.high.notes_span.has(note.time)))
+}
+
+fn findings_of(records: Records) -> Findings {
+  sea = Sea.new(
+    Series { points: records.readings() },
+    records.changes,
+    Series { points: records.predictions },
+    Series { points: records.waves },
+  )
+  Findings.new(sea, records.notes, samples.high_waves)
+}
+
+fn as_modeled(tide: Tide) -> model.Tide {
+  model.Tide {
+    crest: tide.high.crest,
+    follows_previous: tide.high.follows_previous,
+    peak: tide.peak.map(peak => Point { time: peak.time, mm: peak.measured }),
+    is_complete: tide.complete_peak() is not none,
+    waves: tide.waves,
+  }
+}
+
+fn expect_as_modeled(records: Records) {
+  found = findings_of(records)
+  expected = model.results(records)
+  expect found.tides.map(as_modeled) == expected.tides
+  expect found.unmatched_notes == expected.unmatched
+  expect found.places.map(place => model.Place {
+    name: place.name,
+    delay: place.delay,
+    floods_at: place.levels.floods_at,
+    dry_at: place.levels.dry_at,
+    overruled: place.levels.overruled,
+  }) == expected.places
+
+  expect found.entries().map(entry => model.Flood {
+    episode: entry.episode_number,
+    tide: as_modeled(entry.tide),
+    place: entry.flood.place,
+    is_seen: entry.flood.is_seen,
+    waves: entry.flood.waves,
+    cause: entry.flood.cause.label,
+  }) == expected.floods
+}
+
+test "records with gaps, delays and notes at any time match the full model" (seed: Int) {
+  expect_as_modeled(samples.records(seed))
+}
+
+// Agreeing with the model shows little if the samples stop reaching the hard cases.
+test "the first thousand samples match the full model, and have each kind of case" {
+  var all_found = List<Findings>()
+  for seed in 0..1000 {
+    records = samples.records(seed)
+    expect_as_modeled(records)
+    all_found.push(findings_of(records))
+  }
+
+  entries = all_found.flat_map(found => found.entries())
+  for cause in Cause.all {
+    expect entries.any(entry => entry.flood.cause == cause and entry.flood.is_seen)
+    is_inferred = entries.any(entry => entry.flood.cause == cause and not entry.flood.is_seen)
+    expect is_inferred == (cause is not :unexplained | :no_wave_record)
+  }
+
+  expect entries.any(entry => entry.tide.peak is none)
+  expect entries.any(entry => entry.tide.peak?.is_complete == false)
+  expect entries.any(entry => entry.flood.waves != entry.tide.waves)
+
+  learned = all_found.flat_map(found => found.places)
+  expect learned.any(place => place.delay is some(delay) and delay > 1h)
+  expect learned.any(place => place.levels.dry_at is some(mm) and mm % 100 > 1)
+  expect learned.any(place => place.levels.overruled > 1)
+
+  expect all_found.any(found => found.unmatched_notes.any(note => note.state is :wet))
+  expect all_found.any(found => found.tides.count(tide => not tide.high.follows_previous) > 1)
 }

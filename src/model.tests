@@ -1,0 +1,223 @@
+// A slow, plain version of the rules in README.md and NOTES.md. It calls none of the program's
+// code, and never sees the gauge's own readings or the changes of its zero.
+import ./notes { Note }
+import ./samples { Records, high_waves }
+import ./series { Point }
+
+pub data Tide { crest: Point, follows_previous: Bool, peak: Point?, is_complete: Bool, waves: Int? }
+pub data Place { name: Text, delay: Duration?, floods_at: Int?, dry_at: Int?, overruled: Int }
+pub data Flood { episode: Int, tide: Tide, place: Text, is_seen: Bool, waves: Int?, cause: Text }
+
+pub data Results {
+  tides: List<Tide>,
+  places: List<Place>,
+  floods: List<Flood>,
+  unmatched: List<Note>,
+}
+
+// A tide, with the times that belong to it.
+data Slot { tide: Tide, start: Moment, end: Moment, notes_start: Moment, notes_end: Moment }
+
+fn Slot.takes(self, note: Note) -> Bool { @notes_start <= note.time < @notes_end }
+
+fn has_no_gap(points: [Point], first: Moment, last: Moment) -> Bool {
+  points.any(point => point.time <= first) and points.all(point => {
+    next = points.first_where(other => other.time > point.time) else return point.time >= last
+    next.time <= first or point.time >= last or next.time - point.time <= 1h
+  })
+}
+
+fn highest(points: [Point], start: Moment, end: Moment) -> Point? {
+  var best: Point? = none
+  for point in points {
+    if start <= point.time < end and (best is none or best is some(top) and point.mm > top.mm) {
+      best = point
+    }
+  }
+
+  best
+}
+
+// Returns the time of low water between two crests, or none if they aren't successive.
+fn low_water(predictions: [Point], earlier: Point?, later: Point?) -> Moment? {
+  first = (try earlier).time
+  last = (try later).time
+  if last - first > 15h and not has_no_gap(predictions, first, last) { return none }
+
+  predictions.filter(point => first < point.time < last).sorted_by(point => point.mm)[0].time
+}
+
+fn slots_of(records: Records) -> List<Slot> {
+  predictions = records.predictions
+  crests = predictions.filter(point => {
+    highest(predictions, point.time - 3h, point.time + 3h + 1s) == point
+      and has_no_gap(predictions, point.time - 1h, point.time + 1h)
+  })
+
+  List.filled_by(crests.size, i => {
+    crest = crests[i]
+    low_before = low_water(predictions, crests.get(i - 1), crest)
+    low_after = low_water(predictions, crest, crests.get(i + 1))
+    start = low_before else (crest.time - 6h)
+    end = low_after else (crest.time + 6h)
+    peak = highest(records.sea, start, end)
+    is_complete = peak is some(top)
+      and has_no_gap(records.sea, min(top.time, crest.time) - 1h, max(top.time, crest.time) + 1h)
+    waves = highest(records.waves, start, end)?.mm
+    Slot {
+      tide: Tide { crest, follows_previous: low_before is not none, peak, is_complete, waves },
+      start,
+      end,
+      notes_start: crest.time - 4h,
+      notes_end: if low_after is none { crest.time + 8h } else { crests[i + 1].time - 4h },
+    }
+  })
+}
+
+// One tide at one place.
+data Visit { slot: Slot, wet: List<Moment>, dry: List<Moment>, waves: Int?, dry_up_to: Int? = none }
+
+fn Visit.is_wet(self) -> Bool { not @wet.is_empty() }
+fn Visit.is_rough(self) -> Bool { @waves is some(mm) and mm >= high_waves }
+fn Visit.peak(self) -> Point { @slot.tide.peak else panic("this tide has readings") }
+fn Visit.reached(self, level: Int?) -> Bool { at_least(@slot.tide.peak?.mm, level) }
+
+fn at_least(height: Int?, level: Int?) -> Bool { height is some(a) and level is some(b) and a >= b }
+
+fn visit_of(slot: Slot, written: [Note], records: Records) -> Visit {
+  wet = written.filter(note => slot.takes(note) and note.state == :wet).map(note => note.time)
+  dry = written.filter(note => slot.takes(note) and note.state == :dry).map(note => note.time)
+  end = max(slot.end, wet.max().map(last => last + 1s) else slot.end)
+  Visit { slot, wet, dry, waves: highest(records.waves, slot.start, end)?.mm }
+}
+
+fn delay_of(measured_floods: [Visit]) -> Duration? {
+  calm = measured_floods.filter(visit => not visit.is_rough())
+  var delays = (if calm.is_empty() { measured_floods } else { calm[..] }).map(visit => {
+    after = visit.wet.map(time => time - visit.peak().time).sorted()
+    (after[0] + after[after.size - 1]) / 2
+  })
+
+  delays.sort()
+  while delays.size > 2 { delays = copy delays[1..delays.size - 1] }
+  middle = (try delays.first() + try delays.last()) / 2
+  1m * max(middle / 1m, 0)
+}
+
+fn sea_at(time: Moment, visit: Visit, sea: [Point]) -> Int? {
+  if visit.slot.tide.is_complete and -10m <= time - visit.peak().time <= 10m {
+    return visit.peak().mm
+  }
+
+  if time < visit.slot.start or time >= visit.slot.end { return none }
+
+  before = try sea.last_where(point => point.time <= time)
+  after = try sea.first_where(point => point.time >= time)
+  if before == after { return before.mm }
+  if after.time - before.time > 1h { return none }
+
+  change = (after.mm - before.mm).mul_div(
+    (time - before.time) / 1m,
+    (after.time - before.time) / 1m,
+    :half_even,
+  )
+  before.mm + try change
+}
+
+fn place_of(name: Str, delay: Duration?, measured_floods: [Visit], visits: [Visit]) -> Place {
+  calm = measured_floods.filter(visit => visit.waves is not none and not visit.is_rough())
+  unrecorded = measured_floods.filter(visit => visit.waves is none)
+  wet = (if calm.is_empty() { unrecorded } else { calm }).map(visit => visit.peak().mm)
+  dry = visits.filter_map(visit => visit.dry_up_to)
+
+  var place = Place { name, delay, floods_at: none, dry_at: dry.max(), overruled: wet.size }
+  for level in wet {
+    overruled = wet.count(mm => mm < level) + dry.count(mm => mm >= level)
+    if overruled < place.overruled
+        or (overruled == place.overruled and at_least(level, place.floods_at)) {
+      dry_at = dry.filter(mm => mm < level).max()
+      place = Place { name, delay, floods_at: level, dry_at, overruled }
+    }
+  }
+
+  place
+}
+
+fn cause_of(visit: Visit, place: Place) -> Text {
+  predicted = visit.slot.tide.crest.mm
+  if visit.reached(place.floods_at) {
+    if at_least(predicted, place.floods_at) { return "tide alone" }
+    return if at_least(place.dry_at, predicted) { "raised sea" } else { "raised sea?" }
+  }
+
+  if not visit.slot.tide.is_complete { return "unknown (gauge gap)" }
+  if visit.waves is none { return "unknown (no wave record)" }
+  if not visit.is_rough() { return "unexplained" }
+  if at_least(place.dry_at, visit.peak().mm) { "waves" } else { "waves?" }
+}
+
+fn Visit.is_as_bad_as(self, other: Visit) -> Bool {
+  @reached(other.peak().mm) and at_least(@waves, other.waves)
+}
+
+fn has_flood(visit: Visit, visits: [Visit], place: Place) -> Bool {
+  if visit.is_wet() { return true }
+  if visit.reached(place.floods_at) and not at_least(visit.dry_up_to, place.floods_at) {
+    return true
+  }
+
+  visits.any(seen => {
+    seen.is_wet()
+      and cause_of(seen, place).starts_with("waves")
+      and visit.is_as_bad_as(seen)
+      and not visits.any(dry => dry.is_as_bad_as(seen) and at_least(dry.dry_up_to, seen.peak().mm))
+  })
+}
+
+fn study(written: [Note], slots: [Slot], records: Records) -> (Place, List<Visit>) {
+  var visits = slots.map(slot => visit_of(slot, written, records))
+  measured_floods = visits.filter(visit => visit.is_wet() and visit.slot.tide.is_complete)
+  delay = delay_of(measured_floods)
+  for edit visit in visits {
+    felt = visit.dry.filter_map(time => sea_at(time - (delay else 0s), visit, records.sea))
+    if not visit.is_wet() { visit.dry_up_to = felt.max() }
+  }
+
+  (place_of(written[0].place, delay, measured_floods, visits), visits)
+}
+
+pub fn results(records: Records) -> Results {
+  slots = slots_of(records)
+  written = records.notes.sorted_by(note => (note.time, note.place[..], note.state == :dry))
+  var keys = written.map(note => note.place.lower_ascii()).sorted()
+  keys.dedup()
+  studied = keys.map(key => {
+    study(written.filter(note => note.place.lower_ascii() == key), slots, records)
+  })
+
+  var floods = List<Flood>()
+  for i, slot in slots {
+    continues = slot.tide.follows_previous and floods.last()?.tide == slots[i - 1].tide
+    episode = (floods.last()?.episode else 0) + if continues { 0 } else { 1 }
+    for (place, visits) in studied {
+      visit = visits[i]
+      if not has_flood(visit, visits, place) { continue }
+
+      floods.push(Flood {
+        episode,
+        tide: slot.tide,
+        place: place.name,
+        is_seen: visit.is_wet(),
+        waves: visit.waves,
+        cause: cause_of(visit, place),
+      })
+    }
+  }
+
+  Results {
+    tides: slots.map(slot => slot.tide),
+    places: studied.map(((place, _)) => place),
+    floods,
+    unmatched: written.filter(note => not slots.any(slot => slot.takes(note))),
+  }
+}

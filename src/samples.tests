@@ -1,0 +1,98 @@
+// Makes up a few days of awkward records, with gaps, ties, late peaks and notes at any time.
+import random { Rng }
+import ./gauge { ZeroChange }
+import ./notes { Note }
+import ./series { Point }
+
+pub const high_waves = 2000
+
+// `sea` is the true sea level, wherever the gauge read it.
+pub data Records {
+  predictions: List<Point> = [],
+  sea: List<Point> = [],
+  changes: List<ZeroChange> = [],
+  waves: List<Point> = [],
+  notes: List<Note> = [],
+}
+
+// Returns what the gauge would have read, as its zero was moved.
+pub fn Records.readings(self) -> List<Point> {
+  var readings = @sea
+  for change in @changes {
+    for edit reading in readings {
+      if reading.time >= change.time { reading.mm -= change.raised_mm }
+    }
+  }
+
+  readings
+}
+
+fn pick<T: Copy>(edit rng: Rng, choices: [T]) -> T { choices[rng.below(choices.size)] }
+
+// Makes one tide from low water to low water, with a point each hour and perhaps a gap.
+fn curve(
+  edit rng: Rng,
+  start: Moment,
+  hours: Int,
+  top: Int,
+  mm: Int,
+  gap_odds: Int,
+) -> List<Point> {
+  gap_start = rng.below(hours + 2) - 2
+  gap_hours = if rng.below(gap_odds) == 0 { pick(edit rng, [1, 1, 2, 4, 24]) } else { 0 }
+  is_flat = rng.below(6) == 0
+  var points = List<Point>()
+  for i in 0..hours {
+    if gap_start <= i < gap_start + gap_hours { continue }
+
+    fall = if is_flat and i == top + 1 { 0 } else { 100 * (i - top).abs() }
+    points.push(Point { time: start + 1h * i, mm: mm - fall })
+  }
+
+  points
+}
+
+// These are on both sides of each limit in NOTES.md, for delays of none and of two hours.
+const minutes_after_crest: List<Int> = [
+  -241, -240, -120, -30, -11, -10, 0, 0, 0, 0, 10, 11, 60, 109, 110, 120, 120, 130, 131, 360, 420,
+  479, 480,
+]
+
+const spellings: List<Text> = ["Pit", "Pit", "PIT", "road", "Road"]
+
+pub fn records(seed: Int) -> Records {
+  var rng = random.new(seed), made = Records {}, start = Moment.epoch()
+  for _ in 0..3 + rng.below(10) {
+    hours = pick(edit rng, [12, 12, 12, 12, 12, 12, 3, 4, 18, 20])
+    top = hours / 2
+    predicted = 1000 + 100 * rng.below(4)
+    made.predictions += curve(edit rng, start, hours, top, predicted, 6)
+
+    measured = predicted + pick(edit rng, [-100, 0, 0, 1, 100, 200])
+    peak = top + pick(edit rng, [0, 0, 0, 0, -1, 1, 3])
+    made.sea += curve(edit rng, start, hours, peak, measured, 3)
+
+    for i in 0..hours {
+      if rng.below(7) > 0 { continue }
+
+      mm = high_waves + pick(edit rng, [-1000, -1000, -1, 0, 0, 1000])
+      made.waves.push(Point { time: start + 1h * i, mm })
+    }
+
+    for _ in 0..rng.below(4) {
+      time = start + 1h * top + 1m * pick(edit rng, minutes_after_crest)
+      place = pick(edit rng, spellings)
+      made.notes.push(Note { time, place, state: if rng.below(2) == 0 { :wet } else { :dry } })
+    }
+
+    if rng.below(4) == 0 {
+      time = start + 30m * rng.below(2 * hours)
+      made.changes.push(ZeroChange { time, raised_mm: rng.below(601) - 300 })
+    }
+
+    start += 1h * hours
+  }
+
+  rng.shuffle(edit made.notes)
+  made
+}
