@@ -1,5 +1,5 @@
 // Splits the highest sea of each tide into the predicted tide and the additional rise.
-import ./series { Series }
+import ./series { Point, Series }
 import ./tides { HighTide }
 
 pub type Peak {
@@ -17,12 +17,20 @@ pub fn Peak.new(time: Moment, measured: Int, predicted: Int, is_complete: Bool) 
   Peak { time, measured, predicted, rise: measured - predicted, is_complete }
 }
 
+// Whether this is what the record shows of the tide: its highest reading, split against its
+// predicted high water. It's complete just if there's no gap within an hour of either, or between.
+pub spec fn is_peak_of(found: Peak?, tide: HighTide, sea: Series) -> Bool {
+  peak = found else return sea.has_highest(tide.span, none)
+  first = min(peak.time, tide.crest.time)
+  last = max(peak.time, tide.crest.time)
+  sea.has_highest(tide.span, Point { time: peak.time, mm: peak.measured })
+    and peak.predicted == tide.crest.mm
+    and peak.is_complete == sea.has_no_gap(first - 1h, last + 1h)
+}
+
 // Returns none if the gauge has no reading during this tide.
 pub fn peak_of(tide: HighTide, sea: Series) -> Peak? {
-  claim if result is some(peak) {
-    peak.predicted == tide.crest.mm
-      and any point in sea.points { point.time == peak.time and point.mm == peak.measured }
-  }
+  claim is_peak_of(result, tide, sea)
 
   highest = try sea.highest(tide.span)
   is_complete = sea.covers(

@@ -1,5 +1,4 @@
 import ./fixtures { hour, tides_of, without_hours }
-import ./series { Point }
 
 fn first_peak(sea: Series) -> Peak? { peak_of(tides.high_tides(tides_of([1200]))[0], sea) }
 

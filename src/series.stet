@@ -13,8 +13,34 @@ pub fn Span.has(self, time: Moment) -> Bool { @start <= time < @end }
 pub data Series { points: List<Point> }
   where every i in 1..points.size { points[i - 1].time < points[i].time }
 
+// Whether `found` is the highest point in the span and the earliest of a tie, or is none because
+// the span has no points.
+pub spec fn Series.has_highest(self, span: Span, found: Point?) -> Bool {
+  top = found else return every point in @points { not span.has(point.time) }
+  @points.has(top) and span.has(top.time) and every point in @points {
+    if span.has(point.time) {
+      point.mm < top.mm or (point.mm == top.mm and top.time <= point.time)
+    }
+  }
+}
+
+// Whether the points reach from `first` to `last`, with no step of over an hour on the way.
+pub spec fn Series.has_no_gap(self, first: Moment, last: Moment) -> Bool {
+  not @points.is_empty()
+    and @points[0].time <= first
+    and last <= @points[@points.size - 1].time
+    and every i in 1..@points.size {
+      if first < @points[i].time and @points[i - 1].time < last {
+        @points[i].time - @points[i - 1].time <= 1h
+      }
+    }
+}
+
 // Returns the index of the first point at or after this time.
 fn Series.index_from(self, time: Moment) -> Int {
+  claim 0 <= result <= @points.size
+  claim every i, point in @points { (i < result) == (point.time < time) }
+
   @points.partition_point(point => point.time < time)
 }
 
@@ -24,10 +50,16 @@ pub fn Series.during(self, span: Span) -> [Point] {
 }
 
 // Returns the highest point in the span, or the earliest of them if there's a tie.
-pub fn Series.highest(self, span: Span) -> Point? { @during(span).max_by(point => point.mm) }
+pub fn Series.highest(self, span: Span) -> Point? {
+  claim @has_highest(span, result)
+
+  @during(span).max_by(point => point.mm)
+}
 
 // Returns whether the points reach from `first` to `last` with no gap.
 pub fn Series.covers(self, first: Moment, last: Moment) -> Bool {
+  claim result == @has_no_gap(first, last)
+
   start = @points.partition_point(point => point.time <= first)
   end = @index_from(last)
   if start == 0 or end == @points.size { return false }
@@ -41,6 +73,17 @@ pub fn Series.covers(self, first: Moment, last: Moment) -> Bool {
 
 // Returns the height on a straight line between the nearest points, or none in a gap.
 pub fn Series.height_at(self, time: Moment) -> Int? {
+  claim (result is not none) == @has_no_gap(time, time)
+  claim every point in @points {
+    if point.time == time { result == point.mm }
+  }
+
+  claim every i in 1..@points.size {
+    if result is some(mm) and @points[i - 1].time < time < @points[i].time {
+      min(@points[i - 1].mm, @points[i].mm) <= mm <= max(@points[i - 1].mm, @points[i].mm)
+    }
+  }
+
   index = @index_from(time)
   after = try @points.get(index)
   if after.time == time { return after.mm }
