@@ -10,13 +10,17 @@ spec fn zero_at(changes: [ZeroChange], time: Moment) -> Int {
   changes.sum(change => if change.time <= time { change.raised_mm } else { 0 })
 }
 
+// Whether the levels are these readings, each with the changes that were logged by its time.
+pub spec fn is_corrected(levels: Series, readings: Series, changes: [ZeroChange]) -> Bool {
+  levels.points.size == readings.points.size and every i, reading in readings.points {
+    levels.points[i].time == reading.time
+      and levels.points[i].mm == reading.mm + zero_at(changes, reading.time)
+  }
+}
+
 // Returns the sea level above the gauge's original zero. The changes may be in any order.
 pub fn sea_levels(readings: Series, changes: [ZeroChange]) -> Series {
-  claim result.points.size == readings.points.size
-  claim every i, reading in readings.points {
-    result.points[i].time == reading.time
-      and result.points[i].mm == reading.mm + zero_at(changes, reading.time)
-  }
+  claim is_corrected(result, readings, changes)
 
   points = readings.points.map(reading => {
     zero = changes.sum(change => if change.time <= reading.time { change.raised_mm } else { 0 })

@@ -23,6 +23,8 @@ pub type Sea {
   pub readonly waves: Series,
   pub readonly tides: List<Tide>,
 }
+  claim every tide in @tides { peaks.is_peak_of(tide.peak, tide.high, @levels) }
+  claim every tide in @tides { @waves.has_greatest_height(tide.high.span, tide.waves) }
 
 pub fn Sea.new(
   readings: Series,
@@ -30,10 +32,33 @@ pub fn Sea.new(
   predictions: Series,
   take waves: Series,
 ) -> Sea {
+  claim gauge.is_corrected(result.levels, readings, zero_changes)
+  claim result.zero_changes == zero_changes and result.waves == old waves
+  claim result.tides.map(tide => tide.high) == tides.high_tides(predictions)
+
   levels = gauge.sea_levels(readings, zero_changes)
   measured = tides.high_tides(predictions).map(high => {
     Tide { high, peak: peaks.peak_of(high, levels), waves: waves.highest(high.span)?.mm }
   })
 
   Sea { levels, zero_changes, waves, tides: measured }
+}
+
+// Two gauges that read the same sea give the same peaks, however their zeros were moved.
+pub proof fn the_zero_never_moves_a_peak(
+  levels: Series,
+  readings: Series,
+  changes: [ZeroChange],
+  other_readings: Series,
+  other_changes: [ZeroChange],
+  predictions: Series,
+  waves: Series,
+) {
+  require gauge.is_corrected(levels, readings, changes)
+  require gauge.is_corrected(levels, other_readings, other_changes)
+
+  claim if Sea.new(readings, changes, predictions, waves) returns one
+      and Sea.new(other_readings, other_changes, predictions, waves) returns other {
+    one.levels == other.levels and one.tides == other.tides
+  }
 }

@@ -24,6 +24,14 @@ pub spec fn Series.has_highest(self, span: Span, found: Point?) -> Bool {
   }
 }
 
+// The same, for just the height of that point.
+pub spec fn Series.has_greatest_height(self, span: Span, found: Int?) -> Bool {
+  mm = found else return every point in @points { not span.has(point.time) }
+  (any point in @points { span.has(point.time) and point.mm == mm }) and every point in @points {
+    if span.has(point.time) { point.mm <= mm }
+  }
+}
+
 // Whether the points reach from `first` to `last`, with no step of over an hour on the way.
 pub spec fn Series.has_no_gap(self, first: Moment, last: Moment) -> Bool {
   not @points.is_empty()
