@@ -22,13 +22,41 @@ pub data HighTide {
   notes_span: Span,  // when a note is taken to be about this tide
 }
 
+// Whether a prediction is the highest within 3 hours, with an hour of predictions on each side.
+spec fn is_high_water(predictions: Series, point: Point) -> Bool {
+  predictions.has_highest(Span { start: point.time - 3h, end: point.time + 3h + 1us }, point)
+    and predictions.has_no_gap(point.time - 1h, point.time + 1h)
+}
+
+// Whether the predictions rise to this point, and no further.
+spec fn turns_at(points: [Point], i: Int) -> Bool {
+  0 < i < points.size - 1 and points[i - 1].mm < points[i].mm and points[i + 1].mm <= points[i].mm
+}
+
+// Whether the predictions are at their lowest between two crests at this time.
+spec fn is_low_water(predictions: Series, earlier: Point, later: Point, time: Moment) -> Bool {
+  earlier.time < time < later.time and any low in predictions.points {
+    low.time == time and every point in predictions.points {
+      if earlier.time < point.time < later.time { low.mm <= point.mm }
+    }
+  }
+}
+
 fn is_crest(predictions: Series, point: Point) -> Bool {
+  claim result == is_high_water(predictions, point)
+
   nearby = Span { start: point.time - crest_reach, end: point.time + crest_reach + 1us }
   predictions.highest(nearby) == point
     and predictions.covers(point.time - series.max_step, point.time + series.max_step)
 }
 
 fn crests(predictions: Series) -> List<Point> {
+  claim every crest in result { is_high_water(predictions, crest) }
+  claim every k in 1..result.size { result[k - 1].time < result[k].time }
+  claim every i, point in predictions.points {
+    if turns_at(predictions.points, i) and is_high_water(predictions, point) { result.has(point) }
+  }
+
   points = predictions.points
   var found = List<Point>()
   for i in 1..points.size - 1 {
@@ -44,13 +72,60 @@ fn are_successive(predictions: Series, earlier: Point, later: Point) -> Bool {
 }
 
 fn low_water_between(predictions: Series, earlier: Point, later: Point) -> Moment {
+  claim is_low_water(predictions, earlier, later, result)
+
   between = predictions.during(Span { start: earlier.time + 1us, end: later.time })
   lowest = between.min_by(point => point.mm) else panic("a crest has a prediction on each side")
   lowest.time
 }
 
-// Returns the high tides in order. No two of their spans overlap, and nor do their notes' spans.
+// Whether the tides' notes' spans are in order, so that no note can belong to two tides.
+pub spec fn share_no_notes(found: [HighTide]) -> Bool {
+  every j, later in found {
+    later.notes_span.start <= later.notes_span.end
+      and every i in 0..j { found[i].notes_span.end <= later.notes_span.start }
+  }
+}
+
 pub fn high_tides(predictions: Series) -> List<HighTide> {
+  // These are all the predicted high waters, in order.
+  claim every tide in result { is_high_water(predictions, tide.crest) }
+  claim every k in 1..result.size { result[k - 1].crest.time < result[k].crest.time }
+  claim every i, point in predictions.points {
+    if turns_at(predictions.points, i) and is_high_water(predictions, point) {
+      any tide in result { tide.crest == point }
+    }
+  }
+
+  // Tides are successive just if they're at most 15 hours apart, or have no gap between them.
+  claim every k, tide in result {
+    tide.follows_previous
+      == (k > 0
+        and (tide.crest.time - result[k - 1].crest.time <= 15h
+          or predictions.has_no_gap(result[k - 1].crest.time, tide.crest.time)))
+  }
+
+  // Successive tides meet at low water, so no reading between their crests is left out.
+  claim every k, tide in result {
+    if k > 0 and tide.follows_previous {
+      result[k - 1].span.end == tide.span.start
+        and is_low_water(predictions, result[k - 1].crest, tide.crest, tide.span.start)
+    } else {
+      tide.span.start == tide.crest.time - 6h
+    }
+  }
+
+  // A tide's notes run from 4 hours before its crest until the next tide's, or else for 8 hours.
+  claim share_no_notes(result)
+  claim every tide in result { tide.notes_span.start == tide.crest.time - 4h }
+  claim every k, tide in result {
+    if k + 1 < result.size and result[k + 1].follows_previous {
+      tide.notes_span.end == result[k + 1].notes_span.start
+    } else {
+      tide.notes_span.end == tide.crest.time + 8h and tide.span.end == tide.crest.time + 6h
+    }
+  }
+
   var found = List<HighTide>()
   for crest in crests(predictions) {
     var tide = HighTide {
