@@ -16,6 +16,14 @@ pub fn Tide.complete_peak(self) -> Peak? {
   if peak.is_complete { peak } else { none }
 }
 
+// Whether the spans for notes are in order, so that no note can belong to two tides.
+pub spec fn share_no_notes(all: [Tide]) -> Bool {
+  every k, tide in all {
+    tide.high.notes_span.start <= tide.high.notes_span.end
+      and every i in 0..k { all[i].high.notes_span.end <= tide.high.notes_span.start }
+  }
+}
+
 // This doesn't keep the raw readings, so nothing that comes later can use them by mistake.
 pub type Sea {
   pub readonly levels: Series,
@@ -23,6 +31,7 @@ pub type Sea {
   pub readonly waves: Series,
   pub readonly tides: List<Tide>,
 }
+  claim share_no_notes(@tides)
   claim every tide in @tides { peaks.is_peak_of(tide.peak, tide.high, @levels) }
   claim every tide in @tides { @waves.has_greatest_height(tide.high.span, tide.waves) }
 

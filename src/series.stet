@@ -8,7 +8,12 @@ pub data Point { time: Moment, mm: Int }
 // A stretch of time, which includes its start but not its end.
 pub data Span { start: Moment, end: Moment }
 
-pub fn Span.has(self, time: Moment) -> Bool { @start <= time < @end }
+pub fn Span.has(self, time: Moment) -> Bool {
+  // Many claims call this, so a slip here would otherwise change what they all mean.
+  claim result == not (time < @start or time >= @end)
+
+  @start <= time < @end
+}
 
 pub data Series { points: List<Point> }
   where every i in 1..points.size { points[i - 1].time < points[i].time }

@@ -79,14 +79,6 @@ fn low_water_between(predictions: Series, earlier: Point, later: Point) -> Momen
   lowest.time
 }
 
-// Whether the tides' notes' spans are in order, so that no note can belong to two tides.
-pub spec fn share_no_notes(found: [HighTide]) -> Bool {
-  every j, later in found {
-    later.notes_span.start <= later.notes_span.end
-      and every i in 0..j { found[i].notes_span.end <= later.notes_span.start }
-  }
-}
-
 pub fn high_tides(predictions: Series) -> List<HighTide> {
   // These are all the predicted high waters, in order.
   claim every tide in result { is_high_water(predictions, tide.crest) }
@@ -116,7 +108,11 @@ pub fn high_tides(predictions: Series) -> List<HighTide> {
   }
 
   // A tide's notes run from 4 hours before its crest until the next tide's, or else for 8 hours.
-  claim share_no_notes(result)
+  claim every k, tide in result {
+    tide.notes_span.start <= tide.notes_span.end
+      and every i in 0..k { result[i].notes_span.end <= tide.notes_span.start }
+  }
+
   claim every tide in result { tide.notes_span.start == tide.crest.time - 4h }
   claim every k, tide in result {
     if k + 1 < result.size and result[k + 1].follows_previous {
