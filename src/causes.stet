@@ -15,7 +15,16 @@ pub table Cause    | label: Str {
   no_wave_record   | "unknown (no wave record)"
 }
 
-pub fn Cause.blames_waves(self) -> Bool { self is :waves | :maybe_waves }
+pub fn Cause.blames_waves(self) -> Bool {
+  claim result == (self == :waves or self == :maybe_waves)
+
+  self is :waves | :maybe_waves
+}
+
+// Whether both heights are known, and the first is at least the second.
+pub spec fn reaches(height: Int?, level: Int?) -> Bool {
+  height is some(mm) and level is some(least) and mm >= least
+}
 
 fn stays_dry_at(levels: Levels, mm: Int) -> Bool { levels.dry_at is some(dry) and mm <= dry }
 
@@ -31,8 +40,28 @@ pub fn explain(peak: Peak?, waves: Int?, levels: Levels, high_waves: Int) -> Cau
   // A raised sea is never blamed unless the sea was higher than predicted.
   claim if result is :raised_sea | :maybe_raised_sea { peak is some(top) and top.rise > 0 }
 
-  // A cause that needs the place to stay dry without it is never sure without a dry note.
-  claim if result is :raised_sea | :waves { levels.dry_at is not none }
+  // The sea is blamed just when it reached the level, and the tide alone if that did too.
+  claim (result is :tide | :raised_sea | :maybe_raised_sea)
+    == reaches(peak?.measured, levels.floods_at)
+  claim (result is :tide)
+    == (reaches(peak?.measured, levels.floods_at) and reaches(peak?.predicted, levels.floods_at))
+
+  // A sea that wasn't fully measured is never said to have been too low.
+  claim (result is :gauge_gap)
+    == (peak?.is_complete != true and not reaches(peak?.measured, levels.floods_at))
+
+  // Nor are missing waves taken for low ones.
+  claim if result is :unexplained { waves is some(height) and height < high_waves }
+  claim if result is :no_wave_record { waves is none }
+
+  // A cause is sure just if the place was seen dry in as high a sea as there'd be without it.
+  claim if result is :raised_sea | :maybe_raised_sea {
+    (result is :raised_sea) == reaches(levels.dry_at, peak?.predicted)
+  }
+
+  claim if result is :waves | :maybe_waves {
+    (result is :waves) == reaches(levels.dry_at, peak?.measured)
+  }
 
   highest = peak else return :gauge_gap
   if levels.floods_at is some(floods_at) and highest.measured >= floods_at {
