@@ -13,6 +13,28 @@ spec fn disagreements(wet: [Int], dry: [Int], floods_at: Int?) -> Int {
   wet.count(mm => mm < level) + dry.count(mm => mm >= level)
 }
 
+// Each level is one that somebody saw, so it never comes from a tide that has no note. `dry_at` is
+// the highest dry tide below the flooding level.
+pub spec fn Levels.were_seen(self, wet: [Int], dry: [Int]) -> Bool {
+  (if @floods_at is some(level) { wet.has(level) })
+    and (if @dry_at is some(level) { dry.has(level) })
+    and (if @floods_at is some(high) and @dry_at is some(low) { low < high })
+    and every mm in dry {
+      (@floods_at is some(level) and mm >= level) or (@dry_at is some(top) and mm <= top)
+    }
+}
+
+// No level overrules fewer tides, and no higher one as few.
+pub spec fn Levels.fit_best(self, wet: [Int], dry: [Int]) -> Bool {
+  @overruled == disagreements(wet, dry, @floods_at)
+    and (every level: Int { @overruled <= disagreements(wet, dry, level) })
+    and if @floods_at is some(chosen) {
+      @overruled < wet.size and every level: Int {
+        if level > chosen { @overruled < disagreements(wet, dry, level) }
+      }
+    }
+}
+
 fn count_below(sorted: [Int], level: Int) -> Int {
   proved require sorted.is_sorted()
   claim result == sorted.count(mm => mm < level)
@@ -23,24 +45,8 @@ fn count_below(sorted: [Int], level: Int) -> Int {
 // `wet` and `dry` hold the sea levels at which the place was seen so. Where they disagree, this
 // overrules as few as it can. A tie goes to the higher level, which infers fewer floods.
 pub fn fit(wet: [Int], dry: [Int]) -> Levels {
-  // Each level is one that somebody saw, so it never comes from a tide that has no note.
-  claim if result.floods_at is some(level) { wet.has(level) }
-  claim if result.dry_at is some(level) { dry.has(level) }
-  claim if result.floods_at is some(high) and result.dry_at is some(low) { low < high }
-
-  // No level overrules fewer tides, and no higher one as few.
-  claim result.overruled == disagreements(wet, dry, result.floods_at)
-  claim every level: Int { result.overruled <= disagreements(wet, dry, level) }
-  claim if result.floods_at is some(chosen) {
-    result.overruled < wet.size and every level: Int {
-      if level > chosen { result.overruled < disagreements(wet, dry, level) }
-    }
-  }
-
-  // `dry_at` is the highest dry tide below the flooding level.
-  claim every mm in dry {
-    (result.floods_at is some(level) and mm >= level) or (result.dry_at is some(top) and mm <= top)
-  }
+  claim result.were_seen(wet, dry)
+  claim result.fit_best(wet, dry)
 
   wet_sorted = wet.sorted()
   dry_sorted = dry.sorted()

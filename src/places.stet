@@ -37,10 +37,25 @@ fn median(durations: [Duration]) -> Duration? {
   (sorted[(sorted.size - 1) / 2] + sorted[sorted.size / 2]) / 2
 }
 
+spec fn has_measured_flood(place: PlaceNotes, tides: [Tide]) -> Bool {
+  any i, tide in tides {
+    not place.times(i, :wet).is_empty() and tide.complete_peak() is not none
+  }
+}
+
 // Waves come over the shore at their own times, so their floods only count if there are no others.
 fn learn_delay(place: PlaceNotes, sea: Sea, high_waves: Int) -> Duration? {
+  claim (result is not none) == has_measured_flood(place, sea.tides)
+  claim if result is some(delay) { delay >= 0s }
+
   var calm = List<Duration>(), rough = List<Duration>()
   for index, sightings in place.by_tide {
+    invariant if calm.is_empty() and rough.is_empty() {
+      every i, tide in sea.tides {
+        _rest.has(i) or place.times(i, :wet).is_empty() or tide.complete_peak() is none
+      }
+    }
+
     last = sightings.wet.last() else continue
     peak = sea.tides[index].complete_peak() else continue
     first = sightings.wet[0]
@@ -53,8 +68,46 @@ fn learn_delay(place: PlaceNotes, sea: Sea, high_waves: Int) -> Duration? {
   max(typical, 0s).round_down(1m)
 }
 
+// The sea level during this tide at one time. It's the peak within 10 minutes of a fully measured
+// one, and is otherwise unknown in a gap.
+spec fn level_at(time: Moment, tide: Tide, sea: Sea) -> Int? {
+  if tide.peak is some(peak) and peak.is_complete and -10m <= time - peak.time <= 10m {
+    return peak.measured
+  }
+
+  if tide.high.span.has(time) and sea.levels.has_no_gap(time, time) {
+    sea.levels.height_at(time)
+  } else {
+    none
+  }
+}
+
+// Whether this is what a place's wet and dry notes show about one tide.
+spec fn Evidence.is_shown_by(
+  self,
+  wet: [Moment],
+  dry: [Moment],
+  delay: Duration,
+  tide: Tide,
+  sea: Sea,
+) -> Bool {
+  span = tide.high.span
+  match self {
+    :wet(waves) => wet.last() is some(last)
+      and sea.waves.has_greatest_height(Span { ..span, end: max(span.end, last + 1us) }, waves)
+    :dry_up_to(mm) => wet.is_empty()
+      and (any time in dry { level_at(time - delay, tide, sea) == mm })
+      and every time in dry {
+        if level_at(time - delay, tide, sea) is some(felt) { felt <= mm }
+      }
+    :unknown => wet.is_empty() and every time in dry { level_at(time - delay, tide, sea) is none }
+  }
+}
+
 // Returns the sea level that the place was feeling at this time, if the gauge shows it.
 fn felt_level(time: Moment, delay: Duration, tide: Tide, sea: Sea) -> Int? {
+  claim result == level_at(time - delay, tide, sea)
+
   earlier = time - delay
 
   // The highest reading beside a gap may be on a slope, where the sea changes quickly.
@@ -66,8 +119,10 @@ fn felt_level(time: Moment, delay: Duration, tide: Tide, sea: Sea) -> Int? {
 }
 
 fn weigh(sightings: Sightings?, delay: Duration, tide: Tide, sea: Sea) -> Evidence {
-  claim (result is :wet(_)) == (sightings is some(noted) and not noted.wet.is_empty())
-  claim if result is :dry_up_to(_) { sightings is some(noted) and not noted.dry.is_empty() }
+  claim match sightings {
+    some(noted) => result.is_shown_by(noted.wet, noted.dry, delay, tide, sea)
+    none => result is :unknown
+  }
 
   seen = sightings else return :unknown
   if seen.wet.last() is some(last) { return :wet(waves_until(last, tide, sea)) }
@@ -76,11 +131,49 @@ fn weigh(sightings: Sightings?, delay: Duration, tide: Tide, sea: Sea) -> Eviden
   if felt.max() is some(mm) { :dry_up_to(mm) } else { :unknown }
 }
 
+// The fully measured peaks of the floods in low waves, and of those with no record of the waves.
+spec fn calm_floods(evidence: [Evidence], tides: [Tide], high_waves: Int) -> [Int] {
+  range_list(0, evidence.size).filter_map(i => {
+    if evidence[i] is :wet(some(mm)) and mm < high_waves {
+      tides.get(i)?.complete_peak()?.measured
+    } else {
+      none
+    }
+  })
+}
+
+spec fn unrecorded_floods(evidence: [Evidence], tides: [Tide]) -> [Int] {
+  range_list(0, evidence.size).filter_map(i => {
+    if evidence[i] is :wet(none) { tides.get(i)?.complete_peak()?.measured } else { none }
+  })
+}
+
+spec fn dry_levels(evidence: [Evidence]) -> [Int] {
+  evidence.filter_map(shown => if shown is :dry_up_to(mm) { mm } else { none })
+}
+
+spec fn are_learned_from(
+  found: Levels,
+  evidence: [Evidence],
+  tides: [Tide],
+  high_waves: Int,
+) -> Bool {
+  calm = calm_floods(evidence, tides, high_waves)
+  wet = if calm.is_empty() { unrecorded_floods(evidence, tides) } else { calm }
+  found.were_seen(wet, dry_levels(evidence)) and found.fit_best(wet, dry_levels(evidence))
+}
+
 // A flood in high waves, or one whose peak the gauge missed, doesn't show what level is enough.
 // Wave records tend to fail in storms, so floods without one only count if none was in a calm.
 fn learn_levels(evidence: [Evidence], tides: [Tide], high_waves: Int) -> Levels {
+  claim are_learned_from(result, evidence, tides, high_waves)
+
   var calm = List<Int>(), unrecorded = List<Int>(), dry = List<Int>()
   for index, shown in evidence {
+    invariant calm == calm_floods(evidence[..index], tides, high_waves)
+    invariant unrecorded == unrecorded_floods(evidence[..index], tides)
+    invariant dry == dry_levels(evidence[..index])
+
     match shown {
       :wet(waves) => {
         peak = tides[index].complete_peak() else continue
@@ -99,7 +192,18 @@ fn learn_levels(evidence: [Evidence], tides: [Tide], high_waves: Int) -> Levels 
 }
 
 pub fn learn(place: PlaceNotes, sea: Sea, high_waves: Int) -> Place {
-  claim result.evidence.size == sea.tides.size
+  claim result.name == place.name and result.evidence.size == sea.tides.size
+  claim every i, shown in result.evidence {
+    shown.is_shown_by(
+      place.times(i, :wet),
+      place.times(i, :dry),
+      result.delay else 0s,
+      sea.tides[i],
+      sea,
+    )
+  }
+
+  claim are_learned_from(result.levels, result.evidence, sea.tides, high_waves)
 
   // A place counts as wet on just the tides with a wet note, and as dry only with a dry note.
   claim every index, shown in result.evidence {
@@ -114,6 +218,17 @@ pub fn learn(place: PlaceNotes, sea: Sea, high_waves: Int) -> Place {
 
   // With no dry note, there's no level at which the place is taken to stay dry.
   claim if result.levels.dry_at is some(mm) { result.evidence.has(:dry_up_to(mm)) }
+
+  // A gap teaches nothing: the level is a fully measured peak that was seen to flood the place.
+  claim if result.levels.floods_at is some(level) {
+    any i, tide in sea.tides {
+      result.evidence[i] is :wet(_) and tide.complete_peak()?.measured == level
+    }
+  }
+
+  // A delay is learned just if there's a flood whose peak was fully measured.
+  claim (result.delay is not none) == has_measured_flood(place, sea.tides)
+  claim if result.delay is some(learned) { learned >= 0s }
 
   delay = learn_delay(place, sea, high_waves)
   evidence = List.filled_by(sea.tides.size, index => {

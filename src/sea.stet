@@ -12,6 +12,8 @@ pub data Tide {
 
 // Returns the peak, unless the gauge may have missed it.
 pub fn Tide.complete_peak(self) -> Peak? {
+  claim result == if @peak?.is_complete == true { @peak } else { none }
+
   peak = try @peak
   if peak.is_complete { peak } else { none }
 }
