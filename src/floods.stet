@@ -1,5 +1,5 @@
 // Decides on which tides a place flooded, whether or not anybody saw it.
-import ./causes { Cause }
+import ./causes { Cause, reaches }
 import ./places { Evidence, Place }
 import ./sea { Tide }
 
@@ -7,6 +7,60 @@ pub data Flood { place: Text, is_seen: Bool, waves: Int?, cause: Cause }
 
 pub fn Flood.status(self) -> Str {
   if @is_seen { "seen" } else { "likely" }
+}
+
+spec fn dry_level(evidence: Evidence) -> Int? {
+  if evidence is :dry_up_to(mm) { mm } else { none }
+}
+
+// Whether the sea and the waves were both known to be at least this high.
+spec fn is_as_high(tide: Tide, sea: Int?, waves: Int?) -> Bool {
+  reaches(tide.peak?.measured, sea) and reaches(tide.waves, waves)
+}
+
+// Whether the place was ever seen dry in a sea and waves at least this high.
+spec fn withstood(place: Place, tides: [Tide], sea: Int?, waves: Int?) -> Bool {
+  any i, tide in tides {
+    is_as_high(tide, sea, waves)
+      and place.evidence.get(i) is some(shown)
+      and reaches(dry_level(shown), sea)
+  }
+}
+
+// The sea and the waves of this tide, if the place was seen wet and the waves are blamed.
+spec fn wave_flood_on(place: Place, tides: [Tide], index: Int, high_waves: Int) -> WaveFlood? {
+  some(:wet(some(waves))) = place.evidence.get(index) else return none
+  peak = try tides.get(index)?.peak
+  cause = causes.explain(peak, waves, place.levels, high_waves)
+  if cause.blames_waves() { WaveFlood { sea: peak.measured, waves } } else { none }
+}
+
+// Whether the place was seen wet on this tide, or was likely to have been.
+pub spec fn has_flood(place: Place, tides: [Tide], index: Int, high_waves: Int) -> Bool {
+  tide = tides.get(index) else return false
+  shown = place.evidence.get(index) else return false
+  level = place.levels.floods_at
+  shown is :wet(_)
+    or (reaches(tide.peak?.measured, level) and not reaches(dry_level(shown), level))
+    or any seen in 0..tides.size {
+      wave_flood_on(place, tides, seen, high_waves) is some(flood)
+        and is_as_high(tide, flood.sea, flood.waves)
+        and not withstood(place, tides, flood.sea, flood.waves)
+    }
+}
+
+// Whether this flood has the place's name, and the waves and the cause that go with this tide.
+pub spec fn Flood.describes(
+  self,
+  place: Place,
+  shown: Evidence,
+  tide: Tide,
+  high_waves: Int,
+) -> Bool {
+  @place == place.name
+    and @is_seen == (shown is :wet(_))
+    and @waves == (if shown is :wet(waves) { waves } else { tide.waves })
+    and @cause == causes.explain(tide.peak, @waves, place.levels, high_waves)
 }
 
 // A sea level and a wave height that were seen to flood a place together.
@@ -23,8 +77,29 @@ fn WaveFlood.is_matched_by(self, tide: Tide) -> Bool {
 
 // Leaves out any whose sea and waves were matched on a tide when the place was seen dry.
 fn wave_floods(place: Place, tides: [Tide], high_waves: Int) -> List<WaveFlood> {
+  proved require place.evidence.size == tides.size
+  claim every flood in result {
+    any seen in 0..tides.size { wave_flood_on(place, tides, seen, high_waves) == flood }
+  }
+
+  claim every flood in result { not withstood(place, tides, flood.sea, flood.waves) }
+  claim every seen in 0..tides.size {
+    if wave_flood_on(place, tides, seen, high_waves) is some(flood) {
+      result.has(flood) or withstood(place, tides, flood.sea, flood.waves)
+    }
+  }
+
   var found = List<WaveFlood>(), dry_tides = List<Int>()
   for index, tide in tides {
+    invariant every i in 0..index {
+      if wave_flood_on(place, tides, i, high_waves) is some(flood) { found.has(flood) }
+    }
+
+    invariant every i in dry_tides { 0 <= i < index }
+    invariant every i in 0..index {
+      if place.evidence[i] is :dry_up_to(_) { dry_tides.has(i) }
+    }
+
     if place.evidence[index] is :dry_up_to(_) { dry_tides.push(index) }
 
     :wet(some(waves)) = place.evidence[index] else continue
@@ -54,6 +129,15 @@ fn is_likely(evidence: Evidence, tide: Tide, floods_at: Int?, precedents: [WaveF
 pub fn floods_of(place: Place, tides: [Tide], high_waves: Int) -> List<Flood?> {
   require place.evidence.size == tides.size
   claim result.size == tides.size
+  claim every i, flood in result {
+    (flood is not none) == has_flood(place, tides, i, high_waves)
+  }
+
+  claim every i, flood in result {
+    if flood is some(found) {
+      found.describes(place, place.evidence[i], tides[i], high_waves)
+    }
+  }
 
   // Each flood that somebody saw is reported as seen, and no other is.
   claim every i, flood in result {
