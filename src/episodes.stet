@@ -10,25 +10,38 @@ spec fn continues(steps: [Step], i: Int) -> Bool {
   0 < i < steps.size and steps[i].has_flood and steps[i].follows_previous and steps[i - 1].has_flood
 }
 
-pub fn group(steps: [Step]) -> List<Episode> {
-  // Episodes are in order, and don't overlap.
-  claim every episode in result { episode.first <= episode.last < steps.size }
-  claim every k in 1..result.size { result[k - 1].last < result[k].first }
+pub spec fn Episode.has(self, index: Int) -> Bool { @first <= index <= @last }
 
-  // Every flood is in an episode.
-  claim every i, step in steps {
+// Whether the episodes are in order, and don't overlap.
+pub spec fn are_in_order(episodes: [Episode], steps: [Step]) -> Bool {
+  every k, episode in episodes {
+    episode.first <= episode.last < steps.size
+      and every j in 0..k { episodes[j].last < episode.first }
+  }
+}
+
+pub spec fn hold_every_flood(episodes: [Episode], steps: [Step]) -> Bool {
+  every i, step in steps {
     if step.has_flood {
-      any episode in result { episode.first <= i <= episode.last }
+      any episode in episodes { episode.has(i) }
     }
   }
+}
 
-  // An episode holds only floods on successive tides, and can't be made longer at either end.
-  claim every episode in result {
-    steps[episode.first].has_flood
+// Whether each holds only floods on successive tides, and can't be made longer at either end.
+pub spec fn are_whole_runs(episodes: [Episode], steps: [Step]) -> Bool {
+  every episode in episodes {
+    steps.get(episode.first)?.has_flood == true
       and (every i in episode.first + 1..=episode.last { continues(steps, i) })
       and not continues(steps, episode.first)
       and not continues(steps, episode.last + 1)
   }
+}
+
+pub fn group(steps: [Step]) -> List<Episode> {
+  claim are_in_order(result, steps)
+  claim hold_every_flood(result, steps)
+  claim are_whole_runs(result, steps)
 
   var episodes = List<Episode>(), first = 0
   while first < steps.size {

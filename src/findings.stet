@@ -6,13 +6,23 @@ import ./notes { Note }
 import ./places { Place }
 import ./sea { Sea, Tide }
 
-pub data Findings {
-  tides: List<Tide>,
-  floods: List<List<Flood>>,  // for each tide, in the order of the places
-  episodes: List<Episode>,
-  places: List<Place>,
-  unmatched_notes: List<Note>,
-  zero_changes: List<ZeroChange>,
+pub type Findings {
+  pub readonly tides: List<Tide>,
+  pub readonly floods: List<List<Flood>>,  // for each tide, in the order of the places
+  pub readonly episodes: List<Episode>,
+  pub readonly places: List<Place>,
+  pub readonly unmatched_notes: List<Note>,
+  pub readonly zero_changes: List<ZeroChange>,
+}
+  claim @floods.size == @tides.size
+  claim episodes.are_in_order(@episodes, steps_of(@tides, @floods))
+  claim episodes.hold_every_flood(@episodes, steps_of(@tides, @floods))
+  claim episodes.are_whole_runs(@episodes, steps_of(@tides, @floods))
+
+spec fn steps_of(tides: [Tide], by_tide: [List<Flood>]) -> [Step] {
+  range_list(0, min(tides.size, by_tide.size)).map(i => {
+    Step { has_flood: by_tide[i].size > 0, follows_previous: tides[i].high.follows_previous }
+  })
 }
 
 // `high_waves` is the height, in millimeters, from which waves may flood a place.
@@ -47,16 +57,68 @@ pub fn Findings.new(sea: Sea, written: [Note], high_waves: Int) -> Findings {
 // One flood at one place, as it's reported.
 pub data Entry { episode_number: Int, tide: Tide, flood: Flood }
 
+// The number, from 1, of the episode that holds a flooded tide.
+spec fn Findings.episode_number(self, index: Int) -> Int {
+  (@episodes.find_where(episode => episode.has(index)) else -1) + 1
+}
+
+// The floods of all the tides before `end`, each with its tide and its episode.
+spec fn Findings.entries_before(self, end: Int) -> [Entry] {
+  if end <= 0 or end > @tides.size { return [] }
+
+  @entries_before(end - 1) + @floods[end - 1].map(flood => {
+    Entry { episode_number: @episode_number(end - 1), tide: @tides[end - 1], flood }
+  })
+}
+
 // Lists every flood, in order of time and then of place.
 pub fn Findings.entries(self) -> List<Entry> {
+  claim result == @entries_before(@tides.size)
+
   var entries = List<Entry>()
+  spec var done = 0
   for position, episode in @episodes {
-    for index in episode.first..=episode.last {
-      for flood in @floods[index] {
-        entries.push(Entry { episode_number: position + 1, tide: @tides[index], flood })
-      }
+    invariant done == if position == 0 { 0 } else { @episodes[position - 1].last + 1 }
+    invariant entries == @entries_before(done)
+
+    proof skip_quiet_tides(self, done, episode.first)
+    for index in episode.first..episode.last + 1 {
+      invariant entries == @entries_before(index)
+
+      prove @episode_number(index) == position + 1
+      entries += @floods[index].map(flood => Entry {
+        episode_number: position + 1,
+        tide: @tides[index],
+        flood,
+      })
     }
+
+    spec done = episode.last + 1
   }
 
+  proof skip_quiet_tides(self, done, @tides.size)
   entries
+}
+
+proof fn skip_quiet_tides(found: Findings, start: Int, end: Int) {
+  require 0 <= start <= end <= found.tides.size
+  require every episode in found.episodes { episode.last < start or end <= episode.first }
+  claim found.entries_before(end) == found.entries_before(start)
+
+  if start < end {
+    skip_quiet_tides(found, start, end - 1)
+    prove not steps_of(found.tides, found.floods)[end - 1].has_flood
+  }
+}
+
+// Two floods are in the same episode just if flooding went on from one to the other, on successive
+// tides.
+pub proof fn episodes_follow_successive_floods(found: Findings, earlier: Int, later: Int) {
+  require 0 <= earlier <= later < found.tides.size
+  require not found.floods[earlier].is_empty() and not found.floods[later].is_empty()
+  claim 1 <= found.episode_number(earlier) <= found.episode_number(later) <= found.episodes.size
+  claim (found.episode_number(earlier) == found.episode_number(later))
+    == every i in earlier + 1..=later {
+      not found.floods[i].is_empty() and found.tides[i].high.follows_previous
+    }
 }
