@@ -25,18 +25,70 @@ spec fn steps_of(tides: [Tide], by_tide: [List<Flood>]) -> [Step] {
   })
 }
 
-// `high_waves` is the height, in millimeters, from which waves may flood a place.
-pub fn Findings.new(sea: Sea, written: [Note], high_waves: Int) -> Findings {
-  sorted = notes.sort_notes(written, sea.tides)
-  learned = sorted.places.map(place => places.learn(place, sea, high_waves))
+// Whether these are the floods of one tide: one for each place that flooded, in the places' order.
+spec fn are_floods_on(
+  found: [Flood],
+  index: Int,
+  learned: [Place],
+  tides: [Tide],
+  high_waves: Int,
+) -> Bool {
+  flooded = learned.filter(place => floods.has_flood(place, tides, index, high_waves))
+  found.size == flooded.size and every k, place in flooded {
+    place.evidence.get(index) is some(shown)
+      and tides.get(index) is some(tide)
+      and found[k].describes(place, shown, tide, high_waves)
+  }
+}
 
-  var by_tide = List.filled(sea.tides.size, List<Flood>())
-  for place in learned {
-    for index, flood in floods.floods_of(place, sea.tides, high_waves) {
+fn floods_by_tide(learned: [Place], tides: [Tide], high_waves: Int) -> List<List<Flood>> {
+  proved require every place in learned { place.evidence.size == tides.size }
+  claim result.size == tides.size
+  claim every i, found in result { are_floods_on(found, i, learned, tides, high_waves) }
+
+  var by_tide = List.filled(tides.size, List<Flood>())
+  for at, place in learned {
+    invariant by_tide.size == tides.size
+    invariant every i, found in by_tide {
+      are_floods_on(found, i, learned[..at], tides, high_waves)
+    }
+
+    for index, flood in floods.floods_of(place, tides, high_waves) {
+      invariant by_tide.size == tides.size
+      invariant every i in 0..index {
+        are_floods_on(by_tide[i], i, learned[..at + 1], tides, high_waves)
+      }
+
+      invariant every i in index..tides.size {
+        are_floods_on(by_tide[i], i, learned[..at], tides, high_waves)
+      }
+
       if flood is some(found) { by_tide[index].push(found) }
     }
   }
 
+  by_tide
+}
+
+// `high_waves` is the height, in millimeters, from which waves may flood a place.
+pub fn Findings.new(sea: Sea, written: [Note], high_waves: Int) -> Findings {
+  claim result.tides == sea.tides and result.zero_changes == sea.zero_changes
+  claim if notes.sort_notes(written, sea.tides) returns sorted {
+    result.unmatched_notes == sorted.unmatched
+      and result.places.size == sorted.places.size
+      and every k, place in sorted.places {
+        result.places[k] == places.learn(place, sea, high_waves)
+      }
+  }
+
+  claim every i, found in result.floods {
+    are_floods_on(found, i, result.places, sea.tides, high_waves)
+  }
+
+  sorted = notes.sort_notes(written, sea.tides)
+  learned = sorted.places.map(place => places.learn(place, sea, high_waves))
+
+  by_tide = floods_by_tide(learned, sea.tides, high_waves)
   steps = List.filled_by(sea.tides.size, i => {
     Step {
       has_flood: not by_tide[i].is_empty(),
