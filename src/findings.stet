@@ -1,8 +1,11 @@
 // Joins the sea's record and the notes.
+part rules
+
+import ./causes { reaches }
 import ./episodes { Episode, Step }
 import ./floods { Flood }
 import ./gauge { ZeroChange }
-import ./notes { Note }
+import ./notes { Note, PlaceNotes, State, are_one_place }
 import ./places { Place }
 import ./sea { Sea, Tide }
 
@@ -85,8 +88,19 @@ pub fn Findings.new(sea: Sea, written: [Note], high_waves: Int) -> Findings {
     are_floods_on(found, i, result.places, sea.tides, high_waves)
   }
 
+  claim result.needs_a_note_for_dry(written)
+  claim result.keeps_every_wet_note(written)
+  claim result.marks_just_noted_floods_as_seen(written)
+  claim result.has_no_flood_twice()
+  claim result.only_blames_high_waves(sea, written, high_waves)
+  claim result.only_clears_a_measured_sea(sea)
+
   sorted = notes.sort_notes(written, sea.tides)
   learned = sorted.places.map(place => places.learn(place, sea, high_waves))
+
+  prove every k, place in learned { follows_notes(place, sea, written) } by {
+    learning_follows_notes(sorted.places[k], place, sea, written)
+  }
 
   by_tide = floods_by_tide(learned, sea.tides, high_waves)
   steps = List.filled_by(sea.tides.size, i => {
@@ -96,7 +110,7 @@ pub fn Findings.new(sea: Sea, written: [Note], high_waves: Int) -> Findings {
     }
   })
 
-  Findings {
+  found = Findings {
     tides: sea.tides,
     floods: by_tide,
     episodes: episodes.group(steps),
@@ -104,6 +118,9 @@ pub fn Findings.new(sea: Sea, written: [Note], high_waves: Int) -> Findings {
     unmatched_notes: sorted.unmatched,
     zero_changes: sea.zero_changes,
   }
+
+  proof rules_hold(found, sea, written, high_waves)
+  found
 }
 
 // One flood at one place, as it's reported.

@@ -83,7 +83,7 @@ spec fn level_at(time: Moment, tide: Tide, sea: Sea) -> Int? {
 }
 
 // Whether this is what a place's wet and dry notes show about one tide.
-spec fn Evidence.is_shown_by(
+pub spec fn Evidence.is_shown_by(
   self,
   wet: [Moment],
   dry: [Moment],

@@ -1,0 +1,176 @@
+// The harms that NOTES.md rules out, in terms of the notes and the records. `Findings.new` claims
+// each of these.
+part of findings
+
+spec fn was_noted(state: State, name: Str, tide: Tide, written: [Note]) -> Bool {
+  any note in written { note.state == state and note.is_about(name, tide) }
+}
+
+// Whether waves this high were recorded during the tide, or after it and by one of its wet notes.
+spec fn had_waves(mm: Int, name: Str, tide: Tide, sea: Sea, written: [Note]) -> Bool {
+  span = tide.high.span
+  any wave in sea.waves.points {
+    wave.mm == mm
+      and span.start <= wave.time
+      and (wave.time < span.end or any note in written {
+        note.state is :wet and note.is_about(name, tide) and wave.time <= note.time
+      })
+  }
+}
+
+// Rule 2. A place only counts as dry on a tide if somebody noted it dry then. Otherwise, a sea that
+// reached its flooding level is always a flood.
+spec fn Findings.needs_a_note_for_dry(self, written: [Note]) -> Bool {
+  every place in @places {
+    every i, tide in @tides {
+      if not was_noted(:dry, place.name, tide, written) {
+        place.evidence.get(i) is some(:wet(_) | :unknown)
+          and if reaches(tide.peak?.measured, place.levels.floods_at) {
+            any flood in @floods[i] { flood.place == place.name }
+          }
+      }
+    }
+  }
+}
+
+// Rule 4. Each wet note is in a seen flood, or is set apart if no tide was predicted then.
+spec fn Findings.keeps_every_wet_note(self, written: [Note]) -> Bool {
+  every note in written {
+    (notes.has_a_tide(note, @tides) or @unmatched_notes.has(note)) and every i, tide in @tides {
+      if note.state is :wet and tide.high.notes_span.has(note.time) {
+        any flood in @floods[i] { flood.is_seen and are_one_place(note.place, flood.place) }
+      }
+    }
+  }
+}
+
+// Rule 4.
+spec fn Findings.marks_just_noted_floods_as_seen(self, written: [Note]) -> Bool {
+  every i, tide in @tides {
+    every flood in @floods[i] { flood.is_seen == was_noted(:wet, flood.place, tide, written) }
+  }
+}
+
+// Rule 5.
+spec fn Findings.has_no_flood_twice(self) -> Bool {
+  every of_tide in @floods {
+    every k, flood in of_tide {
+      every j in 0..k { not are_one_place(of_tide[j].place, flood.place) }
+    }
+  }
+}
+
+// Rule 6.
+spec fn Findings.only_blames_high_waves(self, sea: Sea, written: [Note], high_waves: Int) -> Bool {
+  every i, tide in @tides {
+    every flood in @floods[i] {
+      if flood.cause is :waves | :maybe_waves {
+        flood.waves is some(mm)
+          and mm >= high_waves
+          and had_waves(mm, flood.place, tide, sea, written)
+      }
+    }
+  }
+}
+
+// Rules 6 and 7. These causes say that the sea wasn't enough, so the gauge has to have been working
+// around high water, and to have read below the place's flooding level for the whole tide.
+spec fn Findings.only_clears_a_measured_sea(self, sea: Sea) -> Bool {
+  every i, tide in @tides {
+    every flood in @floods[i] {
+      if flood.cause is :waves | :maybe_waves | :unexplained | :no_wave_record {
+        sea.levels.has_no_gap(tide.high.crest.time - 1h, tide.high.crest.time + 1h)
+          and any place in @places {
+            place.name == flood.place and every reading in sea.levels.points {
+              if tide.high.span.has(reading.time) {
+                not reaches(reading.mm, place.levels.floods_at)
+              }
+            }
+          }
+      }
+    }
+  }
+}
+
+// The rest of this file is only for the proof.
+
+spec fn follows_notes(place: Place, sea: Sea, written: [Note]) -> Bool {
+  place.evidence.size == sea.tides.size and every i, tide in sea.tides {
+    (place.evidence[i] is :wet(_)) == was_noted(:wet, place.name, tide, written)
+      and (if place.evidence[i] is :dry_up_to(_) { was_noted(:dry, place.name, tide, written) })
+      and if place.evidence[i] is :wet(some(mm)) { had_waves(mm, place.name, tide, sea, written) }
+  }
+}
+
+proof fn learning_follows_notes(filed: PlaceNotes, place: Place, sea: Sea, written: [Note]) {
+  require filed.has_all(written, sea.tides) and filed.has_only(written, sea.tides)
+  require place.name == filed.name and place.evidence.size == sea.tides.size
+  require every i, shown in place.evidence {
+    shown.is_shown_by(
+      filed.times(i, :wet),
+      filed.times(i, :dry),
+      place.delay else 0s,
+      sea.tides[i],
+      sea,
+    )
+  }
+
+  claim follows_notes(place, sea, written)
+
+  prove every i, tide in sea.tides {
+    (filed.times(i, :wet).size > 0) == was_noted(:wet, place.name, tide, written)
+  } by {
+    prove if filed.times(i, :wet).last() is some(last) {
+      was_noted(:wet, place.name, tide, written)
+    }
+  }
+
+  prove every i, tide in sea.tides {
+    if place.evidence[i] is :dry_up_to(_) { was_noted(:dry, place.name, tide, written) }
+  }
+
+  prove every i, tide in sea.tides {
+    if place.evidence[i] is :wet(some(mm)) { had_waves(mm, place.name, tide, sea, written) }
+  }
+}
+
+proof fn rules_hold(found: Findings, sea: Sea, written: [Note], high_waves: Int) {
+  require found.tides == sea.tides
+  require every k, place in found.places {
+    every j in 0..k { not are_one_place(found.places[j].name, place.name) }
+  }
+
+  require every place in found.places { follows_notes(place, sea, written) }
+  require every i, of_tide in found.floods {
+    are_floods_on(of_tide, i, found.places, sea.tides, high_waves)
+  }
+
+  require every note in written {
+    any place in found.places { are_one_place(note.place, place.name) }
+  }
+
+  require every note in written {
+    notes.has_a_tide(note, sea.tides) or found.unmatched_notes.has(note)
+  }
+
+  claim found.needs_a_note_for_dry(written)
+  claim found.keeps_every_wet_note(written)
+  claim found.marks_just_noted_floods_as_seen(written)
+  claim found.has_no_flood_twice()
+  claim found.only_blames_high_waves(sea, written, high_waves)
+  claim found.only_clears_a_measured_sea(sea)
+
+  prove every i, tide in sea.tides {
+    every flood in found.floods[i] {
+      any place in found.places { flood.describes(place, place.evidence[i], tide, high_waves) }
+    }
+  }
+
+  prove every i, tide in sea.tides {
+    every place in found.places {
+      if floods.has_flood(place, sea.tides, i, high_waves) {
+        any flood in found.floods[i] { flood.describes(place, place.evidence[i], tide, high_waves) }
+      }
+    }
+  }
+}
