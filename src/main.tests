@@ -1,10 +1,12 @@
 // These tests run the real main on a simulated machine.
 import server/scenarios { CommandResult, run_command, start_command, write_file }
 import ./fixtures { tides_of, without_hours }
+import ./model
+import ./samples { Records }
 import ./series { Point, Series }
 
-fn levels_csv(levels: Series) -> Text {
-  "time,level_mm\n" + levels.points.map(point => "{point.time},{point.mm}\n").join("")
+fn levels_csv(points: [Point]) -> Text {
+  "time,level_mm\n" + points.map(point => "{point.time},{point.mm}\n").join("")
 }
 
 // The gauge's zero is raised by 100 mm at hour 12. It misses the third crest and the whole fourth.
@@ -13,7 +15,7 @@ fn gauge_csv() -> Text {
     Point { ..point, mm: if point.time < fixtures.hour(12) { point.mm } else { point.mm - 100 } }
   })
 
-  levels_csv(without_hours(Series { points }, 30, 36))
+  levels_csv(without_hours(Series { points }, 30, 36).points)
 }
 
 const notes_csv = """
@@ -29,7 +31,7 @@ const notes_csv = """
 fn with_tool(scene: fn()) {
   scenarios.run(main, autostart: false, files: [("in/zero.csv", "")], () => {
     write_file("in/gauge.csv", gauge_csv())
-    write_file("in/predictions.csv", levels_csv(tides_of([1250, 1200, 1200, 1200])))
+    write_file("in/predictions.csv", levels_csv(tides_of([1250, 1200, 1200, 1200]).points))
     write_file("in/zero.csv", "time,raised_mm\n1970-01-01 12:00Z,100\n")
     write_file("in/waves.csv", "time,height_m\n1970-01-01 03:00Z,1.5\n1970-01-01 09:00Z,2.25\n")
     write_file("in/notes.csv", notes_csv)
@@ -176,5 +178,139 @@ test "a reader that goes away ends the tool with 141" with scenarios {
     process = start_command("in")
     process.close_output()
     expect process.wait_for_exit(1m) == 141
+  })
+}
+
+// Writes a sample's files. The notes are in local time, 12 hours ahead, and the readings backward.
+fn write_records(records: Records) {
+  write_file("in/gauge.csv", levels_csv(records.readings().reversed()))
+  write_file("in/predictions.csv", levels_csv(records.predictions))
+  changes = records.changes.map(change => "{change.time},{change.raised_mm}\n")
+  write_file("in/zero.csv", "time,raised_mm\n" + changes.join(""))
+  waves = records.waves.map(point => "{point.time},{in_meters(point.mm)}\n")
+  write_file("in/waves.csv", "time,height_m\n" + waves.join(""))
+  written = records.notes.map(note => "{local(note.time)},{note.place},{note.state.name}\n")
+  write_file("in/notes.csv", "time,place,state\n" + written.join(""))
+}
+
+fn local(time: Moment) -> Text { "{time + 12h}"[.."1970-01-01T00:00".size].replace("T", " ") }
+fn in_meters(mm: Int) -> Text { "{F64(mm) / 1000.0}" }
+fn or_dash(mm: Int?) -> Text { mm.map(known => "{known}") else "-" }
+
+fn tide_cells(tide: model.Tide, waves: Int?) -> Text {
+  crest = tide.crest
+  height = waves.map(in_meters) else ""
+  peak = tide.peak else return "{local(crest.time)}+12:00,,missing,,{crest.mm},,{height}"
+  gauge = if tide.is_complete { "complete" } else { "partial" }
+  "{local(crest.time)}+12:00,{local(peak.time)}+12:00,{gauge},"
+    + "{peak.mm},{crest.mm},{peak.mm - crest.mm},{height}"
+}
+
+fn status(flood: model.Flood) -> Text {
+  if flood.is_seen { "seen" } else { "likely" }
+}
+
+// Returns the rows of the report's table, with one space between words.
+fn flood_rows(floods: [model.Flood]) -> List<Text> {
+  if floods.is_empty() { return ["None."] }
+
+  var rows: List<Text> = ["Peak Measured Predicted Rise Waves Place Flood Cause"]
+  for i, flood in floods {
+    crest = flood.tide.crest
+    mark = if flood.tide.is_complete { "" } else { ">=" }
+    split = if i > 0 and floods[i - 1].tide == flood.tide {
+      ""
+    } else if flood.tide.peak is some(peak) {
+      sign = if peak.mm > crest.mm { "+" } else { "" }
+      "{local(peak.time)} {mark}{peak.mm} {crest.mm} {mark}{sign}{peak.mm - crest.mm} "
+    } else {
+      "{local(crest.time)} - {crest.mm} - "
+    }
+
+    waves = flood.waves.map(mm => if mm % 1000 == 0 { "{mm / 1000}.0" } else { in_meters(mm) })
+    rows.push("{split}{waves else "-"} {flood.place} {status(flood)} {flood.cause}")
+  }
+
+  rows
+}
+
+fn episode_lines(floods: [model.Flood], tides: [model.Tide]) -> List<Text> {
+  first = tides.find(floods[0].tide) else panic("a flood is on a tide")
+  last = tides.find(floods[floods.size - 1].tide) else panic("a flood is on a tide")
+  length = (last - first + 1).with_noun("high tide", "high tides")
+  unseen = if floods.all(flood => not flood.is_seen) { ", which nobody noted" } else { "" }
+  var lines: List<Text> = ["Episode {floods[0].episode}: {length}{unseen}"]
+  lines += flood_rows(floods)
+  if not tides[first].follows_previous or not tides[first - 1].is_complete {
+    lines.push("It may have begun earlier: the tide before it wasn't fully measured.")
+  }
+
+  if not (tides.get(last + 1) is some(next) and next.follows_previous and next.is_complete) {
+    lines.push("It may have gone on: the tide after it wasn't fully measured.")
+  }
+
+  lines
+}
+
+fn expect_report(report: Str, expected: model.Results) {
+  lines = report.lines().map(line => line.words().list().join(" "))
+  sections = lines.split_where(line => line.is_empty())
+  floods = expected.floods
+  seen = floods.count(flood => flood.is_seen)
+  expect lines[1].ends_with(
+    "with {seen.with_noun("flood", "floods")} seen and {floods.size - seen} more likely."
+  )
+
+  for i, place in expected.places {
+    delay = place.delay.map(known => "{known / 1h}h{(known % 1h / 1m).zero_pad(2)}") else "-"
+    row = sections[1][i + 2]
+    expect row.starts_with(
+      "{place.name} {or_dash(place.floods_at)} {or_dash(place.dry_at)} {delay} "
+    )
+    expect row.ends_with(" {place.overruled}")
+  }
+
+  var tables =
+    floods.chunks_by(flood => flood.episode).map(run => episode_lines(run, expected.tides))
+  tables.push(["Likely floods that nobody noted"] + flood_rows(floods.filter(f => not f.is_seen)))
+  by_waves = floods.filter(flood => flood.cause.starts_with("waves"))
+  tables.push(["Floods better explained by waves"] + flood_rows(by_waves))
+  for i, table_lines in tables { expect sections[i + 2] == table_lines }
+}
+
+fn csv_rows(output: Str) -> List<Text> { output.lines()[1..].map(line => line.replace("\"", "")) }
+
+fn lost_floods(output: Str) -> List<Text> {
+  output.lines()
+    .filter(line => line.contains("seen wet"))
+    .map(line => { "{line.trim_prefix("water-rise:").trim()}" })
+}
+
+// The proofs stop at the findings, so this follows the records from the files to each output.
+test "the report and both tables say what the full model does" with scenarios {
+  records = samples.records(each(0..60))
+  expected = model.results(records)
+  lost = expected.unmatched.filter(note => note.state is :wet).map(note => {
+    "{note.place} was seen wet at {local(note.time)}, but the predictions don't cover that tide."
+  })
+
+  with_tool(() => {
+    write_records(records)
+    command = "in --utc-offset +12:00 --high-waves {in_meters(samples.high_waves)}"
+    report = run_command(command).stdout
+    expect_report(report, expected)
+    expect lost_floods(report) == lost
+
+    tides = run_command("{command} --csv tides")
+    expect csv_rows(tides.stdout) == expected.tides.map(tide => tide_cells(tide, tide.waves))
+    expect lost_floods(tides.stderr) == lost
+
+    floods = run_command("{command} --csv floods")
+    expect csv_rows(floods.stdout) == expected.floods.map(flood => {
+      "{flood.episode},{flood.place},{status(flood)},{flood.cause},"
+        + tide_cells(flood.tide, flood.waves)
+    })
+
+    expect lost_floods(floods.stderr) == lost
   })
 }
