@@ -51,21 +51,11 @@ fn floods_by_tide(learned: [Place], tides: [Tide], high_waves: Int) -> List<List
 
   var by_tide = List.filled(tides.size, List<Flood>())
   for at, place in learned {
-    invariant by_tide.size == tides.size
     invariant every i, found in by_tide {
       are_floods_on(found, i, learned[..at], tides, high_waves)
     }
 
     for index, flood in floods.floods_of(place, tides, high_waves) {
-      invariant by_tide.size == tides.size
-      invariant every i in 0..index {
-        are_floods_on(by_tide[i], i, learned[..at + 1], tides, high_waves)
-      }
-
-      invariant every i in index..tides.size {
-        are_floods_on(by_tide[i], i, learned[..at], tides, high_waves)
-      }
-
       if flood is some(found) { by_tide[index].push(found) }
     }
   }
@@ -147,14 +137,12 @@ pub fn Findings.entries(self) -> List<Entry> {
   var entries = List<Entry>()
   spec var done = 0
   for position, episode in @episodes {
-    invariant done == if position == 0 { 0 } else { @episodes[position - 1].last + 1 }
     invariant entries == @entries_before(done)
 
     proof skip_quiet_tides(self, done, episode.first)
     for index in episode.first..episode.last + 1 {
       invariant entries == @entries_before(index)
 
-      prove @episode_number(index) == position + 1
       entries += @floods[index].map(flood => Entry {
         episode_number: position + 1,
         tide: @tides[index],

@@ -95,7 +95,6 @@ fn wave_floods(place: Place, tides: [Tide], high_waves: Int) -> List<WaveFlood> 
       if wave_flood_on(place, tides, i, high_waves) is some(flood) { found.has(flood) }
     }
 
-    invariant every i in dry_tides { 0 <= i < index }
     invariant every i in 0..index {
       if place.evidence[i] is :dry_up_to(_) { dry_tides.has(i) }
     }

@@ -82,9 +82,6 @@ pub proof fn notes_that_agree_teach_a_level(wet: [Int], dry: [Int], lowest: Int)
   }
 
   prove disagreements(wet, dry, lowest) == 0
-  prove every level: Int {
-    if level > lowest { wet.count(mm => mm < level) > 0 }
-  }
 }
 
 spec fn is_no_better(wet: [Int], dry: [Int], level: Int) -> Bool {
@@ -99,8 +96,5 @@ proof fn raise_to_a_flood(wet: [Int], dry: [Int], level: Int) {
 
   if wet.filter(mm => mm >= level).min() is some(next) {
     prove wet.count(mm => mm < next) == wet.count(mm => mm < level)
-    prove dry.count(mm => mm >= next) <= dry.count(mm => mm >= level)
-  } else {
-    prove wet.count(mm => mm < level) == wet.size
   }
 }

@@ -110,9 +110,7 @@ fn by_name(places: Map<Text, PlaceNotes>) -> List<PlaceNotes> {
     any _, place in places { identical(found, place) }
   }
 
-  unsorted = places.values()
-  prove are_distinct(unsorted)
-  unsorted.sorted_by(place => unicode.name_key(place.name))
+  places.values().sorted_by(place => unicode.name_key(place.name))
 }
 
 pub fn sort_notes(notes: [Note], tides: [Tide]) -> SortedNotes {

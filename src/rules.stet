@@ -116,22 +116,6 @@ proof fn learning_follows_notes(filed: PlaceNotes, place: Place, sea: Sea, writt
   }
 
   claim follows_notes(place, sea, written)
-
-  prove every i, tide in sea.tides {
-    (filed.times(i, :wet).size > 0) == was_noted(:wet, place.name, tide, written)
-  } by {
-    prove if filed.times(i, :wet).last() is some(last) {
-      was_noted(:wet, place.name, tide, written)
-    }
-  }
-
-  prove every i, tide in sea.tides {
-    if place.evidence[i] is :dry_up_to(_) { was_noted(:dry, place.name, tide, written) }
-  }
-
-  prove every i, tide in sea.tides {
-    if place.evidence[i] is :wet(some(mm)) { had_waves(mm, place.name, tide, sea, written) }
-  }
 }
 
 proof fn rules_hold(found: Findings, sea: Sea, written: [Note], high_waves: Int) {
