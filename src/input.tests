@@ -57,3 +57,29 @@ test "a note names a place, and says wet or dry" {
     times.utc,
   ) fails InputError { line: 2, .. }
 }
+
+test "a level or a change may reach 30000 mm either way, and no further" {
+  (mm, is_allowed) = each((-30_001, false), (-30_000, true), (30_000, true), (30_001, false))
+  text = "time,level_mm,raised_mm\n1970-01-01 00:00Z,{mm},{mm}\n"
+  if is_allowed {
+    expect read_levels(text, none) == series_of([(0, mm)])
+    expect read_zero_changes(text, none) == [ZeroChange { time: hour(0), raised_mm: mm }]
+  } else {
+    expect read_levels(text, none) fails InputError { line: 2, .. }
+    expect read_zero_changes(text, none) fails InputError { line: 2, .. }
+  }
+}
+
+test "waves may be anything from a flat calm to 30 m" {
+  expect read_waves("time,height_m\n1970-01-01 00:00Z,0\n1970-01-01 01:00Z,30\n", none)
+    == series_of([(0, 0), (1, 30_000)])
+  expect read_waves("time,height_m\n1970-01-01 00:00Z,30.001\n", none) fails InputError {
+    line: 2,
+    ..,
+  }
+}
+
+test "changes of the zero are put in order of time" {
+  log = "time,raised_mm\n1970-01-01 05:00,2\n1970-01-01 09:00,3\n1970-01-01 01:00,1\n"
+  expect read_zero_changes(log, times.utc).map(change => change.raised_mm) == [1, 2, 3]
+}

@@ -30,3 +30,8 @@ expect_text err 'no such file or folder'
 
 expect_exit 0 "$PROGRAM" --help
 expect_text out usage
+
+if [ -w /dev/full ]; then
+  expect_exit 3 sh -c '"$PROGRAM" "$1" --utc-offset +12:00 > /dev/full' sh "$here/../example"
+  expect_text err 'the output is incomplete'
+fi
