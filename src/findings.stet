@@ -156,26 +156,3 @@ pub fn Findings.entries(self) -> List<Entry> {
   proof skip_quiet_tides(self, done, @tides.size)
   entries
 }
-
-proof fn skip_quiet_tides(found: Findings, start: Int, end: Int) {
-  require 0 <= start <= end <= found.tides.size
-  require every episode in found.episodes { episode.last < start or end <= episode.first }
-  claim found.entries_before(end) == found.entries_before(start)
-
-  if start < end {
-    skip_quiet_tides(found, start, end - 1)
-    prove not steps_of(found.tides, found.floods)[end - 1].has_flood
-  }
-}
-
-// Two floods are in the same episode just if flooding went on from one to the other, on successive
-// tides.
-pub proof fn episodes_follow_successive_floods(found: Findings, earlier: Int, later: Int) {
-  require 0 <= earlier <= later < found.tides.size
-  require not found.floods[earlier].is_empty() and not found.floods[later].is_empty()
-  claim 1 <= found.episode_number(earlier) <= found.episode_number(later) <= found.episodes.size
-  claim (found.episode_number(earlier) == found.episode_number(later))
-    == every i in earlier + 1..=later {
-      not found.floods[i].is_empty() and found.tides[i].high.follows_previous
-    }
-}

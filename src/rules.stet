@@ -1,5 +1,5 @@
 // The harms that NOTES.md rules out, in terms of the notes and the records. `Findings.new` claims
-// each of these.
+// those that are spec functions. Rules 1 and 3 are proved in peaks.stet and sea.stet.
 part of findings
 
 spec fn was_noted(state: State, name: Str, tide: Tide, written: [Note]) -> Bool {
@@ -58,6 +58,18 @@ spec fn Findings.has_no_flood_twice(self) -> Bool {
       every j in 0..k { not are_one_place(of_tide[j].place, flood.place) }
     }
   }
+}
+
+// Rule 5. Two floods are in the same episode just if flooding went on from one to the other, on
+// successive tides.
+pub proof fn episodes_follow_successive_floods(found: Findings, earlier: Int, later: Int) {
+  require 0 <= earlier <= later < found.tides.size
+  require not found.floods[earlier].is_empty() and not found.floods[later].is_empty()
+  claim 1 <= found.episode_number(earlier) <= found.episode_number(later) <= found.episodes.size
+  claim (found.episode_number(earlier) == found.episode_number(later))
+    == every i in earlier + 1..=later {
+      not found.floods[i].is_empty() and found.tides[i].high.follows_previous
+    }
 }
 
 // Rule 6.
@@ -156,5 +168,16 @@ proof fn rules_hold(found: Findings, sea: Sea, written: [Note], high_waves: Int)
         any flood in found.floods[i] { flood.describes(place, place.evidence[i], tide, high_waves) }
       }
     }
+  }
+}
+
+proof fn skip_quiet_tides(found: Findings, start: Int, end: Int) {
+  require 0 <= start <= end <= found.tides.size
+  require every episode in found.episodes { episode.last < start or end <= episode.first }
+  claim found.entries_before(end) == found.entries_before(start)
+
+  if start < end {
+    skip_quiet_tides(found, start, end - 1)
+    prove not steps_of(found.tides, found.floods)[end - 1].has_flood
   }
 }
