@@ -11,6 +11,10 @@
   height, and it's the same for every place and direction.
 - **Should silence cast doubt on a stray wet note?** A puddle of rain that's noted as wet lowers the
   place's flooding level, and only a dry note can overrule it, since a missing note says nothing.
+- **Should any gap during a tide make its peak partial?** Only one near high water does, so a surge
+  that came and went in a gap a few hours later is missed, and its flood may be put down to waves.
+- **Does the gauge mark missing data with -9999 or -999?** Those are within the limit of 30,000 mm,
+  so they're believed, and would be taken for a low sea. They have to be blanked out first.
 
 ## Rules that must always hold
 1. The predicted tide and the additional rise add up to the measured level, in whole millimeters.
@@ -38,8 +42,8 @@
 - A dry note shows that the place was dry at the level that the sea had one delay earlier, or at the
   peak if that's within 10 minutes and was fully measured. It shows nothing if that time is in a
   gap, or beyond its tide's low waters. An unknown delay counts as none.
-- A place's delay is the median over its floods, is never negative, and only comes from floods in
-  high waves if there are no others.
+- A place's delay is the median over its floods with fully measured peaks, rounded down to a minute.
+  It's never negative, and only comes from floods in high waves if there are no others.
 - A flood teaches no level if the waves were high or its peak wasn't fully measured. One with no wave
   record only teaches a level if the place has no fully measured flood in waves known to be low.
 - Where notes disagree, the flooding level overrules as few tides as it can, and a tie goes to the

@@ -55,21 +55,49 @@ note rules it out.
 | unknown | The gauge or the wave record has a gap. |
 
 ## What's proved
-- A peak's predicted tide and additional rise add up to its measured level, in whole millimeters.
-- The correction for the zero point adds exactly the changes that were logged by each reading's
-  time, so one more logged change leaves every corrected level as it was.
-- Given a place's notes for each tide, it counts as wet on just the tides with a wet note, and as dry
-  only on tides with a dry note. Its floods are marked as seen on just the tides where it was wet.
-- If a tide's peak reached a place's flooding level, only a dry note can keep that from being a flood.
-- Waves are blamed just when they were high and a fully measured peak didn't reach a known flooding
-  level. A raised sea is only blamed when the sea was above its prediction.
-- Given which tides flooded and which are successive, each flooded tide is in exactly one episode,
-  and each episode is a whole run of successive flooded tides.
+The proofs begin with the records once they've been read, and end with the list of floods that's to
+be printed. They hold for any records on which the analysis finishes. [NOTES.md](NOTES.md) defines
+the terms, and src/rules.stet has the claims about the whole analysis.
+
+- **Peaks.** Each tide's peak is its highest corrected reading. Its predicted tide is that tide's
+  predicted high water, and that and the additional rise add up to it, in whole millimeters.
+- **The zero.** The correction adds exactly the changes that were logged by each reading's time. Two
+  gauges that read the same sea give the same levels and peaks, however their zeros were moved.
+- **Tides.** The high tides are just the predicted high waters. Which are successive, and which
+  readings and notes belong to each, follow NOTES.md. No note belongs to two tides.
+- **Seen floods.** Every wet note is in a seen flood at its place and tide, or is set apart because
+  no tide was predicted then. A flood is marked as seen just if it has a wet note.
+- **Silence.** A place only counts as dry on a tide if it has a dry note then. Without one, a peak
+  that reached its flooding level is always a flood.
+- **Likely floods.** A flood is likely in just the cases that are given above.
+- **Levels.** A flooding level is a fully measured peak that was seen to flood the place. Of the
+  tides that can teach a level, no other level overrules fewer, and no higher one as few. If those
+  include a flood and don't disagree, a level is always learned, and it's the lowest such flood.
+- **Episodes.** Each flood is listed once, with its own tide. Two floods are in the same episode just
+  if every tide from one to the other flooded, and those tides are successive.
+- **Causes.** Each flood has the cause that the table above gives for its own peak and waves, and its
+  place's levels. Waves are only blamed if high ones were recorded during that tide, or by its last
+  wet note, and no reading of the tide reached a known flooding level. A raised sea is only blamed
+  when the sea was above its prediction.
+- **Gaps.** A peak counts as fully measured just if the gauge has no gap from an hour before to an
+  hour after both it and the predicted high water. Otherwise it teaches no flooding level, and no
+  cause says that it was too low. A dry note shows nothing about a time that's in a gap. A gap
+  further from high water isn't covered, and could still hide a surge.
 
 ## What's only tested
-Reading the files, finding the high tides, their peaks and the gaps, matching notes to tides, choosing
-the best level and delay, predicting floods by waves, joining these steps and printing are only
-tested. The tests compare the analysis with a plain model, and run the built program on ten simulated
-years whose true levels and delays are known. It hasn't been tried on a real atoll's records.
+- **Reading the files and the options,** including times and their offsets.
+- **Printing** the report, its remarks and the CSV tables. That includes the `>=` on a partial peak,
+  the warning that an episode may have gone on, and the remark for a wet note that was set apart.
+- **The length of a delay.** It's only proved that a place has one just if a flood there had a fully
+  measured peak, and that it isn't negative. What's proved of dry notes takes the delay as given.
+- **The sea between two readings,** which is only proved to lie between their levels.
+- **Which spellings are one place,** and the order of the places.
+- **That the analysis finishes.** Overflow, indexes and the order of the readings are checked as it
+  runs, wherever they aren't proved.
+
+The tests compare the analysis with a plain model of all the rules, on a thousand sets of made-up
+records with gaps, ties, late peaks, delays and changes of the zero. They follow 60 of those from the
+files to each kind of output. They also run the built program on ten simulated years whose true
+levels and delays are known. It hasn't been tried on a real atoll's records.
 
 Ten years of readings for every minute take about a second and 400 MB.
