@@ -30,7 +30,7 @@
   predictions on each side. A table of just the high and low waters is refused.
 - Readings or predictions more than an hour apart have a gap between them.
 - Two high tides are successive if the predictions have no gap between them, or if they're at most
-  15 hours apart.
+  15 hours apart. On a side with no successive tide, low water is taken to be 6 hours away.
 - A tide's peak is its highest reading from low water to low water, or the earliest of a tie. It's
   fully measured if there's no gap from an hour before to an hour after both it and the predicted
   high water. A tide's waves are the highest in that same span, or until the place's last wet note if
