@@ -24,6 +24,15 @@ test "a dry note rules a flood out only if it was made when the flood would have
   expect letters(written + [dry("Pit", crest(4) + 2h)], sea_of(crests, crests)) == "S-SL-"
 }
 
+test "a dry note on the rising tide doesn't stand in for a missing one at the peak" {
+  king_tide = [1500, 1800, 1500]
+  written = [wet("Pit", crest(0)), wet("Pit", crest(2))]
+  sea = sea_of(king_tide, king_tide)
+
+  // The sea rises by 5 mm a minute, and passes 1500 mm an hour before the peak.
+  expect letters(written + [dry("Pit", crest(1) - each(61m, 60m, 11m))], sea) == "SLS"
+}
+
 test "in a gap of the gauge, a flood is kept if it was seen, or if the level was already reached" {
   readings = without_hours(without_hours(tides_of(crests), 12, 36), 42, 58)
   sea = Sea.new(readings, [], tides_of(crests), series_of([]))
