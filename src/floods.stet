@@ -143,12 +143,14 @@ pub fn floods_of(place: Place, tides: [Tide], high_waves: Int) -> List<Flood?> {
     (flood is some(found) and found.is_seen) == (place.evidence[i] is :wet(_))
   }
 
-  // If the sea reached the flooding level, it takes a dry note to keep the flood out of the report.
+  // If the sea reached the flooding level, it takes a dry note to keep the flood out of the report,
+  // and the sea can't have gone more than 50 mm above what that note shows.
   claim every i, tide in tides {
     if tide.peak is some(peak)
         and place.levels.floods_at is some(level)
         and peak.measured >= level {
-      result[i] is not none or (place.evidence[i] is :dry_up_to(mm) and mm >= level)
+      result[i] is not none
+        or (place.evidence[i] is :dry_up_to(mm) and mm >= level and peak.measured <= mm + 50)
     }
   }
 
