@@ -48,6 +48,8 @@
   record only teaches a level if the place has no fully measured flood in waves known to be low.
 - Where notes disagree, the flooding level overrules as few tides as it can, and a tie goes to the
   higher level, or to none. An overruled wet note is still reported as a flood.
+- Where the sea reached a flooding level, a dry note only rules out the flood if it shows the place
+  dry at that level, and the peak was at most 50 mm above what it shows.
 - A flood by waves predicts no others if the place was seen dry in a sea and waves as high.
 - A peak that wasn't fully measured still counts as reaching any level that its readings reached,
   whether that's a flooding level or the sea of a flood by waves.

@@ -68,7 +68,8 @@ the terms, and src/rules.stet has the claims about the whole analysis.
 - **Seen floods.** Every wet note is in a seen flood at its place and tide, or is set apart because
   no tide was predicted then. A flood is marked as seen just if it has a wet note.
 - **Silence.** A place only counts as dry on a tide if it has a dry note then. Without one, a peak
-  that reached its flooding level is always a flood.
+  that reached its flooding level is always a flood. So it is with one, if the peak was more than
+  50 mm above the sea that the note shows.
 - **Likely floods.** A flood is likely in just the cases that are given above.
 - **Levels.** A flooding level is a fully measured peak that was seen to flood the place. Of the
   tides that can teach a level, no other level overrules fewer, and no higher one as few. If those

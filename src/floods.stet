@@ -3,6 +3,10 @@ import ./causes { Cause, reaches }
 import ./places { Evidence, Place }
 import ./sea { Tide }
 
+// A dry note speaks for a peak that's up to this much higher than the sea that it saw. That's about
+// what the sea falls in the half hour or so after high water.
+const near_peak_mm = 50
+
 pub data Flood { place: Text, is_seen: Bool, waves: Int?, cause: Cause }
 
 pub fn Flood.status(self) -> Str {
@@ -40,8 +44,11 @@ pub spec fn has_flood(place: Place, tides: [Tide], index: Int, high_waves: Int) 
   tide = tides.get(index) else return false
   shown = place.evidence.get(index) else return false
   level = place.levels.floods_at
+  stayed_dry = reaches(dry_level(shown), level)
+    and tide.peak is some(peak)
+    and reaches(dry_level(shown), peak.measured - 50)
   shown is :wet(_)
-    or (reaches(tide.peak?.measured, level) and not reaches(dry_level(shown), level))
+    or (reaches(tide.peak?.measured, level) and not stayed_dry)
     or any seen in 0..tides.size {
       wave_flood_on(place, tides, seen, high_waves) is some(flood)
         and is_as_high(tide, flood.sea, flood.waves)
@@ -117,7 +124,9 @@ fn wave_floods(place: Place, tides: [Tide], high_waves: Int) -> List<WaveFlood> 
 
 fn is_likely(evidence: Evidence, tide: Tide, floods_at: Int?, precedents: [WaveFlood]) -> Bool {
   peak = tide.peak else return false
-  if floods_at is some(level) and peak.measured >= level and not was_dry_at(evidence, level) {
+  if floods_at is some(level)
+      and peak.measured >= level
+      and not was_dry_at(evidence, max(level, peak.measured - near_peak_mm)) {
     return true
   }
 

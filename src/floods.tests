@@ -1,6 +1,7 @@
 import ./fixtures { crest, dry, sea_of, series_of, tides_of, wet, without_hours }
 import ./notes { Note }
 import ./sea { Sea }
+import ./series { Point, Series }
 
 // Returns a letter for each tide: S if a flood was seen, L if one is likely, and otherwise a dash.
 fn letters(written: [Note], sea: Sea) -> Text {
@@ -31,6 +32,16 @@ test "a dry note on the rising tide doesn't stand in for a missing one at the pe
 
   // The sea rises by 5 mm a minute, and passes 1500 mm an hour before the peak.
   expect letters(written + [dry("Pit", crest(1) - each(61m, 60m, 11m))], sea) == "SLS"
+}
+
+test "a dry note rules out a flood if the sea went no more than 50 mm higher" {
+  // Half an hour after its peak, the sea is at 1500.
+  (peak, expected) = each((1550, "S-S"), (1551, "SLS"))
+  whole = tides_of([1500, peak, 1500])
+  readings = (whole.points + [Point { time: crest(1) + 30m, mm: 1500 }]).sorted_by(p => p.time)
+  sea = Sea.new(Series { points: readings }, [], whole, series_of([]))
+  written = [wet("Pit", crest(0)), dry("Pit", crest(1) + 30m), wet("Pit", crest(2))]
+  expect letters(written, sea) == expected
 }
 
 test "in a gap of the gauge, a flood is kept if it was seen, or if the level was already reached" {

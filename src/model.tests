@@ -162,8 +162,9 @@ fn Visit.is_as_bad_as(self, other: Visit) -> Bool {
 
 fn has_flood(visit: Visit, visits: [Visit], place: Place) -> Bool {
   if visit.is_wet() { return true }
-  if visit.reached(place.floods_at) and not at_least(visit.dry_up_to, place.floods_at) {
-    return true
+  if visit.reached(place.floods_at) {
+    if not at_least(visit.dry_up_to, place.floods_at) { return true }
+    if not at_least(visit.dry_up_to, visit.peak().mm - 50) { return true }
   }
 
   visits.any(seen => {
