@@ -50,6 +50,13 @@ test "in a gap of the gauge, a flood is kept if it was seen, or if the level was
   expect letters([wet("Pit", crest(0)), wet("Pit", crest(1))], sea) == "SS-L-"
 }
 
+test "a flood that was seen while the gauge was out isn't put down to the sea before that" {
+  // The gauge stops an hour after the second crest, and the place is seen wet two hours later.
+  whole = tides_of([1500, 1000, 1100, 1200])
+  sea = Sea.new(without_hours(whole, 20, 23), [], whole, series_of([]))
+  expect letters([wet("Pit", crest(0)), wet("Pit", crest(1) + 3h)], sea) == "SS--"
+}
+
 fn swell() -> Sea {
   measured = tides_of([1000, 1000, 999, 1100, 1100])
   Sea.new(measured, [], measured, series_of([
