@@ -86,12 +86,13 @@ spec fn Findings.only_blames_high_waves(self, sea: Sea, written: [Note], high_wa
 }
 
 // Rules 6 and 7. These causes say that the sea wasn't enough, so the gauge has to have been working
-// around high water, and to have read below the place's flooding level for the whole tide.
+// for the whole tide, and to have read below the place's flooding level all that time.
 spec fn Findings.only_clears_a_measured_sea(self, sea: Sea) -> Bool {
   every i, tide in @tides {
     every flood in @floods[i] {
       if flood.cause is :waves | :maybe_waves | :unexplained | :no_wave_record {
-        sea.levels.has_no_gap(tide.high.crest.time - 1h, tide.high.crest.time + 1h)
+        sea.levels.has_no_gap(tide.high.span.start + 1h, tide.high.span.end - 1h)
+          and sea.levels.has_no_gap(tide.high.crest.time - 1h, tide.high.crest.time + 1h)
           and any place in @places {
             place.name == flood.place and every reading in sea.levels.points {
               if tide.high.span.has(reading.time) {

@@ -37,6 +37,13 @@ pub type Sea {
   claim every tide in @tides { peaks.is_peak_of(tide.peak, tide.high, @levels) }
   claim every tide in @tides { @waves.has_greatest_height(tide.high.span, tide.waves) }
 
+  // A higher sea could come in any gap, so a fully measured tide is never unread for over an hour.
+  claim every tide in @tides {
+    if tide.peak?.is_complete == true {
+      @levels.has_no_gap(tide.high.span.start + 1h, tide.high.span.end - 1h)
+    }
+  }
+
 pub fn Sea.new(
   readings: Series,
   zero_changes: [ZeroChange],
