@@ -11,8 +11,9 @@
   height, and it's the same for every place and direction.
 - **Should silence cast doubt on a stray wet note?** A puddle of rain that's noted as wet lowers the
   place's flooding level, and only a dry note can overrule it, since a missing note says nothing.
-- **Should any gap during a tide make its peak partial?** Only one near high water does, so a surge
-  that came and went in a gap a few hours later is missed, and its flood may be put down to waves.
+- **Does the gauge dry out at low water?** A gap anywhere in a tide makes its peak partial, since a
+  surge could have come then. So a gauge that's blank for hours at every low water teaches no levels.
+  The alternative is to trust a tide whose gap is near low water, and risk missing a surge.
 - **Does the gauge mark missing data with -9999 or -999?** Those are within the limit of 30,000 mm,
   so they're believed, and would be taken for a low sea. They have to be blanked out first.
 
@@ -32,8 +33,9 @@
 - Two high tides are successive if the predictions have no gap between them, or if they're at most
   15 hours apart. On a side with no successive tide, low water is taken to be 6 hours away.
 - A tide's peak is its highest reading from low water to low water, or the earliest of a tie. It's
-  fully measured if there's no gap from an hour before to an hour after both it and the predicted
-  high water. A tide's waves are the highest in that same span, or until the place's last wet note if
+  fully measured if there's no gap from an hour after one low water to an hour before the next, or
+  within an hour of the peak or the predicted high water.
+- A tide's waves are the highest from low water to low water, or until the place's last wet note if
   that's later.
 - A note belongs to a tide from 4 hours before its predicted high water until 4 hours before the
   next one, or for 8 hours after it if the next isn't known. So delays of more than about 8 hours

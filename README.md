@@ -38,8 +38,8 @@ blank out any faulty readings, since each one is believed.
 A place's **Floods at** is the lowest peak that was seen to flood it without high waves, and **Dry
 at** is the highest sea below that at which it was seen dry. Its true flooding level should be
 between them. **Overruled** counts the tides that were left out of both because their notes
-disagree. **Delay** runs from the sea's peak to the middle of a flood there. A peak with `>=` is
-near a gap in the readings, and may have been higher.
+disagree. **Delay** runs from the sea's peak to the middle of a flood there. A peak with `>=` has
+a gap in its tide's readings, and may have been higher.
 
 A flood is **seen** if it has a wet note. It's **likely** if the sea reached the flooding level, or
 if both the sea and the waves were as high as in a flood by waves that was seen there, unless a dry
@@ -80,10 +80,10 @@ the terms, and src/rules.stet has the claims about the whole analysis.
   place's levels. Waves are only blamed if high ones were recorded during that tide, or by its last
   wet note, and no reading of the tide reached a known flooding level. A raised sea is only blamed
   when the sea was above its prediction.
-- **Gaps.** A peak counts as fully measured just if the gauge has no gap from an hour before to an
-  hour after both it and the predicted high water. Otherwise it teaches no flooding level, and no
-  cause says that it was too low. A dry note shows nothing about a time that's in a gap. A gap
-  further from high water isn't covered, and could still hide a surge.
+- **Gaps.** A peak counts as fully measured just if the gauge has no gap in its tide, apart from the
+  tide's first and last hour, and none within an hour of the peak or the predicted high water.
+  Otherwise it teaches no flooding level, and no cause says that it was too low. A dry note shows
+  nothing about a time that's in a gap.
 
 ## What's only tested
 - **Reading the files and the options,** including times and their offsets.

@@ -62,6 +62,7 @@ fn slots_of(records: Records) -> List<Slot> {
     end = low_after else (crest.time + 6h)
     peak = highest(records.sea, start, end)
     is_complete = peak is some(top)
+      and has_no_gap(records.sea, start + 1h, end - 1h)
       and has_no_gap(records.sea, min(top.time, crest.time) - 1h, max(top.time, crest.time) + 1h)
     waves = highest(records.waves, start, end)?.mm
     Slot {

@@ -1,5 +1,5 @@
 // Splits the highest sea of each tide into the predicted tide and the additional rise.
-import ./series { Point, Series }
+import ./series { Point, Series, max_step }
 import ./tides { HighTide }
 
 pub type Peak {
@@ -18,14 +18,15 @@ pub fn Peak.new(time: Moment, measured: Int, predicted: Int, is_complete: Bool) 
 }
 
 // Whether this is what the record shows of the tide: its highest reading, split against its
-// predicted high water. It's complete just if there's no gap within an hour of either, or between.
+// predicted high water. It's complete just if the tide is never unread for over an hour, and
+// there's no gap within an hour of either.
 pub spec fn is_peak_of(found: Peak?, tide: HighTide, sea: Series) -> Bool {
   peak = found else return sea.has_highest(tide.span, none)
-  first = min(peak.time, tide.crest.time)
-  last = max(peak.time, tide.crest.time)
+  first = min(tide.span.start + 1h, min(peak.time, tide.crest.time) - 1h)
+  last = max(tide.span.end - 1h, max(peak.time, tide.crest.time) + 1h)
   sea.has_highest(tide.span, Point { time: peak.time, mm: peak.measured })
     and peak.predicted == tide.crest.mm
-    and peak.is_complete == sea.has_no_gap(first - 1h, last + 1h)
+    and peak.is_complete == sea.has_no_gap(first, last)
 }
 
 // Returns none if the gauge has no reading during this tide.
@@ -33,9 +34,7 @@ pub fn peak_of(tide: HighTide, sea: Series) -> Peak? {
   claim is_peak_of(result, tide, sea)
 
   highest = try sea.highest(tide.span)
-  is_complete = sea.covers(
-    min(highest.time, tide.crest.time) - series.max_step,
-    max(highest.time, tide.crest.time) + series.max_step,
-  )
-  Peak.new(highest.time, highest.mm, tide.crest.mm, is_complete)
+  first = min(tide.span.start + max_step, min(highest.time, tide.crest.time) - max_step)
+  last = max(tide.span.end - max_step, max(highest.time, tide.crest.time) + max_step)
+  Peak.new(highest.time, highest.mm, tide.crest.mm, sea.covers(first, last))
 }

@@ -13,11 +13,15 @@ test "a tide that's only late has no rise" {
   expect first_peak(Series { points: late }) == Peak.new(hour(6) + 40m, 1200, 1200, true)
 }
 
-test "a gap near the top makes a peak incomplete, but one near low water doesn't" {
+test "a gap anywhere in a tide makes its peak incomplete, unless it takes just an hour of that tide" {
   expect first_peak(without_hours(tides_of([1200]), 6, 6)) == Peak.new(hour(5), 1000, 1200, false)
   expect first_peak(without_hours(tides_of([1200]), 7, 7))?.is_complete == false
   expect first_peak(without_hours(tides_of([1200]), 4, 12))?.is_complete == false
-  expect first_peak(without_hours(tides_of([1200]), 1, 3))?.is_complete == true
+  expect first_peak(without_hours(tides_of([1200]), 1, 3))?.is_complete == false
+
+  missing = each(0..=24)
+  expect first_peak(without_hours(tides_of([1200, 1200]), missing, missing))?.is_complete
+    == (missing == 0 or missing >= 12)
 }
 
 test "a tide with no readings has no peak" {

@@ -44,4 +44,6 @@ Floods better explained by waves
 
 About the records
   The gauge's zero was lowered 80 mm at 2026-02-17 22:00, so that's taken off its readings from then on.
+  The gauge didn't fully measure the high tide of 2026-02-13 13:00.
   The gauge didn't fully measure the high tide of 2026-02-22 06:00.
+  The gauge didn't fully measure the high tide of 2026-02-23 07:00.
