@@ -68,6 +68,13 @@ test "a flood with no record of the waves gives way to one in a known calm" {
   expect learn_from(written, with_waves([(18, 3000)])).levels.floods_at == 1200
 }
 
+test "a wave record that stops at low water doesn't show that the flood was in a calm" {
+  calm: List<(Int, Int)> = [(12, 900), (18, 900), (24, 900)]
+  place = learn_from([wet("Road", crest(1)), wet("Road", crest(3))], with_waves(calm + [(36, 900)]))
+  expect place.evidence[3] == :wet(none)
+  expect place.levels.floods_at == 1500
+}
+
 test "waves that rise after low water count for a wet note that's as late" {
   place = learn_from([wet("Road", crest(0) + 7h)], with_waves([(6, 900), (13, 3000), (14, 4000)]))
   expect place.evidence[0] == :wet(3000)
