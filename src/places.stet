@@ -226,6 +226,16 @@ pub fn learn(place: PlaceNotes, sea: Sea, high_waves: Int) -> Place {
     }
   }
 
+  // Nor is a gap in the wave record a calm. A flood's waves only count as low if they were being
+  // recorded at high water, at its last wet note, and in between.
+  claim every i, tide in sea.tides {
+    if result.evidence[i] is :wet(some(mm)) and mm < high_waves {
+      crest = tide.high.crest.time
+      place.times(i, :wet).last() is some(last)
+        and sea.waves.has_no_step_over(6h, min(crest, last), max(crest, last))
+    }
+  }
+
   // A delay is learned just if there's a flood whose peak was fully measured.
   claim (result.delay is not none) == has_measured_flood(place, sea.tides)
   claim if result.delay is some(learned) { learned >= 0s }

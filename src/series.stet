@@ -37,16 +37,20 @@ pub spec fn Series.has_greatest_height(self, span: Span, found: Int?) -> Bool {
   }
 }
 
-// Whether the points reach from `first` to `last`, with no step of over an hour on the way.
-pub spec fn Series.has_no_gap(self, first: Moment, last: Moment) -> Bool {
+// Whether the points reach from `first` to `last`, with no longer step than this on the way.
+pub spec fn Series.has_no_step_over(self, step: Duration, first: Moment, last: Moment) -> Bool {
   not @points.is_empty()
     and @points[0].time <= first
     and last <= @points[@points.size - 1].time
     and every i in 1..@points.size {
       if first < @points[i].time and @points[i - 1].time < last {
-        @points[i].time - @points[i - 1].time <= 1h
+        @points[i].time - @points[i - 1].time <= step
       }
     }
+}
+
+pub spec fn Series.has_no_gap(self, first: Moment, last: Moment) -> Bool {
+  @has_no_step_over(1h, first, last)
 }
 
 // Returns the index of the first point at or after this time.
