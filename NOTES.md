@@ -36,7 +36,9 @@
   fully measured if there's no gap from an hour after one low water to an hour before the next, or
   within an hour of the peak or the predicted high water.
 - A tide's waves are the highest from low water to low water, or until the place's last wet note if
-  that's later.
+  that's later. A flood's waves only count as low if there are readings at most 6 hours apart on both
+  sides of the predicted high water and its last wet note, and between. Otherwise, unless high ones
+  were recorded, it counts as having no wave record.
 - A note belongs to a tide from 4 hours before its predicted high water until 4 hours before the
   next one, or for 8 hours after it if the next isn't known. So delays of more than about 8 hours
   can't be learned. A wet note that matches no tide is listed under "About the records".

@@ -31,7 +31,7 @@ blank out any faulty readings, since each one is believed.
 | gauge.csv | `time,level_mm` | Readings as the gauge gave them, at least hourly. |
 | predictions.csv | `time,level_mm` | The predicted tide above the gauge's original zero, at least hourly, and best at the same times as the readings. |
 | zero.csv | `time,raised_mm` | Each change of the zero. It's positive if the zero went up, so that the same sea reads lower from then on. If the predictions have another zero, log the difference as a change before the first reading. |
-| waves.csv | `time,height_m` | Wave heights. |
+| waves.csv | `time,height_m` | Wave heights, at least every 6 hours. |
 | notes.csv | `time,place,state` | `wet` or `dry`, for flooding from the sea. Dry notes matter as much as wet ones, and tell the most at the place's own high water. |
 
 ## Reading the report
@@ -83,7 +83,8 @@ the terms, and src/rules.stet has the claims about the whole analysis.
 - **Gaps.** A peak counts as fully measured just if the gauge has no gap in its tide, apart from the
   tide's first and last hour, and none within an hour of the peak or the predicted high water.
   Otherwise it teaches no flooding level, and no cause says that it was too low. A dry note shows
-  nothing about a time that's in a gap.
+  nothing about a time that's in a gap. A seen flood's waves only count as low if their record has no
+  gap of over 6 hours from high water to its last wet note.
 
 ## What's only tested
 - **Reading the files and the options,** including times and their offsets.

@@ -89,7 +89,7 @@ pub fn Findings.new(sea: Sea, written: [Note], high_waves: Int) -> Findings {
   learned = sorted.places.map(place => places.learn(place, sea, high_waves))
 
   prove every k, place in learned { follows_notes(place, sea, written) } by {
-    learning_follows_notes(sorted.places[k], place, sea, written)
+    learning_follows_notes(sorted.places[k], place, sea, written, high_waves)
   }
 
   by_tide = floods_by_tide(learned, sea.tides, high_waves)

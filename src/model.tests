@@ -20,10 +20,10 @@ data Slot { tide: Tide, start: Moment, end: Moment, notes_start: Moment, notes_e
 
 fn Slot.takes(self, note: Note) -> Bool { @notes_start <= note.time < @notes_end }
 
-fn has_no_gap(points: [Point], first: Moment, last: Moment) -> Bool {
+fn has_no_gap(points: [Point], first: Moment, last: Moment, step: Duration = 1h) -> Bool {
   points.any(point => point.time <= first) and points.all(point => {
     next = points.first_where(other => other.time > point.time) else return point.time >= last
-    next.time <= first or point.time >= last or next.time - point.time <= 1h
+    next.time <= first or point.time >= last or next.time - point.time <= step
   })
 }
 
@@ -89,7 +89,11 @@ fn visit_of(slot: Slot, written: [Note], records: Records) -> Visit {
   wet = written.filter(note => slot.takes(note) and note.state == :wet).map(note => note.time)
   dry = written.filter(note => slot.takes(note) and note.state == :dry).map(note => note.time)
   end = max(slot.end, wet.max().map(last => last + 1s) else slot.end)
-  Visit { slot, wet, dry, waves: highest(records.waves, slot.start, end)?.mm }
+  visit = Visit { slot, wet, dry, waves: highest(records.waves, slot.start, end)?.mm }
+  last = wet.max() else return visit
+  crest = slot.tide.crest.time
+  has_gap = not has_no_gap(records.waves, min(crest, last), max(crest, last), 6h)
+  if has_gap and not visit.is_rough() { Visit { ..visit, waves: none } } else { visit }
 }
 
 fn delay_of(measured_floods: [Visit]) -> Duration? {

@@ -9,9 +9,12 @@ import ./series { Span }
 // flood.
 const near_peak = 10m
 
+// Wave readings that are further apart than this have a gap between them.
+const max_wave_step = 6h
+
 // What the notes show about one place during one tide.
 pub type Evidence =
-  | wet(waves: Int?)
+  | wet(waves: Int?)    // The waves are none if a gap in their record could hide high ones.
   | dry_up_to(mm: Int)  // It was dry at this sea level, but may have flooded at a higher one.
   | unknown
 
@@ -28,6 +31,14 @@ pub fn are_high(waves: Int?, high_waves: Int) -> Bool { waves is some(mm) and mm
 fn waves_until(last_wet: Moment, tide: Tide, sea: Sea) -> Int? {
   span = tide.high.span
   sea.waves.highest(Span { ..span, end: max(span.end, last_wet + 1us) })?.mm
+}
+
+// One reading can show that the waves were high, but it takes a record with no gap to show a calm.
+fn known_waves(last_wet: Moment, tide: Tide, sea: Sea, high_waves: Int) -> Int? {
+  waves = waves_until(last_wet, tide, sea)
+  crest = tide.high.crest.time
+  is_recorded = sea.waves.covers(min(crest, last_wet), max(crest, last_wet), max_wave_step)
+  if is_recorded or are_high(waves, high_waves) { waves } else { none }
 }
 
 fn median(durations: [Duration]) -> Duration? {
@@ -82,6 +93,16 @@ spec fn level_at(time: Moment, tide: Tide, sea: Sea) -> Int? {
   }
 }
 
+// Whether these are the highest waves of a flood that was last seen at this time, or are none
+// because no high ones were recorded and the record has a gap.
+spec fn are_waves_of(waves: Int?, last: Moment, tide: Tide, sea: Sea, high_waves: Int) -> Bool {
+  span = Span { ..tide.high.span, end: max(tide.high.span.end, last + 1us) }
+  crest = tide.high.crest.time
+  are_known = sea.waves.has_no_step_over(6h, min(crest, last), max(crest, last))
+    or any wave in sea.waves.points { span.has(wave.time) and wave.mm >= high_waves }
+  if are_known { sea.waves.has_greatest_height(span, waves) } else { waves is none }
+}
+
 // Whether this is what a place's wet and dry notes show about one tide.
 pub spec fn Evidence.is_shown_by(
   self,
@@ -90,11 +111,10 @@ pub spec fn Evidence.is_shown_by(
   delay: Duration,
   tide: Tide,
   sea: Sea,
+  high_waves: Int,
 ) -> Bool {
-  span = tide.high.span
   match self {
-    :wet(waves) => wet.last() is some(last)
-      and sea.waves.has_greatest_height(Span { ..span, end: max(span.end, last + 1us) }, waves)
+    :wet(waves) => wet.last() is some(last) and are_waves_of(waves, last, tide, sea, high_waves)
     :dry_up_to(mm) => wet.is_empty()
       and (any time in dry { level_at(time - delay, tide, sea) == mm })
       and every time in dry {
@@ -118,14 +138,20 @@ fn felt_level(time: Moment, delay: Duration, tide: Tide, sea: Sea) -> Int? {
   if tide.high.span.has(earlier) { sea.levels.height_at(earlier) } else { none }
 }
 
-fn weigh(sightings: Sightings?, delay: Duration, tide: Tide, sea: Sea) -> Evidence {
+fn weigh(
+  sightings: Sightings?,
+  delay: Duration,
+  tide: Tide,
+  sea: Sea,
+  high_waves: Int,
+) -> Evidence {
   claim match sightings {
-    some(noted) => result.is_shown_by(noted.wet, noted.dry, delay, tide, sea)
+    some(noted) => result.is_shown_by(noted.wet, noted.dry, delay, tide, sea, high_waves)
     none => result is :unknown
   }
 
   seen = sightings else return :unknown
-  if seen.wet.last() is some(last) { return :wet(waves_until(last, tide, sea)) }
+  if seen.wet.last() is some(last) { return :wet(known_waves(last, tide, sea, high_waves)) }
 
   felt = seen.dry.filter_map(time => felt_level(time, delay, tide, sea))
   if felt.max() is some(mm) { :dry_up_to(mm) } else { :unknown }
@@ -200,6 +226,7 @@ pub fn learn(place: PlaceNotes, sea: Sea, high_waves: Int) -> Place {
       result.delay else 0s,
       sea.tides[i],
       sea,
+      high_waves,
     )
   }
 
@@ -242,7 +269,7 @@ pub fn learn(place: PlaceNotes, sea: Sea, high_waves: Int) -> Place {
 
   delay = learn_delay(place, sea, high_waves)
   evidence = List.filled_by(sea.tides.size, index => {
-    weigh(place.by_tide.get(index), delay else 0s, sea.tides[index], sea)
+    weigh(place.by_tide.get(index), delay else 0s, sea.tides[index], sea, high_waves)
   })
 
   Place { name: place.name, delay, levels: learn_levels(evidence, sea.tides, high_waves), evidence }

@@ -75,6 +75,14 @@ test "a wave record that stops at low water doesn't show that the flood was in a
   expect place.levels.floods_at == 1500
 }
 
+test "a calm needs a wave reading every six hours, but high waves need just one" {
+  flood = [wet("Road", crest(0) + 1h)]
+  expect learn_from(flood, with_waves([(3, 900), (9, 800)])).evidence[0] == :wet(900)
+  expect learn_from(flood, with_waves([(3, 900), (10, 800)])).evidence[0] == :wet(none)
+  expect learn_from(flood, with_waves([(3, 900), (6, 800)])).evidence[0] == :wet(none)
+  expect learn_from(flood, with_waves([(3, 2500)])).evidence[0] == :wet(2500)
+}
+
 test "waves that rise after low water count for a wet note that's as late" {
   place = learn_from([wet("Road", crest(0) + 7h)], with_waves([(6, 900), (13, 3000), (14, 4000)]))
   expect place.evidence[0] == :wet(3000)

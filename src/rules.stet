@@ -115,7 +115,13 @@ spec fn follows_notes(place: Place, sea: Sea, written: [Note]) -> Bool {
   }
 }
 
-proof fn learning_follows_notes(filed: PlaceNotes, place: Place, sea: Sea, written: [Note]) {
+proof fn learning_follows_notes(
+  filed: PlaceNotes,
+  place: Place,
+  sea: Sea,
+  written: [Note],
+  high_waves: Int,
+) {
   require filed.has_all(written, sea.tides) and filed.has_only(written, sea.tides)
   require place.name == filed.name and place.evidence.size == sea.tides.size
   require every i, shown in place.evidence {
@@ -125,6 +131,7 @@ proof fn learning_follows_notes(filed: PlaceNotes, place: Place, sea: Sea, writt
       place.delay else 0s,
       sea.tides[i],
       sea,
+      high_waves,
     )
   }
 

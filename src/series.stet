@@ -73,16 +73,16 @@ pub fn Series.highest(self, span: Span) -> Point? {
   @during(span).max_by(point => point.mm)
 }
 
-// Returns whether the points reach from `first` to `last` with no gap.
-pub fn Series.covers(self, first: Moment, last: Moment) -> Bool {
-  claim result == @has_no_gap(first, last)
+// Returns whether the points reach from `first` to `last` with no longer step than this.
+pub fn Series.covers(self, first: Moment, last: Moment, step: Duration = max_step) -> Bool {
+  claim result == @has_no_step_over(step, first, last)
 
   start = @points.partition_point(point => point.time <= first)
   end = @index_from(last)
   if start == 0 or end == @points.size { return false }
 
   for i in start..=end {
-    if @points[i].time - @points[i - 1].time > max_step { return false }
+    if @points[i].time - @points[i - 1].time > step { return false }
   }
 
   true
