@@ -83,3 +83,8 @@ test "changes of the zero are put in order of time" {
   log = "time,raised_mm\n1970-01-01 05:00,2\n1970-01-01 09:00,3\n1970-01-01 01:00,1\n"
   expect read_zero_changes(log, times.utc).map(change => change.raised_mm) == [1, 2, 3]
 }
+
+test "-9999 in the middle of a tide isn't taken for a low sea" {
+  text = "time,level_mm\n1970-01-01 05:00Z,1400\n1970-01-01 06:00Z,-9999\n1970-01-01 07:00Z,1400\n"
+  expect read_levels(text, none) fails InputError { line: 3, .. }
+}
