@@ -1,4 +1,4 @@
-import ./fixtures { hour, series_of }
+import ./fixtures { hour, series_of, tides_of }
 
 test "levels are sorted, a blank is a gap, and a repeated row counts once" {
   text = "\u{feff}Station, Time ,LEVEL_MM\r\n"
@@ -87,4 +87,40 @@ test "changes of the zero are put in order of time" {
 test "-9999 in the middle of a tide isn't taken for a low sea" {
   text = "time,level_mm\n1970-01-01 05:00Z,1400\n1970-01-01 06:00Z,-9999\n1970-01-01 07:00Z,1400\n"
   expect read_levels(text, none) fails InputError { line: 3, .. }
+}
+
+fn levels_csv(points: [Point]) -> Text {
+  "time,level_mm\n" + points.map(point => "{point.time},{point.mm}\n").join("")
+}
+
+// Two tides of 2 m, on a gauge that reads this much at low water.
+fn tides_above(low_water: Int) -> List<Point> {
+  tides_of([2000, 2000]).points.map(point => Point { ..point, mm: point.mm + low_water })
+}
+
+fn refused_line(text: Str) -> Int? {
+  _ = read_levels(text, none) catch e { return e.line }
+  none
+}
+
+type Hour = Int where 0 <= it <= 24
+
+// These seas stay over a meter from every mark. A nearer one can't be told from a reading.
+type LowWater = Int where 2 <= it <= 6000
+
+test "a mark for missing data is refused, wherever it is and however long it lasts" (
+  low_water: LowWater,
+  one_end: Hour,
+  other_end: Hour,
+) {
+  mark = each(-99_999, -32_767, -9999, -999, 9999, 32_767, 99_999)
+  first = min(one_end, other_end)
+  var points = tides_above(low_water)
+  for i in first..=max(one_end, other_end) { points[i].mm = mark }
+  expect refused_line(levels_csv(points)) == first + 2
+}
+
+test "a sea that really passes through the value of a mark is believed" (at: Hour) {
+  points = tides_above(each(-9999, -999, 9999) - tides_above(0)[at].mm)
+  expect read_levels(levels_csv(points), none).points == points
 }
