@@ -14,8 +14,6 @@
 - **Does the gauge dry out at low water?** A gap anywhere in a tide makes its peak partial, since a
   surge could have come then. So a gauge that's blank for hours at every low water teaches no levels.
   The alternative is to trust a tide whose gap is near low water, and risk missing a surge.
-- **Does the gauge mark missing data with -9999 or -999?** Those are within the limit of 30,000 mm,
-  so they're believed, and would be taken for a low sea. They have to be blanked out first.
 
 ## Rules that must always hold
 1. The predicted tide and the additional rise add up to the measured level, in whole millimeters.
@@ -64,4 +62,5 @@
 - A repeated reading counts once, but two heights for one time are refused, and so are two changes
   of the zero at one time.
 - Levels and changes beyond 30,000 mm either way, and waves above 30 m, are refused, since they're
-  marks for missing data.
+  marks for missing data. So is a level of -9999, -999 or 9999, unless there's a different level
+  within an hour and a meter of it.

@@ -24,7 +24,8 @@ It exits with 1 for a mistake in the records, 2 for a wrong option or a file tha
 The folder needs all five files, in UTF-8, though zero.csv, waves.csv and notes.csv may have just
 a header. Rows may be in any order, and other columns are ignored. A time is written like
 `2026-02-18 17:30` or `2026-02-18T05:30:00Z`. Leave a level or a height blank where it's missing, and
-blank out any faulty readings, since each one is believed.
+blank out any faulty readings. The usual marks for missing data, such as -9999, are refused, but any
+other reading is believed.
 
 | File | Columns | What it holds |
 |-|-|-|

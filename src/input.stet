@@ -3,11 +3,17 @@ import csv
 import unicode
 import ./gauge { ZeroChange }
 import ./notes { Note, State }
-import ./series { Point, Series }
+import ./series { Point, Series, Span, max_step }
 import ./times { UtcOffset }
 
 // This is beyond any real sea or wave, but refuses marks for missing data such as -32767 and 99999.
 type Millimeters = Int where -30_000 <= it <= 30_000
+
+// These marks could also be real levels, depending on where the gauge's zero is.
+const level_marks: List<Int> = [-9999, -999, 9999]
+
+// An atoll's sea doesn't move further than this in an hour.
+const max_move_mm = 1000
 
 pub type Meters = Decimal(3)
 pub type WaveHeight = Meters where 0 <= it <= 30
@@ -57,11 +63,18 @@ fn wave_millimeters(row: csv.Reader, column: Str) -> Int {
   fail bad_cell(row, column, "isn't a number of meters from 0 to 30, with at most 3 decimals")
 }
 
+// The sea can't get to a level without passing near it, while a mark comes out of nowhere.
+fn stands_alone(point: Point, all: Series) -> Bool {
+  nearby = all.during(Span { start: point.time - max_step, end: point.time + max_step + 1us })
+  not nearby.any(other => 0 < (other.mm - point.mm).abs() <= max_move_mm)
+}
+
 // A blank height is a gap. Downloads often overlap, so a row may be repeated, but not contradicted.
 fn read_series(
   text: Str,
   local: UtcOffset?,
   column: Str,
+  marks: [Int],
   height: fn(csv.Reader, Str) -> Int fails InputError,
 ) -> Series {
   var rows = List<(Point, Int)>()
@@ -83,16 +96,26 @@ fn read_series(
     }
   }
 
-  Series { points }
+  all = Series { points }
+  for (point, line) in rows {
+    if marks.has(point.mm) and stands_alone(point, all) {
+      fail InputError {
+        line,
+        message: "{column} \"{point.mm}\" looks like a mark for missing data, so leave it blank",
+      }
+    }
+  }
+
+  all
 }
 
 // Reads gauge readings or tide predictions.
 pub fn read_levels(text: Str, local: UtcOffset?) -> Series {
-  read_series(text, local, "level_mm", millimeters)
+  read_series(text, local, "level_mm", level_marks, millimeters)
 }
 
 pub fn read_waves(text: Str, local: UtcOffset?) -> Series {
-  read_series(text, local, "height_m", wave_millimeters)
+  read_series(text, local, "height_m", [], wave_millimeters)
 }
 
 // A change that was logged twice would move the sea, so two at the same time are refused.
