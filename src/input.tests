@@ -124,3 +124,13 @@ test "a sea that really passes through the value of a mark is believed" (at: Hou
   points = tides_above(each(-9999, -999, 9999) - tides_above(0)[at].mm)
   expect read_levels(levels_csv(points), none).points == points
 }
+
+test "ditto marks in a column of comments don't swallow a note" {
+  text = """
+    time,place,state,by
+    1970-01-01 05:00Z,Pit,wet,Sina
+    1970-01-01 06:00Z,Wharf,wet,"
+    1970-01-01 07:00Z,Road,wet,"
+    """
+  expect read_notes(text, none) fails InputError { line: 3, .. }
+}
