@@ -134,3 +134,52 @@ test "ditto marks in a column of comments don't swallow a note" {
     """
   expect read_notes(text, none) fails InputError { line: 3, .. }
 }
+
+// Counts the rows that are read from this text as each kind of file, or is none where it's refused.
+fn rows_read(text: Str) -> List<Int?> {
+  [
+    some(read_notes(text, none).size) catch _ { none },
+    some(read_zero_changes(text, none).size) catch _ { none },
+    some(read_levels(text, none).points.size) catch _ { none },
+    some(read_waves(text, none).points.size) catch _ { none },
+  ]
+}
+
+// Each row has a comment in the same column, and the first comment is that column's name.
+fn with_comments(comments: [Str], column: Int) -> Text {
+  var text = ""
+  for i, comment in comments {
+    row = if i == 0 {
+      "time,place,state,raised_mm,level_mm,height_m"
+    } else {
+      "{hour(i)},Pit,wet,1,1,1"
+    }
+
+    var cells: List<Text> = row.split(',').map(value => "{value}")
+    cells.insert(column, comment)
+    text.add(cells.join(",") + "\n")
+  }
+
+  text
+}
+
+table Comment | typed: Str {
+  blank       | ""
+  ditto       | "\""
+  opens       | "\"deep"
+  closes      | "6\""
+  two_lines   | "\"deep, brown\nwater, at 05:00\""
+  dated       | "\"since, 1970-01-01 05:00Z\""
+}
+
+type Comments = List<Comment> where 1 <= it.size <= 6
+
+test "whatever quotes are in a comment, every row is read or the file is refused" (
+  comments: Comments,
+) {
+  text = with_comments(comments.map(comment => comment.typed), each(0..=6))
+  is_well_quoted = comments.all(comment => comment is :blank | :two_lines | :dated)
+  for count in rows_read(text) {
+    expect count == (if is_well_quoted { comments.size - 1 } else { none })
+  }
+}
