@@ -61,6 +61,8 @@
 - A reading at the very time of a change of the zero uses the new zero.
 - A repeated reading counts once, but two heights for one time are refused, and so are two changes
   of the zero at one time.
+- A quoted cell may have several lines, but it's refused if it looks like rows that two stray quotes
+  have swallowed, with a time between its commas or line breaks.
 - Levels and changes beyond 30,000 mm either way, and waves above 30 m, are refused, since they're
   marks for missing data. So is a level of -9999, -999 or 9999, unless there's a different level
   within an hour and a meter of it.

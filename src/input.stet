@@ -20,9 +20,26 @@ pub type WaveHeight = Meters where 0 <= it <= 30
 
 pub data InputError { line: Int, message: Text }
 
+const cell_ends = ascii_set(",\n")
+
+fn is_time(text: Str) -> Bool {
+  _ = times.read_time(text.trim(), times.utc) catch _ { return false }
+  true
+}
+
+// Two stray quotes, such as ditto marks, make one cell of the rows between them, times and all.
+fn refuse_swallowed_rows(cells: [Text], line: Int) {
+  for value in cells {
+    if value.has('\n') and value.has(',') and value.split_in(cell_ends).any(is_time) {
+      fail InputError { line, message: "a quote here isn't closed until a later row" }
+    }
+  }
+}
+
 fn each_row(text: Str, columns: [Str], handle: fn(csv.Reader) fails InputError) {
   {
     var reader = csv.named_reader(text, ',')
+    refuse_swallowed_rows(reader.names, 1)
     reader.rename_columns(name => name.trim().lower_ascii())
     for column in columns {
       if not reader.names.any(name => name == column) {
@@ -31,6 +48,7 @@ fn each_row(text: Str, columns: [Str], handle: fn(csv.Reader) fails InputError) 
     }
 
     while reader.next() {
+      refuse_swallowed_rows(reader.row, reader.line)
       if not reader.row.all(value => value.is_blank()) { handle(reader) }
     }
   } catch csv.ParseError(e) {
