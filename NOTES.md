@@ -7,8 +7,23 @@
 - **Which predicted tide is a peak split against?** The predicted high water of the same tide, even
   if the peak came a little earlier or later. (The rise is what's known as the skew surge.) So a
   tide that's only late doesn't look like a raised sea.
+- **Will the predictions be coarser than the readings?** High water is the highest prediction that's
+  given, and hourly ones can miss the top by 30 mm. Finer readings then show that as a rise, so a sea
+  that's just as predicted can be called raised. The alternative is to fit a curve to the predictions.
 - **How high are high waves?** The spec doesn't say. It's 2.5 m unless the user gives another
   height, and it's the same for every place and direction.
+- **Should waves be matched to notes by the hour?** They're matched by the tide. So a swell that
+  arrives five hours after a wet note can be blamed for that flood, and one that arrives after a dry
+  note counts as a swell that the place withstood. The alternative is the waves at the note's time.
+- **Should a flood with no wave record teach a level?** It does if the place has none in a known calm,
+  so that the tool works without waves. But if the buoy fails in storms, a place that only waves reach
+  can get a level, and its floods are then put down to the sea, until dry notes overrule it.
+- **Should a tide that nobody noted end an episode?** It does, with no warning, if its peak was below
+  the flooding level by even 1 mm, though the true level may be lower. The alternative is to say that
+  the episode may have gone on, wherever that peak was above the highest that was seen dry.
+- **Can a place be wet 8 hours or more after high water?** Such a note goes to the next tide, whatever
+  the place's delay. So a delay of 10 hours is reported as none, with floods on the wrong tides, and
+  a pond that's slow to drain lowers its flooding level. The alternative is a window for each place.
 - **Should silence cast doubt on a stray wet note?** A puddle of rain that's noted as wet lowers the
   place's flooding level, and only a dry note can overrule it, since a missing note says nothing.
 - **Does the gauge dry out at low water?** A gap anywhere in a tide makes its peak partial, since a
@@ -61,6 +76,7 @@
 - A reading at the very time of a change of the zero uses the new zero.
 - A repeated reading counts once, but two heights for one time are refused, and so are two changes
   of the zero at one time.
+- Every row needs as many cells as the header, and two columns can't share a name, even ignored ones.
 - A quoted cell may have several lines, but it's refused if it looks like rows that two stray quotes
   have swallowed, with a time between its commas or line breaks.
 - Levels and changes beyond 30,000 mm either way, and waves above 30 m, are refused, since they're

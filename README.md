@@ -30,7 +30,7 @@ other reading is believed.
 | File | Columns | What it holds |
 |-|-|-|
 | gauge.csv | `time,level_mm` | Readings as the gauge gave them, at least hourly. |
-| predictions.csv | `time,level_mm` | The predicted tide above the gauge's original zero, at least hourly, and best at the same times as the readings. |
+| predictions.csv | `time,level_mm` | The predicted tide above the gauge's original zero, at least hourly, and best at the same times as the readings: coarser ones can add 30 mm to a rise. |
 | zero.csv | `time,raised_mm` | Each change of the zero. It's positive if the zero went up, so that the same sea reads lower from then on. If the predictions have another zero, log the difference as a change before the first reading. |
 | waves.csv | `time,height_m` | Wave heights, at least every 6 hours. |
 | notes.csv | `time,place,state` | `wet` or `dry`, for flooding from the sea. Dry notes matter as much as wet ones, and tell the most at the place's own high water. |
@@ -80,7 +80,7 @@ the terms, and src/rules.stet has the claims about the whole analysis.
 - **Causes.** Each flood has the cause that the table above gives for its own peak and waves, and its
   place's levels. Waves are only blamed if high ones were recorded during that tide, or by its last
   wet note, and no reading of the tide reached a known flooding level. A raised sea is only blamed
-  when the sea was above its prediction.
+  when the peak was above the highest prediction that was given for its high water.
 - **Gaps.** A peak counts as fully measured just if the gauge has no gap in its tide, apart from the
   tide's first and last hour, and none within an hour of the peak or the predicted high water.
   Otherwise it teaches no flooding level, and no cause says that it was too low. A dry note shows
@@ -88,7 +88,8 @@ the terms, and src/rules.stet has the claims about the whole analysis.
   gap of over 6 hours from high water to its last wet note.
 
 ## What's only tested
-- **Reading the files and the options,** including times and their offsets.
+- **Reading the files and the options,** including times and their offsets, marks for missing data
+  and stray quotes.
 - **Printing** the report, its remarks and the CSV tables. That includes the `>=` on a partial peak,
   the warning that an episode may have gone on, and the remark for a wet note that was set apart.
 - **The length of a delay.** It's only proved that a place has one just if a flood there had a fully
