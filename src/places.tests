@@ -55,7 +55,8 @@ test "a place that was seen both dry and wet during a tide flooded" {
 
 test "a flood in high waves teaches no level, and no delay if there's a calm flood" {
   written = [wet("Road", crest(0) + 1h), wet("Road", crest(1) + 2h)]
-  place = learn_from(written, with_waves([(6, 2500), (18, 2499)]))
+  place = learn_from(written, with_waves([(6, 2500), (18, 2499), (21, 2499)]))
+  expect place.evidence[1] == :wet(2499)
   expect place.levels.floods_at == 1500 and place.delay == 2h
 
   stormy = learn_from(written, with_waves([(6, 2500), (18, 2500)]))
