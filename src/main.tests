@@ -1,6 +1,7 @@
 // These tests run the real main on a simulated machine.
 import server/scenarios { CommandResult, run_command, start_command, write_file }
 import ./fixtures { tides_of, without_hours }
+import ./gauge { ZeroChange }
 import ./model
 import ./samples { Records }
 import ./series { Point, Series }
@@ -313,4 +314,96 @@ test "the report and both tables say what the full model does" with scenarios {
 
     expect lost_floods(floods.stderr) == lost
   })
+}
+
+// The rest of this file has cases that observers sent in. They all begin on 1 January 2026.
+
+fn january(day_and_time: Str) -> Moment { times.read_time("2026-01-{day_and_time}", times.utc) }
+
+// Makes a point at each step from the start of the month, and any others that are given.
+fn spaced(step: Duration, heights: [Int], others: [(Str, Int)] = []) -> List<Point> {
+  start = january("01 00:00")
+  regular = List.filled_by(heights.size, i => Point { time: start + step * i, mm: heights[i] })
+  extra = others.map(((time, mm)) => Point { time: january(time), mm })
+  (regular + extra).sorted_by(point => point.time)
+}
+
+// Makes an hourly record of waves that are a meter high, apart from the swells.
+fn calm_except(hours: Int, swells: [(Str, Int)]) -> List<Point> {
+  spaced(1h, List.filled(hours + 1, 1000)).map(point => {
+    swell = swells.first_where(((time, _)) => january(time) == point.time) else return point
+    Point { ..point, mm: swell.1 }
+  })
+}
+
+fn expect_output(records: Records, note_rows: [Str], options: Str, expected: Str) {
+  with_tool(() => {
+    write_records(records)
+    write_file("in/notes.csv", "time,place,state\n" + note_rows.join("\n"))
+    ran = run_command("in {options}")
+    expect ran.exit_code == 0
+    expect ran.stdout == expected
+  })
+}
+
+test "a sea that's just as predicted isn't called raised between hourly predictions"
+    with scenarios {
+  records = Records {
+    predictions: spaced(1h, [
+      1000, 1126, 1470, 1940, 2410, 2754, 2880, 2754, 2410, 1940, 1470, 1126,
+      1000, 1032, 1278, 1704, 2196, 2622, 2868, 2868, 2622, 2196, 1704, 1278, 1032,
+    ]),
+    sea: spaced(30m, [
+      1000, 1032, 1126, 1275, 1470, 1697, 1940, 2183, 2410, 2605, 2754, 2848,
+      2880, 2848, 2754, 2605, 2410, 2183, 1940, 1697, 1470, 1275, 1126, 1032,
+      1000, 1000, 1032, 1127, 1278, 1475, 1704, 1950, 2196, 2425, 2622, 2773,
+      2868, 2900, 2868, 2773, 2622, 2425, 2196, 1950, 1704, 1475, 1278, 1127, 1032,
+    ]),
+    waves: calm_except(24, []),
+  }
+
+  written = ["2026-01-01 06:00Z,Airstrip,wet", "2026-01-01 18:30Z,Airstrip,wet"]
+  expected = """
+    episode,place,flood,cause,high_tide,peak_time,gauge,measured_mm,predicted_mm,rise_mm,waves_m
+    1,Airstrip,seen,tide alone,2026-01-01 06:00+00:00,2026-01-01 06:00+00:00,complete,2880,2880,0,1
+    1,Airstrip,seen,tide alone,2026-01-01 18:00+00:00,2026-01-01 18:30+00:00,complete,2900,2899,1,1
+
+    """
+  expect_output(records, written, "--csv floods", expected)
+}
+
+// The tides have, in turn: no finer reading, one, a top that ends in half a millimeter, uneven
+// predictions, and a finer reading that's too far from high water.
+test "high water is between even predictions only if the gauge read between them" with scenarios {
+  predicted = [
+    1014, 1057, 1339, 1785, 2275, 2678, 2886, 2843, 2561, 2115, 1625, 1222,
+    1014, 1057, 1339, 1785, 2275, 2678, 2886, 2843, 2561, 2115, 1625, 1222,
+    1014, 1057, 1339, 1785, 2275, 2688, 2884, 2884, 2561, 2115, 1625, 1222,
+    1014, 1057, 1339, 1785, 2275, 2678, 2886, 2843, 2561, 2115, 1625, 1222,
+    1014, 1057, 1339, 1785, 2275, 2678, 2886, 2843, 2561, 2115, 1625, 1222, 1014,
+  ]
+  finer = [
+    ("01 18:20", 2900),
+    ("02 06:30", 2950),
+    ("02 17:30", 2811),
+    ("02 18:20", 2900),
+    ("03 07:30", 2728),
+  ]
+  records = Records {
+    predictions: spaced(1h, predicted, [("02 17:30", 2811)]),
+    sea: spaced(1h, predicted, finer),
+    changes: [ZeroChange { time: january("01 18:10"), raised_mm: 100 }],
+    waves: calm_except(60, []),
+  }
+
+  expected = """
+    high_tide,peak_time,gauge,measured_mm,predicted_mm,rise_mm,waves_m
+    2026-01-01 06:00+00:00,2026-01-01 06:00+00:00,complete,2886,2886,0,1
+    2026-01-01 18:00+00:00,2026-01-01 18:20+00:00,complete,2900,2900,0,1
+    2026-01-02 06:00+00:00,2026-01-02 06:30+00:00,complete,2950,2909,41,1
+    2026-01-02 18:00+00:00,2026-01-02 18:20+00:00,complete,2900,2886,14,1
+    2026-01-03 06:00+00:00,2026-01-03 06:00+00:00,complete,2886,2886,0,1
+
+    """
+  expect_output(records, [], "--csv tides", expected)
 }
