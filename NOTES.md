@@ -7,9 +7,6 @@
 - **Which predicted tide is a peak split against?** The predicted high water of the same tide, even
   if the peak came a little earlier or later. (The rise is what's known as the skew surge.) So a
   tide that's only late doesn't look like a raised sea.
-- **Will the predictions be coarser than the readings?** High water is the highest prediction that's
-  given, and hourly ones can miss the top by 30 mm. Finer readings then show that as a rise, so a sea
-  that's just as predicted can be called raised. The alternative is to fit a curve to the predictions.
 - **How high are high waves?** The spec doesn't say. It's 2.5 m unless the user gives another
   height, and it's the same for every place and direction.
 - **Should waves be matched to notes by the hour?** They're matched by the tide. So a swell that
@@ -42,6 +39,10 @@
 ## Other rules
 - A high tide is a prediction that's the highest within 3 hours on each side, with an hour of
   predictions on each side. A table of just the high and low waters is refused.
+- The predicted high water is that prediction, b, unless it and its neighbors, a and c, are evenly
+  spaced, and the gauge has a reading between a and c at a time that has no prediction. Then it's
+  the top of their parabola, b + (a − c)² / (8 × (2b − a − c)), to the nearest millimeter, with a
+  half going up. Its time is always b's.
 - Readings or predictions more than an hour apart have a gap between them.
 - Two high tides are successive if the predictions have no gap between them, or if they're at most
   15 hours apart. On a side with no successive tide, low water is taken to be 6 hours away.

@@ -30,7 +30,7 @@ other reading is believed.
 | File | Columns | What it holds |
 |-|-|-|
 | gauge.csv | `time,level_mm` | Readings as the gauge gave them, at least hourly. |
-| predictions.csv | `time,level_mm` | The predicted tide above the gauge's original zero, at least hourly, and best at the same times as the readings: coarser ones can add 30 mm to a rise. |
+| predictions.csv | `time,level_mm` | The predicted tide above the gauge's original zero, at least hourly. Where the readings are finer, high water is the top of a parabola through three even predictions, which can be a few millimeters out. |
 | zero.csv | `time,raised_mm` | Each change of the zero. It's positive if the zero went up, so that the same sea reads lower from then on. If the predictions have another zero, log the difference as a change before the first reading. |
 | waves.csv | `time,height_m` | Wave heights, at least every 6 hours. |
 | notes.csv | `time,place,state` | `wet` or `dry`, for flooding from the sea. Dry notes matter as much as wet ones, and tell the most at the place's own high water. |
@@ -61,7 +61,8 @@ be printed. They hold for any records on which the analysis finishes. [NOTES.md]
 the terms, and src/rules.stet has the claims about the whole analysis.
 
 - **Peaks.** Each tide's peak is its highest corrected reading. Its predicted tide is that tide's
-  predicted high water, and that and the additional rise add up to it, in whole millimeters.
+  predicted high water, by the parabola where NOTES.md calls for it, and that and the additional
+  rise add up to the peak, in whole millimeters.
 - **The zero.** The correction adds exactly the changes that were logged by each reading's time. Two
   gauges that read the same sea give the same levels and peaks, however their zeros were moved.
 - **Tides.** The high tides are just the predicted high waters. Which are successive, and which
@@ -80,7 +81,8 @@ the terms, and src/rules.stet has the claims about the whole analysis.
 - **Causes.** Each flood has the cause that the table above gives for its own peak and waves, and its
   place's levels. Waves are only blamed if high ones were recorded during that tide, or by its last
   wet note, and no reading of the tide reached a known flooding level. A raised sea is only blamed
-  when the peak was above the highest prediction that was given for its high water.
+  when the peak was above its predicted high water, which is never below that high water's highest
+  prediction.
 - **Gaps.** A peak counts as fully measured just if the gauge has no gap in its tide, apart from the
   tide's first and last hour, and none within an hour of the peak or the predicted high water.
   Otherwise it teaches no flooding level, and no cause says that it was too low. A dry note shows
@@ -92,6 +94,8 @@ the terms, and src/rules.stet has the claims about the whole analysis.
   and stray quotes.
 - **Printing** the report, its remarks and the CSV tables. That includes the `>=` on a partial peak,
   the warning that an episode may have gone on, and the remark for a wet note that was set apart.
+- **How near the parabola is to a real tide.** A sea that follows a tide with a range of up to 2 m
+  shows a rise of at most 3 mm.
 - **The length of a delay.** It's only proved that a place has one just if a flood there had a fully
   measured peak, and that it isn't negative. What's proved of dry notes takes the delay as given.
 - **The sea between two readings,** which is only proved to lie between their levels.

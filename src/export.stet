@@ -22,7 +22,7 @@ pub fn meters(mm: Int?) -> Text {
 
 fn peak_cells(tide: Tide, offset: UtcOffset) -> List<Text> {
   crest = timestamp(tide.high.crest.time, offset)
-  peak = tide.peak else return [crest, "", "missing", "", "{tide.high.crest.mm}", ""]
+  peak = tide.peak else return [crest, "", "missing", "", "{tide.predicted}", ""]
   [
     crest,
     timestamp(peak.time, offset),

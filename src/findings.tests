@@ -157,6 +157,7 @@ fn findings_of(records: Records) -> Findings {
 fn as_modeled(tide: Tide) -> model.Tide {
   model.Tide {
     crest: tide.high.crest,
+    predicted: tide.predicted,
     follows_previous: tide.high.follows_previous,
     peak: tide.peak.map(peak => Point { time: peak.time, mm: peak.measured }),
     is_complete: tide.complete_peak() is not none,
@@ -207,6 +208,7 @@ test "the first thousand samples match the full model, and have each kind of cas
     expect is_inferred == (cause is not :unexplained | :no_wave_record)
   }
 
+  expect entries.any(entry => entry.tide.predicted > entry.tide.high.crest.mm)
   expect entries.any(entry => entry.tide.peak is none)
   expect entries.any(entry => entry.tide.peak?.is_complete == false)
   expect entries.any(entry => entry.flood.waves != entry.tide.waves)

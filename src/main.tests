@@ -201,10 +201,10 @@ fn or_dash(mm: Int?) -> Text { mm.map(known => "{known}") else "-" }
 fn tide_cells(tide: model.Tide, waves: Int?) -> Text {
   crest = tide.crest
   height = waves.map(in_meters) else ""
-  peak = tide.peak else return "{local(crest.time)}+12:00,,missing,,{crest.mm},,{height}"
+  peak = tide.peak else return "{local(crest.time)}+12:00,,missing,,{tide.predicted},,{height}"
   gauge = if tide.is_complete { "complete" } else { "partial" }
   "{local(crest.time)}+12:00,{local(peak.time)}+12:00,{gauge},"
-    + "{peak.mm},{crest.mm},{peak.mm - crest.mm},{height}"
+    + "{peak.mm},{tide.predicted},{peak.mm - tide.predicted},{height}"
 }
 
 fn status(flood: model.Flood) -> Text {
@@ -217,15 +217,15 @@ fn flood_rows(floods: [model.Flood]) -> List<Text> {
 
   var rows: List<Text> = ["Peak Measured Predicted Rise Waves Place Flood Cause"]
   for i, flood in floods {
-    crest = flood.tide.crest
+    predicted = flood.tide.predicted
     mark = if flood.tide.is_complete { "" } else { ">=" }
     split = if i > 0 and floods[i - 1].tide == flood.tide {
       ""
     } else if flood.tide.peak is some(peak) {
-      sign = if peak.mm > crest.mm { "+" } else { "" }
-      "{local(peak.time)} {mark}{peak.mm} {crest.mm} {mark}{sign}{peak.mm - crest.mm} "
+      sign = if peak.mm > predicted { "+" } else { "" }
+      "{local(peak.time)} {mark}{peak.mm} {predicted} {mark}{sign}{peak.mm - predicted} "
     } else {
-      "{local(crest.time)} - {crest.mm} - "
+      "{local(flood.tide.crest.time)} - {predicted} - "
     }
 
     waves = flood.waves.map(mm => if mm % 1000 == 0 { "{mm / 1000}.0" } else { in_meters(mm) })

@@ -4,7 +4,15 @@ import ./notes { Note }
 import ./samples { Records, high_waves }
 import ./series { Point }
 
-pub data Tide { crest: Point, follows_previous: Bool, peak: Point?, is_complete: Bool, waves: Int? }
+pub data Tide {
+  crest: Point,
+  predicted: Int,
+  follows_previous: Bool,
+  peak: Point?,
+  is_complete: Bool,
+  waves: Int?,
+}
+
 pub data Place { name: Text, delay: Duration?, floods_at: Int?, dry_at: Int?, overruled: Int }
 pub data Flood { episode: Int, tide: Tide, place: Text, is_seen: Bool, waves: Int?, cause: Text }
 
@@ -47,6 +55,20 @@ fn low_water(predictions: [Point], earlier: Point?, later: Point?) -> Moment? {
   predictions.filter(point => first < point.time < last).sorted_by(point => point.mm)[0].time
 }
 
+fn predicted_at(b: Point, records: Records) -> Int {
+  predictions = records.predictions
+  at = predictions.find(b) else panic("a crest is a prediction")
+  (a, c) = (predictions[at - 1], predictions[at + 1])
+  is_finer = records.sea.any(reading => {
+    a.time < reading.time < c.time and not predictions.any(point => point.time == reading.time)
+  })
+
+  if b.time - a.time != c.time - b.time or not is_finer { return b.mm }
+
+  top = F64(b.mm) + F64(a.mm - c.mm).powi(2) / F64(8 * (2 * b.mm - a.mm - c.mm))
+  (top + 0.5).floor().to_int() else panic("the parabola has a top")
+}
+
 fn slots_of(records: Records) -> List<Slot> {
   predictions = records.predictions
   crests = predictions.filter(point => {
@@ -65,8 +87,10 @@ fn slots_of(records: Records) -> List<Slot> {
       and has_no_gap(records.sea, start + 1h, end - 1h)
       and has_no_gap(records.sea, min(top.time, crest.time) - 1h, max(top.time, crest.time) + 1h)
     waves = highest(records.waves, start, end)?.mm
+    predicted = predicted_at(crest, records)
+    follows_previous = low_before is not none
     Slot {
-      tide: Tide { crest, follows_previous: low_before is not none, peak, is_complete, waves },
+      tide: Tide { crest, predicted, follows_previous, peak, is_complete, waves },
       start,
       end,
       notes_start: crest.time - 4h,
@@ -149,7 +173,7 @@ fn place_of(name: Str, delay: Duration?, measured_floods: [Visit], visits: [Visi
 }
 
 fn cause_of(visit: Visit, place: Place) -> Text {
-  predicted = visit.slot.tide.crest.mm
+  predicted = visit.slot.tide.predicted
   if visit.reached(place.floods_at) {
     if at_least(predicted, place.floods_at) { return "tide alone" }
     return if at_least(place.dry_at, predicted) { "raised sea" } else { "raised sea?" }

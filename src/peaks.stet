@@ -20,21 +20,21 @@ pub fn Peak.new(time: Moment, measured: Int, predicted: Int, is_complete: Bool) 
 // Whether this is what the record shows of the tide: its highest reading, split against its
 // predicted high water. It's complete just if the tide is never unread for over an hour, and
 // there's no gap within an hour of either.
-pub spec fn is_peak_of(found: Peak?, tide: HighTide, sea: Series) -> Bool {
+pub spec fn is_peak_of(found: Peak?, tide: HighTide, predicted: Int, sea: Series) -> Bool {
   peak = found else return sea.has_highest(tide.span, none)
   first = min(tide.span.start + 1h, min(peak.time, tide.crest.time) - 1h)
   last = max(tide.span.end - 1h, max(peak.time, tide.crest.time) + 1h)
   sea.has_highest(tide.span, Point { time: peak.time, mm: peak.measured })
-    and peak.predicted == tide.crest.mm
+    and peak.predicted == predicted
     and peak.is_complete == sea.has_no_gap(first, last)
 }
 
 // Returns none if the gauge has no reading during this tide.
-pub fn peak_of(tide: HighTide, sea: Series) -> Peak? {
-  claim is_peak_of(result, tide, sea)
+pub fn peak_of(tide: HighTide, predicted: Int, sea: Series) -> Peak? {
+  claim is_peak_of(result, tide, predicted, sea)
 
   highest = try sea.highest(tide.span)
   first = min(tide.span.start + max_step, min(highest.time, tide.crest.time) - max_step)
   last = max(tide.span.end - max_step, max(highest.time, tide.crest.time) + max_step)
-  Peak.new(highest.time, highest.mm, tide.crest.mm, sea.covers(first, last))
+  Peak.new(highest.time, highest.mm, predicted, sea.covers(first, last))
 }

@@ -1,6 +1,6 @@
 import ./fixtures { hour, tides_of, without_hours }
 
-fn first_peak(sea: Series) -> Peak? { peak_of(tides.high_tides(tides_of([1200]))[0], sea) }
+fn first_peak(sea: Series) -> Peak? { peak_of(tides.high_tides(tides_of([1200]))[0], 1200, sea) }
 
 test "the rise is what the sea adds to the predicted tide, and may be negative" {
   expect first_peak(tides_of([1501]))

@@ -71,7 +71,7 @@ fn time_of(tide: Tide, offset: UtcOffset) -> Text {
 }
 
 fn peak_cells(tide: Tide, offset: UtcOffset) -> List<Text> {
-  peak = tide.peak else return [time_of(tide, offset), "-", "{tide.high.crest.mm}", "-"]
+  peak = tide.peak else return [time_of(tide, offset), "-", "{tide.predicted}", "-"]
   at_least = if peak.is_complete { "" } else { ">=" }
   sign = if peak.rise > 0 { "+" } else { "" }
   [

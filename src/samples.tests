@@ -52,6 +52,19 @@ fn curve(
   points
 }
 
+// Adds a point here and there, half an hour after another and a little higher or lower.
+fn with_half_hours(edit rng: Rng, hourly: [Point], odds: Int) -> List<Point> {
+  var points = List<Point>()
+  for point in hourly {
+    points.push(point)
+    if rng.below(odds) == 0 {
+      points.push(Point { time: point.time + 30m, mm: point.mm + pick(edit rng, [-50, -1, 0, 13]) })
+    }
+  }
+
+  points
+}
+
 // These are on both sides of each limit in NOTES.md, for delays of none and of two hours.
 const minutes_after_crest: List<Int> = [
   -241, -240, -120, -30, -11, -10, 0, 0, 0, 0, 10, 11, 60, 109, 110, 120, 120, 130, 131, 360, 420,
@@ -94,5 +107,10 @@ pub fn records(seed: Int) -> Records {
   }
 
   rng.shuffle(edit made.notes)
+  if rng.below(2) == 0 {
+    made.sea = with_half_hours(edit rng, made.sea, 2)
+    made.predictions = with_half_hours(edit rng, made.predictions, 8)
+  }
+
   made
 }

@@ -6,6 +6,7 @@ import ./tides { HighTide }
 
 pub data Tide {
   high: HighTide,
+  predicted: Int,  // the height of high water, which may be above the highest prediction
   peak: Peak?,
   waves: Int?,  // the highest that were recorded, in millimeters
 }
@@ -34,7 +35,9 @@ pub type Sea {
   pub readonly tides: List<Tide>,
 }
   claim share_no_notes(@tides)
-  claim every tide in @tides { peaks.is_peak_of(tide.peak, tide.high, @levels) }
+  claim every tide in @tides {
+    peaks.is_peak_of(tide.peak, tide.high, tide.predicted, @levels)
+  }
   claim every tide in @tides { @waves.has_greatest_height(tide.high.span, tide.waves) }
 
   // A higher sea could come in any gap, so a fully measured tide is never unread for over an hour.
@@ -53,10 +56,16 @@ pub fn Sea.new(
   claim gauge.is_corrected(result.levels, readings, zero_changes)
   claim result.zero_changes == zero_changes and result.waves == old waves
   claim result.tides.map(tide => tide.high) == tides.high_tides(predictions)
+  claim every tide in result.tides {
+    tide.predicted >= tide.high.crest.mm
+      and tides.is_height_of(tide.predicted, tide.high.crest, predictions, result.levels)
+  }
 
   levels = gauge.sea_levels(readings, zero_changes)
   measured = tides.high_tides(predictions).map(high => {
-    Tide { high, peak: peaks.peak_of(high, levels), waves: waves.highest(high.span)?.mm }
+    predicted = tides.high_water_height(high.crest, predictions, levels)
+    peak = peaks.peak_of(high, predicted, levels)
+    Tide { high, predicted, peak, waves: waves.highest(high.span)?.mm }
   })
 
   Sea { levels, zero_changes, waves, tides: measured }

@@ -54,7 +54,7 @@ pub spec fn Series.has_no_gap(self, first: Moment, last: Moment) -> Bool {
 }
 
 // Returns the index of the first point at or after this time.
-fn Series.index_from(self, time: Moment) -> Int {
+pub fn Series.index_from(self, time: Moment) -> Int {
   claim 0 <= result <= @points.size
   claim every i, point in @points { (i < result) == (point.time < time) }
 

@@ -15,7 +15,7 @@ const notes_before = 4h
 const notes_after = 8h
 
 pub data HighTide {
-  crest: Point,  // the predicted high water
+  crest: Point,  // the highest prediction, whose time is that of high water
   // false for the first tide, and where the predictions may have missed one
   follows_previous: Bool,
   span: Span,        // from low water to low water
@@ -142,4 +142,59 @@ pub fn high_tides(predictions: Series) -> List<HighTide> {
   }
 
   found
+}
+
+// Whether this is the top of the parabola through three heights, with a half rounded up.
+spec fn is_rounded_top(mm: Int, a: Int, b: Int, c: Int) -> Bool {
+  divisor = 8 * (2 * b - a - c)
+  (2 * (mm - b) - 1) * divisor <= 2 * (a - c) * (a - c) < (2 * (mm - b) + 1) * divisor
+}
+
+fn parabola_top(a: Int, b: Int, c: Int) -> Int {
+  require a < b and c <= b  // A crest is the earliest of a tie.
+  claim is_rounded_top(result, a, b, c) and result >= b
+
+  bend = 2 * b - a - c
+  b + ((a - c) * (a - c) + 4 * bend) / (8 * bend)
+}
+
+// Whether the gauge has a reading between these times, at a time that has no prediction.
+spec fn reads_finer(sea: Series, predictions: Series, first: Moment, last: Moment) -> Bool {
+  any reading in sea.points {
+    first < reading.time < last and every point in predictions.points { point.time != reading.time }
+  }
+}
+
+// Whether this is the height of the predicted high water at a crest.
+pub spec fn is_height_of(mm: Int, crest: Point, predictions: Series, sea: Series) -> Bool {
+  points = predictions.points
+  points.has(crest) and every i, b in points {
+    if b == crest {
+      points.get(i - 1) is some(a)
+        and points.get(i + 1) is some(c)
+        and if b.time - a.time == c.time - b.time
+            and reads_finer(sea, predictions, a.time, c.time) {
+              is_rounded_top(mm, a.mm, b.mm, c.mm)
+            } else {
+              mm == b.mm
+            }
+    }
+  }
+}
+
+// A gauge that reads between the predictions can catch a top that they miss, so it's compared with
+// the top of their parabola. One that doesn't misses the top by as much as they do.
+pub fn high_water_height(crest: Point, predictions: Series, sea: Series) -> Int {
+  proved require predictions.points.has(crest)
+  claim is_height_of(result, crest, predictions, sea)
+  claim result >= crest.mm
+
+  at = predictions.index_from(crest.time)
+  prove predictions.points[at] == crest
+  (before, after) = (predictions.points[at - 1], predictions.points[at + 1])
+  between = sea.during(Span { start: before.time + 1us, end: after.time })
+  is_finer = between.any(reading => reading.time != crest.time)
+  prove is_finer == reads_finer(sea, predictions, before.time, after.time)
+  is_even = crest.time - before.time == after.time - crest.time
+  if is_even and is_finer { parabola_top(before.mm, crest.mm, after.mm) } else { crest.mm }
 }
