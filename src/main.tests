@@ -407,3 +407,46 @@ test "high water is between even predictions only if the gauge read between them
     """
   expect_output(records, [], "--csv tides", expected)
 }
+
+// Makes records of a sea that does just what its hourly predictions say.
+fn as_predicted(heights: [Int], swells: [(Str, Int)]) -> Records {
+  levels = spaced(1h, heights)
+  Records { predictions: levels, sea: levels, waves: calm_except(heights.size - 1, swells) }
+}
+
+test "a swell that comes five hours after a wet note isn't blamed for it" with scenarios {
+  heights = [
+    1000, 1127, 1475, 1950, 2425, 2773, 2900, 2773, 2425, 1950, 1475, 1127,
+    1000, 1114, 1425, 1850, 2275, 2586, 2700, 2586, 2275, 1850, 1425, 1114,
+    1000, 1131, 1487, 1975, 2463, 2819, 2950, 2819, 2463, 1975, 1487, 1131, 1000,
+  ]
+  records = as_predicted(heights, [("01 11:00", 4000)])
+  expected = """
+    episode,place,flood,cause,high_tide,peak_time,gauge,measured_mm,predicted_mm,rise_mm,waves_m
+    1,Taro pit,seen,tide alone,2026-01-01 06:00+00:00,2026-01-01 06:00+00:00,complete,2900,2900,0,1
+    2,Taro pit,likely,tide alone,2026-01-02 06:00+00:00,2026-01-02 06:00+00:00,complete,2950,2950,0,1
+
+    """
+  expect_output(records, ["2026-01-01 06:00Z,Taro pit,wet"], "--csv floods", expected)
+}
+
+test "a flood's waves end with the first reading at or after its last wet note" with scenarios {
+  heights = [1000, 1127, 1475, 1950, 2425, 2773, 2900, 2773, 2425, 1950, 1475, 1127, 1000]
+  records = as_predicted(heights, [("01 07:00", 3000), ("01 08:00", 3500), ("01 09:00", 4000)])
+  written = [
+    "2026-01-01 05:30Z,Jetty,wet",
+    "2026-01-01 06:00Z,Lagoon road,wet",
+    "2026-01-01 06:10Z,Ocean road,wet",
+    "2026-01-01 05:30Z,Point,wet",
+    "2026-01-01 07:10Z,Point,wet",
+  ]
+  expected = """
+    episode,place,flood,cause,high_tide,peak_time,gauge,measured_mm,predicted_mm,rise_mm,waves_m
+    1,Jetty,seen,tide alone,2026-01-01 06:00+00:00,2026-01-01 06:00+00:00,complete,2900,2900,0,1
+    1,Lagoon road,seen,tide alone,2026-01-01 06:00+00:00,2026-01-01 06:00+00:00,complete,2900,2900,0,1
+    1,Ocean road,seen,waves?,2026-01-01 06:00+00:00,2026-01-01 06:00+00:00,complete,2900,2900,0,3
+    1,Point,seen,waves?,2026-01-01 06:00+00:00,2026-01-01 06:00+00:00,complete,2900,2900,0,3.5
+
+    """
+  expect_output(records, written, "--csv floods", expected)
+}
