@@ -83,6 +83,7 @@ pub fn Findings.new(sea: Sea, written: [Note], high_waves: Int) -> Findings {
   claim result.marks_just_noted_floods_as_seen(written)
   claim result.has_no_flood_twice()
   claim result.only_blames_high_waves(sea, written, high_waves)
+  claim result.only_counts_arrived_waves(sea, written)
   claim result.only_clears_a_measured_sea(sea)
 
   sorted = notes.sort_notes(written, sea.tides)

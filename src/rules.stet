@@ -18,6 +18,16 @@ spec fn had_waves(mm: Int, name: Str, tide: Tide, sea: Sea, written: [Note]) -> 
   }
 }
 
+// Whether waves this high had been recorded by the first reading at or after one of the wet notes.
+spec fn had_arrived(mm: Int, name: Str, tide: Tide, sea: Sea, written: [Note]) -> Bool {
+  any note in written {
+    note.state is :wet and note.is_about(name, tide) and any wave in sea.waves.points {
+      wave.mm == mm
+        and every other in sea.waves.points { not (note.time <= other.time < wave.time) }
+    }
+  }
+}
+
 // Rule 2. A place only counts as dry on a tide if somebody noted it dry then. Otherwise, a sea that
 // reached its flooding level is always a flood.
 spec fn Findings.needs_a_note_for_dry(self, written: [Note]) -> Bool {
@@ -85,6 +95,17 @@ spec fn Findings.only_blames_high_waves(self, sea: Sea, written: [Note], high_wa
   }
 }
 
+// Rule 6. Waves can't have caused a flood that was only seen before they came.
+spec fn Findings.only_counts_arrived_waves(self, sea: Sea, written: [Note]) -> Bool {
+  every i, tide in @tides {
+    every flood in @floods[i] {
+      if flood.is_seen and flood.waves is some(mm) {
+        had_arrived(mm, flood.place, tide, sea, written)
+      }
+    }
+  }
+}
+
 // Rules 6 and 7. These causes say that the sea wasn't enough, so the gauge has to have been working
 // for the whole tide, and to have read below the place's flooding level all that time.
 spec fn Findings.only_clears_a_measured_sea(self, sea: Sea) -> Bool {
@@ -111,7 +132,10 @@ spec fn follows_notes(place: Place, sea: Sea, written: [Note]) -> Bool {
   place.evidence.size == sea.tides.size and every i, tide in sea.tides {
     (place.evidence[i] is :wet(_)) == was_noted(:wet, place.name, tide, written)
       and (if place.evidence[i] is :dry_up_to(_) { was_noted(:dry, place.name, tide, written) })
-      and if place.evidence[i] is :wet(some(mm)) { had_waves(mm, place.name, tide, sea, written) }
+      and if place.evidence[i] is :wet(some(mm)) {
+        had_waves(mm, place.name, tide, sea, written)
+          and had_arrived(mm, place.name, tide, sea, written)
+      }
   }
 }
 
@@ -162,6 +186,7 @@ proof fn rules_hold(found: Findings, sea: Sea, written: [Note], high_waves: Int)
   claim found.marks_just_noted_floods_as_seen(written)
   claim found.has_no_flood_twice()
   claim found.only_blames_high_waves(sea, written, high_waves)
+  claim found.only_counts_arrived_waves(sea, written)
   claim found.only_clears_a_measured_sea(sea)
 
   prove every i, tide in sea.tides {
