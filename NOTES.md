@@ -9,9 +9,8 @@
   tide that's only late doesn't look like a raised sea.
 - **How high are high waves?** The spec doesn't say. It's 2.5 m unless the user gives another
   height, and it's the same for every place and direction.
-- **Should waves be matched to notes by the hour?** They're matched by the tide. So a swell that
-  arrives five hours after a wet note can be blamed for that flood, and one that arrives after a dry
-  note counts as a swell that the place withstood. The alternative is the waves at the note's time.
+- **Should waves be matched to dry notes by the hour?** They're matched by the tide. So a swell that
+  arrives after a dry note counts as a swell that the place withstood.
 - **Should a flood with no wave record teach a level?** It does if the place has none in a known calm,
   so that the tool works without waves. But if the buoy fails in storms, a place that only waves reach
   can get a level, and its floods are then put down to the sea, until dry notes overrule it.
@@ -49,10 +48,12 @@
 - A tide's peak is its highest reading from low water to low water, or the earliest of a tie. It's
   fully measured if there's no gap from an hour after one low water to an hour before the next, or
   within an hour of the peak or the predicted high water.
-- A tide's waves are the highest from low water to low water, or until the place's last wet note if
-  that's later. A flood's waves only count as low if there are readings at most 6 hours apart on both
-  sides of the predicted high water and its last wet note, and between. Otherwise, unless high ones
-  were recorded, it counts as having no wave record.
+- A tide's waves are the highest from low water to low water, and a likely flood has those. A seen
+  flood's go on until its last wet note if that's later, but leave out every reading after the first
+  one at or after that note. If none is left, it has no wave record.
+- A seen flood's waves only count as low if the whole record has readings at most 6 hours apart on
+  both sides of the predicted high water and its last wet note, and between. Otherwise, unless its
+  own waves were high, it counts as having no wave record.
 - A note belongs to a tide from 4 hours before its predicted high water until 4 hours before the
   next one, or for 8 hours after it if the next isn't known. So delays of more than about 8 hours
   can't be learned. A wet note that matches no tide is listed under "About the records".

@@ -83,6 +83,8 @@ the terms, and src/rules.stet has the claims about the whole analysis.
   wet note, and no reading of the tide reached a known flooding level. A raised sea is only blamed
   when the peak was above its predicted high water, which is never below that high water's highest
   prediction.
+- **Late waves.** A seen flood's waves never come from a reading that's later than the first one at
+  or after its last wet note.
 - **Gaps.** A peak counts as fully measured just if the gauge has no gap in its tide, apart from the
   tide's first and last hour, and none within an hour of the peak or the predicted high water.
   Otherwise it teaches no flooding level, and no cause says that it was too low. A dry note shows

@@ -113,7 +113,9 @@ fn visit_of(slot: Slot, written: [Note], records: Records) -> Visit {
   wet = written.filter(note => slot.takes(note) and note.state == :wet).map(note => note.time)
   dry = written.filter(note => slot.takes(note) and note.state == :dry).map(note => note.time)
   end = max(slot.end, wet.max().map(last => last + 1s) else slot.end)
-  visit = Visit { slot, wet, dry, waves: highest(records.waves, slot.start, end)?.mm }
+  next = records.waves.first_where(wave => wet.max() is some(last) and wave.time >= last)
+  arrived = records.waves.filter(wave => not (next is some(first) and wave.time > first.time))
+  visit = Visit { slot, wet, dry, waves: highest(arrived, slot.start, end)?.mm }
   last = wet.max() else return visit
   crest = slot.tide.crest.time
   has_gap = not has_no_gap(records.waves, min(crest, last), max(crest, last), 6h)

@@ -28,9 +28,12 @@ pub data Place {
 pub fn are_high(waves: Int?, high_waves: Int) -> Bool { waves is some(mm) and mm >= high_waves }
 
 // A wet note can come after its tide's low water, and the waves until then may be what caused it.
+// The next reading may show waves that had come by the note, but any after that came too late.
 fn waves_until(last_wet: Moment, tide: Tide, sea: Sea) -> Int? {
   span = tide.high.span
-  sea.waves.highest(Span { ..span, end: max(span.end, last_wet + 1us) })?.mm
+  var end = max(span.end, last_wet + 1us)
+  if sea.waves.first_from(last_wet) is some(next) { end = min(end, next.time + 1us) }
+  sea.waves.highest(Span { ..span, end })?.mm
 }
 
 // One reading can show that the waves were high, but it takes a record with no gap to show a calm.
@@ -96,7 +99,12 @@ spec fn level_at(time: Moment, tide: Tide, sea: Sea) -> Int? {
 // Whether these are the highest waves of a flood that was last seen at this time, or are none
 // because no high ones were recorded and the record has a gap.
 spec fn are_waves_of(waves: Int?, last: Moment, tide: Tide, sea: Sea, high_waves: Int) -> Bool {
-  span = Span { ..tide.high.span, end: max(tide.high.span.end, last + 1us) }
+  whole = Span { ..tide.high.span, end: max(tide.high.span.end, last + 1us) }
+  span = match sea.waves.points.first_where(wave => wave.time >= last) {
+    some(next) => Span { ..whole, end: min(whole.end, next.time + 1us) }
+    none => whole
+  }
+
   crest = tide.high.crest.time
   are_known = sea.waves.has_no_step_over(6h, min(crest, last), max(crest, last))
     or any wave in sea.waves.points { span.has(wave.time) and wave.mm >= high_waves }

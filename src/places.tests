@@ -89,6 +89,20 @@ test "waves that rise after low water count for a wet note that's as late" {
   expect place.evidence[0] == :wet(3000)
 }
 
+test "a flood before a swell teaches its level and its delay, as any calm one does" {
+  written = [wet("Pit", crest(0) + 1h), wet("Pit", crest(1) + 2h)]
+  place = learn_from(written, with_waves([(6, 900), (7, 800), (8, 3000), (18, 900), (20, 900)]))
+  expect place.evidence[0] == :wet(900)
+  expect place.levels.floods_at == 1200 and place.delay == 90m
+}
+
+test "a flood has no wave record if all of its tide's waves came too late" {
+  // The second tide begins two hours before its crest, so its notes begin before its waves do.
+  levels = series_of([(0, 0), (1, 900), (2, 800), (3, 700), (4, 0), (5, 500), (6, 950), (7, 0)])
+  sea = Sea.new(levels, [], levels, series_of([(2, 900), (3, 900), (4, 3000), (6, 3000)]))
+  expect learn_from([wet("Pit", fixtures.hour(3))], sea).evidence[1] == :wet(none)
+}
+
 test "a flood whose peak the gauge missed teaches nothing" {
   sea = Sea.new(without_hours(tides_of(crests), 16, 20), [], tides_of(crests), series_of([]))
   place = learn_from([wet("Pit", crest(1))], sea)

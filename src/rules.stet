@@ -160,6 +160,20 @@ proof fn learning_follows_notes(
   }
 
   claim follows_notes(place, sea, written)
+
+  prove every i, tide in sea.tides {
+    if place.evidence[i] is :wet(some(mm)) { had_arrived(mm, place.name, tide, sea, written) }
+  } by {
+    if place.evidence[i] is :wet(some(mm)) and filed.times(i, :wet).last() is some(last) {
+      prove any note in written {
+        note.state is :wet and note.is_about(place.name, tide) and note.time == last
+      }
+
+      prove any wave in sea.waves.points {
+        wave.mm == mm and every other in sea.waves.points { not (last <= other.time < wave.time) }
+      }
+    }
+  }
 }
 
 proof fn rules_hold(found: Findings, sea: Sea, written: [Note], high_waves: Int) {

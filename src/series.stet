@@ -61,6 +61,13 @@ pub fn Series.index_from(self, time: Moment) -> Int {
   @points.partition_point(point => point.time < time)
 }
 
+// Returns the first point at or after this time.
+pub fn Series.first_from(self, time: Moment) -> Point? {
+  claim result == @points.first_where(point => point.time >= time)
+
+  @points.get(@index_from(time))
+}
+
 pub fn Series.during(self, span: Span) -> [Point] {
   later = @points[@index_from(span.start)..]
   later[..later.partition_point(point => point.time < span.end)]
