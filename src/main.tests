@@ -450,3 +450,28 @@ test "a flood's waves end with the first reading at or after its last wet note" 
     """
   expect_output(records, written, "--csv floods", expected)
 }
+
+test "a road that's dry an hour before a swell hasn't withstood it" with scenarios {
+  heights = [
+    1000, 1114, 1425, 1850, 2275, 2586, 2700, 2586, 2275, 1850, 1425, 1114,
+    1000, 1107, 1400, 1800, 2200, 2493, 2600, 2493, 2200, 1800, 1400, 1107,
+    1000, 1127, 1475, 1950, 2425, 2773, 2900, 2773, 2425, 1950, 1475, 1127,
+    1000, 1107, 1400, 1800, 2200, 2493, 2600, 2493, 2200, 1800, 1400, 1107,
+    1000, 1117, 1438, 1875, 2312, 2633, 2750, 2633, 2312, 1875, 1438, 1117, 1000,
+  ]
+  records = as_predicted(heights, [("01 06:00", 3000), ("02 07:00", 3500), ("03 06:00", 3200)])
+  written = [
+    "2026-01-01 06:00Z,Ocean road,wet",
+    "2026-01-01 06:00Z,Point,wet",
+    "2026-01-02 06:00Z,Ocean road,dry",
+    "2026-01-02 07:00Z,Point,dry",
+  ]
+  expected = """
+    episode,place,flood,cause,high_tide,peak_time,gauge,measured_mm,predicted_mm,rise_mm,waves_m
+    1,Ocean road,seen,waves,2026-01-01 06:00+00:00,2026-01-01 06:00+00:00,complete,2700,2700,0,3
+    1,Point,seen,waves,2026-01-01 06:00+00:00,2026-01-01 06:00+00:00,complete,2700,2700,0,3
+    2,Ocean road,likely,waves,2026-01-03 06:00+00:00,2026-01-03 06:00+00:00,complete,2750,2750,0,3.2
+
+    """
+  expect_output(records, written, "--csv floods", expected)
+}
