@@ -34,6 +34,7 @@
 5. Floods on successive high tides are in the same episode, and each flood is in just one.
 6. Waves are only blamed when they were high, and the sea alone isn't known to have been enough.
 7. A gap in the gauge's record is never taken for a low sea.
+8. A place never counts as withstanding waves that came after its dry note.
 
 ## Other rules
 - A high tide is a prediction that's the highest within 3 hours on each side, with an hour of

@@ -85,6 +85,7 @@ pub fn Findings.new(sea: Sea, written: [Note], high_waves: Int) -> Findings {
   claim result.only_blames_high_waves(sea, written, high_waves)
   claim result.only_counts_arrived_waves(sea, written)
   claim result.only_clears_a_measured_sea(sea)
+  claim result.only_withstands_earlier_waves(sea, written)
 
   sorted = notes.sort_notes(written, sea.tides)
   learned = sorted.places.map(place => places.learn(place, sea, high_waves))

@@ -28,6 +28,15 @@ spec fn had_arrived(mm: Int, name: Str, tide: Tide, sea: Sea, written: [Note]) -
   }
 }
 
+// Whether the place was noted dry once waves at least this high had been recorded during that tide.
+spec fn was_dry_after(mm: Int?, name: Str, tide: Tide, sea: Sea, written: [Note]) -> Bool {
+  any note in written {
+    note.state is :dry and note.is_about(name, tide) and any wave in sea.waves.points {
+      tide.high.span.has(wave.time) and wave.time <= note.time and reaches(wave.mm, mm)
+    }
+  }
+}
+
 // Rule 2. A place only counts as dry on a tide if somebody noted it dry then. Otherwise, a sea that
 // reached its flooding level is always a flood.
 spec fn Findings.needs_a_note_for_dry(self, written: [Note]) -> Bool {
@@ -126,6 +135,25 @@ spec fn Findings.only_clears_a_measured_sea(self, sea: Sea) -> Bool {
   }
 }
 
+// Rule 8. A flood by waves is repeated on each tide that's as bad and has no dry note, unless the
+// place was seen dry after waves as high had come.
+spec fn Findings.only_withstands_earlier_waves(self, sea: Sea, written: [Note]) -> Bool {
+  every i, tide in @tides {
+    every seen in @floods[i] {
+      if seen.is_seen and seen.cause is :waves | :maybe_waves {
+        (any other in @tides { was_dry_after(seen.waves, seen.place, other, sea, written) })
+          or every k, other in @tides {
+            if reaches(other.peak?.measured, tide.peak?.measured)
+                and reaches(other.waves, seen.waves)
+                and not was_noted(:dry, seen.place, other, written) {
+              any flood in @floods[k] { flood.place == seen.place }
+            }
+          }
+      }
+    }
+  }
+}
+
 // The rest of this file is only for the proof.
 
 spec fn follows_notes(place: Place, sea: Sea, written: [Note]) -> Bool {
@@ -202,6 +230,7 @@ proof fn rules_hold(found: Findings, sea: Sea, written: [Note], high_waves: Int)
   claim found.only_blames_high_waves(sea, written, high_waves)
   claim found.only_counts_arrived_waves(sea, written)
   claim found.only_clears_a_measured_sea(sea)
+  claim found.only_withstands_earlier_waves(sea, written)
 
   prove every i, tide in sea.tides {
     every flood in found.floods[i] {
