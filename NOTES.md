@@ -9,8 +9,6 @@
   tide that's only late doesn't look like a raised sea.
 - **How high are high waves?** The spec doesn't say. It's 2.5 m unless the user gives another
   height, and it's the same for every place and direction.
-- **Should waves be matched to dry notes by the hour?** They're matched by the tide. So a swell that
-  arrives after a dry note counts as a swell that the place withstood.
 - **Should a flood with no wave record teach a level?** It does if the place has none in a known calm,
   so that the tool works without waves. But if the buoy fails in storms, a place that only waves reach
   can get a level, and its floods are then put down to the sea, until dry notes overrule it.
@@ -70,7 +68,11 @@
   higher level, or to none. An overruled wet note is still reported as a flood.
 - Where the sea reached a flooding level, a dry note only rules out the flood if it shows the place
   dry at that level, and the peak was at most 50 mm above what it shows.
-- A flood by waves predicts no others if the place was seen dry in a sea and waves as high.
+- A flood by waves predicts no others if the place was seen dry in a sea as high, with waves as high
+  recorded during that tide, at or before the note. Of several dry notes on one tide, the one that
+  shows the highest sea counts, or the latest of a tie.
+- A dry note that shows a sea as high as in a flood by waves rules out a repeat on its own tide,
+  even if the waves came later.
 - A peak that wasn't fully measured still counts as reaching any level that its readings reached,
   whether that's a flooding level or the sea of a flood by waves.
 - Likely floods count toward episodes. A tide that wasn't fully measured, and has no seen or likely

@@ -84,7 +84,8 @@ the terms, and src/rules.stet has the claims about the whole analysis.
   when the peak was above its predicted high water, which is never below that high water's highest
   prediction.
 - **Late waves.** A seen flood's waves never come from a reading that's later than the first one at
-  or after its last wet note.
+  or after its last wet note. A place only counts as withstanding waves that had been recorded by
+  its dry note, though that note can still rule out a flood on its own tide.
 - **Gaps.** A peak counts as fully measured just if the gauge has no gap in its tide, apart from the
   tide's first and last hour, and none within an hour of the peak or the predicted high water.
   Otherwise it teaches no flooding level, and no cause says that it was too low. A dry note shows

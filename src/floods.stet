@@ -14,7 +14,7 @@ pub fn Flood.status(self) -> Str {
 }
 
 spec fn dry_level(evidence: Evidence) -> Int? {
-  if evidence is :dry_up_to(mm) { mm } else { none }
+  if evidence is :dry_up_to(mm, _) { mm } else { none }
 }
 
 // Whether the sea and the waves were both known to be at least this high.
@@ -22,12 +22,13 @@ spec fn is_as_high(tide: Tide, sea: Int?, waves: Int?) -> Bool {
   reaches(tide.peak?.measured, sea) and reaches(tide.waves, waves)
 }
 
-// Whether the place was ever seen dry in a sea and waves at least this high.
+// Whether the place was ever seen dry in a sea at least this high, after waves that were too.
 spec fn withstood(place: Place, tides: [Tide], sea: Int?, waves: Int?) -> Bool {
   any i, tide in tides {
-    is_as_high(tide, sea, waves)
-      and place.evidence.get(i) is some(shown)
-      and reaches(dry_level(shown), sea)
+    reaches(tide.peak?.measured, sea)
+      and place.evidence.get(i) is some(:dry_up_to(felt, earlier_waves))
+      and reaches(felt, sea)
+      and reaches(earlier_waves, waves)
   }
 }
 
@@ -52,6 +53,7 @@ pub spec fn has_flood(place: Place, tides: [Tide], index: Int, high_waves: Int) 
     or any seen in 0..tides.size {
       wave_flood_on(place, tides, seen, high_waves) is some(flood)
         and is_as_high(tide, flood.sea, flood.waves)
+        and not reaches(dry_level(shown), flood.sea)
         and not withstood(place, tides, flood.sea, flood.waves)
     }
 }
@@ -73,7 +75,9 @@ pub spec fn Flood.describes(
 // A sea level and a wave height that were seen to flood a place together.
 data WaveFlood { sea: Int, waves: Int }
 
-fn was_dry_at(evidence: Evidence, level: Int) -> Bool { evidence is :dry_up_to(mm) and mm >= level }
+fn was_dry_at(evidence: Evidence, level: Int) -> Bool {
+  evidence is :dry_up_to(mm, _) and mm >= level
+}
 
 // A partial peak counts too, since the sea was at least that high.
 fn WaveFlood.is_matched_by(self, tide: Tide) -> Bool {
@@ -82,7 +86,14 @@ fn WaveFlood.is_matched_by(self, tide: Tide) -> Bool {
   peak.measured >= @sea and waves >= @waves
 }
 
-// Leaves out any whose sea and waves were matched on a tide when the place was seen dry.
+// The tide's own waves may have come after its dry note, so this goes by those that came before.
+fn WaveFlood.was_withstood(self, evidence: Evidence, tide: Tide) -> Bool {
+  :dry_up_to(mm, some(waves)) = evidence else return false
+  peak = tide.peak else return false
+  peak.measured >= @sea and mm >= @sea and waves >= @waves
+}
+
+// Leaves out any whose sea and waves the place was seen to withstand.
 fn wave_floods(place: Place, tides: [Tide], high_waves: Int) -> List<WaveFlood> {
   proved require place.evidence.size == tides.size
   claim every flood in result {
@@ -103,10 +114,10 @@ fn wave_floods(place: Place, tides: [Tide], high_waves: Int) -> List<WaveFlood> 
     }
 
     invariant every i in 0..index {
-      if place.evidence[i] is :dry_up_to(_) { dry_tides.has(i) }
+      if place.evidence[i] is :dry_up_to(_, _) { dry_tides.has(i) }
     }
 
-    if place.evidence[index] is :dry_up_to(_) { dry_tides.push(index) }
+    if place.evidence[index] is :dry_up_to(_, _) { dry_tides.push(index) }
 
     :wet(some(waves)) = place.evidence[index] else continue
     peak = tide.peak else continue
@@ -115,11 +126,7 @@ fn wave_floods(place: Place, tides: [Tide], high_waves: Int) -> List<WaveFlood> 
     }
   }
 
-  found.filter(flood => {
-    not dry_tides.any(
-      i => flood.is_matched_by(tides[i]) and was_dry_at(place.evidence[i], flood.sea)
-    )
-  })
+  found.filter(flood => not dry_tides.any(i => flood.was_withstood(place.evidence[i], tides[i])))
 }
 
 fn is_likely(evidence: Evidence, tide: Tide, floods_at: Int?, precedents: [WaveFlood]) -> Bool {
@@ -159,13 +166,13 @@ pub fn floods_of(place: Place, tides: [Tide], high_waves: Int) -> List<Flood?> {
         and place.levels.floods_at is some(level)
         and peak.measured >= level {
       result[i] is not none
-        or (place.evidence[i] is :dry_up_to(mm) and mm >= level and peak.measured <= mm + 50)
+        or (place.evidence[i] is :dry_up_to(mm, _) and mm >= level and peak.measured <= mm + 50)
     }
   }
 
   // No flood is inferred where the place was seen dry at the peak.
   claim every i, tide in tides {
-    if tide.peak is some(peak) and place.evidence[i] is :dry_up_to(mm) and mm >= peak.measured {
+    if tide.peak is some(peak) and place.evidence[i] is :dry_up_to(mm, _) and mm >= peak.measured {
       result[i] is none
     }
   }

@@ -76,6 +76,10 @@ test "a flood by waves predicts no others if the place stayed dry in worse" {
   expect letters([wet("Road", crest(0)), dry("Road", crest(4))], swell()) == "S----"
 }
 
+test "a dry note before a swell rules out a flood on its own tide, and on no other" {
+  expect letters([wet("Road", crest(0)), dry("Road", crest(4) - 1m)], swell()) == "SL---"
+}
+
 // The readings stop just after the second crest, so that tide's sea was at least as high as the
 // first.
 fn swell_with_gap() -> Sea {

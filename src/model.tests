@@ -100,7 +100,14 @@ fn slots_of(records: Records) -> List<Slot> {
 }
 
 // One tide at one place.
-data Visit { slot: Slot, wet: List<Moment>, dry: List<Moment>, waves: Int?, dry_up_to: Int? = none }
+data Visit {
+  slot: Slot,
+  wet: List<Moment>,
+  dry: List<Moment>,
+  waves: Int?,
+  dry_up_to: Int? = none,
+  waves_withstood: Int? = none,
+}
 
 fn Visit.is_wet(self) -> Bool { not @wet.is_empty() }
 fn Visit.is_rough(self) -> Bool { @waves is some(mm) and mm >= high_waves }
@@ -191,6 +198,11 @@ fn Visit.is_as_bad_as(self, other: Visit) -> Bool {
   @reached(other.peak().mm) and at_least(@waves, other.waves)
 }
 
+fn Visit.withstood(self, other: Visit) -> Bool {
+  sea = other.peak().mm
+  @reached(sea) and at_least(@dry_up_to, sea) and at_least(@waves_withstood, other.waves)
+}
+
 fn has_flood(visit: Visit, visits: [Visit], place: Place) -> Bool {
   if visit.is_wet() { return true }
   if visit.reached(place.floods_at) {
@@ -202,7 +214,8 @@ fn has_flood(visit: Visit, visits: [Visit], place: Place) -> Bool {
     seen.is_wet()
       and cause_of(seen, place).starts_with("waves")
       and visit.is_as_bad_as(seen)
-      and not visits.any(dry => dry.is_as_bad_as(seen) and at_least(dry.dry_up_to, seen.peak().mm))
+      and not at_least(visit.dry_up_to, seen.peak().mm)
+      and not visits.any(dry => dry.withstood(seen))
   })
 }
 
@@ -211,8 +224,16 @@ fn study(written: [Note], slots: [Slot], records: Records) -> (Place, List<Visit
   measured_floods = visits.filter(visit => visit.is_wet() and visit.slot.tide.is_complete)
   delay = delay_of(measured_floods)
   for edit visit in visits {
-    felt = visit.dry.filter_map(time => sea_at(time - (delay else 0s), visit, records.sea))
-    if not visit.is_wet() { visit.dry_up_to = felt.max() }
+    if visit.is_wet() { continue }
+
+    for time in visit.dry.sorted() {
+      felt = sea_at(time - (delay else 0s), visit, records.sea) else continue
+      if visit.dry_up_to is some(most) and felt < most { continue }
+
+      earlier = records.waves.filter(wave => wave.time <= time)
+      visit.dry_up_to = felt
+      visit.waves_withstood = highest(earlier, visit.slot.start, visit.slot.end)?.mm
+    }
   }
 
   (place_of(written[0].place, delay, measured_floods, visits), visits)

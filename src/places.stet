@@ -14,8 +14,10 @@ const max_wave_step = 6h
 
 // What the notes show about one place during one tide.
 pub type Evidence =
-  | wet(waves: Int?)    // The waves are none if a gap in their record could hide high ones.
-  | dry_up_to(mm: Int)  // It was dry at this sea level, but may have flooded at a higher one.
+  // The waves are none if a gap in their record could hide high ones.
+  | wet(waves: Int?)
+  // It was dry at this sea level, and after these waves, but may have flooded in higher ones.
+  | dry_up_to(mm: Int, waves: Int?)
   | unknown
 
 pub data Place {
@@ -111,6 +113,12 @@ spec fn are_waves_of(waves: Int?, last: Moment, tide: Tide, sea: Sea, high_waves
   if are_known { sea.waves.has_greatest_height(span, waves) } else { waves is none }
 }
 
+// Whether these are the highest of the tide's waves that were recorded at or before this time.
+spec fn are_waves_by(waves: Int?, time: Moment, tide: Tide, sea: Sea) -> Bool {
+  span = tide.high.span
+  sea.waves.has_greatest_height(Span { ..span, end: min(span.end, time + 1us) }, waves)
+}
+
 // Whether this is what a place's wet and dry notes show about one tide.
 pub spec fn Evidence.is_shown_by(
   self,
@@ -123,11 +131,15 @@ pub spec fn Evidence.is_shown_by(
 ) -> Bool {
   match self {
     :wet(waves) => wet.last() is some(last) and are_waves_of(waves, last, tide, sea, high_waves)
-    :dry_up_to(mm) => wet.is_empty()
-      and (any time in dry { level_at(time - delay, tide, sea) == mm })
-      and every time in dry {
-        if level_at(time - delay, tide, sea) is some(felt) { felt <= mm }
-      }
+    :dry_up_to(mm, waves) => wet.is_empty() and any time in dry {
+      level_at(time - delay, tide, sea) == mm
+        and are_waves_by(waves, time, tide, sea)
+        and every other in dry {
+          if level_at(other - delay, tide, sea) is some(felt) {
+            felt < mm or (felt == mm and other <= time)
+          }
+        }
+    }
     :unknown => wet.is_empty() and every time in dry { level_at(time - delay, tide, sea) is none }
   }
 }
@@ -161,8 +173,11 @@ fn weigh(
   seen = sightings else return :unknown
   if seen.wet.last() is some(last) { return :wet(known_waves(last, tide, sea, high_waves)) }
 
-  felt = seen.dry.filter_map(time => felt_level(time, delay, tide, sea))
-  if felt.max() is some(mm) { :dry_up_to(mm) } else { :unknown }
+  // The note that shows the highest sea speaks for the tide, or the latest of a tie.
+  felt = seen.dry.filter_map(time => felt_level(time, delay, tide, sea).map(mm => (mm, time)))
+  (mm, time) = felt.max() else return :unknown
+  so_far = Span { ..tide.high.span, end: min(tide.high.span.end, time + 1us) }
+  :dry_up_to(mm, sea.waves.highest(so_far)?.mm)
 }
 
 // The fully measured peaks of the floods in low waves, and of those with no record of the waves.
@@ -183,7 +198,7 @@ spec fn unrecorded_floods(evidence: [Evidence], tides: [Tide]) -> [Int] {
 }
 
 spec fn dry_levels(evidence: [Evidence]) -> [Int] {
-  evidence.filter_map(shown => if shown is :dry_up_to(mm) { mm } else { none })
+  evidence.filter_map(shown => if shown is :dry_up_to(mm, _) { mm } else { none })
 }
 
 spec fn are_learned_from(
@@ -217,7 +232,7 @@ fn learn_levels(evidence: [Evidence], tides: [Tide], high_waves: Int) -> Levels 
           calm.push(peak.measured)
         }
       }
-      :dry_up_to(mm) => dry.push(mm)
+      :dry_up_to(mm, _) => dry.push(mm)
       :unknown => {}
     }
   }
@@ -246,13 +261,15 @@ pub fn learn(place: PlaceNotes, sea: Sea, high_waves: Int) -> Place {
   }
 
   claim every index, shown in result.evidence {
-    if shown is :dry_up_to(_) {
+    if shown is :dry_up_to(_, _) {
       place.by_tide.get(index) is some(noted) and not noted.dry.is_empty()
     }
   }
 
   // With no dry note, there's no level at which the place is taken to stay dry.
-  claim if result.levels.dry_at is some(mm) { result.evidence.has(:dry_up_to(mm)) }
+  claim if result.levels.dry_at is some(mm) {
+    any shown in result.evidence { shown is :dry_up_to(felt, _) and felt == mm }
+  }
 
   // A gap teaches nothing: the level is a fully measured peak that was seen to flood the place.
   claim if result.levels.floods_at is some(level) {

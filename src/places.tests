@@ -41,12 +41,26 @@ test "a dry note only speaks for the sea level that had reached the place by the
     dry("Pit", crest(3) + 3h + 10m),
     dry("Pit", crest(0) - 4h),
   ])
-  expect place.evidence == [:unknown, :wet(none), :dry_up_to(900), :dry_up_to(1380)]
+  expect place.evidence == [:unknown, :wet(none), :dry_up_to(900, none), :dry_up_to(1380, none)]
   expect place.levels == Levels { floods_at: 1500, dry_at: 1380, overruled: 0 }
 }
 
 test "a dry note half an hour from the peak may have missed a brief flood" {
-  expect learn_from([dry("Pit", crest(0) + 30m)]).evidence[0] == :dry_up_to(1100)
+  expect learn_from([dry("Pit", crest(0) + 30m)]).evidence[0] == :dry_up_to(1100, none)
+}
+
+test "a dry note has the waves of its tide that were recorded by then, whatever the delay" {
+  sea = with_waves([(11, 5000), (17, 900), (19, 3000), (20, 4000), (24, 6000)])
+  (after, waves) = each<(Duration, Int?)>((-2h, none), (59m, 900), (1h, 3000), (7h, 4000))
+  place = learn_from([wet("Pit", crest(2) + 2h), dry("Pit", crest(1) + after)], sea)
+  expect place.evidence[1] is :dry_up_to(_, found) and found == waves
+}
+
+test "of several dry notes, the one in the highest sea counts, or the latest of a tie" {
+  sea = with_waves([(5, 900), (7, 3000), (8, 4000)])
+  written = [dry("Pit", crest(0) - 1h), dry("Pit", crest(0) + 1h), dry("Pit", crest(0) + 2h)]
+  expect learn_from(written, sea).evidence[0] == :dry_up_to(1000, 3000)
+  expect learn_from(written + [dry("Pit", crest(0))], sea).evidence[0] == :dry_up_to(1200, 900)
 }
 
 test "a place that was seen both dry and wet during a tide flooded" {
@@ -112,7 +126,7 @@ test "a flood whose peak the gauge missed teaches nothing" {
 test "the last reading before a gap isn't the top, so a dry note near it only shows the sea then" {
   sea = Sea.new(without_hours(tides_of(crests), 5, 8), [], tides_of(crests), series_of([]))
   last_reading = crest(0) - 2h
-  expect learn_from([dry("Pit", last_reading - 9m)], sea).evidence[0] == :dry_up_to(770)
-  expect learn_from([dry("Pit", last_reading)], sea).evidence[0] == :dry_up_to(800)
+  expect learn_from([dry("Pit", last_reading - 9m)], sea).evidence[0] == :dry_up_to(770, none)
+  expect learn_from([dry("Pit", last_reading)], sea).evidence[0] == :dry_up_to(800, none)
   expect learn_from([dry("Pit", last_reading + 9m)], sea).evidence[0] == :unknown
 }

@@ -50,7 +50,7 @@ fn place_row(place: Place) -> List<Text> {
     height(place.levels.dry_at),
     delay(place.delay),
     "{place.evidence.count(shown => shown is :wet(_))}",
-    "{place.evidence.count(shown => shown is :dry_up_to(_))}",
+    "{place.evidence.count(shown => shown is :dry_up_to(_, _))}",
     "{place.levels.overruled}",
   ]
 }

@@ -159,7 +159,10 @@ spec fn Findings.only_withstands_earlier_waves(self, sea: Sea, written: [Note]) 
 spec fn follows_notes(place: Place, sea: Sea, written: [Note]) -> Bool {
   place.evidence.size == sea.tides.size and every i, tide in sea.tides {
     (place.evidence[i] is :wet(_)) == was_noted(:wet, place.name, tide, written)
-      and (if place.evidence[i] is :dry_up_to(_) { was_noted(:dry, place.name, tide, written) })
+      and (if place.evidence[i] is :dry_up_to(_, _) { was_noted(:dry, place.name, tide, written) })
+      and (if place.evidence[i] is :dry_up_to(_, some(mm)) {
+        was_dry_after(mm, place.name, tide, sea, written)
+      })
       and if place.evidence[i] is :wet(some(mm)) {
         had_waves(mm, place.name, tide, sea, written)
           and had_arrived(mm, place.name, tide, sea, written)
