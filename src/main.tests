@@ -475,3 +475,107 @@ test "a road that's dry an hour before a swell hasn't withstood it" with scenari
     """
   expect_output(records, written, "--csv floods", expected)
 }
+
+test "a tide that nobody noted, 1 mm under a flood, ends an episode with a warning" with scenarios {
+  heights = [
+    1000, 1121, 1450, 1900, 2350, 2679, 2800, 2679, 2350, 1900, 1450, 1121,
+    1000, 1127, 1475, 1950, 2425, 2773, 2900, 2773, 2425, 1950, 1475, 1127,
+    1000, 1127, 1475, 1949, 2424, 2772, 2899, 2772, 2424, 1950, 1475, 1127,
+    1000, 1127, 1475, 1950, 2425, 2773, 2900, 2773, 2425, 1950, 1475, 1127,
+    1000, 1121, 1450, 1900, 2350, 2679, 2800, 2679, 2350, 1900, 1450, 1121, 1000,
+  ]
+  records = as_predicted(heights, [])
+  written = [
+    "2026-01-01 06:00Z,Airstrip,dry",
+    "2026-01-01 18:00Z,Airstrip,wet",
+    "2026-01-02 18:00Z,Airstrip,wet",
+  ]
+  expected = """
+    5 high tides, from 2026-01-01 06:00 to 2026-01-03 06:00 (UTC+00:00).
+    2 episodes, with 2 floods seen and 0 more likely.
+    Levels are in millimeters above the gauge's original zero, and waves are in meters.
+    A cause has a "?" if no dry note shows that the place stays dry without it.
+
+    Places
+      Place     Floods at  Dry at  Delay  Tides wet  Tides dry  Overruled
+      Airstrip       2900    2800   0h00          2          1          0
+
+    Episode 1: 1 high tide
+      Peak              Measured  Predicted  Rise  Waves  Place     Flood  Cause
+      2026-01-01 18:00      2900       2900     0    1.0  Airstrip  seen   tide alone
+      It may have gone on: no note rules out a flood on the tide after it (Airstrip).
+
+    Episode 2: 1 high tide
+      Peak              Measured  Predicted  Rise  Waves  Place     Flood  Cause
+      2026-01-02 18:00      2900       2900     0    1.0  Airstrip  seen   tide alone
+      It may have begun earlier: no note rules out a flood on the tide before it (Airstrip).
+
+    Likely floods that nobody noted
+      None.
+
+    Floods better explained by waves
+      None.
+
+    """
+  expect_output(records, written, "", expected)
+}
+
+// The dry notes at the jetty and the pit show seas 50 and 51 mm below the second peak.
+test "the warning names each place that no note clears" with scenarios {
+  heights = [
+    1000, 1127, 1475, 1950, 2425, 2773, 2900, 2773, 2425, 1950, 1475, 1127,
+    1000, 1124, 1463, 1925, 2387, 2726, 2850, 2726, 2388, 1925, 1463, 1124,
+    1000, 1100, 1375, 1750, 2125, 2400, 2500, 2400, 2125, 1750, 1375, 1100,
+    1000, 1107, 1400, 1800, 2200, 2493, 2600, 2493, 2200, 1800, 1400, 1107,
+    1000, 1104, 1388, 1775, 2162, 2446, 2550, 2446, 2162, 1775, 1388, 1104, 1000,
+  ]
+  records = Records {
+    ..as_predicted(heights, [("02 18:00", 3000), ("03 06:00", 2500)]),
+    sea: spaced(1h, heights, [("01 18:30", 2800), ("01 18:40", 2799)]),
+  }
+
+  written = [
+    "2026-01-01 06:00Z,Airstrip,wet",
+    "2026-01-01 06:00Z,Jetty,wet",
+    "2026-01-01 06:00Z,Taro pit,wet",
+    "2026-01-01 18:30Z,Jetty,dry",
+    "2026-01-01 18:40Z,Taro pit,dry",
+    "2026-01-02 18:00Z,Ocean road,wet",
+    "2026-01-01 18:00Z,Ocean road,dry",
+  ]
+  expected = """
+    5 high tides, from 2026-01-01 06:00 to 2026-01-03 06:00 (UTC+00:00).
+    2 episodes, with 4 floods seen and 0 more likely.
+    Levels are in millimeters above the gauge's original zero, and waves are in meters.
+    A cause has a "?" if no dry note shows that the place stays dry without it.
+
+    Places
+      Place       Floods at  Dry at  Delay  Tides wet  Tides dry  Overruled
+      Airstrip         2900       -   0h00          1          0          0
+      Jetty            2900    2800   0h00          1          1          0
+      Ocean road          -    2850   0h00          1          1          0
+      Taro pit         2900    2799   0h00          1          1          0
+
+    Episode 1: 1 high tide
+      Peak              Measured  Predicted  Rise  Waves  Place     Flood  Cause
+      2026-01-01 06:00      2900       2900     0    1.0  Airstrip  seen   tide alone
+                                                     1.0  Jetty     seen   tide alone
+                                                     1.0  Taro pit  seen   tide alone
+      It may have begun earlier: the tide before it wasn't fully measured.
+      It may have gone on: no note rules out a flood on the tide after it (Airstrip, Taro pit).
+
+    Episode 2: 1 high tide
+      Peak              Measured  Predicted  Rise  Waves  Place       Flood  Cause
+      2026-01-02 18:00      2600       2600     0    3.0  Ocean road  seen   waves
+      It may have gone on: no note rules out a flood on the tide after it (Ocean road).
+
+    Likely floods that nobody noted
+      None.
+
+    Floods better explained by waves
+      Peak              Measured  Predicted  Rise  Waves  Place       Flood  Cause
+      2026-01-02 18:00      2600       2600     0    3.0  Ocean road  seen   waves
+
+    """
+  expect_output(records, written, "", expected)
+}
