@@ -1,0 +1,44 @@
+import ./fixtures { crest, dry, series_of, tides_of, wet }
+import ./notes { Note }
+import ./sea { Sea }
+
+type Grade = Int where 0 <= it <= 3
+
+// One tide at a place, and whether anybody looked at the place then.
+data Event { height: Grade, is_rough: Bool, is_noted: Bool }
+
+type Events = List<Event> where 1 <= it.size <= 8
+
+// The truth, which the program only learns of through the notes.
+data Truth { floods_at: Grade, is_exposed: Bool }
+
+fn Event.floods(self, truth: Truth) -> Bool {
+  @height >= truth.floods_at or (@is_rough and truth.is_exposed)
+}
+
+test "wherever a place was really flooded beside an episode, the report warns" (
+  events: Events,
+  truth: Truth,
+) {
+  var waves = List<(Int, Int)>(), written = List<Note>()
+  for i, event in events {
+    waves.push((12 * i + 6, if event.is_rough { 3000 } else { 1000 }))
+    if event.is_noted {
+      written.push(if event.floods(truth) { wet("Pit", crest(i)) } else { dry("Pit", crest(i)) })
+    }
+  }
+
+  levels = tides_of(events.map(event => 1200 + 20 * event.height))
+  found = Findings.new(Sea.new(levels, [], levels, series_of(waves)), written, 2500)
+  text = report(found, times.utc)
+  sections = text.split_text("\n\n").filter(part => part.starts_with("Episode "))
+  for i, episode in found.episodes {
+    if events.get(episode.first - 1) is some(before) and before.floods(truth) {
+      expect sections[i].contains("It may have begun earlier")
+    }
+
+    if events.get(episode.last + 1) is some(after) and after.floods(truth) {
+      expect sections[i].contains("It may have gone on")
+    }
+  }
+}
