@@ -12,9 +12,6 @@
 - **Should a flood with no wave record teach a level?** It does if the place has none in a known calm,
   so that the tool works without waves. But if the buoy fails in storms, a place that only waves reach
   can get a level, and its floods are then put down to the sea, until dry notes overrule it.
-- **Should a tide that nobody noted end an episode?** It does, with no warning, if its peak was below
-  the flooding level by even 1 mm, though the true level may be lower. The alternative is to say that
-  the episode may have gone on, wherever that peak was above the highest that was seen dry.
 - **Can a place be wet 8 hours or more after high water?** Such a note goes to the next tide, whatever
   the place's delay. So a delay of 10 hours is reported as none, with floods on the wrong tides, and
   a pond that's slow to drain lowers its flooding level. The alternative is a window for each place.
@@ -33,6 +30,7 @@
 6. Waves are only blamed when they were high, and the sea alone isn't known to have been enough.
 7. A gap in the gauge's record is never taken for a low sea.
 8. A place never counts as withstanding waves that came after its dry note.
+9. Where an episode may have gone on unnoticed, the report says so.
 
 ## Other rules
 - A high tide is a prediction that's the highest within 3 hours on each side, with an hour of
@@ -77,6 +75,11 @@
   whether that's a flooding level or the sea of a flood by waves.
 - Likely floods count toward episodes. A tide that wasn't fully measured, and has no seen or likely
   flood, ends an episode, and the report says that it may have gone on.
+- Where the tide after an episode was fully measured, the report names each place that flooded on
+  the episode's last tide and isn't cleared on that one, in the order of the Places table. A place is
+  cleared if a dry note then shows a sea at most 50 mm below the peak, or if the peak is no higher
+  than its "Dry at" and no high waves were recorded during that tide. The same goes for the first
+  tide and the one before.
 - Names that differ only in case are one place, spelled as in its earliest note.
 - A reading at the very time of a change of the zero uses the new zero.
 - A repeated reading counts once, but two heights for one time are refused, and so are two changes

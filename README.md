@@ -46,6 +46,9 @@ A flood is **seen** if it has a wet note. It's **likely** if the sea reached the
 if both the sea and the waves were as high as in a flood by waves that was seen there, unless a dry
 note rules it out.
 
+An episode **may have gone on**, or **begun earlier**, if the tide beside it wasn't fully measured,
+or if no note rules out a flood then at a place that flooded at that end. Those places are named.
+
 | Cause | What it means |
 |-|-|
 | tide alone | The sea reached the flooding level, and so did the predicted tide. |
@@ -77,7 +80,9 @@ the terms, and src/rules.stet has the claims about the whole analysis.
   tides that can teach a level, no other level overrules fewer, and no higher one as few. If those
   include a flood and don't disagree, a level is always learned, and it's the lowest such flood.
 - **Episodes.** Each flood is listed once, with its own tide. Two floods are in the same episode just
-  if every tide from one to the other flooded, and those tides are successive.
+  if every tide from one to the other flooded, and those tides are successive. The places that
+  are found for a warning are just those that flooded on one tide, and that NOTES.md doesn't clear on
+  the other.
 - **Causes.** Each flood has the cause that the table above gives for its own peak and waves, and its
   place's levels. Waves are only blamed if high ones were recorded during that tide, or by its last
   wet note, and no reading of the tide reached a known flooding level. A raised sea is only blamed
@@ -96,7 +101,8 @@ the terms, and src/rules.stet has the claims about the whole analysis.
 - **Reading the files and the options,** including times and their offsets, marks for missing data
   and stray quotes.
 - **Printing** the report, its remarks and the CSV tables. That includes the `>=` on a partial peak,
-  the warning that an episode may have gone on, and the remark for a wet note that was set apart.
+  the warnings that an episode may have gone on or begun earlier, which tides those compare, and the
+  remark for a wet note that was set apart.
 - **How near the parabola is to a real tide.** A sea that follows a tide with a range of up to 2 m
   shows a rise of at most 3 mm.
 - **The length of a delay.** It's only proved that a place has one just if a flood there had a fully

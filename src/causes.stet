@@ -26,7 +26,7 @@ pub spec fn reaches(height: Int?, level: Int?) -> Bool {
   height is some(mm) and level is some(least) and mm >= least
 }
 
-fn stays_dry_at(levels: Levels, mm: Int) -> Bool { levels.dry_at is some(dry) and mm <= dry }
+pub fn stays_dry_at(levels: Levels, mm: Int) -> Bool { levels.dry_at is some(dry) and mm <= dry }
 
 pub fn explain(peak: Peak?, waves: Int?, levels: Levels, high_waves: Int) -> Cause {
   // Waves are blamed just when they were high, and the whole peak was below the flooding level.

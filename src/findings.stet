@@ -16,6 +16,7 @@ pub type Findings {
   pub readonly places: List<Place>,
   pub readonly unmatched_notes: List<Note>,
   pub readonly zero_changes: List<ZeroChange>,
+  high_waves: Int,
 }
   claim @floods.size == @tides.size
   claim episodes.are_in_order(@episodes, steps_of(@tides, @floods))
@@ -66,6 +67,7 @@ fn floods_by_tide(learned: [Place], tides: [Tide], high_waves: Int) -> List<List
 // `high_waves` is the height, in millimeters, from which waves may flood a place.
 pub fn Findings.new(sea: Sea, written: [Note], high_waves: Int) -> Findings {
   claim result.tides == sea.tides and result.zero_changes == sea.zero_changes
+  claim result.high_waves == high_waves
   claim if notes.sort_notes(written, sea.tides) returns sorted {
     result.unmatched_notes == sorted.unmatched
       and result.places.size == sorted.places.size
@@ -109,10 +111,40 @@ pub fn Findings.new(sea: Sea, written: [Note], high_waves: Int) -> Findings {
     places: learned,
     unmatched_notes: sorted.unmatched,
     zero_changes: sea.zero_changes,
+    high_waves,
   }
 
   proof rules_hold(found, sea, written, high_waves)
   found
+}
+
+spec fn Findings.uncleared_among(self, among: [Place], flooded: Int, beside: Int) -> [Text] {
+  of_tide = @floods.get(flooded) else return []
+  among.filter_map(place => {
+    was_wet = any flood in of_tide { flood.place == place.name }
+    if was_wet and not floods.is_ruled_out(place, @tides, beside, @high_waves) {
+      place.name
+    } else {
+      none
+    }
+  })
+}
+
+// Names the places that flooded on one tide, and that the notes don't clear on a tide beside it.
+pub fn Findings.uncleared(self, flooded: Int, beside: Int) -> List<Text> {
+  claim result == @uncleared_among(@places, flooded, beside)
+
+  wet_names = Set.of(@floods[flooded].map(flood => flood.place))
+  var names = List<Text>()
+  for at, place in @places {
+    invariant names == @uncleared_among(@places[..at], flooded, beside)
+
+    if wet_names.has(place.name) and not floods.is_cleared(place, @tides, beside, @high_waves) {
+      names.push(place.name)
+    }
+  }
+
+  names
 }
 
 // One flood at one place, as it's reported.

@@ -186,6 +186,13 @@ fn expect_as_modeled(records: Records) {
     waves: entry.flood.waves,
     cause: entry.flood.cause.label,
   }) == expected.floods
+
+  for i, tide in expected.tides {
+    cleared =
+      found.places.filter(place => floods.is_cleared(place, found.tides, i, found.high_waves))
+    expect cleared.map(place => place.name)
+      == if tide.is_complete { expected.cleared[i] } else { [] }
+  }
 }
 
 test "records with gaps, delays and notes at any time match the full model" (seed: Int) {

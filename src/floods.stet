@@ -200,3 +200,25 @@ fn flood_on(
   cause = causes.explain(tide.peak, waves, place.levels, high_waves)
   Flood { place: place.name, is_seen, waves, cause }
 }
+
+// Whether the notes rule out a flood at the place on this tide, which has to be fully measured.
+pub spec fn is_ruled_out(place: Place, tides: [Tide], index: Int, high_waves: Int) -> Bool {
+  tide = tides.get(index) else return false
+  shown = place.evidence.get(index) else return false
+  tide.peak is some(peak)
+    and peak.is_complete
+    and (reaches(dry_level(shown), peak.measured - 50)
+      or (reaches(place.levels.dry_at, peak.measured) and not reaches(tide.waves, high_waves)))
+}
+
+// A tide that isn't a likely flood may still have been one, since the true flooding level can be
+// anywhere above `dry_at`, and waves can flood a place in a lower sea.
+pub fn is_cleared(place: Place, tides: [Tide], index: Int, high_waves: Int) -> Bool {
+  claim result == is_ruled_out(place, tides, index, high_waves)
+
+  (tide, shown) = (tides[index], place.evidence[index])
+  peak = tide.complete_peak() else return false
+  was_dry_at(shown, peak.measured - near_peak_mm)
+    or (causes.stays_dry_at(place.levels, peak.measured)
+      and not places.are_high(tide.waves, high_waves))
+}

@@ -235,7 +235,16 @@ fn flood_rows(floods: [model.Flood]) -> List<Text> {
   rows
 }
 
-fn episode_lines(floods: [model.Flood], tides: [model.Tide]) -> List<Text> {
+fn uncleared(expected: model.Results, flooded: Int, beside: Int) -> Text? {
+  names = expected.floods
+    .filter(flood => flood.tide == expected.tides[flooded])
+    .map(flood => flood.place)
+    .filter(name => not expected.cleared[beside].has(name))
+  if names.is_empty() { none } else { names.join(", ") }
+}
+
+fn episode_lines(floods: [model.Flood], expected: model.Results) -> List<Text> {
+  tides = expected.tides
   first = tides.find(floods[0].tide) else panic("a flood is on a tide")
   last = tides.find(floods[floods.size - 1].tide) else panic("a flood is on a tide")
   length = (last - first + 1).with_noun("high tide", "high tides")
@@ -244,10 +253,16 @@ fn episode_lines(floods: [model.Flood], tides: [model.Tide]) -> List<Text> {
   lines += flood_rows(floods)
   if not tides[first].follows_previous or not tides[first - 1].is_complete {
     lines.push("It may have begun earlier: the tide before it wasn't fully measured.")
+  } else if uncleared(expected, first, first - 1) is some(names) {
+    lines.push(
+      "It may have begun earlier: no note rules out a flood on the tide before it ({names})."
+    )
   }
 
   if not (tides.get(last + 1) is some(next) and next.follows_previous and next.is_complete) {
     lines.push("It may have gone on: the tide after it wasn't fully measured.")
+  } else if uncleared(expected, last, last + 1) is some(names) {
+    lines.push("It may have gone on: no note rules out a flood on the tide after it ({names}).")
   }
 
   lines
@@ -271,8 +286,7 @@ fn expect_report(report: Str, expected: model.Results) {
     expect row.ends_with(" {place.overruled}")
   }
 
-  var tables =
-    floods.chunks_by(flood => flood.episode).map(run => episode_lines(run, expected.tides))
+  var tables = floods.chunks_by(flood => flood.episode).map(run => episode_lines(run, expected))
   tables.push(["Likely floods that nobody noted"] + flood_rows(floods.filter(f => not f.is_seen)))
   by_waves = floods.filter(flood => flood.cause.starts_with("waves"))
   tables.push(["Floods better explained by waves"] + flood_rows(by_waves))

@@ -21,6 +21,7 @@ pub data Results {
   places: List<Place>,
   floods: List<Flood>,
   unmatched: List<Note>,
+  cleared: List<List<Text>>,  // for each tide, the places where the notes rule out a flood
 }
 
 // A tide, with the times that belong to it.
@@ -219,6 +220,12 @@ fn has_flood(visit: Visit, visits: [Visit], place: Place) -> Bool {
   })
 }
 
+fn is_cleared(visit: Visit, place: Place) -> Bool {
+  peak = visit.slot.tide.peak else return false
+  at_least(visit.dry_up_to, peak.mm - 50)
+    or (at_least(place.dry_at, peak.mm) and not at_least(visit.slot.tide.waves, high_waves))
+}
+
 fn study(written: [Note], slots: [Slot], records: Records) -> (Place, List<Visit>) {
   var visits = slots.map(slot => visit_of(slot, written, records))
   measured_floods = visits.filter(visit => visit.is_wet() and visit.slot.tide.is_complete)
@@ -272,5 +279,10 @@ pub fn results(records: Records) -> Results {
     places: studied.map(((place, _)) => place),
     floods,
     unmatched: written.filter(note => not slots.any(slot => slot.takes(note))),
+    cleared: List.filled_by(slots.size, i => {
+      studied
+        .filter(((place, visits)) => is_cleared(visits[i], place))
+        .map(((place, _)) => place.name)
+    }),
   }
 }

@@ -1,4 +1,5 @@
 // Writes the findings for a person to read.
+import printf
 import unicode { Align }
 import ./episodes { Episode }
 import ./export
@@ -108,6 +109,14 @@ fn is_measured_after(episode: Episode, tides: [Tide]) -> Bool {
   next.high.follows_previous and next.complete_peak() is not none
 }
 
+// Writes the line about one end of an episode, or nothing if every place is cleared beyond it.
+fn unnoted_warning(doubt: Str, side: Str, uncleared: [Text]) -> Text {
+  if uncleared.is_empty() { return "" }
+
+  names = printf.replace_control_chars(uncleared.join(", "))
+  "  It may have {doubt}: no note rules out a flood on the tide {side} it ({names}).\n"
+}
+
 fn episode_section(entries: [Entry], findings: Findings, offset: UtcOffset) -> Text {
   number = entries[0].episode_number
   episode = findings.episodes[number - 1]
@@ -118,10 +127,16 @@ fn episode_section(entries: [Entry], findings: Findings, offset: UtcOffset) -> T
   var text = flood_section(title, entries, offset)
   if not is_measured_before(episode, findings.tides) {
     text.add("  It may have begun earlier: the tide before it wasn't fully measured.\n")
+  } else {
+    uncleared = findings.uncleared(episode.first, episode.first - 1)
+    text.add(unnoted_warning("begun earlier", "before", uncleared))
   }
 
   if not is_measured_after(episode, findings.tides) {
     text.add("  It may have gone on: the tide after it wasn't fully measured.\n")
+  } else {
+    uncleared = findings.uncleared(episode.last, episode.last + 1)
+    text.add(unnoted_warning("gone on", "after", uncleared))
   }
 
   text

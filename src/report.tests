@@ -42,3 +42,10 @@ test "wherever a place was really flooded beside an episode, the report warns" (
     }
   }
 }
+
+test "a warning names a likely flood's place too, and shows no control characters" {
+  levels = tides_of([1500, 1500, 1499])
+  sea = Sea.new(levels, [], levels, series_of([]))
+  text = report(Findings.new(sea, [wet("Pit\u{1b}\n2", crest(0))], 2500), times.utc)
+  expect text.contains("a flood on the tide after it (Pit\u{fffd}\u{fffd}2).\n")
+}

@@ -13,6 +13,8 @@ Places
 Episode 1: 1 high tide
   Peak              Measured  Predicted  Rise  Waves  Place       Flood  Cause
   2026-02-15 14:00      2786       2751   +35    4.0  Ocean road  seen   waves
+  It may have begun earlier: no note rules out a flood on the tide before it (Ocean road).
+  It may have gone on: no note rules out a flood on the tide after it (Ocean road).
 
 Episode 2: 8 high tides
   Peak              Measured  Predicted  Rise  Waves  Place        Flood   Cause
@@ -23,8 +25,8 @@ Episode 2: 8 high tides
                                                  1.4  Taro pit     seen    tide alone
   2026-02-19 05:00      3083       2940  +143    1.3  Airstrip     seen    raised sea
                                                  1.3  Taro pit     seen    raised sea?
-  2026-02-19 17:00      3132       2975  +157    1.6  Airstrip     seen    raised sea?
-                                                 1.6  Lagoon road  seen    raised sea
+  2026-02-19 17:00      3132       2975  +157    1.5  Airstrip     seen    raised sea?
+                                                 1.5  Lagoon road  seen    raised sea
                                                  1.6  Taro pit     seen    tide alone
   2026-02-20 05:00      3121       2963  +158    1.6  Airstrip     seen    raised sea?
                                                  1.6  Taro pit     seen    raised sea?
@@ -32,6 +34,8 @@ Episode 2: 8 high tides
                                                  1.5  Taro pit     seen    raised sea?
   2026-02-21 06:00      3028       2906  +122    1.2  Airstrip     seen    raised sea
                                                  1.2  Taro pit     likely  raised sea?
+  It may have begun earlier: no note rules out a flood on the tide before it (Taro pit).
+  It may have gone on: no note rules out a flood on the tide after it (Airstrip, Taro pit).
 
 Likely floods that nobody noted
   Peak              Measured  Predicted  Rise  Waves  Place     Flood   Cause
