@@ -1,25 +1,13 @@
 # Notes
 
 ## Open questions
-- **Do floods on every other tide make one episode?** Where one of the day's two high tides is much
-  lower, a king tide floods once a day. The spec says "successive high tides", so each day is then
-  an episode of its own.
-- **Which predicted tide is a peak split against?** The predicted high water of the same tide, even
-  if the peak came a little earlier or later. (The rise is what's known as the skew surge.) So a
-  tide that's only late doesn't look like a raised sea.
-- **How high are high waves?** The spec doesn't say. It's 2.5 m unless the user gives another
-  height, and it's the same for every place and direction.
-- **Should a flood with no wave record teach a level?** It does if the place has none in a known calm,
-  so that the tool works without waves. But if the buoy fails in storms, a place that only waves reach
-  can get a level, and its floods are then put down to the sea, until dry notes overrule it.
-- **Can a place be wet 8 hours or more after high water?** Such a note goes to the next tide, whatever
-  the place's delay. So a delay of 10 hours is reported as none, with floods on the wrong tides, and
-  a pond that's slow to drain lowers its flooding level. The alternative is a window for each place.
-- **Should silence cast doubt on a stray wet note?** A puddle of rain that's noted as wet lowers the
-  place's flooding level, and only a dry note can overrule it, since a missing note says nothing.
-- **Does the gauge dry out at low water?** A gap anywhere in a tide makes its peak partial, since a
-  surge could have come then. So a gauge that's blank for hours at every low water teaches no levels.
-  The alternative is to trust a tide whose gap is near low water, and risk missing a surge.
+- **Should a dry note clear a place if a swell came after it?** It does, if it shows a sea within
+  50 mm of the peak, just as it rules out a likely flood on its own tide. So a road that's dry at high
+  water and overtopped an hour later can end an episode with no warning, which strains rules 8 and 9.
+  The alternative is to warn if high waves were recorded after the note.
+- **Should a tide with no wave record clear a place?** It does, if its peak is no higher than "Dry at",
+  since no high waves were recorded. So if the buoy fails in a storm, an episode of floods by waves can
+  end with only a remark about the wave record. The alternative is to ask for a known calm.
 
 ## Rules that must always hold
 1. The predicted tide and the additional rise add up to the measured level, in whole millimeters.
@@ -39,6 +27,9 @@
   spaced, and the gauge has a reading between a and c at a time that has no prediction. Then it's
   the top of their parabola, b + (a − c)² / (8 × (2b − a − c)), to the nearest millimeter, with a
   half going up. Its time is always b's.
+- A peak is split against its tide's predicted high water, even if it came earlier or later. (The
+  rise is what's known as the skew surge.) So a tide that's only late isn't a raised sea.
+- Waves are high from the same height for every place and direction.
 - Readings or predictions more than an hour apart have a gap between them.
 - Two high tides are successive if the predictions have no gap between them, or if they're at most
   15 hours apart. On a side with no successive tide, low water is taken to be 6 hours away.
@@ -52,8 +43,8 @@
   both sides of the predicted high water and its last wet note, and between. Otherwise, unless its
   own waves were high, it counts as having no wave record.
 - A note belongs to a tide from 4 hours before its predicted high water until 4 hours before the
-  next one, or for 8 hours after it if the next isn't known. So delays of more than about 8 hours
-  can't be learned. A wet note that matches no tide is listed under "About the records".
+  next one, or for 8 hours after it if the next isn't known. A wet note that matches no tide is
+  listed under "About the records".
 - A place that's noted both wet and dry during one tide flooded.
 - A dry note shows that the place was dry at the level that the sea had one delay earlier, or at the
   peak if that's within 10 minutes and was fully measured. It shows nothing if that time is in a
@@ -64,6 +55,8 @@
   record only teaches a level if the place has no fully measured flood in waves known to be low.
 - Where notes disagree, the flooding level overrules as few tides as it can, and a tie goes to the
   higher level, or to none. An overruled wet note is still reported as a flood.
+- Only a dry note can overrule a wet one, so a puddle of rain that's noted as wet lowers the place's
+  flooding level, however many higher tides have no note.
 - Where the sea reached a flooding level, a dry note only rules out the flood if it shows the place
   dry at that level, and the peak was at most 50 mm above what it shows.
 - A flood by waves predicts no others if the place was seen dry in a sea as high, with waves as high

@@ -58,6 +58,16 @@ or if no note rules out a flood then at a place that flooded at that end. Those 
 | unexplained | The sea didn't reach it, and the waves were low. It may have been rain. |
 | unknown | The gauge or the wave record has a gap. |
 
+## Limits
+- **Floods on every other tide are separate episodes.** Where one of the day's two high tides is much
+  lower, each day of a king tide is an episode of its own.
+- **Delays of 8 hours or more can't be learned.** Such a wet note goes to the next tide.
+- **A gauge that dries out at low water teaches no levels,** since a gap makes its tide's peak partial.
+- **Floods with no wave record may teach a level,** if the place has none in a known calm. That
+  misleads if the buoy fails in storms.
+- **The first wave reading after a note may show a swell that came later.** It still counts for that
+  flood, so the further apart the readings are, the likelier waves are to be wrongly blamed.
+
 ## What's proved
 The proofs begin with the records once they've been read, and end with the list of floods that's to
 be printed. They hold for any records on which the analysis finishes. [NOTES.md](NOTES.md) defines
