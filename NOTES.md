@@ -1,24 +1,30 @@
 # Notes
 
 ## Open questions
-- **Should a dry note clear a place if a swell came after it?** It does, if it shows a sea within
-  50 mm of the peak, just as it rules out a likely flood on its own tide. So a road that's dry at high
-  water and overtopped an hour later can end an episode with no warning, which strains rules 8 and 9.
-  The alternative is to warn if high waves were recorded after the note.
-- **Should a tide with no wave record clear a place?** It does, if its peak is no higher than "Dry at",
-  since no high waves were recorded. So if the buoy fails in a storm, an episode of floods by waves can
-  end with only a remark about the wave record. The alternative is to ask for a known calm.
+- **Should a dry note clear a place with an arc, after high waves with no direction?** It doesn't,
+  unless waves as high are known to have come from inside the arc by then, since the place never
+  counts as withstanding the others. So the report warns more when the buoy loses its compass. The
+  alternative is to count them in full as "recorded by the note's time", but then a swell that may
+  have missed the place would excuse a later one that hit it.
+- **Should a surveyed level of -9999, -999 or 9999 be refused?** It is, as one of today's limits on a
+  level, since a survey has no neighboring reading to show that it's real. A place that truly lies
+  there has to be listed a millimeter off. The alternative is to refuse only levels beyond 30,000 mm.
 
 ## Rules that must always hold
 1. The predicted tide and the additional rise add up to the measured level, in whole millimeters.
 2. A missing note never means that a place stayed dry.
 3. A logged change to the gauge's zero point never appears as a change in the sea.
-4. No flood that somebody saw is left out, and none that nobody saw is reported as seen.
+4. No flood that somebody saw is left out, whatever a survey says, and none that nobody saw is
+   reported as seen.
 5. Floods on successive high tides are in the same episode, and each flood is in just one.
 6. Waves are only blamed when they were high, and the sea alone isn't known to have been enough.
 7. A gap in the gauge's record is never taken for a low sea.
 8. A place never counts as withstanding waves that came after its dry note.
 9. Where an episode may have gone on unnoticed, the report says so.
+10. Waves from outside a place's arc are never blamed for its floods, and a missing direction never
+    counts as shelter.
+11. An arc never changes a place's level or delay.
+12. One place's row in the places file never changes when another place floods, or why.
 
 ## Other rules
 - A high tide is a prediction that's the highest within 3 hours on each side, with an hour of
@@ -29,7 +35,10 @@
   half going up. Its time is always b's.
 - A peak is split against its tide's predicted high water, even if it came earlier or later. (The
   rise is what's known as the skew surge.) So a tide that's only late isn't a raised sea.
-- Waves are high from the same height for every place and direction.
+- A place's waves are the readings as its arc lets them count. Its own `high_waves_m` says which are
+  high in every rule here, including those that learn its level and delay.
+- A place's delay, "Floods at", "Dry at" and "Overruled" go by the waves from every direction. So a
+  flood during a swell from outside its arc teaches no level, and may be "unexplained".
 - Readings or predictions more than an hour apart have a gap between them.
 - Two high tides are successive if the predictions have no gap between them, or if they're at most
   15 hours apart. On a side with no successive tide, low water is taken to be 6 hours away.
@@ -55,8 +64,9 @@
   record only teaches a level if the place has no fully measured flood in waves known to be low.
 - Where notes disagree, the flooding level overrules as few tides as it can, and a tie goes to the
   higher level, or to none. An overruled wet note is still reported as a flood.
-- Only a dry note can overrule a wet one, so a puddle of rain that's noted as wet lowers the place's
-  flooding level, however many higher tides have no note.
+- Only a dry note or a survey can overrule a wet note. Without those, a puddle of rain that's noted
+  as wet lowers the place's flooding level, however many higher tides have no note.
+- A survey overrules the dry tides at or above it, and the floods below it that could teach a level.
 - Where the sea reached a flooding level, a dry note only rules out the flood if it shows the place
   dry at that level, and the peak was at most 50 mm above what it shows.
 - A flood by waves predicts no others if the place was seen dry in a sea as high, with waves as high
@@ -69,17 +79,24 @@
 - Likely floods count toward episodes. A tide that wasn't fully measured, and has no seen or likely
   flood, ends an episode, and the report says that it may have gone on.
 - Where the tide after an episode was fully measured, the report names each place that flooded on
-  the episode's last tide and isn't cleared on that one, in the order of the Places table. A place is
-  cleared if a dry note then shows a sea at most 50 mm below the peak, or if the peak is no higher
-  than its "Dry at" and no high waves were recorded during that tide. The same goes for the first
-  tide and the one before.
-- Names that differ only in case are one place, spelled as in its earliest note.
+  the episode's last tide and isn't cleared on that one, in the order of the Places table. The same
+  goes for the first tide and the one before.
+- A tide's dry note clears a place if it shows a sea at most 50 mm below the peak, unless the place's
+  waves on that tide were high, and higher than any that it had withstood on that tide by the note.
+- "Dry at" clears a place if the peak is no higher, and its waves on that tide weren't high. On a tide
+  with no wave reading, it doesn't if the place's flood at that end of the episode had high waves.
+- Names that differ only in case are one place, spelled as in the places file, or else as in its
+  earliest note.
 - A reading at the very time of a change of the zero uses the new zero.
 - A repeated reading counts once, but two heights for one time are refused, and so are two changes
-  of the zero at one time.
+  of the zero at one time. With `--places`, so are two directions for one wave reading, where a blank
+  differs from any direction, and 0 is the same as 360.
+- With `--places`, a bad `from_deg` is refused even if its row's height is blank.
+- An arc is refused, at its own line, if waves.csv has no `from_deg` column. Two ends in the same
+  direction aren't an arc, so they don't need one.
 - Every row needs as many cells as the header, and two columns can't share a name, even ignored ones.
 - A quoted cell may have several lines, but it's refused if it looks like rows that two stray quotes
   have swallowed, with a time between its commas or line breaks.
 - Levels and changes beyond 30,000 mm either way, and waves above 30 m, are refused, since they're
   marks for missing data. So is a level of -9999, -999 or 9999, unless there's a different level
-  within an hour and a meter of it.
+  within an hour and a meter of it, which a surveyed level never has.
