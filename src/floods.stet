@@ -201,13 +201,19 @@ fn flood_on(
   Flood { place: place.name, is_seen, waves, cause }
 }
 
+// Whether the tide's waves were high, and higher than any that had come by its dry note.
+spec fn swell_came_later(shown: Evidence, waves: Int?, high_waves: Int) -> Bool {
+  reaches(waves, high_waves) and not (shown is :dry_up_to(_, earlier) and reaches(earlier, waves))
+}
+
 // Whether the notes rule out a flood at the place on this tide, which has to be fully measured.
 pub spec fn is_ruled_out(place: Place, tides: [Tide], index: Int, high_waves: Int) -> Bool {
   tide = tides.get(index) else return false
   shown = place.evidence.get(index) else return false
   tide.peak is some(peak)
     and peak.is_complete
-    and (reaches(dry_level(shown), peak.measured - 50)
+    and ((reaches(dry_level(shown), peak.measured - 50)
+        and not swell_came_later(shown, tide.waves, high_waves))
       or (reaches(place.levels.dry_at, peak.measured) and not reaches(tide.waves, high_waves)))
 }
 
@@ -218,7 +224,10 @@ pub fn is_cleared(place: Place, tides: [Tide], index: Int, high_waves: Int) -> B
 
   (tide, shown) = (tides[index], place.evidence[index])
   peak = tide.complete_peak() else return false
-  was_dry_at(shown, peak.measured - near_peak_mm)
-    or (causes.stays_dry_at(place.levels, peak.measured)
-      and not places.are_high(tide.waves, high_waves))
+  was_dry = was_dry_at(shown, peak.measured - near_peak_mm)
+  if tide.waves is some(mm) and mm >= high_waves {
+    return was_dry and shown is :dry_up_to(_, some(withstood_mm)) and withstood_mm >= mm
+  }
+
+  was_dry or causes.stays_dry_at(place.levels, peak.measured)
 }

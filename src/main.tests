@@ -593,3 +593,60 @@ test "the warning names each place that no note clears" with scenarios {
     """
   expect_output(records, written, "", expected)
 }
+
+// The hourly heights of a rising tide, from low water to the hour before its crest.
+table rise_to(crest: Int) -> List<Int> {
+  2600 => [1000, 1107, 1400, 1800, 2200, 2493]
+  2700 => [1000, 1114, 1425, 1850, 2275, 2586]
+  2750 => [1000, 1117, 1438, 1875, 2312, 2633]
+  2800 => [1000, 1121, 1450, 1900, 2350, 2679]
+  2900 => [1000, 1127, 1475, 1950, 2425, 2773]
+  else => panic("no case has such a tide")
+}
+
+// Makes records of a tide every 12 hours, just as predicted, with a wave reading every 3.
+fn with_crests(crests: [Int], waves: [Int]) -> Records {
+  heights = crests.flat_map(crest => rise_to(crest) + [crest] + rise_to(crest)[1..].reversed())
+  levels = spaced(1h, heights + [1000])
+  Records { predictions: levels, sea: levels, waves: spaced(3h, waves) }
+}
+
+test "a dry note doesn't clear a road if a swell came after it" with scenarios {
+  records = with_crests(
+    [2600, 2600, 2600, 2600, 2900],
+    [
+      1000, 1000, 1000, 1000, 1000, 3000, 3000, 1000, 1000, 1000, 1000, 3200,
+      1000, 1000, 1000, 1000, 1000, 1000, 1000, 1000, 1000,
+    ],
+  )
+  written = [
+    "2026-01-01 06:00Z,Ocean road,dry",
+    "2026-01-01 18:00Z,Ocean road,wet",
+    "2026-01-02 06:00Z,Ocean road,dry",
+    "2026-01-03 06:00Z,Ocean road,dry",
+  ]
+  expected = """
+    5 high tides, from 2026-01-01 06:00 to 2026-01-03 06:00 (UTC+00:00).
+    1 episode, with 1 flood seen and 0 more likely.
+    Levels are in millimeters above the gauge's original zero, and waves are in meters.
+    A cause has a "?" if no dry note shows that the place stays dry without it.
+
+    Places
+      Place       Floods at  Dry at  Delay  Tides wet  Tides dry  Overruled
+      Ocean road          -    2900   0h00          1          3          0
+
+    Episode 1: 1 high tide
+      Peak              Measured  Predicted  Rise  Waves  Place       Flood  Cause
+      2026-01-01 18:00      2600       2600     0    3.0  Ocean road  seen   waves
+      It may have gone on: no note rules out a flood on the tide after it (Ocean road).
+
+    Likely floods that nobody noted
+      None.
+
+    Floods better explained by waves
+      Peak              Measured  Predicted  Rise  Waves  Place       Flood  Cause
+      2026-01-01 18:00      2600       2600     0    3.0  Ocean road  seen   waves
+
+    """
+  expect_output(records, written, "", expected)
+}

@@ -222,8 +222,11 @@ fn has_flood(visit: Visit, visits: [Visit], place: Place) -> Bool {
 
 fn is_cleared(visit: Visit, place: Place) -> Bool {
   peak = visit.slot.tide.peak else return false
-  at_least(visit.dry_up_to, peak.mm - 50)
-    or (at_least(place.dry_at, peak.mm) and not at_least(visit.slot.tide.waves, high_waves))
+  waves = visit.slot.tide.waves
+  is_rough = at_least(waves, high_waves)
+  swell_came_later = is_rough and not at_least(visit.waves_withstood, waves)
+  (at_least(visit.dry_up_to, peak.mm - 50) and not swell_came_later)
+    or (at_least(place.dry_at, peak.mm) and not is_rough)
 }
 
 fn study(written: [Note], slots: [Slot], records: Records) -> (Place, List<Visit>) {

@@ -4,8 +4,10 @@ import ./sea { Sea }
 
 type Grade = Int where 0 <= it <= 3
 
-// One tide at a place, and whether anybody looked at the place then.
-data Event { height: Grade, is_rough: Bool, is_noted: Bool }
+type Swell = absent | at_peak | after_peak
+
+// One tide at a place, and whether anybody looked at the place at its peak.
+data Event { height: Grade, swell: Swell, is_noted: Bool }
 
 type Events = List<Event> where 1 <= it.size <= 8
 
@@ -13,7 +15,11 @@ type Events = List<Event> where 1 <= it.size <= 8
 data Truth { floods_at: Grade, is_exposed: Bool }
 
 fn Event.floods(self, truth: Truth) -> Bool {
-  @height >= truth.floods_at or (@is_rough and truth.is_exposed)
+  @height >= truth.floods_at or (@swell is not :absent and truth.is_exposed)
+}
+
+fn Event.is_wet_at_peak(self, truth: Truth) -> Bool {
+  @height >= truth.floods_at or (@swell is :at_peak and truth.is_exposed)
 }
 
 test "wherever a place was really flooded beside an episode, the report warns" (
@@ -22,9 +28,11 @@ test "wherever a place was really flooded beside an episode, the report warns" (
 ) {
   var waves = List<(Int, Int)>(), written = List<Note>()
   for i, event in events {
-    waves.push((12 * i + 6, if event.is_rough { 3000 } else { 1000 }))
+    waves.push((12 * i + 6, if event.swell is :at_peak { 3000 } else { 1000 }))
+    if event.swell is :after_peak { waves.push((12 * i + 7, 3000)) }
     if event.is_noted {
-      written.push(if event.floods(truth) { wet("Pit", crest(i)) } else { dry("Pit", crest(i)) })
+      is_wet = event.is_wet_at_peak(truth)
+      written.push(if is_wet { wet("Pit", crest(i)) } else { dry("Pit", crest(i)) })
     }
   }
 
