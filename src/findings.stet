@@ -122,7 +122,8 @@ spec fn Findings.uncleared_among(self, among: [Place], flooded: Int, beside: Int
   of_tide = @floods.get(flooded) else return []
   among.filter_map(place => {
     was_wet = any flood in of_tide { flood.place == place.name }
-    if was_wet and not floods.is_ruled_out(place, @tides, beside, @high_waves) {
+    waves = floods.waves_on(try place.evidence.get(flooded), try @tides.get(flooded))
+    if was_wet and not floods.is_ruled_out(place, @tides, beside, waves, @high_waves) {
       place.name
     } else {
       none
@@ -139,9 +140,10 @@ pub fn Findings.uncleared(self, flooded: Int, beside: Int) -> List<Text> {
   for at, place in @places {
     invariant names == @uncleared_among(@places[..at], flooded, beside)
 
-    if wet_names.has(place.name) and not floods.is_cleared(place, @tides, beside, @high_waves) {
-      names.push(place.name)
-    }
+    if not wet_names.has(place.name) { continue }
+
+    waves = floods.waves_on(place.evidence[flooded], @tides[flooded])
+    if not floods.is_cleared(place, @tides, beside, waves, @high_waves) { names.push(place.name) }
   }
 
   names

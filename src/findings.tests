@@ -188,10 +188,13 @@ fn expect_as_modeled(records: Records) {
   }) == expected.floods
 
   for i, tide in expected.tides {
-    cleared =
-      found.places.filter(place => floods.is_cleared(place, found.tides, i, found.high_waves))
-    expect cleared.map(place => place.name)
-      == if tide.is_complete { expected.cleared[i] } else { [] }
+    for (waves, modeled) in [(0, expected.cleared[i]), (30_000, expected.cleared_beside_rough[i])] {
+      cleared = found.places.filter(place => {
+        floods.is_cleared(place, found.tides, i, waves, found.high_waves)
+      })
+
+      expect cleared.map(place => place.name) == if tide.is_complete { modeled } else { [] }
+    }
   }
 }
 

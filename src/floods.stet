@@ -184,6 +184,11 @@ pub fn floods_of(place: Place, tides: [Tide], high_waves: Int) -> List<Flood?> {
   )
 }
 
+// Returns the waves of a flood on this tide, whether it was seen or is likely.
+pub fn waves_on(evidence: Evidence, tide: Tide) -> Int? {
+  if evidence is :wet(until_seen) { until_seen } else { tide.waves }
+}
+
 fn flood_on(
   place: Place,
   evidence: Evidence,
@@ -196,7 +201,7 @@ fn flood_on(
     return none
   }
 
-  waves = if evidence is :wet(until_seen) { until_seen } else { tide.waves }
+  waves = waves_on(evidence, tide)
   cause = causes.explain(tide.peak, waves, place.levels, high_waves)
   Flood { place: place.name, is_seen, waves, cause }
 }
@@ -207,20 +212,35 @@ spec fn swell_came_later(shown: Evidence, waves: Int?, high_waves: Int) -> Bool 
 }
 
 // Whether the notes rule out a flood at the place on this tide, which has to be fully measured.
-pub spec fn is_ruled_out(place: Place, tides: [Tide], index: Int, high_waves: Int) -> Bool {
+// `flood_waves` are those of its flood on a tide beside this one.
+pub spec fn is_ruled_out(
+  place: Place,
+  tides: [Tide],
+  index: Int,
+  flood_waves: Int?,
+  high_waves: Int,
+) -> Bool {
   tide = tides.get(index) else return false
   shown = place.evidence.get(index) else return false
-  tide.peak is some(peak)
-    and peak.is_complete
-    and ((reaches(dry_level(shown), peak.measured - 50)
-        and not swell_came_later(shown, tide.waves, high_waves))
-      or (reaches(place.levels.dry_at, peak.measured) and not reaches(tide.waves, high_waves)))
+  peak = tide.peak else return false
+  by_note = reaches(dry_level(shown), peak.measured - 50)
+    and not swell_came_later(shown, tide.waves, high_waves)
+  by_level = reaches(place.levels.dry_at, peak.measured)
+    and not reaches(tide.waves, high_waves)
+    and not (tide.waves is none and reaches(flood_waves, high_waves))
+  peak.is_complete and (by_note or by_level)
 }
 
 // A tide that isn't a likely flood may still have been one, since the true flooding level can be
 // anywhere above `dry_at`, and waves can flood a place in a lower sea.
-pub fn is_cleared(place: Place, tides: [Tide], index: Int, high_waves: Int) -> Bool {
-  claim result == is_ruled_out(place, tides, index, high_waves)
+pub fn is_cleared(
+  place: Place,
+  tides: [Tide],
+  index: Int,
+  flood_waves: Int?,
+  high_waves: Int,
+) -> Bool {
+  claim result == is_ruled_out(place, tides, index, flood_waves, high_waves)
 
   (tide, shown) = (tides[index], place.evidence[index])
   peak = tide.complete_peak() else return false
@@ -229,5 +249,6 @@ pub fn is_cleared(place: Place, tides: [Tide], index: Int, high_waves: Int) -> B
     return was_dry and shown is :dry_up_to(_, some(withstood_mm)) and withstood_mm >= mm
   }
 
-  was_dry or causes.stays_dry_at(place.levels, peak.measured)
+  swell_may_go_on = tide.waves is none and places.are_high(flood_waves, high_waves)
+  was_dry or (causes.stays_dry_at(place.levels, peak.measured) and not swell_may_go_on)
 }

@@ -237,9 +237,8 @@ fn flood_rows(floods: [model.Flood]) -> List<Text> {
 
 fn uncleared(expected: model.Results, flooded: Int, beside: Int) -> Text? {
   names = expected.floods
-    .filter(flood => flood.tide == expected.tides[flooded])
+    .filter(flood => flood.tide == expected.tides[flooded] and not expected.clear(flood, beside))
     .map(flood => flood.place)
-    .filter(name => not expected.cleared[beside].has(name))
   if names.is_empty() { none } else { names.join(", ") }
 }
 
@@ -646,6 +645,46 @@ test "a dry note doesn't clear a road if a swell came after it" with scenarios {
     Floods better explained by waves
       Peak              Measured  Predicted  Rise  Waves  Place       Flood  Cause
       2026-01-01 18:00      2600       2600     0    3.0  Ocean road  seen   waves
+
+    """
+  expect_output(records, written, "", expected)
+}
+
+test "\"Dry at\" doesn't clear a road if the buoy failed after a flood in high waves"
+    with scenarios {
+  var records = with_crests(
+    [2600, 2800, 2600, 2700],
+    [
+      1000, 1000, 1000, 1000, 1000, 3000, 3000, 1000, 1000, 1000, 1000, 1000,
+      1000, 1000, 1000, 1000, 1000,
+    ],
+  )
+  records.waves.retain(wave => not (january("02 00:00") <= wave.time < january("02 12:00")))
+  written = ["2026-01-01 18:00Z,Ocean road,wet", "2026-01-02 18:00Z,Ocean road,dry"]
+  expected = """
+    4 high tides, from 2026-01-01 06:00 to 2026-01-02 18:00 (UTC+00:00).
+    1 episode, with 1 flood seen and 0 more likely.
+    Levels are in millimeters above the gauge's original zero, and waves are in meters.
+    A cause has a "?" if no dry note shows that the place stays dry without it.
+
+    Places
+      Place       Floods at  Dry at  Delay  Tides wet  Tides dry  Overruled
+      Ocean road          -    2700   0h00          1          1          0
+
+    Episode 1: 1 high tide
+      Peak              Measured  Predicted  Rise  Waves  Place       Flood  Cause
+      2026-01-01 18:00      2800       2800     0    3.0  Ocean road  seen   waves?
+      It may have gone on: no note rules out a flood on the tide after it (Ocean road).
+
+    Likely floods that nobody noted
+      None.
+
+    Floods better explained by waves
+      Peak              Measured  Predicted  Rise  Waves  Place       Flood  Cause
+      2026-01-01 18:00      2800       2800     0    3.0  Ocean road  seen   waves?
+
+    About the records
+      There's no wave record for the high tide of 2026-01-02 06:00.
 
     """
   expect_output(records, written, "", expected)

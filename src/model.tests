@@ -21,7 +21,10 @@ pub data Results {
   places: List<Place>,
   floods: List<Flood>,
   unmatched: List<Note>,
-  cleared: List<List<Text>>,  // for each tide, the places where the notes rule out a flood
+  // For each tide, the places where the notes rule out a flood, beside a flood in high waves and
+  // beside any other.
+  cleared_beside_rough: List<List<Text>>,
+  cleared: List<List<Text>>,
 }
 
 // A tide, with the times that belong to it.
@@ -220,13 +223,21 @@ fn has_flood(visit: Visit, visits: [Visit], place: Place) -> Bool {
   })
 }
 
-fn is_cleared(visit: Visit, place: Place) -> Bool {
+fn is_cleared(visit: Visit, place: Place, is_beside_rough: Bool) -> Bool {
   peak = visit.slot.tide.peak else return false
   waves = visit.slot.tide.waves
   is_rough = at_least(waves, high_waves)
   swell_came_later = is_rough and not at_least(visit.waves_withstood, waves)
   (at_least(visit.dry_up_to, peak.mm - 50) and not swell_came_later)
-    or (at_least(place.dry_at, peak.mm) and not is_rough)
+    or (at_least(place.dry_at, peak.mm)
+      and not is_rough
+      and not (waves is none and is_beside_rough))
+}
+
+fn cleared_on(index: Int, studied: [(Place, List<Visit>)], is_beside_rough: Bool) -> List<Text> {
+  studied
+    .filter(((place, visits)) => is_cleared(visits[index], place, is_beside_rough))
+    .map(((place, _)) => place.name)
 }
 
 fn study(written: [Note], slots: [Slot], records: Records) -> (Place, List<Visit>) {
@@ -282,10 +293,13 @@ pub fn results(records: Records) -> Results {
     places: studied.map(((place, _)) => place),
     floods,
     unmatched: written.filter(note => not slots.any(slot => slot.takes(note))),
-    cleared: List.filled_by(slots.size, i => {
-      studied
-        .filter(((place, visits)) => is_cleared(visits[i], place))
-        .map(((place, _)) => place.name)
-    }),
+    cleared_beside_rough: List.filled_by(slots.size, i => cleared_on(i, studied, true)),
+    cleared: List.filled_by(slots.size, i => cleared_on(i, studied, false)),
   }
+}
+
+// Whether the notes rule out another flood at this one's place, on a tide beside it.
+pub fn Results.clear(self, flood: Flood, beside: Int) -> Bool {
+  names = if at_least(flood.waves, high_waves) { @cleared_beside_rough } else { @cleared }
+  names[beside].has(flood.place)
 }

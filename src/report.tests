@@ -57,3 +57,13 @@ test "a warning names a likely flood's place too, and shows no control character
   text = report(Findings.new(sea, [wet("Pit\u{1b}\n2", crest(0))], 2500), times.utc)
   expect text.contains("a flood on the tide after it (Pit\u{fffd}\u{fffd}2).\n")
 }
+
+test "a tide with no wave reading only leaves a doubt beside a flood in high waves" {
+  levels = tides_of([1000, 1500, 1000, 1200])
+  (mm, is_warned) = each((2499, false), (2500, true))
+  sea = Sea.new(levels, [], levels, series_of([(18, mm)]))
+  found = Findings.new(sea, [wet("Pit", crest(1)), dry("Pit", crest(3))], 2500)
+  text = report(found, times.utc)
+  expect text.contains("on the tide before it (Pit)") == is_warned
+  expect text.contains("on the tide after it (Pit)") == is_warned
+}
