@@ -8,6 +8,7 @@ import ./gauge { ZeroChange }
 import ./notes { Note, PlaceNotes, State, are_one_place }
 import ./places { Place }
 import ./sea { Sea, Tide }
+import ./sites { Site, Sites }
 
 pub type Findings {
   pub readonly tides: List<Tide>,
@@ -16,7 +17,7 @@ pub type Findings {
   pub readonly places: List<Place>,
   pub readonly unmatched_notes: List<Note>,
   pub readonly zero_changes: List<ZeroChange>,
-  high_waves: Int,
+  pub readonly sites: Sites,
 }
   claim @floods.size == @tides.size
   claim episodes.are_in_order(@episodes, steps_of(@tides, @floods))
@@ -30,33 +31,25 @@ spec fn steps_of(tides: [Tide], by_tide: [List<Flood>]) -> [Step] {
 }
 
 // Whether these are the floods of one tide: one for each place that flooded, in the places' order.
-spec fn are_floods_on(
-  found: [Flood],
-  index: Int,
-  learned: [Place],
-  tides: [Tide],
-  high_waves: Int,
-) -> Bool {
-  flooded = learned.filter(place => floods.has_flood(place, tides, index, high_waves))
+spec fn are_floods_on(found: [Flood], index: Int, learned: [Place], tides: [Tide]) -> Bool {
+  flooded = learned.filter(place => floods.has_flood(place, tides, index))
   found.size == flooded.size and every k, place in flooded {
     place.evidence.get(index) is some(shown)
       and tides.get(index) is some(tide)
-      and found[k].describes(place, shown, tide, high_waves)
+      and found[k].describes(place, shown, tide)
   }
 }
 
-fn floods_by_tide(learned: [Place], tides: [Tide], high_waves: Int) -> List<List<Flood>> {
+fn floods_by_tide(learned: [Place], tides: [Tide]) -> List<List<Flood>> {
   proved require every place in learned { place.evidence.size == tides.size }
   claim result.size == tides.size
-  claim every i, found in result { are_floods_on(found, i, learned, tides, high_waves) }
+  claim every i, found in result { are_floods_on(found, i, learned, tides) }
 
   var by_tide = List.filled(tides.size, List<Flood>())
   for at, place in learned {
-    invariant every i, found in by_tide {
-      are_floods_on(found, i, learned[..at], tides, high_waves)
-    }
+    invariant every i, found in by_tide { are_floods_on(found, i, learned[..at], tides) }
 
-    for index, flood in floods.floods_of(place, tides, high_waves) {
+    for index, flood in floods.floods_of(place, tides) {
       if flood is some(found) { by_tide[index].push(found) }
     }
   }
@@ -64,39 +57,36 @@ fn floods_by_tide(learned: [Place], tides: [Tide], high_waves: Int) -> List<List
   by_tide
 }
 
-// `high_waves` is the height, in millimeters, from which waves may flood a place.
-pub fn Findings.new(sea: Sea, written: [Note], high_waves: Int) -> Findings {
+pub fn Findings.new(sea: Sea, written: [Note], sites: Sites) -> Findings {
   claim result.tides == sea.tides and result.zero_changes == sea.zero_changes
-  claim result.high_waves == high_waves
-  claim if notes.sort_notes(written, sea.tides) returns sorted {
+  claim result.sites == sites
+  claim if notes.sort_notes(written, sea.tides, sites.names()) returns sorted {
     result.unmatched_notes == sorted.unmatched
       and result.places.size == sorted.places.size
       and every k, place in sorted.places {
-        result.places[k] == places.learn(place, sea, high_waves)
+        result.places[k] == places.learn(place, sea, sites.of(place.name))
       }
   }
 
-  claim every i, found in result.floods {
-    are_floods_on(found, i, result.places, sea.tides, high_waves)
-  }
+  claim every i, found in result.floods { are_floods_on(found, i, result.places, sea.tides) }
 
   claim result.needs_a_note_for_dry(written)
   claim result.keeps_every_wet_note(written)
   claim result.marks_just_noted_floods_as_seen(written)
   claim result.has_no_flood_twice()
-  claim result.only_blames_high_waves(sea, written, high_waves)
+  claim result.only_blames_high_waves(sea, written, sites)
   claim result.only_counts_arrived_waves(sea, written)
   claim result.only_clears_a_measured_sea(sea)
   claim result.only_withstands_earlier_waves(sea, written)
 
-  sorted = notes.sort_notes(written, sea.tides)
-  learned = sorted.places.map(place => places.learn(place, sea, high_waves))
+  sorted = notes.sort_notes(written, sea.tides, sites.names())
+  learned = sorted.places.map(place => places.learn(place, sea, sites.of(place.name)))
 
-  prove every k, place in learned { follows_notes(place, sea, written) } by {
-    learning_follows_notes(sorted.places[k], place, sea, written, high_waves)
+  prove every k, place in learned { follows_notes(place, sea, written, sites.of(place.name)) } by {
+    learning_follows_notes(sorted.places[k], place, sea, written, sites.of(place.name))
   }
 
-  by_tide = floods_by_tide(learned, sea.tides, high_waves)
+  by_tide = floods_by_tide(learned, sea.tides)
   steps = List.filled_by(sea.tides.size, i => {
     Step {
       has_flood: not by_tide[i].is_empty(),
@@ -111,10 +101,10 @@ pub fn Findings.new(sea: Sea, written: [Note], high_waves: Int) -> Findings {
     places: learned,
     unmatched_notes: sorted.unmatched,
     zero_changes: sea.zero_changes,
-    high_waves,
+    sites,
   }
 
-  proof rules_hold(found, sea, written, high_waves)
+  proof rules_hold(found, sea, written, sites)
   found
 }
 
@@ -123,7 +113,7 @@ spec fn Findings.uncleared_among(self, among: [Place], flooded: Int, beside: Int
   among.filter_map(place => {
     was_wet = any flood in of_tide { flood.place == place.name }
     waves = floods.waves_on(try place.evidence.get(flooded), try @tides.get(flooded))
-    if was_wet and not floods.is_ruled_out(place, @tides, beside, waves, @high_waves) {
+    if was_wet and not floods.is_ruled_out(place, @tides, beside, waves) {
       place.name
     } else {
       none
@@ -143,7 +133,7 @@ pub fn Findings.uncleared(self, flooded: Int, beside: Int) -> List<Text> {
     if not wet_names.has(place.name) { continue }
 
     waves = floods.waves_on(place.evidence[flooded], @tides[flooded])
-    if not floods.is_cleared(place, @tides, beside, waves, @high_waves) { names.push(place.name) }
+    if not floods.is_cleared(place, @tides, beside, waves) { names.push(place.name) }
   }
 
   names

@@ -36,7 +36,7 @@ fn analyze(events: [Event], changes: [ZeroChange] = []) -> Findings {
 
   predictions = tides_of(events.map(event => event.predicted()))
   sea = Sea.new(Series { points: readings }, changes, predictions, series_of(waves))
-  Findings.new(sea, written.reversed(), 2000)
+  Findings.new(sea, written.reversed(), Sites.new(2000))
 }
 
 // Tries every level from the top down, where 1600 is above any sea.
@@ -134,7 +134,7 @@ test "whatever the gauge read, each wet note is in a seen flood or is set apart"
 
   sea = Sea.new(series_of(pairs), [], tides_of([900, 900, 900]), series_of([]))
   written = wet_hours.map(number => wet("Pit", hour(Int(number) % 48)))
-  found = Findings.new(sea, written, 2000)
+  found = Findings.new(sea, written, Sites.new(2000))
   seen = found.entries().filter(entry => entry.flood.is_seen)
   for note in written {
     expect found.unmatched_notes.has(note)
@@ -151,7 +151,12 @@ fn findings_of(records: Records) -> Findings {
     Series { points: records.predictions },
     Series { points: records.waves },
   )
-  Findings.new(sea, records.notes, samples.high_waves)
+  var listed = Sites.new(samples.high_waves)
+  for row in records.places {
+    expect listed.add(Site { name: row.name, high_waves: row.high_waves else samples.high_waves })
+  }
+
+  Findings.new(sea, records.notes, listed)
 }
 
 fn as_modeled(tide: Tide) -> model.Tide {
@@ -172,6 +177,7 @@ fn expect_as_modeled(records: Records) {
   expect found.unmatched_notes == expected.unmatched
   expect found.places.map(place => model.Place {
     name: place.name,
+    high_waves: place.high_waves,
     delay: place.delay,
     floods_at: place.levels.floods_at,
     dry_at: place.levels.dry_at,
@@ -189,10 +195,7 @@ fn expect_as_modeled(records: Records) {
 
   for i, tide in expected.tides {
     for (waves, modeled) in [(0, expected.cleared[i]), (30_000, expected.cleared_beside_rough[i])] {
-      cleared = found.places.filter(place => {
-        floods.is_cleared(place, found.tides, i, waves, found.high_waves)
-      })
-
+      cleared = found.places.filter(place => floods.is_cleared(place, found.tides, i, waves))
       expect cleared.map(place => place.name) == if tide.is_complete { modeled } else { [] }
     }
   }
@@ -200,6 +203,7 @@ fn expect_as_modeled(records: Records) {
 
 test "records with gaps, delays and notes at any time match the full model" (seed: Int) {
   expect_as_modeled(samples.records(seed))
+  expect_as_modeled(samples.with_places(seed))
 }
 
 // Agreeing with the model shows little if the samples stop reaching the hard cases.
@@ -230,4 +234,17 @@ test "the first thousand samples match the full model, and have each kind of cas
 
   expect all_found.any(found => found.unmatched_notes.any(note => note.state is :wet))
   expect all_found.any(found => found.tides.count(tide => not tide.high.follows_previous) > 1)
+}
+
+test "the first thousand samples with a places file match the full model" {
+  var all_found = List<Findings>()
+  for seed in 0..1000 {
+    records = samples.with_places(seed)
+    expect_as_modeled(records)
+    all_found.push(findings_of(records))
+  }
+
+  entries = all_found.flat_map(found => found.entries())
+  by_waves = entries.filter(entry => entry.flood.cause.blames_waves())
+  expect by_waves.any(entry => entry.flood.waves is some(mm) and mm < samples.high_waves)
 }

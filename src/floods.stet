@@ -33,15 +33,15 @@ spec fn withstood(place: Place, tides: [Tide], sea: Int?, waves: Int?) -> Bool {
 }
 
 // The sea and the waves of this tide, if the place was seen wet and the waves are blamed.
-spec fn wave_flood_on(place: Place, tides: [Tide], index: Int, high_waves: Int) -> WaveFlood? {
+spec fn wave_flood_on(place: Place, tides: [Tide], index: Int) -> WaveFlood? {
   some(:wet(some(waves))) = place.evidence.get(index) else return none
   peak = try tides.get(index)?.peak
-  cause = causes.explain(peak, waves, place.levels, high_waves)
+  cause = causes.explain(peak, waves, place.levels, place.high_waves)
   if cause.blames_waves() { WaveFlood { sea: peak.measured, waves } } else { none }
 }
 
 // Whether the place was seen wet on this tide, or was likely to have been.
-pub spec fn has_flood(place: Place, tides: [Tide], index: Int, high_waves: Int) -> Bool {
+pub spec fn has_flood(place: Place, tides: [Tide], index: Int) -> Bool {
   tide = tides.get(index) else return false
   shown = place.evidence.get(index) else return false
   level = place.levels.floods_at
@@ -51,7 +51,7 @@ pub spec fn has_flood(place: Place, tides: [Tide], index: Int, high_waves: Int) 
   shown is :wet(_)
     or (reaches(tide.peak?.measured, level) and not stayed_dry)
     or any seen in 0..tides.size {
-      wave_flood_on(place, tides, seen, high_waves) is some(flood)
+      wave_flood_on(place, tides, seen) is some(flood)
         and is_as_high(tide, flood.sea, flood.waves)
         and not reaches(dry_level(shown), flood.sea)
         and not withstood(place, tides, flood.sea, flood.waves)
@@ -59,17 +59,11 @@ pub spec fn has_flood(place: Place, tides: [Tide], index: Int, high_waves: Int) 
 }
 
 // Whether this flood has the place's name, and the waves and the cause that go with this tide.
-pub spec fn Flood.describes(
-  self,
-  place: Place,
-  shown: Evidence,
-  tide: Tide,
-  high_waves: Int,
-) -> Bool {
+pub spec fn Flood.describes(self, place: Place, shown: Evidence, tide: Tide) -> Bool {
   @place == place.name
     and @is_seen == (shown is :wet(_))
     and @waves == (if shown is :wet(waves) { waves } else { tide.waves })
-    and @cause == causes.explain(tide.peak, @waves, place.levels, high_waves)
+    and @cause == causes.explain(tide.peak, @waves, place.levels, place.high_waves)
 }
 
 // A sea level and a wave height that were seen to flood a place together.
@@ -94,15 +88,15 @@ fn WaveFlood.was_withstood(self, evidence: Evidence, tide: Tide) -> Bool {
 }
 
 // Leaves out any whose sea and waves the place was seen to withstand.
-fn wave_floods(place: Place, tides: [Tide], high_waves: Int) -> List<WaveFlood> {
+fn wave_floods(place: Place, tides: [Tide]) -> List<WaveFlood> {
   proved require place.evidence.size == tides.size
   claim every flood in result {
-    any seen in 0..tides.size { wave_flood_on(place, tides, seen, high_waves) == flood }
+    any seen in 0..tides.size { wave_flood_on(place, tides, seen) == flood }
   }
 
   claim every flood in result { not withstood(place, tides, flood.sea, flood.waves) }
   claim every seen in 0..tides.size {
-    if wave_flood_on(place, tides, seen, high_waves) is some(flood) {
+    if wave_flood_on(place, tides, seen) is some(flood) {
       result.has(flood) or withstood(place, tides, flood.sea, flood.waves)
     }
   }
@@ -110,7 +104,7 @@ fn wave_floods(place: Place, tides: [Tide], high_waves: Int) -> List<WaveFlood> 
   var found = List<WaveFlood>(), dry_tides = List<Int>()
   for index, tide in tides {
     invariant every i in 0..index {
-      if wave_flood_on(place, tides, i, high_waves) is some(flood) { found.has(flood) }
+      if wave_flood_on(place, tides, i) is some(flood) { found.has(flood) }
     }
 
     invariant every i in 0..index {
@@ -121,7 +115,7 @@ fn wave_floods(place: Place, tides: [Tide], high_waves: Int) -> List<WaveFlood> 
 
     :wet(some(waves)) = place.evidence[index] else continue
     peak = tide.peak else continue
-    if causes.explain(peak, waves, place.levels, high_waves).blames_waves() {
+    if causes.explain(peak, waves, place.levels, place.high_waves).blames_waves() {
       found.push(WaveFlood { sea: peak.measured, waves })
     }
   }
@@ -141,17 +135,13 @@ fn is_likely(evidence: Evidence, tide: Tide, floods_at: Int?, precedents: [WaveF
 }
 
 // Returns the place's flood on each tide, or none where it wasn't seen and isn't likely.
-pub fn floods_of(place: Place, tides: [Tide], high_waves: Int) -> List<Flood?> {
+pub fn floods_of(place: Place, tides: [Tide]) -> List<Flood?> {
   require place.evidence.size == tides.size
   claim result.size == tides.size
-  claim every i, flood in result {
-    (flood is not none) == has_flood(place, tides, i, high_waves)
-  }
+  claim every i, flood in result { (flood is not none) == has_flood(place, tides, i) }
 
   claim every i, flood in result {
-    if flood is some(found) {
-      found.describes(place, place.evidence[i], tides[i], high_waves)
-    }
+    if flood is some(found) { found.describes(place, place.evidence[i], tides[i]) }
   }
 
   // Each flood that somebody saw is reported as seen, and no other is.
@@ -177,11 +167,8 @@ pub fn floods_of(place: Place, tides: [Tide], high_waves: Int) -> List<Flood?> {
     }
   }
 
-  precedents = wave_floods(place, tides, high_waves)
-  List.filled_by(
-    tides.size,
-    i => flood_on(place, place.evidence[i], tides[i], precedents, high_waves),
-  )
+  precedents = wave_floods(place, tides)
+  List.filled_by(tides.size, i => flood_on(place, place.evidence[i], tides[i], precedents))
 }
 
 // Returns the waves of a flood on this tide, whether it was seen or is likely.
@@ -189,20 +176,14 @@ pub fn waves_on(evidence: Evidence, tide: Tide) -> Int? {
   if evidence is :wet(until_seen) { until_seen } else { tide.waves }
 }
 
-fn flood_on(
-  place: Place,
-  evidence: Evidence,
-  tide: Tide,
-  precedents: [WaveFlood],
-  high_waves: Int,
-) -> Flood? {
+fn flood_on(place: Place, evidence: Evidence, tide: Tide, precedents: [WaveFlood]) -> Flood? {
   is_seen = evidence is :wet(_)
   if not is_seen and not is_likely(evidence, tide, place.levels.floods_at, precedents) {
     return none
   }
 
   waves = waves_on(evidence, tide)
-  cause = causes.explain(tide.peak, waves, place.levels, high_waves)
+  cause = causes.explain(tide.peak, waves, place.levels, place.high_waves)
   Flood { place: place.name, is_seen, waves, cause }
 }
 
@@ -213,42 +194,30 @@ spec fn swell_came_later(shown: Evidence, waves: Int?, high_waves: Int) -> Bool 
 
 // Whether the notes rule out a flood at the place on this tide, which has to be fully measured.
 // `flood_waves` are those of its flood on a tide beside this one.
-pub spec fn is_ruled_out(
-  place: Place,
-  tides: [Tide],
-  index: Int,
-  flood_waves: Int?,
-  high_waves: Int,
-) -> Bool {
+pub spec fn is_ruled_out(place: Place, tides: [Tide], index: Int, flood_waves: Int?) -> Bool {
   tide = tides.get(index) else return false
   shown = place.evidence.get(index) else return false
   peak = tide.peak else return false
   by_note = reaches(dry_level(shown), peak.measured - 50)
-    and not swell_came_later(shown, tide.waves, high_waves)
+    and not swell_came_later(shown, tide.waves, place.high_waves)
   by_level = reaches(place.levels.dry_at, peak.measured)
-    and not reaches(tide.waves, high_waves)
-    and not (tide.waves is none and reaches(flood_waves, high_waves))
+    and not reaches(tide.waves, place.high_waves)
+    and not (tide.waves is none and reaches(flood_waves, place.high_waves))
   peak.is_complete and (by_note or by_level)
 }
 
 // A tide that isn't a likely flood may still have been one, since the true flooding level can be
 // anywhere above `dry_at`, and waves can flood a place in a lower sea.
-pub fn is_cleared(
-  place: Place,
-  tides: [Tide],
-  index: Int,
-  flood_waves: Int?,
-  high_waves: Int,
-) -> Bool {
-  claim result == is_ruled_out(place, tides, index, flood_waves, high_waves)
+pub fn is_cleared(place: Place, tides: [Tide], index: Int, flood_waves: Int?) -> Bool {
+  claim result == is_ruled_out(place, tides, index, flood_waves)
 
   (tide, shown) = (tides[index], place.evidence[index])
   peak = tide.complete_peak() else return false
   was_dry = was_dry_at(shown, peak.measured - near_peak_mm)
-  if tide.waves is some(mm) and mm >= high_waves {
+  if tide.waves is some(mm) and mm >= place.high_waves {
     return was_dry and shown is :dry_up_to(_, some(withstood_mm)) and withstood_mm >= mm
   }
 
-  swell_may_go_on = tide.waves is none and places.are_high(flood_waves, high_waves)
+  swell_may_go_on = tide.waves is none and places.are_high(flood_waves, place.high_waves)
   was_dry or (causes.stays_dry_at(place.levels, peak.measured) and not swell_may_go_on)
 }

@@ -2,11 +2,13 @@ import ./fixtures { crest, dry, sea_of, series_of, tides_of, wet, without_hours 
 import ./notes { Note }
 import ./sea { Sea }
 import ./series { Point, Series }
+import ./sites { Site }
 
 // Returns a letter for each tide: S if a flood was seen, L if one is likely, and otherwise a dash.
 fn letters(written: [Note], sea: Sea) -> Text {
-  place = places.learn(notes.sort_notes(written, sea.tides).places[0], sea, 2500)
-  floods_of(place, sea.tides, 2500)
+  site = Site { name: written[0].place, high_waves: 2500 }
+  place = places.learn(notes.sort_notes(written, sea.tides).places[0], sea, site)
+  floods_of(place, sea.tides)
     .map(flood => match flood {
       some(found) => if found.is_seen { "S" } else { "L" }
       none => "-"

@@ -4,6 +4,7 @@ import unicode
 import ./gauge { ZeroChange }
 import ./notes { Note, State }
 import ./series { Point, Series, Span, max_step }
+import ./sites { Site, Sites }
 import ./times { UtcOffset }
 
 // This is beyond any real sea or wave, but refuses marks for missing data such as -32767 and 99999.
@@ -66,6 +67,13 @@ fn bad_cell(row: csv.Reader, column: Str, problem: Str) -> InputError {
 
 fn time_of(row: csv.Reader, local: UtcOffset?) -> Moment {
   times.read_time(cell(row, "time"), local) catch e { fail bad_cell(row, "time", e.message) }
+}
+
+fn place_of(row: csv.Reader) -> Str {
+  place = cell(row, "place")
+  if place.is_empty() { fail bad_cell(row, "place", "is blank") }
+
+  place
 }
 
 fn millimeters(row: csv.Reader, column: Str) -> Int {
@@ -153,12 +161,32 @@ pub fn read_notes(text: Str, local: UtcOffset?) -> List<Note> {
   var found = List<Note>()
   each_row(text, ["time", "place", "state"], row => {
     time = time_of(row, local)
-    place = cell(row, "place")
-    if place.is_empty() { fail bad_cell(row, "place", "is blank") }
-
+    place = place_of(row)
     state = State.from_name(cell(row, "state").lower_ascii())
       else fail bad_cell(row, "state", "isn't wet or dry")
     found.push(Note { time, place, state })
+  })
+
+  found
+}
+
+// From 0 m, even a flat calm would count as high waves.
+fn own_high_waves(row: csv.Reader) -> Int? {
+  if cell(row, "high_waves_m").is_empty() { return none }
+
+  mm = wave_millimeters(row, "high_waves_m")
+  if mm == 0 { fail bad_cell(row, "high_waves_m", "has to be above 0") }
+
+  mm
+}
+
+// Reads the places file. `high_waves` is for each place that has no height of its own.
+pub fn read_sites(text: Str, high_waves: Int) -> Sites {
+  var found = Sites.new(high_waves)
+  columns = ["place", "open_from_deg", "open_to_deg", "high_waves_m", "floods_at_mm"]
+  each_row(text, columns, row => {
+    site = Site { name: place_of(row), high_waves: own_high_waves(row) else high_waves }
+    if not found.add(site) { fail bad_cell(row, "place", "is already listed") }
   })
 
   found

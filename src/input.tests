@@ -183,3 +183,34 @@ test "whatever quotes are in a comment, every row is read or the file is refused
     expect count == (if is_well_quoted { comments.size - 1 } else { none })
   }
 }
+
+const places_header = "place,open_from_deg,open_to_deg,high_waves_m,floods_at_mm\n"
+
+fn sites_in(rows: Str) -> Sites { read_sites(places_header + rows, 2500) }
+
+test "a listed place has its own spelling, and may have its own height of waves" {
+  listed = sites_in(" Mālae ,,,0.001,\n,,,,\nPit,,, ,\nReef,,,30,\n")
+  expect listed.names() == ["Mālae", "Pit", "Reef"]
+  expect listed.of("MĀLAE") == Site { name: "Mālae", high_waves: 1 }
+  expect listed.of("pit") == Site { name: "Pit", high_waves: 2500 }
+  expect listed.of("Reef").high_waves == 30_000
+  expect listed.of("road") == Site { name: "road", high_waves: 2500 }
+}
+
+test "a blank place, a repeated one and a bad height of waves are refused" {
+  row = each(
+    " ,,,2,",
+    "Mālae,,,,",
+    "MĀLAE,,,2,",
+    "Pit,,,0,",
+    "Pit,,,-1,",
+    "Pit,,,30.001,",
+    "Pit,,,x,",
+  )
+  expect sites_in("Mālae,,,,\n{row}\n") fails InputError { line: 3, .. }
+}
+
+test "the places file needs all of its columns" {
+  header = places_header.replace(each("place", "from", "_to", "high", "floods"), "other")
+  expect read_sites(header, 2500) fails InputError { line: 1, .. }
+}

@@ -10,6 +10,7 @@ import ./input { InputError, WaveHeight }
 import ./remarks
 import ./report
 import ./sea { Sea }
+import ./sites { Sites }
 import ./times { UtcOffset }
 
 // Explains an atoll's floods. FOLDER holds these CSV files, with these columns:
@@ -18,12 +19,14 @@ import ./times { UtcOffset }
 //   zero.csv         time, raised_mm
 //   waves.csv        time, height_m
 //   notes.csv        time, place, state (wet or dry)
+// The file of places has place, open_from_deg, open_to_deg, high_waves_m and floods_at_mm.
 data Options {
   folder: cli.File,
   utc_offset: UtcOffset?,        // local time, such as +12:00, for output and times with no offset
   high_waves: WaveHeight = 2.5,  // the height from which waves may flood a place
   csv: Table?,                   // print a table as CSV, in place of the report
-}
+  places: cli.File?,             // which way each place faces, and how high it lies
+} where places is none or high_waves > 0, "--high-waves has to be above 0 with --places"
 
 type Table = floods | tides
 
@@ -31,17 +34,22 @@ Options is cli.Cli {
   folder as "FOLDER",
   utc_offset as "--utc-offset OFFSET",
   high_waves as "--high-waves METERS",
-  csv as "--csv"
+  csv as "--csv",
+  places as "--places FILE"
 }
 
 data BadRecords { message: Text }
 
-// Every file has to be there, or a misnamed zero.csv would pass for a change in the sea.
-fn load<T: Owned>(folder: Path, name: Str, parse: fn(Str) -> T fails InputError) -> T {
-  text = io.read_text("{folder}/{name}")
+fn load_file<T: Owned>(path: Path, name: Str, parse: fn(Str) -> T fails InputError) -> T {
+  text = io.read_text(path)
   parse(text) catch e {
     fail BadRecords { message: "{name}, line {e.line}: {e.message}" }
   }
+}
+
+// Every file has to be there, or a misnamed zero.csv would pass for a change in the sea.
+fn load<T: Owned>(folder: Path, name: Str, parse: fn(Str) -> T fails InputError) -> T {
+  load_file("{folder}/{name}", name, parse)
 }
 
 fn load_sea(folder: Path, local: UtcOffset?) -> Sea {
@@ -57,11 +65,17 @@ fn load_sea(folder: Path, local: UtcOffset?) -> Sea {
   loaded
 }
 
+fn load_sites(options: Options) -> Sites {
+  high_waves = options.high_waves.units
+  file = options.places else return Sites.new(high_waves)
+  load_file(file.path(), file.text(), text => input.read_sites(text, high_waves))
+}
+
 fn run(options: Options) -> Text {
   folder = options.folder.path()
   loaded = load_sea(folder, options.utc_offset)
   notes = load(folder, "notes.csv", text => input.read_notes(text, options.utc_offset))
-  found = Findings.new(loaded, notes, options.high_waves.units)
+  found = Findings.new(loaded, notes, load_sites(options))
   offset = options.utc_offset else times.utc
   chosen = options.csv else return report.report(found, offset)
 

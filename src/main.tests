@@ -174,6 +174,33 @@ test "a missing file or a wrong option exits with 2" with scenarios {
   })
 }
 
+test "a places file has to be readable, and needs high waves to be above 0" with scenarios {
+  with_tool(() => {
+    expect run_command("in --places places.csv") == CommandResult {
+      exit_code: 2,
+      stderr: "water-rise: \"places.csv\": no such file or folder\n",
+    }
+
+    write_file("places.csv", places_header)
+    expect run_command("in --places places.csv") == run_command("in")
+    expect run_command("in --high-waves 0").exit_code == 0
+
+    refused = run_command("in --high-waves 0 --places places.csv")
+    expect refused.exit_code == 2
+    expect refused.stderr.contains("--high-waves has to be above 0 with --places")
+  })
+}
+
+test "a mistake in the places file is reported with the name that it was given by" with scenarios {
+  with_tool(() => {
+    write_file("in/shores.csv", places_header + "Pit,,,,\nPIT,,,,\n")
+    expect run_command("in --places in/shores.csv") == CommandResult {
+      exit_code: 1,
+      stderr: "water-rise: in/shores.csv, line 3: place \"PIT\" is already listed\n",
+    }
+  })
+}
+
 test "a reader that goes away ends the tool with 141" with scenarios {
   with_tool(() => {
     process = start_command("in")
@@ -181,6 +208,8 @@ test "a reader that goes away ends the tool with 141" with scenarios {
     expect process.wait_for_exit(1m) == 141
   })
 }
+
+const places_header = "place,open_from_deg,open_to_deg,high_waves_m,floods_at_mm\n"
 
 // Writes a sample's files. The notes are in local time, 12 hours ahead, and the readings backward.
 fn write_records(records: Records) {
@@ -192,6 +221,8 @@ fn write_records(records: Records) {
   write_file("in/waves.csv", "time,height_m\n" + waves.join(""))
   written = records.notes.map(note => "{local(note.time)},{note.place},{note.state.name}\n")
   write_file("in/notes.csv", "time,place,state\n" + written.join(""))
+  rows = records.places.map(row => "{row.name},,,{row.high_waves.map(in_meters) else ""},\n")
+  write_file("places.csv", places_header + rows.join(""))
 }
 
 fn local(time: Moment) -> Text { "{time + 12h}"[.."1970-01-01T00:00".size].replace("T", " ") }
@@ -302,15 +333,18 @@ fn lost_floods(output: Str) -> List<Text> {
 
 // The proofs stop at the findings, so this follows the records from the files to each output.
 test "the report and both tables say what the full model does" with scenarios {
-  records = samples.records(each(0..60))
+  seed = each(0..60)
+  (records, option) =
+    each((samples.records(seed), ""), (samples.with_places(seed), " --places places.csv"))
   expected = model.results(records)
   lost = expected.unmatched.filter(note => note.state is :wet).map(note => {
-    "{note.place} was seen wet at {local(note.time)}, but the predictions don't cover that tide."
+    name = model.row_of(note.place, records).name
+    "{name} was seen wet at {local(note.time)}, but the predictions don't cover that tide."
   })
 
   with_tool(() => {
     write_records(records)
-    command = "in --utc-offset +12:00 --high-waves {in_meters(samples.high_waves)}"
+    command = "in --utc-offset +12:00 --high-waves {in_meters(samples.high_waves)}{option}"
     report = run_command(command).stdout
     expect_report(report, expected)
     expect lost_floods(report) == lost

@@ -1,7 +1,7 @@
 // A slow, plain version of the rules in README.md and NOTES.md. It calls none of the program's
 // code, and never sees the gauge's own readings or the changes of its zero.
 import ./notes { Note }
-import ./samples { Records, high_waves }
+import ./samples { Records, Row }
 import ./series { Point }
 
 pub data Tide {
@@ -13,7 +13,15 @@ pub data Tide {
   waves: Int?,
 }
 
-pub data Place { name: Text, delay: Duration?, floods_at: Int?, dry_at: Int?, overruled: Int }
+pub data Place {
+  name: Text,
+  high_waves: Int,
+  delay: Duration?,
+  floods_at: Int?,
+  dry_at: Int?,
+  overruled: Int,
+}
+
 pub data Flood { episode: Int, tide: Tide, place: Text, is_seen: Bool, waves: Int?, cause: Text }
 
 pub data Results {
@@ -106,6 +114,7 @@ fn slots_of(records: Records) -> List<Slot> {
 // One tide at one place.
 data Visit {
   slot: Slot,
+  high_waves: Int,
   wet: List<Moment>,
   dry: List<Moment>,
   waves: Int?,
@@ -114,19 +123,28 @@ data Visit {
 }
 
 fn Visit.is_wet(self) -> Bool { not @wet.is_empty() }
-fn Visit.is_rough(self) -> Bool { @waves is some(mm) and mm >= high_waves }
+fn Visit.is_rough(self) -> Bool { @waves is some(mm) and mm >= @high_waves }
 fn Visit.peak(self) -> Point { @slot.tide.peak else panic("this tide has readings") }
 fn Visit.reached(self, level: Int?) -> Bool { at_least(@slot.tide.peak?.mm, level) }
 
 fn at_least(height: Int?, level: Int?) -> Bool { height is some(a) and level is some(b) and a >= b }
 
-fn visit_of(slot: Slot, written: [Note], records: Records) -> Visit {
+fn high_waves_at(row: Row) -> Int { row.high_waves else samples.high_waves }
+
+fn visit_of(slot: Slot, row: Row, written: [Note], records: Records) -> Visit {
   wet = written.filter(note => slot.takes(note) and note.state == :wet).map(note => note.time)
   dry = written.filter(note => slot.takes(note) and note.state == :dry).map(note => note.time)
   end = max(slot.end, wet.max().map(last => last + 1s) else slot.end)
   next = records.waves.first_where(wave => wet.max() is some(last) and wave.time >= last)
   arrived = records.waves.filter(wave => not (next is some(first) and wave.time > first.time))
-  visit = Visit { slot, wet, dry, waves: highest(arrived, slot.start, end)?.mm }
+  visit = Visit {
+    slot,
+    high_waves: high_waves_at(row),
+    wet,
+    dry,
+    waves: highest(arrived, slot.start, end)?.mm,
+  }
+
   last = wet.max() else return visit
   crest = slot.tide.crest.time
   has_gap = not has_no_gap(records.waves, min(crest, last), max(crest, last), 6h)
@@ -166,19 +184,27 @@ fn sea_at(time: Moment, visit: Visit, sea: [Point]) -> Int? {
   before.mm + try change
 }
 
-fn place_of(name: Str, delay: Duration?, measured_floods: [Visit], visits: [Visit]) -> Place {
+fn place_of(row: Row, delay: Duration?, measured_floods: [Visit], visits: [Visit]) -> Place {
   calm = measured_floods.filter(visit => visit.waves is not none and not visit.is_rough())
   unrecorded = measured_floods.filter(visit => visit.waves is none)
   wet = (if calm.is_empty() { unrecorded } else { calm }).map(visit => visit.peak().mm)
   dry = visits.filter_map(visit => visit.dry_up_to)
 
-  var place = Place { name, delay, floods_at: none, dry_at: dry.max(), overruled: wet.size }
+  var place = Place {
+    name: row.name,
+    high_waves: high_waves_at(row),
+    delay,
+    floods_at: none,
+    dry_at: dry.max(),
+    overruled: wet.size,
+  }
+
   for level in wet {
     overruled = wet.count(mm => mm < level) + dry.count(mm => mm >= level)
     if overruled < place.overruled
         or (overruled == place.overruled and at_least(level, place.floods_at)) {
       dry_at = dry.filter(mm => mm < level).max()
-      place = Place { name, delay, floods_at: level, dry_at, overruled }
+      place = Place { ..place, floods_at: level, dry_at, overruled }
     }
   }
 
@@ -226,7 +252,7 @@ fn has_flood(visit: Visit, visits: [Visit], place: Place) -> Bool {
 fn is_cleared(visit: Visit, place: Place, is_beside_rough: Bool) -> Bool {
   peak = visit.slot.tide.peak else return false
   waves = visit.slot.tide.waves
-  is_rough = at_least(waves, high_waves)
+  is_rough = at_least(waves, place.high_waves)
   swell_came_later = is_rough and not at_least(visit.waves_withstood, waves)
   (at_least(visit.dry_up_to, peak.mm - 50) and not swell_came_later)
     or (at_least(place.dry_at, peak.mm)
@@ -240,8 +266,8 @@ fn cleared_on(index: Int, studied: [(Place, List<Visit>)], is_beside_rough: Bool
     .map(((place, _)) => place.name)
 }
 
-fn study(written: [Note], slots: [Slot], records: Records) -> (Place, List<Visit>) {
-  var visits = slots.map(slot => visit_of(slot, written, records))
+fn study(row: Row, written: [Note], slots: [Slot], records: Records) -> (Place, List<Visit>) {
+  var visits = slots.map(slot => visit_of(slot, row, written, records))
   measured_floods = visits.filter(visit => visit.is_wet() and visit.slot.tide.is_complete)
   delay = delay_of(measured_floods)
   for edit visit in visits {
@@ -257,16 +283,24 @@ fn study(written: [Note], slots: [Slot], records: Records) -> (Place, List<Visit
     }
   }
 
-  (place_of(written[0].place, delay, measured_floods, visits), visits)
+  (place_of(row, delay, measured_floods, visits), visits)
+}
+
+// Finds the place's row, or makes up a blank one.
+pub fn row_of(name: Str, records: Records) -> Row {
+  records.places.first_where(row => row.name.lower_ascii() == name.lower_ascii()) else Row { name }
 }
 
 pub fn results(records: Records) -> Results {
   slots = slots_of(records)
   written = records.notes.sorted_by(note => (note.time, note.place[..], note.state == :dry))
-  var keys = written.map(note => note.place.lower_ascii()).sorted()
+  names = written.map(note => note.place) + records.places.map(row => row.name)
+  var keys = names.map(name => name.lower_ascii()).sorted()
   keys.dedup()
   studied = keys.map(key => {
-    study(written.filter(note => note.place.lower_ascii() == key), slots, records)
+    name = names.first_where(spelled => spelled.lower_ascii() == key) else panic("a key has a name")
+    own = written.filter(note => note.place.lower_ascii() == key)
+    study(row_of(name, records), own, slots, records)
   })
 
   var floods = List<Flood>()
@@ -300,6 +334,7 @@ pub fn results(records: Records) -> Results {
 
 // Whether the notes rule out another flood at this one's place, on a tide beside it.
 pub fn Results.clear(self, flood: Flood, beside: Int) -> Bool {
+  high_waves = @places.first_where(place => place.name == flood.place)?.high_waves
   names = if at_least(flood.waves, high_waves) { @cleared_beside_rough } else { @cleared }
   names[beside].has(flood.place)
 }

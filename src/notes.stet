@@ -10,7 +10,7 @@ pub data Note { time: Moment, place: Text, state: State }
 pub data Sightings { wet: List<Moment> = [], dry: List<Moment> = [] }
 
 pub data PlaceNotes {
-  name: Text,                            // as it's spelled in the earliest note
+  name: Text,                            // as it's listed, or else spelled in the earliest note
   by_tide: Map<Int, Sightings> = Map(),  // by the tide's index, for just the tides that have notes
 }
 
@@ -113,12 +113,17 @@ fn by_name(places: Map<Text, PlaceNotes>) -> List<PlaceNotes> {
   places.values().sorted_by(place => unicode.name_key(place.name))
 }
 
-pub fn sort_notes(notes: [Note], tides: [Tide]) -> SortedNotes {
+// Each name in `listed` is a place too, with or without notes, and keeps its spelling.
+pub fn sort_notes(notes: [Note], tides: [Tide], listed: [Text] = []) -> SortedNotes {
   proved require sea.share_no_notes(tides)
 
   // Each place that's named appears once, with all of its notes and no others.
   claim every note in notes {
     any place in result.places { are_one_place(note.place, place.name) }
+  }
+
+  claim every name in listed {
+    any place in result.places { are_one_place(name, place.name) }
   }
 
   claim are_distinct(result.places)
@@ -131,9 +136,11 @@ pub fn sort_notes(notes: [Note], tides: [Tide]) -> SortedNotes {
   claim every note in notes { result.unmatched.has(note) == not has_a_tide(note, tides) }
 
   ordered = notes.sorted_by(note => (note.time, note.place[..], Int(note.state)))
-  var places = Map<Text, PlaceNotes>(), unmatched = List<Note>()
+  var places = Map.of(listed, name => (unicode.name_key(name), PlaceNotes { name }))
+  var unmatched = List<Note>()
   for at, note in ordered {
     invariant every key, place in places { key == unicode.name_key(place.name) }
+    invariant every name in listed { places.has(unicode.name_key(name)) }
     invariant every done in ordered[..at] { places.has(unicode.name_key(done.place)) }
     invariant every _, place in places { place.has_all(ordered[..at], tides) }
     invariant every _, place in places { place.has_only(ordered[..at], tides) }

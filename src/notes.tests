@@ -22,3 +22,8 @@ test "a place's name may be written in any case" {
   expect found.places.map(place => (place.name, place.by_tide.size))
     == [("airstrip", 1), ("Mālae", 2)]
 }
+
+test "a listed place keeps its spelling, and needs no notes" {
+  found = sort_notes([wet("PIT", crest(0))], sea_of([900], [900]).tides, ["Pit", "Clinic"])
+  expect found.places.map(place => (place.name, place.by_tide.size)) == [("Clinic", 0), ("Pit", 1)]
+}

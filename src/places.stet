@@ -3,6 +3,7 @@ import ./levels { Levels }
 import ./notes { PlaceNotes, Sightings }
 import ./sea { Sea, Tide }
 import ./series { Span }
+import ./sites { Site }
 
 // A dry note this near to a place's own high water shows that it stayed dry at the peak. The
 // sea falls by only a few millimeters in this time. Any longer, and a note could miss a brief
@@ -22,6 +23,7 @@ pub type Evidence =
 
 pub data Place {
   name: Text,
+  high_waves: Int,
   delay: Duration?,  // from the sea's peak to the middle of a flood here
   levels: Levels,
   evidence: List<Evidence>,  // for each tide
@@ -240,8 +242,9 @@ fn learn_levels(evidence: [Evidence], tides: [Tide], high_waves: Int) -> Levels 
   levels.fit(if calm.is_empty() { unrecorded } else { calm }, dry)
 }
 
-pub fn learn(place: PlaceNotes, sea: Sea, high_waves: Int) -> Place {
+pub fn learn(place: PlaceNotes, sea: Sea, site: Site) -> Place {
   claim result.name == place.name and result.evidence.size == sea.tides.size
+  claim result.high_waves == site.high_waves
   claim every i, shown in result.evidence {
     shown.is_shown_by(
       place.times(i, :wet),
@@ -249,11 +252,11 @@ pub fn learn(place: PlaceNotes, sea: Sea, high_waves: Int) -> Place {
       result.delay else 0s,
       sea.tides[i],
       sea,
-      high_waves,
+      site.high_waves,
     )
   }
 
-  claim are_learned_from(result.levels, result.evidence, sea.tides, high_waves)
+  claim are_learned_from(result.levels, result.evidence, sea.tides, site.high_waves)
 
   // A place counts as wet on just the tides with a wet note, and as dry only with a dry note.
   claim every index, shown in result.evidence {
@@ -281,7 +284,7 @@ pub fn learn(place: PlaceNotes, sea: Sea, high_waves: Int) -> Place {
   // Nor is a gap in the wave record a calm. A flood's waves only count as low if they were being
   // recorded at high water, at its last wet note, and in between.
   claim every i, tide in sea.tides {
-    if result.evidence[i] is :wet(some(mm)) and mm < high_waves {
+    if result.evidence[i] is :wet(some(mm)) and mm < site.high_waves {
       crest = tide.high.crest.time
       place.times(i, :wet).last() is some(last)
         and sea.waves.has_no_step_over(6h, min(crest, last), max(crest, last))
@@ -292,10 +295,16 @@ pub fn learn(place: PlaceNotes, sea: Sea, high_waves: Int) -> Place {
   claim (result.delay is not none) == has_measured_flood(place, sea.tides)
   claim if result.delay is some(learned) { learned >= 0s }
 
-  delay = learn_delay(place, sea, high_waves)
+  delay = learn_delay(place, sea, site.high_waves)
   evidence = List.filled_by(sea.tides.size, index => {
-    weigh(place.by_tide.get(index), delay else 0s, sea.tides[index], sea, high_waves)
+    weigh(place.by_tide.get(index), delay else 0s, sea.tides[index], sea, site.high_waves)
   })
 
-  Place { name: place.name, delay, levels: learn_levels(evidence, sea.tides, high_waves), evidence }
+  Place {
+    name: place.name,
+    high_waves: site.high_waves,
+    delay,
+    levels: learn_levels(evidence, sea.tides, site.high_waves),
+    evidence,
+  }
 }

@@ -4,7 +4,8 @@ import ./notes { Note }
 const crests: List<Int> = [1200, 1500, 1800, 1380]
 
 fn learn_from(written: [Note], sea: Sea = sea_of(crests, crests)) -> Place {
-  learn(notes.sort_notes(written, sea.tides).places[0], sea, 2500)
+  site = Site { name: written[0].place, high_waves: 2500 }
+  learn(notes.sort_notes(written, sea.tides).places[0], sea, site)
 }
 
 fn with_waves(waves: [(Int, Int)]) -> Sea {

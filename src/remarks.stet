@@ -67,7 +67,7 @@ pub fn remarks(findings: Findings, offset: UtcOffset) -> List<Text> {
   for note in findings.unmatched_notes {
     if note.state is :dry { continue }
 
-    place = printf.replace_control_chars(note.place)
+    place = printf.replace_control_chars(findings.sites.of(note.place).name)
     found.push(
       "{place} was seen wet at {offset.show(note.time)}, but the predictions don't cover that tide."
     )

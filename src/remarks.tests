@@ -1,9 +1,10 @@
 import ./fixtures { dry, hour, series_of, tides_of, wet, without_hours }
 import ./sea { Sea }
+import ./sites { Sites }
 
 test "whole records need no remark" {
   sea = Sea.new(tides_of([900]), [], tides_of([900]), series_of([(6, 1000)]))
-  expect remarks(Findings.new(sea, [wet("Pit", hour(6))], 2500), times.utc).is_empty()
+  expect remarks(Findings.new(sea, [wet("Pit", hour(6))], Sites.new(2500)), times.utc).is_empty()
 }
 
 test "each correction, each gap and each wet note outside the predictions gets a remark" {
@@ -15,7 +16,7 @@ test "each correction, each gap and each wet note outside the predictions gets a
     series_of([(6, 1000)]),
   )
   written = [wet("Pit", hour(30)), dry("Pit", hour(31)), dry("Pit", hour(99))]
-  expect remarks(Findings.new(sea, written, 2500), times.utc) == [
+  expect remarks(Findings.new(sea, written, Sites.new(2500)), times.utc) == [
     "The gauge's zero was lowered 40 mm at 1970-01-01 00:00, so that's taken off its readings from then on.",
     "The predictions have a gap between the high tides of 1970-01-01 18:00 and 1970-01-02 18:00.",
     "The gauge didn't fully measure the high tide of 1970-01-01 06:00.",

@@ -92,12 +92,12 @@ pub proof fn episodes_follow_successive_floods(found: Findings, earlier: Int, la
 }
 
 // Rule 6.
-spec fn Findings.only_blames_high_waves(self, sea: Sea, written: [Note], high_waves: Int) -> Bool {
+spec fn Findings.only_blames_high_waves(self, sea: Sea, written: [Note], sites: Sites) -> Bool {
   every i, tide in @tides {
     every flood in @floods[i] {
       if flood.cause is :waves | :maybe_waves {
         flood.waves is some(mm)
-          and mm >= high_waves
+          and mm >= sites.of(flood.place).high_waves
           and had_waves(mm, flood.place, tide, sea, written)
       }
     }
@@ -156,18 +156,22 @@ spec fn Findings.only_withstands_earlier_waves(self, sea: Sea, written: [Note]) 
 
 // The rest of this file is only for the proof.
 
-spec fn follows_notes(place: Place, sea: Sea, written: [Note]) -> Bool {
-  place.evidence.size == sea.tides.size and every i, tide in sea.tides {
-    (place.evidence[i] is :wet(_)) == was_noted(:wet, place.name, tide, written)
-      and (if place.evidence[i] is :dry_up_to(_, _) { was_noted(:dry, place.name, tide, written) })
-      and (if place.evidence[i] is :dry_up_to(_, some(mm)) {
-        was_dry_after(mm, place.name, tide, sea, written)
-      })
-      and if place.evidence[i] is :wet(some(mm)) {
-        had_waves(mm, place.name, tide, sea, written)
-          and had_arrived(mm, place.name, tide, sea, written)
-      }
-  }
+spec fn follows_notes(place: Place, sea: Sea, written: [Note], site: Site) -> Bool {
+  place.high_waves == site.high_waves
+    and place.evidence.size == sea.tides.size
+    and every i, tide in sea.tides {
+      (place.evidence[i] is :wet(_)) == was_noted(:wet, place.name, tide, written)
+        and (if place.evidence[i] is :dry_up_to(_, _) {
+          was_noted(:dry, place.name, tide, written)
+        })
+        and (if place.evidence[i] is :dry_up_to(_, some(mm)) {
+          was_dry_after(mm, place.name, tide, sea, written)
+        })
+        and if place.evidence[i] is :wet(some(mm)) {
+          had_waves(mm, place.name, tide, sea, written)
+            and had_arrived(mm, place.name, tide, sea, written)
+        }
+    }
 }
 
 proof fn learning_follows_notes(
@@ -175,10 +179,11 @@ proof fn learning_follows_notes(
   place: Place,
   sea: Sea,
   written: [Note],
-  high_waves: Int,
+  site: Site,
 ) {
   require filed.has_all(written, sea.tides) and filed.has_only(written, sea.tides)
   require place.name == filed.name and place.evidence.size == sea.tides.size
+  require place.high_waves == site.high_waves
   require every i, shown in place.evidence {
     shown.is_shown_by(
       filed.times(i, :wet),
@@ -186,11 +191,11 @@ proof fn learning_follows_notes(
       place.delay else 0s,
       sea.tides[i],
       sea,
-      high_waves,
+      site.high_waves,
     )
   }
 
-  claim follows_notes(place, sea, written)
+  claim follows_notes(place, sea, written, site)
 
   prove every i, tide in sea.tides {
     if place.evidence[i] is :wet(some(mm)) { had_arrived(mm, place.name, tide, sea, written) }
@@ -207,16 +212,14 @@ proof fn learning_follows_notes(
   }
 }
 
-proof fn rules_hold(found: Findings, sea: Sea, written: [Note], high_waves: Int) {
+proof fn rules_hold(found: Findings, sea: Sea, written: [Note], sites: Sites) {
   require found.tides == sea.tides
   require every k, place in found.places {
     every j in 0..k { not are_one_place(found.places[j].name, place.name) }
   }
 
-  require every place in found.places { follows_notes(place, sea, written) }
-  require every i, of_tide in found.floods {
-    are_floods_on(of_tide, i, found.places, sea.tides, high_waves)
-  }
+  require every place in found.places { follows_notes(place, sea, written, sites.of(place.name)) }
+  require every i, of_tide in found.floods { are_floods_on(of_tide, i, found.places, sea.tides) }
 
   require every note in written {
     any place in found.places { are_one_place(note.place, place.name) }
@@ -230,21 +233,21 @@ proof fn rules_hold(found: Findings, sea: Sea, written: [Note], high_waves: Int)
   claim found.keeps_every_wet_note(written)
   claim found.marks_just_noted_floods_as_seen(written)
   claim found.has_no_flood_twice()
-  claim found.only_blames_high_waves(sea, written, high_waves)
+  claim found.only_blames_high_waves(sea, written, sites)
   claim found.only_counts_arrived_waves(sea, written)
   claim found.only_clears_a_measured_sea(sea)
   claim found.only_withstands_earlier_waves(sea, written)
 
   prove every i, tide in sea.tides {
     every flood in found.floods[i] {
-      any place in found.places { flood.describes(place, place.evidence[i], tide, high_waves) }
+      any place in found.places { flood.describes(place, place.evidence[i], tide) }
     }
   }
 
   prove every i, tide in sea.tides {
     every place in found.places {
-      if floods.has_flood(place, sea.tides, i, high_waves) {
-        any flood in found.floods[i] { flood.describes(place, place.evidence[i], tide, high_waves) }
+      if floods.has_flood(place, sea.tides, i) {
+        any flood in found.floods[i] { flood.describes(place, place.evidence[i], tide) }
       }
     }
   }

@@ -6,6 +6,9 @@ import ./series { Point }
 
 pub const high_waves = 2000
 
+// A row of the places file.
+pub data Row { name: Text, high_waves: Int? = none }
+
 // `sea` is the true sea level, wherever the gauge read it.
 pub data Records {
   predictions: List<Point> = [],
@@ -13,6 +16,7 @@ pub data Records {
   changes: List<ZeroChange> = [],
   waves: List<Point> = [],
   notes: List<Note> = [],
+  places: List<Row> = [],
 }
 
 // Returns what the gauge would have read, as its zero was moved.
@@ -110,6 +114,18 @@ pub fn records(seed: Int) -> Records {
   if rng.below(2) == 0 {
     made.sea = with_half_hours(edit rng, made.sea, 2)
     made.predictions = with_half_hours(edit rng, made.predictions, 8)
+  }
+
+  made
+}
+
+// Adds a places file to the same records. Nobody ever notes the clinic.
+pub fn with_places(seed: Int) -> Records {
+  var rng = random.new(~seed), made = records(seed)
+  for name in ["ROAD", "Clinic", "pit"] {
+    if rng.below(4) == 0 { continue }
+
+    made.places.push(Row { name, high_waves: pick<Int?>(edit rng, [none, none, 1000, 2001]) })
   }
 
   made

@@ -1,0 +1,30 @@
+// What observers know of each place apart from its notes, as the places file gives it.
+import unicode
+
+pub data Site {
+  name: Text,
+  high_waves: Int,  // the height, in millimeters, from which waves may flood it
+}
+
+pub type Sites {
+  pub readonly listed: Map<Text, Site>,  // by the key of the name
+  pub readonly high_waves: Int,          // for a place that has no height of its own
+}
+
+pub fn Sites.new(high_waves: Int) -> Sites { Sites { listed: Map(), high_waves } }
+
+// Returns false, and changes nothing, if that place is already listed.
+pub fn Sites.add(edit self, site: Site) -> Bool {
+  key = unicode.name_key(site.name)
+  if @listed.has(key) { return false }
+
+  @listed[key] = site
+  true
+}
+
+pub fn Sites.names(self) -> List<Text> { @listed.map((_, site) => site.name) }
+
+// A place that isn't listed is like one whose cells are all blank.
+pub fn Sites.of(self, name: Str) -> Site {
+  @listed.get(unicode.name_key(name)) else Site { name, high_waves: @high_waves }
+}
