@@ -153,7 +153,11 @@ fn findings_of(records: Records) -> Findings {
   )
   var listed = Sites.new(samples.high_waves)
   for row in records.places {
-    expect listed.add(Site { name: row.name, high_waves: row.high_waves else samples.high_waves })
+    expect listed.add(Site {
+      name: row.name,
+      high_waves: row.high_waves else samples.high_waves,
+      floods_at: row.floods_at,
+    })
   }
 
   Findings.new(sea, records.notes, listed)
@@ -182,6 +186,7 @@ fn expect_as_modeled(records: Records) {
     floods_at: place.levels.floods_at,
     dry_at: place.levels.dry_at,
     overruled: place.levels.overruled,
+    learned: if place.survey is some(survey) { survey.learned } else { place.levels.floods_at },
   }) == expected.places
 
   expect found.entries().map(entry => model.Flood {
@@ -247,4 +252,8 @@ test "the first thousand samples with a places file match the full model" {
   entries = all_found.flat_map(found => found.entries())
   by_waves = entries.filter(entry => entry.flood.cause.blames_waves())
   expect by_waves.any(entry => entry.flood.waves is some(mm) and mm < samples.high_waves)
+
+  surveyed = all_found.flat_map(found => found.places).filter(place => place.survey is not none)
+  expect surveyed.any(place => place.survey?.learned is not none and place.levels.overruled > 1)
+  expect surveyed.any(place => place.levels.dry_at is not none)
 }

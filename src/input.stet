@@ -12,6 +12,7 @@ type Millimeters = Int where -30_000 <= it <= 30_000
 
 // These marks could also be real levels, depending on where the gauge's zero is.
 const level_marks: List<Int> = [-9999, -999, 9999]
+const looks_like_a_mark = "looks like a mark for missing data, so leave it blank"
 
 // An atoll's sea doesn't move further than this in an hour.
 const max_move_mm = 1000
@@ -125,10 +126,7 @@ fn read_series(
   all = Series { points }
   for (point, line) in rows {
     if marks.has(point.mm) and stands_alone(point, all) {
-      fail InputError {
-        line,
-        message: "{column} \"{point.mm}\" looks like a mark for missing data, so leave it blank",
-      }
+      fail InputError { line, message: "{column} \"{point.mm}\" {looks_like_a_mark}" }
     }
   }
 
@@ -180,12 +178,27 @@ fn own_high_waves(row: csv.Reader) -> Int? {
   mm
 }
 
+// A survey has no readings around it to show that a mark is a real level.
+fn surveyed_level(row: csv.Reader) -> Int? {
+  if cell(row, "floods_at_mm").is_empty() { return none }
+
+  mm = millimeters(row, "floods_at_mm")
+  if level_marks.has(mm) { fail bad_cell(row, "floods_at_mm", looks_like_a_mark) }
+
+  mm
+}
+
 // Reads the places file. `high_waves` is for each place that has no height of its own.
 pub fn read_sites(text: Str, high_waves: Int) -> Sites {
   var found = Sites.new(high_waves)
   columns = ["place", "open_from_deg", "open_to_deg", "high_waves_m", "floods_at_mm"]
   each_row(text, columns, row => {
-    site = Site { name: place_of(row), high_waves: own_high_waves(row) else high_waves }
+    site = Site {
+      name: place_of(row),
+      high_waves: own_high_waves(row) else high_waves,
+      floods_at: surveyed_level(row),
+    }
+
     if not found.add(site) { fail bad_cell(row, "place", "is already listed") }
   })
 

@@ -214,3 +214,11 @@ test "the places file needs all of its columns" {
   header = places_header.replace(each("place", "from", "_to", "high", "floods"), "other")
   expect read_sites(header, 2500) fails InputError { line: 1, .. }
 }
+
+test "a surveyed level is in whole millimeters, and isn't a mark for missing data" {
+  mm = each(-30_000, 0, 9998, 30_000)
+  expect sites_in("Pit,,,,{mm}\n").of("Pit").floods_at == mm
+
+  bad = each("-30001", "30001", "2.8", "x", "-9999", "-999", "9999")
+  expect sites_in("Pit,,,,{bad}\n") fails InputError { line: 2, .. }
+}

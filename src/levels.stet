@@ -13,15 +13,23 @@ spec fn disagreements(wet: [Int], dry: [Int], floods_at: Int?) -> Int {
   wet.count(mm => mm < level) + dry.count(mm => mm >= level)
 }
 
-// Each level is one that somebody saw, so it never comes from a tide that has no note. `dry_at` is
-// the highest dry tide below the flooding level.
-pub spec fn Levels.were_seen(self, wet: [Int], dry: [Int]) -> Bool {
-  (if @floods_at is some(level) { wet.has(level) })
-    and (if @dry_at is some(level) { dry.has(level) })
+// `dry_at` is the highest dry tide below the flooding level.
+spec fn Levels.has_highest_dry(self, dry: [Int]) -> Bool {
+  (if @dry_at is some(level) { dry.has(level) })
     and (if @floods_at is some(high) and @dry_at is some(low) { low < high })
     and every mm in dry {
       (@floods_at is some(level) and mm >= level) or (@dry_at is some(top) and mm <= top)
     }
+}
+
+// Each level is one that somebody saw, so it never comes from a tide that has no note.
+pub spec fn Levels.were_seen(self, wet: [Int], dry: [Int]) -> Bool {
+  (if @floods_at is some(level) { wet.has(level) }) and @has_highest_dry(dry)
+}
+
+// The flooding level is the survey's, and the rest still comes from the notes.
+pub spec fn Levels.follow_survey(self, level: Int, wet: [Int], dry: [Int]) -> Bool {
+  @floods_at == level and @has_highest_dry(dry) and @overruled == disagreements(wet, dry, level)
 }
 
 // No level overrules fewer tides, and no higher one as few.
@@ -71,6 +79,17 @@ pub fn fit(wet: [Int], dry: [Int]) -> Levels {
 
   dry_at = if floods_at is some(level) { dry.filter(mm => mm < level).max() } else { dry.max() }
   Levels { floods_at, dry_at, overruled }
+}
+
+// Takes the flooding level as given, and overrules every tide that disagrees with it.
+pub fn surveyed(level: Int, wet: [Int], dry: [Int]) -> Levels {
+  claim result.follow_survey(level, wet, dry)
+
+  Levels {
+    floods_at: level,
+    dry_at: dry.filter(mm => mm < level).max(),
+    overruled: wet.count(mm => mm < level) + dry.count(mm => mm >= level),
+  }
 }
 
 // Where the notes agree, a level is always learned, and it's the lowest flood that was seen.

@@ -25,3 +25,9 @@ test "no level overrules fewer notes, and no higher one as few" (
     if level > chosen { expect against > found.overruled }
   }
 }
+
+test surveyed {
+  1400, [], []                     => Levels { floods_at: 1400, dry_at: none, overruled: 0 }
+  1400, [1400], [1399]             => Levels { floods_at: 1400, dry_at: 1399, overruled: 0 }
+  1400, [1399, 1500], [1200, 1400] => Levels { floods_at: 1400, dry_at: 1200, overruled: 2 }
+}

@@ -3,7 +3,7 @@ import server/scenarios { CommandResult, run_command, start_command, write_file 
 import ./fixtures { tides_of, without_hours }
 import ./gauge { ZeroChange }
 import ./model
-import ./samples { Records }
+import ./samples { Records, Row }
 import ./series { Point, Series }
 
 fn levels_csv(points: [Point]) -> Text {
@@ -221,7 +221,11 @@ fn write_records(records: Records) {
   write_file("in/waves.csv", "time,height_m\n" + waves.join(""))
   written = records.notes.map(note => "{local(note.time)},{note.place},{note.state.name}\n")
   write_file("in/notes.csv", "time,place,state\n" + written.join(""))
-  rows = records.places.map(row => "{row.name},,,{row.high_waves.map(in_meters) else ""},\n")
+  rows = records.places.map(row => {
+    level = row.floods_at.map(mm => "{mm}") else ""
+    "{row.name},,,{row.high_waves.map(in_meters) else ""},{level}\n"
+  })
+
   write_file("places.csv", places_header + rows.join(""))
 }
 
@@ -325,9 +329,11 @@ fn expect_report(report: Str, expected: model.Results) {
 
 fn csv_rows(output: Str) -> List<Text> { output.lines()[1..].map(line => line.replace("\"", "")) }
 
-fn lost_floods(output: Str) -> List<Text> {
+fn lost_floods(output: Str) -> List<Text> { remarks_with("seen wet", output) }
+
+fn remarks_with(words: Str, output: Str) -> List<Text> {
   output.lines()
-    .filter(line => line.contains("seen wet"))
+    .filter(line => line.contains(words))
     .map(line => { "{line.trim_prefix("water-rise:").trim()}" })
 }
 
@@ -342,12 +348,19 @@ test "the report and both tables say what the full model does" with scenarios {
     "{name} was seen wet at {local(note.time)}, but the predictions don't cover that tide."
   })
 
+  surveys = expected.places.filter_map(place => {
+    level = try model.row_of(place.name, records).floods_at
+    learned = place.learned.map(mm => "{mm}") else "none"
+    "{place.name} has a surveyed level of {level}, and its notes alone give {learned}."
+  })
+
   with_tool(() => {
     write_records(records)
     command = "in --utc-offset +12:00 --high-waves {in_meters(samples.high_waves)}{option}"
     report = run_command(command).stdout
     expect_report(report, expected)
     expect lost_floods(report) == lost
+    expect remarks_with("surveyed", report) == surveys
 
     tides = run_command("{command} --csv tides")
     expect csv_rows(tides.stdout) == expected.tides.map(tide => tide_cells(tide, tide.waves))
@@ -360,6 +373,7 @@ test "the report and both tables say what the full model does" with scenarios {
     })
 
     expect lost_floods(floods.stderr) == lost
+    expect remarks_with("surveyed", floods.stderr) == surveys
   })
 }
 
@@ -722,4 +736,61 @@ test "\"Dry at\" doesn't clear a road if the buoy failed after a flood in high w
 
     """
   expect_output(records, written, "", expected)
+}
+
+test "a survey overrules a puddle, and floods a place that nobody noted" with scenarios {
+  var records = with_crests([2600, 2750, 2900, 2700], List.filled(17, 1000))
+  for edit reading in records.sea[12..24] { reading.mm += 60 }
+  records.places = [
+    Row { name: "Airstrip", floods_at: 2800 },
+    Row { name: "Clinic", floods_at: 2900 },
+    Row { name: "Jetty", floods_at: 2805 },
+    Row { name: "School" },
+  ]
+  written = [
+    "2026-01-01 06:00Z,airstrip,wet",
+    "2026-01-02 18:00Z,airstrip,dry",
+    "2026-01-02 06:00Z,Jetty,wet",
+  ]
+  expected = """
+    4 high tides, from 2026-01-01 06:00 to 2026-01-02 18:00 (UTC+00:00).
+    1 episode, with 2 floods seen and 4 more likely.
+    Levels are in millimeters above the gauge's original zero, and waves are in meters.
+    A cause has a "?" if no dry note shows that the place stays dry without it.
+
+    Places
+      Place     Floods at  Dry at  Delay  Tides wet  Tides dry  Overruled
+      Airstrip       2800    2700   0h00          1          1          1
+      Clinic         2900       -      -          0          0          0
+      Jetty          2805       -   0h00          1          0          0
+      School            -       -      -          0          0          0
+
+    Episode 1: 3 high tides
+      Peak              Measured  Predicted  Rise  Waves  Place     Flood   Cause
+      2026-01-01 06:00      2600       2600     0    1.0  Airstrip  seen    unexplained
+      2026-01-01 18:00      2810       2750   +60    1.0  Airstrip  likely  raised sea?
+                                                     1.0  Jetty     likely  raised sea?
+      2026-01-02 06:00      2900       2900     0    1.0  Airstrip  likely  tide alone
+                                                     1.0  Clinic    likely  tide alone
+                                                     1.0  Jetty     seen    tide alone
+      It may have begun earlier: the tide before it wasn't fully measured.
+      It may have gone on: no note rules out a flood on the tide after it (Clinic, Jetty).
+
+    Likely floods that nobody noted
+      Peak              Measured  Predicted  Rise  Waves  Place     Flood   Cause
+      2026-01-01 18:00      2810       2750   +60    1.0  Airstrip  likely  raised sea?
+                                                     1.0  Jetty     likely  raised sea?
+      2026-01-02 06:00      2900       2900     0    1.0  Airstrip  likely  tide alone
+                                                     1.0  Clinic    likely  tide alone
+
+    Floods better explained by waves
+      None.
+
+    About the records
+      Airstrip has a surveyed level of 2800, and its notes alone give none.
+      Clinic has a surveyed level of 2900, and its notes alone give none.
+      Jetty has a surveyed level of 2805, and its notes alone give 2900.
+
+    """
+  expect_output(records, written, "--places places.csv", expected)
 }

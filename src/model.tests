@@ -20,6 +20,7 @@ pub data Place {
   floods_at: Int?,
   dry_at: Int?,
   overruled: Int,
+  learned: Int?,  // the flooding level by the notes alone
 }
 
 pub data Flood { episode: Int, tide: Tide, place: Text, is_seen: Bool, waves: Int?, cause: Text }
@@ -197,6 +198,7 @@ fn place_of(row: Row, delay: Duration?, measured_floods: [Visit], visits: [Visit
     floods_at: none,
     dry_at: dry.max(),
     overruled: wet.size,
+    learned: none,
   }
 
   for level in wet {
@@ -204,11 +206,17 @@ fn place_of(row: Row, delay: Duration?, measured_floods: [Visit], visits: [Visit
     if overruled < place.overruled
         or (overruled == place.overruled and at_least(level, place.floods_at)) {
       dry_at = dry.filter(mm => mm < level).max()
-      place = Place { ..place, floods_at: level, dry_at, overruled }
+      place = Place { ..place, floods_at: level, dry_at, overruled, learned: level }
     }
   }
 
-  place
+  surveyed = row.floods_at else return place
+  Place {
+    ..place,
+    floods_at: surveyed,
+    dry_at: dry.sorted().last_where(mm => mm < surveyed),
+    overruled: wet.filter(mm => mm < surveyed).size + dry.filter(mm => mm >= surveyed).size,
+  }
 }
 
 fn cause_of(visit: Visit, place: Place) -> Text {

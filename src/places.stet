@@ -21,12 +21,21 @@ pub type Evidence =
   | dry_up_to(mm: Int, waves: Int?)
   | unknown
 
+// A surveyed flooding level, and the one that the notes alone would give.
+pub data Survey { level: Int, learned: Int? }
+
 pub data Place {
   name: Text,
   high_waves: Int,
   delay: Duration?,  // from the sea's peak to the middle of a flood here
   levels: Levels,
+  survey: Survey?,
   evidence: List<Evidence>,  // for each tide
+}
+
+// The flooding level that the notes alone give.
+spec fn Place.learned_level(self) -> Int? {
+  if @survey is some(survey) { survey.learned } else { @levels.floods_at }
 }
 
 pub fn are_high(waves: Int?, high_waves: Int) -> Bool { waves is some(mm) and mm >= high_waves }
@@ -208,16 +217,21 @@ spec fn are_learned_from(
   evidence: [Evidence],
   tides: [Tide],
   high_waves: Int,
+  surveyed: Int?,
 ) -> Bool {
   calm = calm_floods(evidence, tides, high_waves)
   wet = if calm.is_empty() { unrecorded_floods(evidence, tides) } else { calm }
-  found.were_seen(wet, dry_levels(evidence)) and found.fit_best(wet, dry_levels(evidence))
+  dry = dry_levels(evidence)
+  match surveyed {
+    some(level) => found.follow_survey(level, wet, dry)
+    none => found.were_seen(wet, dry) and found.fit_best(wet, dry)
+  }
 }
 
 // A flood in high waves, or one whose peak the gauge missed, doesn't show what level is enough.
 // Wave records tend to fail in storms, so floods without one only count if none was in a calm.
-fn learn_levels(evidence: [Evidence], tides: [Tide], high_waves: Int) -> Levels {
-  claim are_learned_from(result, evidence, tides, high_waves)
+fn learn_levels(evidence: [Evidence], tides: [Tide], high_waves: Int, surveyed: Int?) -> Levels {
+  claim are_learned_from(result, evidence, tides, high_waves, surveyed)
 
   var calm = List<Int>(), unrecorded = List<Int>(), dry = List<Int>()
   for index, shown in evidence {
@@ -239,7 +253,8 @@ fn learn_levels(evidence: [Evidence], tides: [Tide], high_waves: Int) -> Levels 
     }
   }
 
-  levels.fit(if calm.is_empty() { unrecorded } else { calm }, dry)
+  wet = if calm.is_empty() { unrecorded } else { calm }
+  if surveyed is some(level) { levels.surveyed(level, wet, dry) } else { levels.fit(wet, dry) }
 }
 
 pub fn learn(place: PlaceNotes, sea: Sea, site: Site) -> Place {
@@ -256,7 +271,8 @@ pub fn learn(place: PlaceNotes, sea: Sea, site: Site) -> Place {
     )
   }
 
-  claim are_learned_from(result.levels, result.evidence, sea.tides, site.high_waves)
+  claim are_learned_from(result.levels, result.evidence, sea.tides, site.high_waves, site.floods_at)
+  claim result.survey?.level == site.floods_at
 
   // A place counts as wet on just the tides with a wet note, and as dry only with a dry note.
   claim every index, shown in result.evidence {
@@ -274,8 +290,9 @@ pub fn learn(place: PlaceNotes, sea: Sea, site: Site) -> Place {
     any shown in result.evidence { shown is :dry_up_to(felt, _) and felt == mm }
   }
 
-  // A gap teaches nothing: the level is a fully measured peak that was seen to flood the place.
-  claim if result.levels.floods_at is some(level) {
+  // A gap teaches nothing: a learned level is a fully measured peak that was seen to flood the
+  // place.
+  claim if result.learned_level() is some(level) {
     any i, tide in sea.tides {
       result.evidence[i] is :wet(_) and tide.complete_peak()?.measured == level
     }
@@ -300,11 +317,16 @@ pub fn learn(place: PlaceNotes, sea: Sea, site: Site) -> Place {
     weigh(place.by_tide.get(index), delay else 0s, sea.tides[index], sea, site.high_waves)
   })
 
+  survey = site.floods_at.map(level => {
+    Survey { level, learned: learn_levels(evidence, sea.tides, site.high_waves, none).floods_at }
+  })
+
   Place {
     name: place.name,
     high_waves: site.high_waves,
     delay,
-    levels: learn_levels(evidence, sea.tides, site.high_waves),
+    levels: learn_levels(evidence, sea.tides, site.high_waves, site.floods_at),
+    survey,
     evidence,
   }
 }

@@ -2,8 +2,17 @@
 import printf
 import ./findings { Findings }
 import ./gauge { ZeroChange }
+import ./places { Place }
 import ./sea { Tide }
 import ./times { UtcOffset }
+
+// A survey outranks the notes, so this lets a reader see how far apart they are.
+fn survey_remark(place: Place) -> Text? {
+  survey = try place.survey
+  name = printf.replace_control_chars(place.name)
+  learned = survey.learned.map(mm => "{mm}") else "none"
+  "{name} has a surveyed level of {survey.level}, and its notes alone give {learned}."
+}
 
 // This spells out the direction, so that a wrong sign in the log is noticed.
 fn zero_remark(change: ZeroChange, offset: UtcOffset) -> Text {
@@ -44,7 +53,8 @@ fn gap_remarks(
 
 pub fn remarks(findings: Findings, offset: UtcOffset) -> List<Text> {
   tides = findings.tides
-  var found = findings.zero_changes.map(change => zero_remark(change, offset))
+  var found = findings.places.filter_map(survey_remark)
+  found.append(findings.zero_changes.map(change => zero_remark(change, offset)))
   for i in 1..tides.size {
     if tides[i].high.follows_previous { continue }
 

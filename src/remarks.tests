@@ -1,6 +1,6 @@
 import ./fixtures { dry, hour, series_of, tides_of, wet, without_hours }
 import ./sea { Sea }
-import ./sites { Sites }
+import ./sites { Site, Sites }
 
 test "whole records need no remark" {
   sea = Sea.new(tides_of([900]), [], tides_of([900]), series_of([(6, 1000)]))
@@ -23,5 +23,21 @@ test "each correction, each gap and each wet note outside the predictions gets a
     "There's no wave record for the 2 high tides from 1970-01-01 18:00 to 1970-01-02 18:00.",
     "Pit was seen wet at 1970-01-02 06:00, but the predictions don't cover that tide.",
     "The predictions don't cover 2 dry notes.",
+  ]
+}
+
+test "surveys come first, in the order of the places, and a listed spelling wins" {
+  change = ZeroChange { time: hour(20), raised_mm: 5 }
+  sea = Sea.new(tides_of([900]), [change], tides_of([900]), series_of([(6, 1000)]))
+  var listed = Sites.new(2500)
+  expect listed.add(Site { name: "Pit", high_waves: 2500, floods_at: 950 })
+  expect listed.add(Site { name: "Hut\u{1b}", high_waves: 2500, floods_at: -20 })
+
+  written = [wet("PIT", hour(6)), wet("pit", hour(30))]
+  expect remarks(Findings.new(sea, written, listed), times.utc) == [
+    "Hut\u{fffd} has a surveyed level of -20, and its notes alone give none.",
+    "Pit has a surveyed level of 950, and its notes alone give 900.",
+    "The gauge's zero was raised 5 mm at 1970-01-01 20:00, so that's added to its readings from then on.",
+    "Pit was seen wet at 1970-01-02 06:00, but the predictions don't cover that tide.",
   ]
 }

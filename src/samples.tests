@@ -7,7 +7,7 @@ import ./series { Point }
 pub const high_waves = 2000
 
 // A row of the places file.
-pub data Row { name: Text, high_waves: Int? = none }
+pub data Row { name: Text, high_waves: Int? = none, floods_at: Int? = none }
 
 // `sea` is the true sea level, wherever the gauge read it.
 pub data Records {
@@ -125,7 +125,11 @@ pub fn with_places(seed: Int) -> Records {
   for name in ["ROAD", "Clinic", "pit"] {
     if rng.below(4) == 0 { continue }
 
-    made.places.push(Row { name, high_waves: pick<Int?>(edit rng, [none, none, 1000, 2001]) })
+    made.places.push(Row {
+      name,
+      high_waves: pick<Int?>(edit rng, [none, none, 1000, 2001]),
+      floods_at: pick<Int?>(edit rng, [none, none, none, none, 1100, 1201, 1300, 5000]),
+    })
   }
 
   made

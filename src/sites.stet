@@ -3,7 +3,8 @@ import unicode
 
 pub data Site {
   name: Text,
-  high_waves: Int,  // the height, in millimeters, from which waves may flood it
+  high_waves: Int,         // the height, in millimeters, from which waves may flood it
+  floods_at: Int? = none,  // as it was surveyed
 }
 
 pub type Sites {
