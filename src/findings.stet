@@ -1,6 +1,7 @@
 // Joins the sea's record and the notes.
 part rules
 
+import ./arcs { Arc }
 import ./causes { reaches }
 import ./episodes { Episode, Step }
 import ./floods { Flood }
@@ -8,6 +9,7 @@ import ./gauge { ZeroChange }
 import ./notes { Note, PlaceNotes, State, are_one_place }
 import ./places { Place }
 import ./sea { Sea, Tide }
+import ./series { Point }
 import ./sites { Site, Sites }
 
 pub type Findings {
@@ -33,15 +35,15 @@ spec fn steps_of(tides: [Tide], by_tide: [List<Flood>]) -> [Step] {
 // Whether these are the floods of one tide: one for each place that flooded, in the places' order.
 spec fn are_floods_on(found: [Flood], index: Int, learned: [Place], tides: [Tide]) -> Bool {
   flooded = learned.filter(place => floods.has_flood(place, tides, index))
-  found.size == flooded.size and every k, place in flooded {
-    place.evidence.get(index) is some(shown)
-      and tides.get(index) is some(tide)
-      and found[k].describes(place, shown, tide)
-  }
+  found.size == flooded.size
+    and every k, place in flooded { found[k].describes(place, tides, index) }
 }
 
 fn floods_by_tide(learned: [Place], tides: [Tide]) -> List<List<Flood>> {
-  proved require every place in learned { place.evidence.size == tides.size }
+  proved require every place in learned {
+    place.evidence.size == tides.size and place.waves.size == tides.size
+  }
+
   claim result.size == tides.size
   claim every i, found in result { are_floods_on(found, i, learned, tides) }
 
@@ -75,9 +77,9 @@ pub fn Findings.new(sea: Sea, written: [Note], sites: Sites) -> Findings {
   claim result.marks_just_noted_floods_as_seen(written)
   claim result.has_no_flood_twice()
   claim result.only_blames_high_waves(sea, written, sites)
-  claim result.only_counts_arrived_waves(sea, written)
+  claim result.only_counts_arrived_waves(sea, written, sites)
   claim result.only_clears_a_measured_sea(sea)
-  claim result.only_withstands_earlier_waves(sea, written)
+  claim result.only_withstands_earlier_waves(sea, written, sites)
 
   sorted = notes.sort_notes(written, sea.tides, sites.names())
   learned = sorted.places.map(place => places.learn(place, sea, sites.of(place.name)))
@@ -112,7 +114,7 @@ spec fn Findings.uncleared_among(self, among: [Place], flooded: Int, beside: Int
   of_tide = @floods.get(flooded) else return []
   among.filter_map(place => {
     was_wet = any flood in of_tide { flood.place == place.name }
-    waves = floods.waves_on(try place.evidence.get(flooded), try @tides.get(flooded))
+    waves = floods.waves_of_flood(place, flooded)
     if was_wet and not floods.is_ruled_out(place, @tides, beside, waves) {
       place.name
     } else {
@@ -132,7 +134,7 @@ pub fn Findings.uncleared(self, flooded: Int, beside: Int) -> List<Text> {
 
     if not wet_names.has(place.name) { continue }
 
-    waves = floods.waves_on(place.evidence[flooded], @tides[flooded])
+    waves = floods.waves_on(place, flooded)
     if not floods.is_cleared(place, @tides, beside, waves) { names.push(place.name) }
   }
 

@@ -1,5 +1,6 @@
 // These tests compare the whole analysis with plain models, and check the rules on any records.
 import ./fixtures { crest, dry, hour, series_of, tides_of, wet }
+import ./arcs { Direction }
 import ./causes { Cause }
 import ./model
 import ./samples { Records }
@@ -144,12 +145,15 @@ test "whatever the gauge read, each wet note is in a seen flood or is set apart"
   expect seen.all(entry => written.any(note => entry.tide.high.notes_span.has(note.time)))
 }
 
+fn direction(angle: Int) -> Direction { angle % arcs.full_circle }
+
 fn findings_of(records: Records) -> Findings {
   sea = Sea.new(
     Series { points: records.readings() },
     records.changes,
     Series { points: records.predictions },
     Series { points: records.waves },
+    Map.of_pairs(records.directions.map((time, angle) => (time, direction(angle)))),
   )
   var listed = Sites.new(samples.high_waves)
   for row in records.places {
@@ -157,6 +161,11 @@ fn findings_of(records: Records) -> Findings {
       name: row.name,
       high_waves: row.high_waves else samples.high_waves,
       floods_at: row.floods_at,
+      arc: if row.arc is some((from, to)) {
+        arcs.between(direction(from), direction(to))
+      } else {
+        none
+      },
     })
   }
 
@@ -252,6 +261,7 @@ test "the first thousand samples with a places file match the full model" {
   entries = all_found.flat_map(found => found.entries())
   by_waves = entries.filter(entry => entry.flood.cause.blames_waves())
   expect by_waves.any(entry => entry.flood.waves is some(mm) and mm < samples.high_waves)
+  expect entries.any(entry => entry.flood.cause is :unexplained and entry.flood.waves == 0)
 
   surveyed = all_found.flat_map(found => found.places).filter(place => place.survey is not none)
   expect surveyed.any(place => place.survey?.learned is not none and place.levels.overruled > 1)

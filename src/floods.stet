@@ -1,5 +1,6 @@
 // Decides on which tides a place flooded, whether or not anybody saw it.
 import ./causes { Cause, reaches }
+import ./peaks { Peak }
 import ./places { Evidence, Place }
 import ./sea { Tide }
 
@@ -15,11 +16,6 @@ pub fn Flood.status(self) -> Str {
 
 spec fn dry_level(evidence: Evidence) -> Int? {
   if evidence is :dry_up_to(mm, _) { mm } else { none }
-}
-
-// Whether the sea and the waves were both known to be at least this high.
-spec fn is_as_high(tide: Tide, sea: Int?, waves: Int?) -> Bool {
-  reaches(tide.peak?.measured, sea) and reaches(tide.waves, waves)
 }
 
 // Whether the place was ever seen dry in a sea at least this high, after waves that were too.
@@ -52,17 +48,20 @@ pub spec fn has_flood(place: Place, tides: [Tide], index: Int) -> Bool {
     or (reaches(tide.peak?.measured, level) and not stayed_dry)
     or any seen in 0..tides.size {
       wave_flood_on(place, tides, seen) is some(flood)
-        and is_as_high(tide, flood.sea, flood.waves)
+        and reaches(tide.peak?.measured, flood.sea)
+        and reaches(place.waves_during(index), flood.waves)
         and not reaches(dry_level(shown), flood.sea)
         and not withstood(place, tides, flood.sea, flood.waves)
     }
 }
 
 // Whether this flood has the place's name, and the waves and the cause that go with this tide.
-pub spec fn Flood.describes(self, place: Place, shown: Evidence, tide: Tide) -> Bool {
+pub spec fn Flood.describes(self, place: Place, tides: [Tide], index: Int) -> Bool {
+  tide = tides.get(index) else return false
+  shown = place.evidence.get(index) else return false
   @place == place.name
     and @is_seen == (shown is :wet(_))
-    and @waves == (if shown is :wet(waves) { waves } else { tide.waves })
+    and @waves == waves_of_flood(place, index)
     and @cause == causes.explain(tide.peak, @waves, place.levels, place.high_waves)
 }
 
@@ -74,10 +73,8 @@ fn was_dry_at(evidence: Evidence, level: Int) -> Bool {
 }
 
 // A partial peak counts too, since the sea was at least that high.
-fn WaveFlood.is_matched_by(self, tide: Tide) -> Bool {
-  peak = tide.peak else return false
-  waves = tide.waves else return false
-  peak.measured >= @sea and waves >= @waves
+fn WaveFlood.is_matched_by(self, peak: Peak, waves: Int?) -> Bool {
+  peak.measured >= @sea and waves is some(mm) and mm >= @waves
 }
 
 // The tide's own waves may have come after its dry note, so this goes by those that came before.
@@ -123,25 +120,26 @@ fn wave_floods(place: Place, tides: [Tide]) -> List<WaveFlood> {
   found.filter(flood => not dry_tides.any(i => flood.was_withstood(place.evidence[i], tides[i])))
 }
 
-fn is_likely(evidence: Evidence, tide: Tide, floods_at: Int?, precedents: [WaveFlood]) -> Bool {
-  peak = tide.peak else return false
-  if floods_at is some(level)
+fn is_likely(place: Place, tides: [Tide], index: Int, precedents: [WaveFlood]) -> Bool {
+  peak = tides[index].peak else return false
+  (evidence, waves) = (place.evidence[index], place.waves[index])
+  if place.levels.floods_at is some(level)
       and peak.measured >= level
       and not was_dry_at(evidence, max(level, peak.measured - near_peak_mm)) {
     return true
   }
 
-  precedents.any(flood => flood.is_matched_by(tide) and not was_dry_at(evidence, flood.sea))
+  precedents.any(flood => flood.is_matched_by(peak, waves) and not was_dry_at(evidence, flood.sea))
 }
 
 // Returns the place's flood on each tide, or none where it wasn't seen and isn't likely.
 pub fn floods_of(place: Place, tides: [Tide]) -> List<Flood?> {
-  require place.evidence.size == tides.size
+  require place.evidence.size == tides.size and place.waves.size == tides.size
   claim result.size == tides.size
   claim every i, flood in result { (flood is not none) == has_flood(place, tides, i) }
 
   claim every i, flood in result {
-    if flood is some(found) { found.describes(place, place.evidence[i], tides[i]) }
+    if flood is some(found) { found.describes(place, tides, i) }
   }
 
   // Each flood that somebody saw is reported as seen, and no other is.
@@ -168,26 +166,30 @@ pub fn floods_of(place: Place, tides: [Tide]) -> List<Flood?> {
   }
 
   precedents = wave_floods(place, tides)
-  List.filled_by(tides.size, i => flood_on(place, place.evidence[i], tides[i], precedents))
+  List.filled_by(tides.size, i => flood_on(place, tides, i, precedents))
 }
 
-// Returns the waves of a flood on this tide, whether it was seen or is likely.
-pub fn waves_on(evidence: Evidence, tide: Tide) -> Int? {
-  if evidence is :wet(until_seen) { until_seen } else { tide.waves }
+// The waves of a flood on this tide, whether it was seen or is likely.
+pub spec fn waves_of_flood(place: Place, index: Int) -> Int? {
+  if place.evidence.get(index) is some(:wet(waves)) { waves } else { place.waves_during(index) }
 }
 
-fn flood_on(place: Place, evidence: Evidence, tide: Tide, precedents: [WaveFlood]) -> Flood? {
-  is_seen = evidence is :wet(_)
-  if not is_seen and not is_likely(evidence, tide, place.levels.floods_at, precedents) {
-    return none
-  }
+pub fn waves_on(place: Place, index: Int) -> Int? {
+  claim result == waves_of_flood(place, index)
 
-  waves = waves_on(evidence, tide)
-  cause = causes.explain(tide.peak, waves, place.levels, place.high_waves)
+  if place.evidence[index] is :wet(until_seen) { until_seen } else { place.waves[index] }
+}
+
+fn flood_on(place: Place, tides: [Tide], index: Int, precedents: [WaveFlood]) -> Flood? {
+  is_seen = place.evidence[index] is :wet(_)
+  if not is_seen and not is_likely(place, tides, index, precedents) { return none }
+
+  waves = waves_on(place, index)
+  cause = causes.explain(tides[index].peak, waves, place.levels, place.high_waves)
   Flood { place: place.name, is_seen, waves, cause }
 }
 
-// Whether the tide's waves were high, and higher than any that had come by its dry note.
+// Whether the tide's waves were high, and higher than any that its dry note shows were withstood.
 spec fn swell_came_later(shown: Evidence, waves: Int?, high_waves: Int) -> Bool {
   reaches(waves, high_waves) and not (shown is :dry_up_to(_, earlier) and reaches(earlier, waves))
 }
@@ -198,11 +200,12 @@ pub spec fn is_ruled_out(place: Place, tides: [Tide], index: Int, flood_waves: I
   tide = tides.get(index) else return false
   shown = place.evidence.get(index) else return false
   peak = tide.peak else return false
+  waves = place.waves_during(index)
   by_note = reaches(dry_level(shown), peak.measured - 50)
-    and not swell_came_later(shown, tide.waves, place.high_waves)
+    and not swell_came_later(shown, waves, place.high_waves)
   by_level = reaches(place.levels.dry_at, peak.measured)
-    and not reaches(tide.waves, place.high_waves)
-    and not (tide.waves is none and reaches(flood_waves, place.high_waves))
+    and not reaches(waves, place.high_waves)
+    and not (waves is none and reaches(flood_waves, place.high_waves))
   peak.is_complete and (by_note or by_level)
 }
 
@@ -211,13 +214,13 @@ pub spec fn is_ruled_out(place: Place, tides: [Tide], index: Int, flood_waves: I
 pub fn is_cleared(place: Place, tides: [Tide], index: Int, flood_waves: Int?) -> Bool {
   claim result == is_ruled_out(place, tides, index, flood_waves)
 
-  (tide, shown) = (tides[index], place.evidence[index])
-  peak = tide.complete_peak() else return false
+  (shown, waves) = (place.evidence[index], place.waves[index])
+  peak = tides[index].complete_peak() else return false
   was_dry = was_dry_at(shown, peak.measured - near_peak_mm)
-  if tide.waves is some(mm) and mm >= place.high_waves {
+  if waves is some(mm) and mm >= place.high_waves {
     return was_dry and shown is :dry_up_to(_, some(withstood_mm)) and withstood_mm >= mm
   }
 
-  swell_may_go_on = tide.waves is none and places.are_high(flood_waves, place.high_waves)
+  swell_may_go_on = waves is none and places.are_high(flood_waves, place.high_waves)
   was_dry or (causes.stays_dry_at(place.levels, peak.measured) and not swell_may_go_on)
 }

@@ -340,8 +340,9 @@ fn remarks_with(words: Str, output: Str) -> List<Text> {
 // The proofs stop at the findings, so this follows the records from the files to each output.
 test "the report and both tables say what the full model does" with scenarios {
   seed = each(0..60)
-  (records, option) =
-    each((samples.records(seed), ""), (samples.with_places(seed), " --places places.csv"))
+  var listed = samples.with_places(seed)
+  for edit row in listed.places { row.arc = none }  // The files have no directions yet.
+  (records, option) = each((samples.records(seed), ""), (listed, " --places places.csv"))
   expected = model.results(records)
   lost = expected.unmatched.filter(note => note.state is :wet).map(note => {
     name = model.row_of(note.place, records).name

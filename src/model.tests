@@ -119,6 +119,7 @@ data Visit {
   wet: List<Moment>,
   dry: List<Moment>,
   waves: Int?,
+  tide_waves: Int?,
   dry_up_to: Int? = none,
   waves_withstood: Int? = none,
 }
@@ -132,18 +133,33 @@ fn at_least(height: Int?, level: Int?) -> Bool { height is some(a) and level is 
 
 fn high_waves_at(row: Row) -> Int { row.high_waves else samples.high_waves }
 
+fn has_arc(row: Row) -> Bool { row.arc is some((from, to)) and (to - from) % 360_000 != 0 }
+
+// The wave record as it counts at one place.
+fn waves_at(row: Row, records: Records) -> List<Point> {
+  records.waves.map(wave => {
+    some((from, to)) = row.arc else return wave
+    direction = records.directions.get(wave.time) else return wave
+    end = if to < from { to + 360_000 } else { to }
+    is_inside = [-360_000, 0, 360_000].any(turn => from <= direction + turn <= end)
+    if is_inside or not has_arc(row) { wave } else { Point { ..wave, mm: 0 } }
+  })
+}
+
 fn visit_of(slot: Slot, row: Row, written: [Note], records: Records) -> Visit {
   wet = written.filter(note => slot.takes(note) and note.state == :wet).map(note => note.time)
   dry = written.filter(note => slot.takes(note) and note.state == :dry).map(note => note.time)
   end = max(slot.end, wet.max().map(last => last + 1s) else slot.end)
   next = records.waves.first_where(wave => wet.max() is some(last) and wave.time >= last)
-  arrived = records.waves.filter(wave => not (next is some(first) and wave.time > first.time))
+  waves = waves_at(row, records)
+  arrived = waves.filter(wave => not (next is some(first) and wave.time > first.time))
   visit = Visit {
     slot,
     high_waves: high_waves_at(row),
     wet,
     dry,
     waves: highest(arrived, slot.start, end)?.mm,
+    tide_waves: highest(waves, slot.start, slot.end)?.mm,
   }
 
   last = wet.max() else return visit
@@ -259,7 +275,7 @@ fn has_flood(visit: Visit, visits: [Visit], place: Place) -> Bool {
 
 fn is_cleared(visit: Visit, place: Place, is_beside_rough: Bool) -> Bool {
   peak = visit.slot.tide.peak else return false
-  waves = visit.slot.tide.waves
+  waves = visit.tide_waves
   is_rough = at_least(waves, place.high_waves)
   swell_came_later = is_rough and not at_least(visit.waves_withstood, waves)
   (at_least(visit.dry_up_to, peak.mm - 50) and not swell_came_later)
@@ -276,7 +292,9 @@ fn cleared_on(index: Int, studied: [(Place, List<Visit>)], is_beside_rough: Bool
 
 fn study(row: Row, written: [Note], slots: [Slot], records: Records) -> (Place, List<Visit>) {
   var visits = slots.map(slot => visit_of(slot, row, written, records))
-  measured_floods = visits.filter(visit => visit.is_wet() and visit.slot.tide.is_complete)
+  measured_floods = slots
+    .map(slot => visit_of(slot, Row { ..row, arc: none }, written, records))
+    .filter(visit => visit.is_wet() and visit.slot.tide.is_complete)
   delay = delay_of(measured_floods)
   for edit visit in visits {
     if visit.is_wet() { continue }
@@ -285,7 +303,10 @@ fn study(row: Row, written: [Note], slots: [Slot], records: Records) -> (Place, 
       felt = sea_at(time - (delay else 0s), visit, records.sea) else continue
       if visit.dry_up_to is some(most) and felt < most { continue }
 
-      earlier = records.waves.filter(wave => wave.time <= time)
+      earlier = waves_at(row, records).filter(wave => {
+        wave.time <= time and (records.directions.has(wave.time) or not has_arc(row))
+      })
+
       visit.dry_up_to = felt
       visit.waves_withstood = highest(earlier, visit.slot.start, visit.slot.end)?.mm
     }

@@ -1,4 +1,5 @@
 // Learns each place's delay and flooding level from its notes.
+import ./arcs { Arc }
 import ./levels { Levels }
 import ./notes { PlaceNotes, Sightings }
 import ./sea { Sea, Tide }
@@ -13,7 +14,7 @@ const near_peak = 10m
 // Wave readings that are further apart than this have a gap between them.
 const max_wave_step = 6h
 
-// What the notes show about one place during one tide.
+// What the notes show about one place during one tide. Waves are as its arc lets them count.
 pub type Evidence =
   // The waves are none if a gap in their record could hide high ones.
   | wet(waves: Int?)
@@ -31,7 +32,10 @@ pub data Place {
   levels: Levels,
   survey: Survey?,
   evidence: List<Evidence>,  // for each tide
+  waves: List<Int?>,         // for each tide, the highest that may have reached the place
 }
+
+pub spec fn Place.waves_during(self, index: Int) -> Int? { try @waves.get(index) }
 
 // The flooding level that the notes alone give.
 spec fn Place.learned_level(self) -> Int? {
@@ -42,19 +46,19 @@ pub fn are_high(waves: Int?, high_waves: Int) -> Bool { waves is some(mm) and mm
 
 // A wet note can come after its tide's low water, and the waves until then may be what caused it.
 // The next reading may show waves that had come by the note, but any after that came too late.
-fn waves_until(last_wet: Moment, tide: Tide, sea: Sea) -> Int? {
+fn waves_until(last_wet: Moment, tide: Tide, sea: Sea, arc: Arc?) -> Int? {
   span = tide.high.span
   var end = max(span.end, last_wet + 1us)
   if sea.waves.first_from(last_wet) is some(next) { end = min(end, next.time + 1us) }
-  sea.waves.highest(Span { ..span, end })?.mm
+  sea.highest_waves(Span { ..span, end }, arc, :possible)
 }
 
 // One reading can show that the waves were high, but it takes a record with no gap to show a calm.
-fn known_waves(last_wet: Moment, tide: Tide, sea: Sea, high_waves: Int) -> Int? {
-  waves = waves_until(last_wet, tide, sea)
+fn known_waves(last_wet: Moment, tide: Tide, sea: Sea, site: Site) -> Int? {
+  waves = waves_until(last_wet, tide, sea, site.arc)
   crest = tide.high.crest.time
   is_recorded = sea.waves.covers(min(crest, last_wet), max(crest, last_wet), max_wave_step)
-  if is_recorded or are_high(waves, high_waves) { waves } else { none }
+  if is_recorded or are_high(waves, site.high_waves) { waves } else { none }
 }
 
 fn median(durations: [Duration]) -> Duration? {
@@ -87,7 +91,7 @@ fn learn_delay(place: PlaceNotes, sea: Sea, high_waves: Int) -> Duration? {
     peak = sea.tides[index].complete_peak() else continue
     first = sightings.wet[0]
     delay = first + (last - first) / 2 - peak.time
-    is_rough = are_high(waves_until(last, sea.tides[index], sea), high_waves)
+    is_rough = are_high(waves_until(last, sea.tides[index], sea, none), high_waves)
     if is_rough { rough.push(delay) } else { calm.push(delay) }
   }
 
@@ -111,7 +115,7 @@ spec fn level_at(time: Moment, tide: Tide, sea: Sea) -> Int? {
 
 // Whether these are the highest waves of a flood that was last seen at this time, or are none
 // because no high ones were recorded and the record has a gap.
-spec fn are_waves_of(waves: Int?, last: Moment, tide: Tide, sea: Sea, high_waves: Int) -> Bool {
+spec fn are_waves_of(waves: Int?, last: Moment, tide: Tide, sea: Sea, site: Site) -> Bool {
   whole = Span { ..tide.high.span, end: max(tide.high.span.end, last + 1us) }
   span = match sea.waves.points.first_where(wave => wave.time >= last) {
     some(next) => Span { ..whole, end: min(whole.end, next.time + 1us) }
@@ -120,14 +124,18 @@ spec fn are_waves_of(waves: Int?, last: Moment, tide: Tide, sea: Sea, high_waves
 
   crest = tide.high.crest.time
   are_known = sea.waves.has_no_step_over(6h, min(crest, last), max(crest, last))
-    or any wave in sea.waves.points { span.has(wave.time) and wave.mm >= high_waves }
-  if are_known { sea.waves.has_greatest_height(span, waves) } else { waves is none }
+    or any wave in sea.waves.points {
+      span.has(wave.time) and sea.height_within(site.arc, :possible, wave) >= site.high_waves
+    }
+
+  if are_known { sea.has_highest_waves(span, site.arc, :possible, waves) } else { waves is none }
 }
 
-// Whether these are the highest of the tide's waves that were recorded at or before this time.
-spec fn are_waves_by(waves: Int?, time: Moment, tide: Tide, sea: Sea) -> Bool {
+// Whether these are the highest of the tide's waves that had certainly reached a place by this
+// time.
+spec fn are_waves_by(waves: Int?, time: Moment, tide: Tide, sea: Sea, arc: Arc?) -> Bool {
   span = tide.high.span
-  sea.waves.has_greatest_height(Span { ..span, end: min(span.end, time + 1us) }, waves)
+  sea.has_highest_waves(Span { ..span, end: min(span.end, time + 1us) }, arc, :certain, waves)
 }
 
 // Whether this is what a place's wet and dry notes show about one tide.
@@ -138,13 +146,13 @@ pub spec fn Evidence.is_shown_by(
   delay: Duration,
   tide: Tide,
   sea: Sea,
-  high_waves: Int,
+  site: Site,
 ) -> Bool {
   match self {
-    :wet(waves) => wet.last() is some(last) and are_waves_of(waves, last, tide, sea, high_waves)
+    :wet(waves) => wet.last() is some(last) and are_waves_of(waves, last, tide, sea, site)
     :dry_up_to(mm, waves) => wet.is_empty() and any time in dry {
       level_at(time - delay, tide, sea) == mm
-        and are_waves_by(waves, time, tide, sea)
+        and are_waves_by(waves, time, tide, sea, site.arc)
         and every other in dry {
           if level_at(other - delay, tide, sea) is some(felt) {
             felt < mm or (felt == mm and other <= time)
@@ -169,26 +177,29 @@ fn felt_level(time: Moment, delay: Duration, tide: Tide, sea: Sea) -> Int? {
   if tide.high.span.has(earlier) { sea.levels.height_at(earlier) } else { none }
 }
 
-fn weigh(
-  sightings: Sightings?,
-  delay: Duration,
-  tide: Tide,
-  sea: Sea,
-  high_waves: Int,
-) -> Evidence {
+fn weigh(sightings: Sightings?, delay: Duration, tide: Tide, sea: Sea, site: Site) -> Evidence {
   claim match sightings {
-    some(noted) => result.is_shown_by(noted.wet, noted.dry, delay, tide, sea, high_waves)
+    some(noted) => result.is_shown_by(noted.wet, noted.dry, delay, tide, sea, site)
     none => result is :unknown
   }
 
   seen = sightings else return :unknown
-  if seen.wet.last() is some(last) { return :wet(known_waves(last, tide, sea, high_waves)) }
+  if seen.wet.last() is some(last) { return :wet(known_waves(last, tide, sea, site)) }
 
   // The note that shows the highest sea speaks for the tide, or the latest of a tie.
   felt = seen.dry.filter_map(time => felt_level(time, delay, tide, sea).map(mm => (mm, time)))
   (mm, time) = felt.max() else return :unknown
   so_far = Span { ..tide.high.span, end: min(tide.high.span.end, time + 1us) }
-  :dry_up_to(mm, sea.waves.highest(so_far)?.mm)
+  :dry_up_to(mm, sea.highest_waves(so_far, site.arc, :certain))
+}
+
+fn weigh_tides(place: PlaceNotes, delay: Duration, sea: Sea, site: Site) -> List<Evidence> {
+  claim result.size == sea.tides.size
+  claim every i, shown in result {
+    shown.is_shown_by(place.times(i, :wet), place.times(i, :dry), delay, sea.tides[i], sea, site)
+  }
+
+  List.filled_by(sea.tides.size, i => weigh(place.by_tide.get(i), delay, sea.tides[i], sea, site))
 }
 
 // The fully measured peaks of the floods in low waves, and of those with no record of the waves.
@@ -267,11 +278,19 @@ pub fn learn(place: PlaceNotes, sea: Sea, site: Site) -> Place {
       result.delay else 0s,
       sea.tides[i],
       sea,
-      site.high_waves,
+      site,
     )
   }
 
-  claim are_learned_from(result.levels, result.evidence, sea.tides, site.high_waves, site.floods_at)
+  claim result.waves.size == sea.tides.size
+  claim every i, tide in sea.tides {
+    sea.has_highest_waves(tide.high.span, site.arc, :possible, result.waves[i])
+  }
+
+  claim if weigh_tides(place, result.delay else 0s, sea, site.open_all_round()) returns all_round {
+    are_learned_from(result.levels, all_round, sea.tides, site.high_waves, site.floods_at)
+  }
+
   claim result.survey?.level == site.floods_at
 
   // A place counts as wet on just the tides with a wet note, and as dry only with a dry note.
@@ -312,21 +331,30 @@ pub fn learn(place: PlaceNotes, sea: Sea, site: Site) -> Place {
   claim (result.delay is not none) == has_measured_flood(place, sea.tides)
   claim if result.delay is some(learned) { learned >= 0s }
 
+  // An arc may be drawn too narrow, so the delay and the levels go by waves from every direction.
   delay = learn_delay(place, sea, site.high_waves)
-  evidence = List.filled_by(sea.tides.size, index => {
-    weigh(place.by_tide.get(index), delay else 0s, sea.tides[index], sea, site.high_waves)
+  all_round = weigh_tides(place, delay else 0s, sea, site.open_all_round())
+  found = learn_levels(all_round, sea.tides, site.high_waves, site.floods_at)
+  survey = site.floods_at.map(level => {
+    Survey { level, learned: learn_levels(all_round, sea.tides, site.high_waves, none).floods_at }
   })
 
-  survey = site.floods_at.map(level => {
-    Survey { level, learned: learn_levels(evidence, sea.tides, site.high_waves, none).floods_at }
-  })
+  (evidence, waves) = if site.arc is none {
+    (all_round, sea.tides.map(tide => tide.waves))
+  } else {
+    (
+      weigh_tides(place, delay else 0s, sea, site),
+      sea.tides.map(tide => sea.highest_waves(tide.high.span, site.arc, :possible)),
+    )
+  }
 
   Place {
     name: place.name,
     high_waves: site.high_waves,
     delay,
-    levels: learn_levels(evidence, sea.tides, site.high_waves, site.floods_at),
+    levels: found,
     survey,
     evidence,
+    waves,
   }
 }

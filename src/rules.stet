@@ -6,11 +6,24 @@ spec fn was_noted(state: State, name: Str, tide: Tide, written: [Note]) -> Bool 
   any note in written { note.state == state and note.is_about(name, tide) }
 }
 
-// Whether waves this high were recorded during the tide, or after it and by one of its wet notes.
-spec fn had_waves(mm: Int, name: Str, tide: Tide, sea: Sea, written: [Note]) -> Bool {
+// Whether a reading is known to have come from outside an arc. With no direction, it isn't.
+spec fn is_from_outside(wave: Point, arc: Arc?, sea: Sea) -> Bool {
+  arc is some(open) and sea.directions.get(wave.time) is some(from) and not open.has(from)
+}
+
+// Whether it's known to have come from inside, as every reading does where there's no arc.
+spec fn is_from_inside(wave: Point, arc: Arc?, sea: Sea) -> Bool {
+  open = arc else return true
+  sea.directions.get(wave.time) is some(from) and open.has(from)
+}
+
+// Whether waves this high, and not from outside the arc, were recorded during the tide, or after it
+// and by one of its wet notes.
+spec fn had_waves(mm: Int, name: Str, arc: Arc?, tide: Tide, sea: Sea, written: [Note]) -> Bool {
   span = tide.high.span
   any wave in sea.waves.points {
     wave.mm == mm
+      and not is_from_outside(wave, arc, sea)
       and span.start <= wave.time
       and (wave.time < span.end or any note in written {
         note.state is :wet and note.is_about(name, tide) and wave.time <= note.time
@@ -19,21 +32,39 @@ spec fn had_waves(mm: Int, name: Str, tide: Tide, sea: Sea, written: [Note]) -> 
 }
 
 // Whether waves this high had been recorded by the first reading at or after one of the wet notes.
-spec fn had_arrived(mm: Int, name: Str, tide: Tide, sea: Sea, written: [Note]) -> Bool {
+spec fn had_arrived(mm: Int, name: Str, arc: Arc?, tide: Tide, sea: Sea, written: [Note]) -> Bool {
   any note in written {
     note.state is :wet and note.is_about(name, tide) and any wave in sea.waves.points {
-      wave.mm == mm
+      mm == (if is_from_outside(wave, arc, sea) { 0 } else { wave.mm })
         and every other in sea.waves.points { not (note.time <= other.time < wave.time) }
     }
   }
 }
 
-// Whether the place was noted dry once waves at least this high had been recorded during that tide.
-spec fn was_dry_after(mm: Int?, name: Str, tide: Tide, sea: Sea, written: [Note]) -> Bool {
+// Whether the place was noted dry once waves at least this high, and from inside the arc, had been
+// recorded during that tide.
+spec fn was_dry_after(
+  mm: Int?,
+  name: Str,
+  arc: Arc?,
+  tide: Tide,
+  sea: Sea,
+  written: [Note],
+) -> Bool {
   any note in written {
     note.state is :dry and note.is_about(name, tide) and any wave in sea.waves.points {
-      tide.high.span.has(wave.time) and wave.time <= note.time and reaches(wave.mm, mm)
+      tide.high.span.has(wave.time)
+        and wave.time <= note.time
+        and reaches(wave.mm, mm)
+        and is_from_inside(wave, arc, sea)
     }
+  }
+}
+
+// Whether waves at least this high, and not from outside the arc, were recorded during the tide.
+spec fn was_exposed_to(mm: Int?, arc: Arc?, tide: Tide, sea: Sea) -> Bool {
+  any wave in sea.waves.points {
+    tide.high.span.has(wave.time) and reaches(wave.mm, mm) and not is_from_outside(wave, arc, sea)
   }
 }
 
@@ -91,25 +122,25 @@ pub proof fn episodes_follow_successive_floods(found: Findings, earlier: Int, la
     }
 }
 
-// Rule 6.
+// Rules 6 and 10.
 spec fn Findings.only_blames_high_waves(self, sea: Sea, written: [Note], sites: Sites) -> Bool {
   every i, tide in @tides {
     every flood in @floods[i] {
       if flood.cause is :waves | :maybe_waves {
         flood.waves is some(mm)
           and mm >= sites.of(flood.place).high_waves
-          and had_waves(mm, flood.place, tide, sea, written)
+          and had_waves(mm, flood.place, sites.of(flood.place).arc, tide, sea, written)
       }
     }
   }
 }
 
 // Rule 6. Waves can't have caused a flood that was only seen before they came.
-spec fn Findings.only_counts_arrived_waves(self, sea: Sea, written: [Note]) -> Bool {
+spec fn Findings.only_counts_arrived_waves(self, sea: Sea, written: [Note], sites: Sites) -> Bool {
   every i, tide in @tides {
     every flood in @floods[i] {
       if flood.is_seen and flood.waves is some(mm) {
-        had_arrived(mm, flood.place, tide, sea, written)
+        had_arrived(mm, flood.place, sites.of(flood.place).arc, tide, sea, written)
       }
     }
   }
@@ -135,16 +166,24 @@ spec fn Findings.only_clears_a_measured_sea(self, sea: Sea) -> Bool {
   }
 }
 
-// Rule 8. A flood by waves is repeated on each tide that's as bad and has no dry note, unless the
-// place was seen dry after waves as high had come.
-spec fn Findings.only_withstands_earlier_waves(self, sea: Sea, written: [Note]) -> Bool {
+// Rules 8 and 10. A flood by waves is repeated on each tide that may be as bad and has no dry note,
+// unless the place was seen dry after waves as high had come from inside its arc.
+spec fn Findings.only_withstands_earlier_waves(
+  self,
+  sea: Sea,
+  written: [Note],
+  sites: Sites,
+) -> Bool {
   every i, tide in @tides {
     every seen in @floods[i] {
       if seen.is_seen and seen.cause is :waves | :maybe_waves {
-        (any other in @tides { was_dry_after(seen.waves, seen.place, other, sea, written) })
+        arc = sites.of(seen.place).arc
+        (any other in @tides {
+          was_dry_after(seen.waves, seen.place, arc, other, sea, written)
+        })
           or every k, other in @tides {
             if reaches(other.peak?.measured, tide.peak?.measured)
-                and reaches(other.waves, seen.waves)
+                and was_exposed_to(seen.waves, arc, other, sea)
                 and not was_noted(:dry, seen.place, other, written) {
               any flood in @floods[k] { flood.place == seen.place }
             }
@@ -161,15 +200,16 @@ spec fn follows_notes(place: Place, sea: Sea, written: [Note], site: Site) -> Bo
     and place.evidence.size == sea.tides.size
     and every i, tide in sea.tides {
       (place.evidence[i] is :wet(_)) == was_noted(:wet, place.name, tide, written)
+        and sea.has_highest_waves(tide.high.span, site.arc, :possible, place.waves_during(i))
         and (if place.evidence[i] is :dry_up_to(_, _) {
           was_noted(:dry, place.name, tide, written)
         })
-        and (if place.evidence[i] is :dry_up_to(_, some(mm)) {
-          was_dry_after(mm, place.name, tide, sea, written)
+        and (if place.evidence[i] is :dry_up_to(_, some(mm)) and mm >= site.high_waves {
+          was_dry_after(mm, place.name, site.arc, tide, sea, written)
         })
         and if place.evidence[i] is :wet(some(mm)) {
-          had_waves(mm, place.name, tide, sea, written)
-            and had_arrived(mm, place.name, tide, sea, written)
+          (if mm >= site.high_waves { had_waves(mm, place.name, site.arc, tide, sea, written) })
+            and had_arrived(mm, place.name, site.arc, tide, sea, written)
         }
     }
 }
@@ -184,6 +224,10 @@ proof fn learning_follows_notes(
   require filed.has_all(written, sea.tides) and filed.has_only(written, sea.tides)
   require place.name == filed.name and place.evidence.size == sea.tides.size
   require place.high_waves == site.high_waves
+  require every i, tide in sea.tides {
+    sea.has_highest_waves(tide.high.span, site.arc, :possible, place.waves_during(i))
+  }
+
   require every i, shown in place.evidence {
     shown.is_shown_by(
       filed.times(i, :wet),
@@ -191,14 +235,16 @@ proof fn learning_follows_notes(
       place.delay else 0s,
       sea.tides[i],
       sea,
-      site.high_waves,
+      site,
     )
   }
 
   claim follows_notes(place, sea, written, site)
 
   prove every i, tide in sea.tides {
-    if place.evidence[i] is :wet(some(mm)) { had_arrived(mm, place.name, tide, sea, written) }
+    if place.evidence[i] is :wet(some(mm)) {
+      had_arrived(mm, place.name, site.arc, tide, sea, written)
+    }
   } by {
     if place.evidence[i] is :wet(some(mm)) and filed.times(i, :wet).last() is some(last) {
       prove any note in written {
@@ -206,7 +252,8 @@ proof fn learning_follows_notes(
       }
 
       prove any wave in sea.waves.points {
-        wave.mm == mm and every other in sea.waves.points { not (last <= other.time < wave.time) }
+        sea.height_within(site.arc, :possible, wave) == mm
+          and every other in sea.waves.points { not (last <= other.time < wave.time) }
       }
     }
   }
@@ -234,20 +281,20 @@ proof fn rules_hold(found: Findings, sea: Sea, written: [Note], sites: Sites) {
   claim found.marks_just_noted_floods_as_seen(written)
   claim found.has_no_flood_twice()
   claim found.only_blames_high_waves(sea, written, sites)
-  claim found.only_counts_arrived_waves(sea, written)
+  claim found.only_counts_arrived_waves(sea, written, sites)
   claim found.only_clears_a_measured_sea(sea)
-  claim found.only_withstands_earlier_waves(sea, written)
+  claim found.only_withstands_earlier_waves(sea, written, sites)
 
-  prove every i, tide in sea.tides {
+  prove every i in 0..sea.tides.size {
     every flood in found.floods[i] {
-      any place in found.places { flood.describes(place, place.evidence[i], tide) }
+      any place in found.places { flood.describes(place, sea.tides, i) }
     }
   }
 
-  prove every i, tide in sea.tides {
+  prove every i in 0..sea.tides.size {
     every place in found.places {
       if floods.has_flood(place, sea.tides, i) {
-        any flood in found.floods[i] { flood.describes(place, place.evidence[i], tide) }
+        any flood in found.floods[i] { flood.describes(place, sea.tides, i) }
       }
     }
   }

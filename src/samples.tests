@@ -6,8 +6,13 @@ import ./series { Point }
 
 pub const high_waves = 2000
 
-// A row of the places file.
-pub data Row { name: Text, high_waves: Int? = none, floods_at: Int? = none }
+// A row of the places file. Directions are in thousandths of a degree, from 0 to 360 degrees.
+pub data Row {
+  name: Text,
+  arc: (Int, Int)? = none,
+  high_waves: Int? = none,
+  floods_at: Int? = none,
+}
 
 // `sea` is the true sea level, wherever the gauge read it.
 pub data Records {
@@ -15,6 +20,7 @@ pub data Records {
   sea: List<Point> = [],
   changes: List<ZeroChange> = [],
   waves: List<Point> = [],
+  directions: Map<Moment, Int> = Map(),
   notes: List<Note> = [],
   places: List<Row> = [],
 }
@@ -119,14 +125,32 @@ pub fn records(seed: Int) -> Records {
   made
 }
 
-// Adds a places file to the same records. Nobody ever notes the clinic.
+// These are at the ends of the arcs below, and just beyond them.
+const bearings: List<Int> = [0, 1, 44_999, 45_000, 135_000, 135_001, 270_000, 315_000, 360_000]
+
+pub const arcs: List<(Int, Int)?> = [
+  none,
+  (0, 360_000),
+  (45_000, 135_000),
+  (135_000, 45_000),
+  (315_000, 45_000),
+  (270_000, 360_000),
+]
+
+// Adds a places file to the same records, and a direction to most of their waves. Nobody ever notes
+// the clinic.
 pub fn with_places(seed: Int) -> Records {
   var rng = random.new(~seed), made = records(seed)
+  for wave in made.waves {
+    if rng.below(4) > 0 { made.directions[wave.time] = pick(edit rng, bearings) }
+  }
+
   for name in ["ROAD", "Clinic", "pit"] {
     if rng.below(4) == 0 { continue }
 
     made.places.push(Row {
       name,
+      arc: pick(edit rng, arcs),
       high_waves: pick<Int?>(edit rng, [none, none, 1000, 2001]),
       floods_at: pick<Int?>(edit rng, [none, none, none, none, 1100, 1201, 1300, 5000]),
     })

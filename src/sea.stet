@@ -1,14 +1,15 @@
 // What the instruments say about each high tide.
+import ./arcs { Arc, Direction }
 import ./gauge { ZeroChange }
 import ./peaks { Peak }
-import ./series { Series }
+import ./series { Point, Series, Span }
 import ./tides { HighTide }
 
 pub data Tide {
   high: HighTide,
   predicted: Int,  // the height of high water, which may be above the highest prediction
   peak: Peak?,
-  waves: Int?,  // the highest that were recorded, in millimeters
+  waves: Int?,  // the highest that were recorded from any direction, in millimeters
 }
 
 // Returns the peak, unless the gauge may have missed it.
@@ -32,6 +33,7 @@ pub type Sea {
   pub readonly levels: Series,
   pub readonly zero_changes: List<ZeroChange>,
   pub readonly waves: Series,
+  pub readonly directions: Map<Moment, Direction>,  // of the wave readings that have one
   pub readonly tides: List<Tide>,
 }
   claim share_no_notes(@tides)
@@ -52,9 +54,11 @@ pub fn Sea.new(
   zero_changes: [ZeroChange],
   predictions: Series,
   take waves: Series,
+  take directions: Map<Moment, Direction> = Map(),
 ) -> Sea {
   claim gauge.is_corrected(result.levels, readings, zero_changes)
   claim result.zero_changes == zero_changes and result.waves == old waves
+  claim identical(result.directions, old directions)
   claim result.tides.map(tide => tide.high) == tides.high_tides(predictions)
   claim every tide in result.tides {
     tide.predicted >= tide.high.crest.mm
@@ -68,7 +72,40 @@ pub fn Sea.new(
     Tide { high, predicted, peak, waves: waves.highest(high.span)?.mm }
   })
 
-  Sea { levels, zero_changes, waves, tides: measured }
+  Sea { levels, zero_changes, waves, directions, tides: measured }
+}
+
+// A reading with no direction may have reached a place that has an arc, but that isn't certain.
+pub type Reach = possible | certain
+
+// The height that a wave reading counts as at a place with this arc, or with none.
+pub fn Sea.height_within(self, arc: Arc?, reach: Reach, wave: Point) -> Int {
+  open = arc else return wave.mm
+  counts = if @directions.get(wave.time) is some(from) {
+    open.has(from)
+  } else {
+    reach is :possible
+  }
+
+  if counts { wave.mm } else { 0 }
+}
+
+// Whether `found` is the most that any reading in the span counts as, or is none because the span
+// has no readings.
+pub spec fn Sea.has_highest_waves(self, span: Span, arc: Arc?, reach: Reach, found: Int?) -> Bool {
+  mm = found else return every wave in @waves.points { not span.has(wave.time) }
+  (any wave in @waves.points {
+    span.has(wave.time) and @height_within(arc, reach, wave) == mm
+  })
+    and every wave in @waves.points {
+      if span.has(wave.time) { @height_within(arc, reach, wave) <= mm }
+    }
+}
+
+pub fn Sea.highest_waves(self, span: Span, arc: Arc?, reach: Reach) -> Int? {
+  claim @has_highest_waves(span, arc, reach, result)
+
+  @waves.during(span).map(wave => @height_within(arc, reach, wave)).max()
 }
 
 // Two gauges that read the same sea give the same peaks, however their zeros were moved.

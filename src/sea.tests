@@ -1,5 +1,5 @@
 import math { tau }
-import ./series { Point }
+import ./fixtures { hour, series_of, tides_of }
 
 type Amplitude = Int where 100 <= it <= 1000
 type Minute = Int where 0 <= it < 60
@@ -29,4 +29,19 @@ test "a sea that follows the tide has no rise, however often each is given" (
       if reading_step == prediction_step { expect peak.rise == 0 }
     }
   }
+}
+
+test "waves from outside an arc count as 0 m, and those with no direction only may have come" {
+  (from, possible, certain) =
+    each<(Direction?, Int, Int)>((90_000, 3000, 3000), (270_000, 0, 0), (none, 3000, 0))
+  var directions = Map<Moment, Direction>()
+  if from is some(known) { directions[hour(6)] = known }
+
+  sea = Sea.new(tides_of([900]), [], tides_of([900]), series_of([(6, 3000)]), directions)
+  span = sea.tides[0].high.span
+  east = Arc { from: 45_000, to: 135_000 }
+  expect sea.highest_waves(span, east, :possible) == possible
+  expect sea.highest_waves(span, east, :certain) == certain
+  expect sea.highest_waves(span, none, :certain) == 3000
+  expect sea.highest_waves(Span { ..span, end: hour(6) }, east, :possible) is none
 }

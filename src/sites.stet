@@ -1,11 +1,17 @@
 // What observers know of each place apart from its notes, as the places file gives it.
 import unicode
+import ./arcs { Arc }
 
 pub data Site {
   name: Text,
   high_waves: Int,         // the height, in millimeters, from which waves may flood it
   floods_at: Int? = none,  // as it was surveyed
+  arc: Arc? = none,        // where waves can reach it from, if that isn't all round
 }
+  // Otherwise the waves from outside an arc, which count as 0 m, would be high.
+  where arc is none or high_waves > 0
+
+pub fn Site.open_all_round(self) -> Site { Site { ..self, arc: none } }
 
 pub type Sites {
   pub readonly listed: Map<Text, Site>,  // by the key of the name
