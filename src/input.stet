@@ -1,6 +1,7 @@
 // Reads the observers' CSV files. Rows may come in any order, and other columns are ignored.
 import csv
 import unicode
+import ./arcs { Arc, Direction }
 import ./gauge { ZeroChange }
 import ./notes { Note, State }
 import ./series { Point, Series, Span, max_step }
@@ -20,6 +21,8 @@ const max_move_mm = 1000
 pub type Meters = Decimal(3)
 pub type WaveHeight = Meters where 0 <= it <= 30
 
+type Degrees = Decimal(3)
+
 pub data InputError { line: Int, message: Text }
 
 const cell_ends = ascii_set(",\n")
@@ -38,11 +41,24 @@ fn refuse_swallowed_rows(cells: [Text], line: Int) {
   }
 }
 
-fn each_row(text: Str, columns: [Str], handle: fn(csv.Reader) fails InputError) {
+fn malformed(e: csv.ParseError) -> InputError {
+  InputError { line: e.line, message: "{e.kind.message()}" }
+}
+
+fn read_header(text: Str) -> csv.Reader {
   {
     var reader = csv.named_reader(text, ',')
     refuse_swallowed_rows(reader.names, 1)
     reader.rename_columns(name => name.trim().lower_ascii())
+    reader
+  } catch csv.ParseError(e) {
+    fail malformed(e)
+  }
+}
+
+fn each_row(text: Str, columns: [Str], handle: fn(csv.Reader) fails InputError) {
+  {
+    var reader = read_header(text)
     for column in columns {
       if not reader.names.any(name => name == column) {
         fail InputError { line: 1, message: "there's no column called {column}" }
@@ -54,7 +70,7 @@ fn each_row(text: Str, columns: [Str], handle: fn(csv.Reader) fails InputError) 
       if not reader.row.all(value => value.is_blank()) { handle(reader) }
     }
   } catch csv.ParseError(e) {
-    fail InputError { line: e.line, message: "{e.kind.message()}" }
+    fail malformed(e)
   }
 }
 
@@ -88,6 +104,16 @@ fn wave_millimeters(row: csv.Reader, column: Str) -> Int {
   }
 
   fail bad_cell(row, column, "isn't a number of meters from 0 to 30, with at most 3 decimals")
+}
+
+// Returns none for a blank.
+fn direction(row: csv.Reader, column: Str) -> Direction? {
+  if cell(row, column).is_empty() { return none }
+  if Degrees.read(cell(row, column)) is some(angle) and 0 <= angle <= 360 {
+    return angle.units % arcs.full_circle
+  }
+
+  fail bad_cell(row, column, "isn't a number of degrees from 0 to 360, with at most 3 decimals")
 }
 
 // The sea can't get to a level without passing near it, while a mark comes out of nowhere.
@@ -142,6 +168,27 @@ pub fn read_waves(text: Str, local: UtcOffset?) -> Series {
   read_series(text, local, "height_m", [], wave_millimeters)
 }
 
+// Reads where the waves came from, for each reading that says. Returns none if waves.csv has no
+// column for that.
+pub fn read_directions(text: Str, local: UtcOffset?) -> Map<Moment, Direction>? {
+  if not read_header(text).names.has("from_deg") { return none }
+
+  var known = Map<Moment, Direction>(), lines = Map<Moment, Int>()
+  each_row(text, ["time", "height_m"], row => {
+    (time, from) = (time_of(row, local), direction(row, "from_deg"))
+    if cell(row, "height_m").is_empty() { return }
+
+    if lines.get(time) is some(line) and known.get(time) != from {
+      fail InputError { line: row.line, message: "line {line} has another from_deg for this time" }
+    }
+
+    lines[time] = row.line
+    if from is some(given) { known[time] = given }
+  })
+
+  known
+}
+
 // A change that was logged twice would move the sea, so two at the same time are refused.
 pub fn read_zero_changes(text: Str, local: UtcOffset?) -> List<ZeroChange> {
   var changes = List<ZeroChange>(), seen = Set<Moment>()
@@ -188,8 +235,21 @@ fn surveyed_level(row: csv.Reader) -> Int? {
   mm
 }
 
+fn arc_of(row: csv.Reader) -> Arc? {
+  match (direction(row, "open_from_deg"), direction(row, "open_to_deg")) {
+    (some(from), some(to)) => arcs.between(from, to)
+    (none, none) => none
+    else => fail InputError {
+      line: row.line,
+      message: "an arc needs both open_from_deg and open_to_deg",
+    }
+  }
+}
+
 // Reads the places file. `high_waves` is for each place that has no height of its own.
-pub fn read_sites(text: Str, high_waves: Int) -> Sites {
+pub fn read_sites(text: Str, high_waves: Int, has_directions: Bool) -> Sites {
+  require high_waves > 0
+
   var found = Sites.new(high_waves)
   columns = ["place", "open_from_deg", "open_to_deg", "high_waves_m", "floods_at_mm"]
   each_row(text, columns, row => {
@@ -197,6 +257,14 @@ pub fn read_sites(text: Str, high_waves: Int) -> Sites {
       name: place_of(row),
       high_waves: own_high_waves(row) else high_waves,
       floods_at: surveyed_level(row),
+      arc: arc_of(row),
+    }
+
+    if site.arc is not none and not has_directions {
+      fail InputError {
+        line: row.line,
+        message: "an arc needs a column called from_deg in waves.csv",
+      }
     }
 
     if not found.add(site) { fail bad_cell(row, "place", "is already listed") }

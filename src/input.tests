@@ -186,7 +186,7 @@ test "whatever quotes are in a comment, every row is read or the file is refused
 
 const places_header = "place,open_from_deg,open_to_deg,high_waves_m,floods_at_mm\n"
 
-fn sites_in(rows: Str) -> Sites { read_sites(places_header + rows, 2500) }
+fn sites_in(rows: Str) -> Sites { read_sites(places_header + rows, 2500, true) }
 
 test "a listed place has its own spelling, and may have its own height of waves" {
   listed = sites_in(" Mālae ,,,0.001,\n,,,,\nPit,,, ,\nReef,,,30,\n")
@@ -212,7 +212,7 @@ test "a blank place, a repeated one and a bad height of waves are refused" {
 
 test "the places file needs all of its columns" {
   header = places_header.replace(each("place", "from", "_to", "high", "floods"), "other")
-  expect read_sites(header, 2500) fails InputError { line: 1, .. }
+  expect read_sites(header, 2500, true) fails InputError { line: 1, .. }
 }
 
 test "a surveyed level is in whole millimeters, and isn't a mark for missing data" {
@@ -221,4 +221,61 @@ test "a surveyed level is in whole millimeters, and isn't a mark for missing dat
 
   bad = each("-30001", "30001", "2.8", "x", "-9999", "-999", "9999")
   expect sites_in("Pit,,,,{bad}\n") fails InputError { line: 2, .. }
+}
+
+test "an arc runs between two directions, unless they're the same" {
+  (ends, arc) = each<(Str, Arc?)>(
+    ("315,45.001", Arc { from: 315_000, to: 45_001 }),
+    ("270,360", Arc { from: 270_000, to: 0 }),
+    ("0,360", none),
+    ("360,0", none),
+    ("90,90.0", none),
+    (",", none),
+  )
+  text = places_header + "Pit,{ends},,\n"
+  expect read_sites(text, 2500, true).of("Pit").arc == arc
+
+  // Only a real arc needs the waves to have directions.
+  if arc is none {
+    expect read_sites(text, 2500, false).of("Pit").arc is none
+  } else {
+    expect read_sites(text, 2500, false) fails InputError { line: 2, .. }
+  }
+}
+
+test "half an arc is refused" {
+  expect sites_in("Pit,{each("45,", ",45", "0, ")},,\n") fails InputError { line: 2, .. }
+}
+
+fn directions_in(rows: Str) -> Map<Moment, Direction>? {
+  read_directions("time,height_m, From_Deg\n" + rows, times.utc)
+}
+
+test "a direction is from 0 to 360 degrees, with at most 3 decimals" {
+  bad = each("-0.001", "360.001", "999", "1.2345", "NE", "9223372036854775808")
+  expect sites_in(each("Pit,{bad},45,,", "Pit,45,{bad},,")) fails InputError { line: 2, .. }
+  expect directions_in("1970-01-01 00:00,{each("1", "")},{bad}") fails InputError { line: 2, .. }
+}
+
+test "the waves may have no column of directions, or leave any of them blank" {
+  expect read_directions("time,height_m\n1970-01-01 00:00Z,1\n", none) is none
+  expect directions_in("")?.size == 0
+  expect directions_in("1970-01-01 00:00,1,\n1970-01-01 01:00,,90\n1970-01-01 02:00,1,359.999\n")
+    == Map.of_pairs<Moment, Direction>([(hour(2), 359_999)])
+}
+
+// Gives a reading twice, with a row between them that's no reading.
+fn repeated(first: Str, second: Str) -> Text {
+  "1970-01-01 00:00,1,{first}\n1970-01-01 00:00,,7\n1970-01-01 00:00,1,{second}\n"
+}
+
+test "a repeated wave reading has to have the same direction" {
+  expect directions_in(repeated("0", "360"))?.get(hour(0)) == 0
+  expect directions_in(repeated("", ""))?.size == 0
+
+  (first, second) = each(("90", "90.001"), ("", "90"), ("0", ""))
+  expect directions_in(repeated(first, second)) fails InputError {
+    line: 4,
+    message: "line 2 has another from_deg for this time",
+  }
 }

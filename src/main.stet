@@ -17,7 +17,7 @@ import ./times { UtcOffset }
 //   gauge.csv        time, level_mm
 //   predictions.csv  time, level_mm
 //   zero.csv         time, raised_mm
-//   waves.csv        time, height_m
+//   waves.csv        time, height_m, and from_deg if a place has an arc
 //   notes.csv        time, place, state (wet or dry)
 // The file of places has place, open_from_deg, open_to_deg, high_waves_m and floods_at_mm.
 data Options {
@@ -52,30 +52,37 @@ fn load<T: Owned>(folder: Path, name: Str, parse: fn(Str) -> T fails InputError)
   load_file("{folder}/{name}", name, parse)
 }
 
-fn load_sea(folder: Path, local: UtcOffset?) -> Sea {
+// Also returns whether the directions of the waves were read, which they only are with --places.
+fn load_sea(options: Options) -> (Sea, Bool) {
+  (folder, local) = (options.folder.path(), options.utc_offset)
   readings = load(folder, "gauge.csv", text => input.read_levels(text, local))
   predictions = load(folder, "predictions.csv", text => input.read_levels(text, local))
   zero_changes = load(folder, "zero.csv", text => input.read_zero_changes(text, local))
-  waves = load(folder, "waves.csv", text => input.read_waves(text, local))
-  loaded = Sea.new(readings, zero_changes, predictions, waves)
+  (waves, directions) = load(folder, "waves.csv", text => {
+    heights = input.read_waves(text, local)
+    (heights, if options.places is none { none } else { input.read_directions(text, local) })
+  })
+
+  has_directions = directions is not none
+  loaded = Sea.new(readings, zero_changes, predictions, waves, directions else Map())
   if loaded.tides.is_empty() {
     fail BadRecords { message: "predictions.csv has no high tide: it needs a level every hour" }
   }
 
-  loaded
+  (loaded, has_directions)
 }
 
-fn load_sites(options: Options) -> Sites {
+fn load_sites(options: Options, has_directions: Bool) -> Sites {
   high_waves = options.high_waves.units
   file = options.places else return Sites.new(high_waves)
-  load_file(file.path(), file.text(), text => input.read_sites(text, high_waves))
+  load_file(file.path(), file.text(), text => input.read_sites(text, high_waves, has_directions))
 }
 
 fn run(options: Options) -> Text {
   folder = options.folder.path()
-  loaded = load_sea(folder, options.utc_offset)
+  (loaded, has_directions) = load_sea(options)
   notes = load(folder, "notes.csv", text => input.read_notes(text, options.utc_offset))
-  found = Findings.new(loaded, notes, load_sites(options))
+  found = Findings.new(loaded, notes, load_sites(options, has_directions))
   offset = options.utc_offset else times.utc
   chosen = options.csv else return report.report(found, offset)
 

@@ -201,6 +201,21 @@ test "a mistake in the places file is reported with the name that it was given b
   })
 }
 
+test "an arc needs a column of directions, which is only read with --places" with scenarios {
+  with_tool(() => {
+    plain = run_command("in")
+    write_file("places.csv", places_header + "Pit,,,,\nRoad,45,135,,\n")
+    expect run_command("in --places places.csv") == CommandResult {
+      exit_code: 1,
+      stderr: "water-rise: places.csv, line 3: an arc needs a column called from_deg in waves.csv\n",
+    }
+
+    rows = "1970-01-01 03:00Z,1.5,NE\n1970-01-01 09:00Z,2.25,90\n1970-01-01 09:00Z,2.25,270\n"
+    write_file("in/waves.csv", "time,height_m,from_deg\n" + rows)
+    expect run_command("in") == plain
+  })
+}
+
 test "a reader that goes away ends the tool with 141" with scenarios {
   with_tool(() => {
     process = start_command("in")
@@ -217,13 +232,17 @@ fn write_records(records: Records) {
   write_file("in/predictions.csv", levels_csv(records.predictions))
   changes = records.changes.map(change => "{change.time},{change.raised_mm}\n")
   write_file("in/zero.csv", "time,raised_mm\n" + changes.join(""))
-  waves = records.waves.map(point => "{point.time},{in_meters(point.mm)}\n")
-  write_file("in/waves.csv", "time,height_m\n" + waves.join(""))
+  waves = records.waves.map(point => {
+    "{point.time},{in_meters(point.mm)},{in_degrees(records.directions.get(point.time))}\n"
+  })
+
+  write_file("in/waves.csv", "time,height_m,from_deg\n" + waves.join(""))
   written = records.notes.map(note => "{local(note.time)},{note.place},{note.state.name}\n")
   write_file("in/notes.csv", "time,place,state\n" + written.join(""))
   rows = records.places.map(row => {
     level = row.floods_at.map(mm => "{mm}") else ""
-    "{row.name},,,{row.high_waves.map(in_meters) else ""},{level}\n"
+    arc = "{in_degrees(row.arc?.0)},{in_degrees(row.arc?.1)}"
+    "{row.name},{arc},{row.high_waves.map(in_meters) else ""},{level}\n"
   })
 
   write_file("places.csv", places_header + rows.join(""))
@@ -231,6 +250,7 @@ fn write_records(records: Records) {
 
 fn local(time: Moment) -> Text { "{time + 12h}"[.."1970-01-01T00:00".size].replace("T", " ") }
 fn in_meters(mm: Int) -> Text { "{F64(mm) / 1000.0}" }
+fn in_degrees(angle: Int?) -> Text { angle.map(known => "{F64(known) / 1000.0}") else "" }
 fn or_dash(mm: Int?) -> Text { mm.map(known => "{known}") else "-" }
 
 fn tide_cells(tide: model.Tide, waves: Int?) -> Text {
@@ -340,9 +360,8 @@ fn remarks_with(words: Str, output: Str) -> List<Text> {
 // The proofs stop at the findings, so this follows the records from the files to each output.
 test "the report and both tables say what the full model does" with scenarios {
   seed = each(0..60)
-  var listed = samples.with_places(seed)
-  for edit row in listed.places { row.arc = none }  // The files have no directions yet.
-  (records, option) = each((samples.records(seed), ""), (listed, " --places places.csv"))
+  (records, option) =
+    each((samples.records(seed), ""), (samples.with_places(seed), " --places places.csv"))
   expected = model.results(records)
   lost = expected.unmatched.filter(note => note.state is :wet).map(note => {
     name = model.row_of(note.place, records).name
@@ -794,4 +813,181 @@ test "a survey overrules a puddle, and floods a place that nobody noted" with sc
 
     """
   expect_output(records, written, "--places places.csv", expected)
+}
+
+// The same as `with_crests`, but each wave reading may say where it came from, in whole degrees.
+fn with_swells(crests: [Int], waves: [(Int, Int?)]) -> Records {
+  var records = with_crests(crests, waves.map(((mm, _)) => mm))
+  for i, (_, from) in waves {
+    if from is some(degrees) { records.directions[records.waves[i].time] = 1000 * degrees }
+  }
+
+  records
+}
+
+test "each shore is flooded only by the swells that it faces" with scenarios {
+  var records = with_swells(
+    [2600, 2700, 2700, 2700],
+    [
+      (1000, 90),
+      (3000, 90),
+      (3000, 90),
+      (3000, 90),
+      (1000, 90),
+      (3500, 270),
+      (3500, 270),
+      (3500, 270),
+      (1000, 90),
+      (3000, 100),
+      (3000, 100),
+      (3000, 100),
+      (1000, 90),
+      (3500, 260),
+      (3500, 260),
+      (3500, 260),
+      (1000, 90),
+    ],
+  )
+  records.places = [
+    Row { name: "East road", arc: (45_000, 135_000) },
+    Row { name: "West shore", arc: (225_000, 315_000) },
+  ]
+  written = [
+    "2026-01-01 06:00Z,East road,wet",
+    "2026-01-01 18:00Z,East road,dry",
+    "2026-01-01 18:00Z,West shore,wet",
+  ]
+  expected = """
+    episode,place,flood,cause,high_tide,peak_time,gauge,measured_mm,predicted_mm,rise_mm,waves_m
+    1,East road,seen,waves,2026-01-01 06:00+00:00,2026-01-01 06:00+00:00,complete,2600,2600,0,3
+    1,West shore,seen,waves?,2026-01-01 18:00+00:00,2026-01-01 18:00+00:00,complete,2700,2700,0,3.5
+    1,East road,likely,waves,2026-01-02 06:00+00:00,2026-01-02 06:00+00:00,complete,2700,2700,0,3
+    1,West shore,likely,waves?,2026-01-02 18:00+00:00,2026-01-02 18:00+00:00,complete,2700,2700,0,3.5
+
+    """
+  expect_output(records, written, "--places places.csv --csv floods", expected)
+}
+
+test "an arc crosses north with its ends, and no swell without a direction is withstood"
+    with scenarios {
+  var records = with_swells(
+    [2600, 2600, 2600, 2600, 2600, 2600, 2600],
+    [
+      (1000, 90),
+      (3000, 360),
+      (3000, 360),
+      (3000, 360),
+      (1000, 90),
+      (3000, 315),
+      (3000, 315),
+      (3000, 315),
+      (1000, 90),
+      (3000, 314),
+      (3000, 314),
+      (3000, 314),
+      (1000, 90),
+      (3000, 45),
+      (3000, 45),
+      (3000, 45),
+      (1000, 90),
+      (3000, 46),
+      (3000, 46),
+      (3000, 46),
+      (1000, 90),
+      (3000, none),
+      (3000, none),
+      (3000, none),
+      (1000, 90),
+      (3000, none),
+      (3000, none),
+      (3000, none),
+      (1000, 90),
+    ],
+  )
+  records.places = [Row { name: "North Point", arc: (315_000, 45_000) }]
+  written = ["2026-01-01 06:00Z,north point,wet", "2026-01-04 06:00Z,north point,dry"]
+  expected = """
+    episode,place,flood,cause,high_tide,peak_time,gauge,measured_mm,predicted_mm,rise_mm,waves_m
+    1,North Point,seen,waves,2026-01-01 06:00+00:00,2026-01-01 06:00+00:00,complete,2600,2600,0,3
+    1,North Point,likely,waves,2026-01-01 18:00+00:00,2026-01-01 18:00+00:00,complete,2600,2600,0,3
+    2,North Point,likely,waves,2026-01-02 18:00+00:00,2026-01-02 18:00+00:00,complete,2600,2600,0,3
+    3,North Point,likely,waves,2026-01-03 18:00+00:00,2026-01-03 18:00+00:00,complete,2600,2600,0,3
+
+    """
+  expect_output(records, written, "--places places.csv --csv floods", expected)
+}
+
+test "a place has its own high waves, and a swell outside an arc teaches no level" with scenarios {
+  var records = with_swells(
+    [2600, 2700, 2800, 2900],
+    [
+      (1000, 90),
+      (1800, 90),
+      (1800, 90),
+      (1800, 90),
+      (1000, 90),
+      (3000, 270),
+      (3000, 270),
+      (3000, 270),
+      (1000, 90),
+      (1800, 90),
+      (1800, 90),
+      (1800, 90),
+      (1000, 90),
+      (1000, 90),
+      (1000, 90),
+      (1000, 90),
+      (1000, 90),
+    ],
+  )
+  records.places = [
+    Row { name: "Causeway", high_waves: 1800 },
+    Row { name: "East road", arc: (45_000, 135_000) },
+  ]
+  written = [
+    "2026-01-01 06:00Z,Causeway,wet",
+    "2026-01-01 06:00Z,Taro pit,wet",
+    "2026-01-01 18:30Z,East road,wet",
+    "2026-01-02 18:00Z,East road,wet",
+  ]
+  expected = """
+    episode,place,flood,cause,high_tide,peak_time,gauge,measured_mm,predicted_mm,rise_mm,waves_m
+    1,Causeway,seen,waves?,2026-01-01 06:00+00:00,2026-01-01 06:00+00:00,complete,2600,2600,0,1.8
+    1,Taro pit,seen,tide alone,2026-01-01 06:00+00:00,2026-01-01 06:00+00:00,complete,2600,2600,0,1.8
+    1,Causeway,likely,waves?,2026-01-01 18:00+00:00,2026-01-01 18:00+00:00,complete,2700,2700,0,3
+    1,East road,seen,unexplained,2026-01-01 18:00+00:00,2026-01-01 18:00+00:00,complete,2700,2700,0,1
+    1,Taro pit,likely,tide alone,2026-01-01 18:00+00:00,2026-01-01 18:00+00:00,complete,2700,2700,0,3
+    1,Causeway,likely,waves?,2026-01-02 06:00+00:00,2026-01-02 06:00+00:00,complete,2800,2800,0,1.8
+    1,Taro pit,likely,tide alone,2026-01-02 06:00+00:00,2026-01-02 06:00+00:00,complete,2800,2800,0,1.8
+    1,East road,seen,tide alone,2026-01-02 18:00+00:00,2026-01-02 18:00+00:00,complete,2900,2900,0,1
+    1,Taro pit,likely,tide alone,2026-01-02 18:00+00:00,2026-01-02 18:00+00:00,complete,2900,2900,0,1
+
+    """
+  expect_output(records, written, "--places places.csv --csv floods", expected)
+}
+
+fn expect_refusal(records: Records, place_rows: Str, message: Str) {
+  with_tool(() => {
+    write_records(records)
+    write_file("places.csv", places_header + place_rows)
+    expect run_command("in --places places.csv")
+      == CommandResult { exit_code: 1, stderr: "water-rise: {message}\n" }
+  })
+}
+
+test "half an arc is refused with its line" with scenarios {
+  expect_refusal(
+    with_swells([2600], [(1000, 90), (1000, 90), (1000, 90), (1000, 90), (1000, 90)]),
+    "Airstrip,,,,2800\nEast road,45,,,\n",
+    "places.csv, line 3: an arc needs both open_from_deg and open_to_deg",
+  )
+}
+
+test "999 isn't a direction" with scenarios {
+  expect_refusal(
+    with_swells([2600], [(1000, 90), (1000, 90), (1000, 999), (1000, 90), (1000, 90)]),
+    "East road,45,135,,\n",
+    "waves.csv, line 4: from_deg \"999\" isn't a number of degrees from 0 to 360, "
+      + "with at most 3 decimals",
+  )
 }
