@@ -72,20 +72,21 @@ pub fn Findings.new(sea: Sea, written: [Note], sites: Sites) -> Findings {
 
   claim every i, found in result.floods { are_floods_on(found, i, result.places, sea.tides) }
 
+  claim every place in result.places { place.site == sites.of(place.name) }
   claim result.needs_a_note_for_dry(written)
   claim result.keeps_every_wet_note(written)
   claim result.marks_just_noted_floods_as_seen(written)
   claim result.has_no_flood_twice()
-  claim result.only_blames_high_waves(sea, written, sites)
-  claim result.only_counts_arrived_waves(sea, written, sites)
+  claim result.only_blames_high_waves(sea, written)
+  claim result.only_counts_arrived_waves(sea, written)
   claim result.only_clears_a_measured_sea(sea)
-  claim result.only_withstands_earlier_waves(sea, written, sites)
+  claim result.only_withstands_earlier_waves(sea, written)
 
   sorted = notes.sort_notes(written, sea.tides, sites.names())
   learned = sorted.places.map(place => places.learn(place, sea, sites.of(place.name)))
 
-  prove every k, place in learned { follows_notes(place, sea, written, sites.of(place.name)) } by {
-    learning_follows_notes(sorted.places[k], place, sea, written, sites.of(place.name))
+  prove every k, place in learned { follows_notes(place, sea, written) } by {
+    learning_follows_notes(sorted.places[k], place, sea, written)
   }
 
   by_tide = floods_by_tide(learned, sea.tides)
@@ -106,7 +107,7 @@ pub fn Findings.new(sea: Sea, written: [Note], sites: Sites) -> Findings {
     sites,
   }
 
-  proof rules_hold(found, sea, written, sites)
+  proof rules_hold(found, sea, written)
   found
 }
 

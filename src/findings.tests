@@ -190,12 +190,12 @@ fn expect_as_modeled(records: Records) {
   expect found.unmatched_notes == expected.unmatched
   expect found.places.map(place => model.Place {
     name: place.name,
-    high_waves: place.high_waves,
+    high_waves: place.site.high_waves,
     delay: place.delay,
     floods_at: place.levels.floods_at,
     dry_at: place.levels.dry_at,
     overruled: place.levels.overruled,
-    learned: if place.survey is some(survey) { survey.learned } else { place.levels.floods_at },
+    learned: place.learned_level,
   }) == expected.places
 
   expect found.entries().map(entry => model.Flood {
@@ -263,7 +263,8 @@ test "the first thousand samples with a places file match the full model" {
   expect by_waves.any(entry => entry.flood.waves is some(mm) and mm < samples.high_waves)
   expect entries.any(entry => entry.flood.cause is :unexplained and entry.flood.waves == 0)
 
-  surveyed = all_found.flat_map(found => found.places).filter(place => place.survey is not none)
-  expect surveyed.any(place => place.survey?.learned is not none and place.levels.overruled > 1)
+  surveyed =
+    all_found.flat_map(found => found.places).filter(place => place.site.floods_at is not none)
+  expect surveyed.any(place => place.learned_level is not none and place.levels.overruled > 1)
   expect surveyed.any(place => place.levels.dry_at is not none)
 }

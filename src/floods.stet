@@ -32,7 +32,7 @@ spec fn withstood(place: Place, tides: [Tide], sea: Int?, waves: Int?) -> Bool {
 spec fn wave_flood_on(place: Place, tides: [Tide], index: Int) -> WaveFlood? {
   some(:wet(some(waves))) = place.evidence.get(index) else return none
   peak = try tides.get(index)?.peak
-  cause = causes.explain(peak, waves, place.levels, place.high_waves)
+  cause = causes.explain(peak, waves, place.levels, place.site.high_waves)
   if cause.blames_waves() { WaveFlood { sea: peak.measured, waves } } else { none }
 }
 
@@ -62,7 +62,7 @@ pub spec fn Flood.describes(self, place: Place, tides: [Tide], index: Int) -> Bo
   @place == place.name
     and @is_seen == (shown is :wet(_))
     and @waves == waves_of_flood(place, index)
-    and @cause == causes.explain(tide.peak, @waves, place.levels, place.high_waves)
+    and @cause == causes.explain(tide.peak, @waves, place.levels, place.site.high_waves)
 }
 
 // A sea level and a wave height that were seen to flood a place together.
@@ -112,7 +112,7 @@ fn wave_floods(place: Place, tides: [Tide]) -> List<WaveFlood> {
 
     :wet(some(waves)) = place.evidence[index] else continue
     peak = tide.peak else continue
-    if causes.explain(peak, waves, place.levels, place.high_waves).blames_waves() {
+    if causes.explain(peak, waves, place.levels, place.site.high_waves).blames_waves() {
       found.push(WaveFlood { sea: peak.measured, waves })
     }
   }
@@ -185,7 +185,7 @@ fn flood_on(place: Place, tides: [Tide], index: Int, precedents: [WaveFlood]) ->
   if not is_seen and not is_likely(place, tides, index, precedents) { return none }
 
   waves = waves_on(place, index)
-  cause = causes.explain(tides[index].peak, waves, place.levels, place.high_waves)
+  cause = causes.explain(tides[index].peak, waves, place.levels, place.site.high_waves)
   Flood { place: place.name, is_seen, waves, cause }
 }
 
@@ -202,10 +202,10 @@ pub spec fn is_ruled_out(place: Place, tides: [Tide], index: Int, flood_waves: I
   peak = tide.peak else return false
   waves = place.waves_during(index)
   by_note = reaches(dry_level(shown), peak.measured - 50)
-    and not swell_came_later(shown, waves, place.high_waves)
+    and not swell_came_later(shown, waves, place.site.high_waves)
   by_level = reaches(place.levels.dry_at, peak.measured)
-    and not reaches(waves, place.high_waves)
-    and not (waves is none and reaches(flood_waves, place.high_waves))
+    and not reaches(waves, place.site.high_waves)
+    and not (waves is none and reaches(flood_waves, place.site.high_waves))
   peak.is_complete and (by_note or by_level)
 }
 
@@ -217,10 +217,10 @@ pub fn is_cleared(place: Place, tides: [Tide], index: Int, flood_waves: Int?) ->
   (shown, waves) = (place.evidence[index], place.waves[index])
   peak = tides[index].complete_peak() else return false
   was_dry = was_dry_at(shown, peak.measured - near_peak_mm)
-  if waves is some(mm) and mm >= place.high_waves {
+  if waves is some(mm) and mm >= place.site.high_waves {
     return was_dry and shown is :dry_up_to(_, some(withstood_mm)) and withstood_mm >= mm
   }
 
-  swell_may_go_on = waves is none and places.are_high(flood_waves, place.high_waves)
+  swell_may_go_on = waves is none and places.are_high(flood_waves, place.site.high_waves)
   was_dry or (causes.stays_dry_at(place.levels, peak.measured) and not swell_may_go_on)
 }

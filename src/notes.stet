@@ -99,6 +99,15 @@ pub spec fn are_distinct(places: [PlaceNotes]) -> Bool {
   }
 }
 
+fn without_notes(names: [Text]) -> Map<Text, PlaceNotes> {
+  claim every name in names { result.has(unicode.name_key(name)) }
+  claim every key, place in result {
+    key == unicode.name_key(place.name) and place.by_tide.is_empty()
+  }
+
+  Map.of(names, name => (unicode.name_key(name), PlaceNotes { name }))
+}
+
 fn by_name(places: Map<Text, PlaceNotes>) -> List<PlaceNotes> {
   proved require every key, place in places { key == unicode.name_key(place.name) }
   claim are_distinct(result)
@@ -136,8 +145,7 @@ pub fn sort_notes(notes: [Note], tides: [Tide], listed: [Text] = []) -> SortedNo
   claim every note in notes { result.unmatched.has(note) == not has_a_tide(note, tides) }
 
   ordered = notes.sorted_by(note => (note.time, note.place[..], Int(note.state)))
-  var places = Map.of(listed, name => (unicode.name_key(name), PlaceNotes { name }))
-  var unmatched = List<Note>()
+  var places = without_notes(listed), unmatched = List<Note>()
   for at, note in ordered {
     invariant every key, place in places { key == unicode.name_key(place.name) }
     invariant every name in listed { places.has(unicode.name_key(name)) }
@@ -147,12 +155,18 @@ pub fn sort_notes(notes: [Note], tides: [Tide], listed: [Text] = []) -> SortedNo
     invariant every _, place in places { place.is_in_order(tides) }
     invariant unmatched == ordered[..at].filter(done => not has_a_tide(done, tides))
 
+    prove ordered[..at + 1] == ordered[..at] + [note]
+    prove every done in ordered[..at] { done.time <= note.time }
     edit place = places.get_or_insert(unicode.name_key(note.place), PlaceNotes { name: note.place })
+    prove place.has_all(ordered[..at], tides) and place.has_only(ordered[..at], tides)
     if tide_index(tides, note.time) is some(index) {
+      prove has_a_tide(note, tides)
       place.add(index, note)
     } else {
       unmatched.push(note)
     }
+
+    prove place.has_all(ordered[..at + 1], tides)
   }
 
   prove every _, place in places { place.has_only(notes, tides) }

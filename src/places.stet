@@ -22,25 +22,17 @@ pub type Evidence =
   | dry_up_to(mm: Int, waves: Int?)
   | unknown
 
-// A surveyed flooding level, and the one that the notes alone would give.
-pub data Survey { level: Int, learned: Int? }
-
 pub data Place {
   name: Text,
-  high_waves: Int,
+  site: Site,
   delay: Duration?,  // from the sea's peak to the middle of a flood here
   levels: Levels,
-  survey: Survey?,
+  learned_level: Int?,       // the flooding level that the notes alone give, whatever a survey says
   evidence: List<Evidence>,  // for each tide
   waves: List<Int?>,         // for each tide, the highest that may have reached the place
 }
 
 pub spec fn Place.waves_during(self, index: Int) -> Int? { try @waves.get(index) }
-
-// The flooding level that the notes alone give.
-spec fn Place.learned_level(self) -> Int? {
-  if @survey is some(survey) { survey.learned } else { @levels.floods_at }
-}
 
 pub fn are_high(waves: Int?, high_waves: Int) -> Bool { waves is some(mm) and mm >= high_waves }
 
@@ -115,7 +107,7 @@ spec fn level_at(time: Moment, tide: Tide, sea: Sea) -> Int? {
 
 // Whether these are the highest waves of a flood that was last seen at this time, or are none
 // because no high ones were recorded and the record has a gap.
-spec fn are_waves_of(waves: Int?, last: Moment, tide: Tide, sea: Sea, site: Site) -> Bool {
+pub spec fn are_waves_of(waves: Int?, last: Moment, tide: Tide, sea: Sea, site: Site) -> Bool {
   whole = Span { ..tide.high.span, end: max(tide.high.span.end, last + 1us) }
   span = match sea.waves.points.first_where(wave => wave.time >= last) {
     some(next) => Span { ..whole, end: min(whole.end, next.time + 1us) }
@@ -270,7 +262,7 @@ fn learn_levels(evidence: [Evidence], tides: [Tide], high_waves: Int, surveyed: 
 
 pub fn learn(place: PlaceNotes, sea: Sea, site: Site) -> Place {
   claim result.name == place.name and result.evidence.size == sea.tides.size
-  claim result.high_waves == site.high_waves
+  claim result.site == site
   claim every i, shown in result.evidence {
     shown.is_shown_by(
       place.times(i, :wet),
@@ -291,7 +283,7 @@ pub fn learn(place: PlaceNotes, sea: Sea, site: Site) -> Place {
     are_learned_from(result.levels, all_round, sea.tides, site.high_waves, site.floods_at)
   }
 
-  claim result.survey?.level == site.floods_at
+  claim result.levels.floods_at == (site.floods_at else result.learned_level)
 
   // A place counts as wet on just the tides with a wet note, and as dry only with a dry note.
   claim every index, shown in result.evidence {
@@ -311,7 +303,7 @@ pub fn learn(place: PlaceNotes, sea: Sea, site: Site) -> Place {
 
   // A gap teaches nothing: a learned level is a fully measured peak that was seen to flood the
   // place.
-  claim if result.learned_level() is some(level) {
+  claim if result.learned_level is some(level) {
     any i, tide in sea.tides {
       result.evidence[i] is :wet(_) and tide.complete_peak()?.measured == level
     }
@@ -335,10 +327,13 @@ pub fn learn(place: PlaceNotes, sea: Sea, site: Site) -> Place {
   delay = learn_delay(place, sea, site.high_waves)
   all_round = weigh_tides(place, delay else 0s, sea, site.open_all_round())
   found = learn_levels(all_round, sea.tides, site.high_waves, site.floods_at)
-  survey = site.floods_at.map(level => {
-    Survey { level, learned: learn_levels(all_round, sea.tides, site.high_waves, none).floods_at }
-  })
+  learned = if site.floods_at is none {
+    found
+  } else {
+    learn_levels(all_round, sea.tides, site.high_waves, none)
+  }
 
+  spec open = all_round
   (evidence, waves) = if site.arc is none {
     (all_round, sea.tides.map(tide => tide.waves))
   } else {
@@ -348,13 +343,49 @@ pub fn learn(place: PlaceNotes, sea: Sea, site: Site) -> Place {
     )
   }
 
+  prove every i, tide in sea.tides { evidence[i].differs_only_in_waves(open[i]) } by {
+    an_arc_changes_only_waves(
+      evidence[i],
+      open[i],
+      place.times(i, :wet),
+      place.times(i, :dry),
+      delay else 0s,
+      tide,
+      sea,
+      site,
+    )
+  }
+
   Place {
     name: place.name,
-    high_waves: site.high_waves,
+    site,
     delay,
     levels: found,
-    survey,
+    learned_level: learned.floods_at,
     evidence,
     waves,
   }
+}
+
+spec fn Evidence.differs_only_in_waves(self, other: Evidence) -> Bool {
+  match self {
+    :wet(_) => other is :wet(_)
+    :dry_up_to(mm, _) => other is :dry_up_to(same, _) and same == mm
+    :unknown => other is :unknown
+  }
+}
+
+proof fn an_arc_changes_only_waves(
+  within: Evidence,
+  all_round: Evidence,
+  wet: [Moment],
+  dry: [Moment],
+  delay: Duration,
+  tide: Tide,
+  sea: Sea,
+  site: Site,
+) {
+  require within.is_shown_by(wet, dry, delay, tide, sea, site)
+  require all_round.is_shown_by(wet, dry, delay, tide, sea, site.open_all_round())
+  claim within.differs_only_in_waves(all_round)
 }

@@ -8,10 +8,10 @@ import ./times { UtcOffset }
 
 // A survey outranks the notes, so this lets a reader see how far apart they are.
 fn survey_remark(place: Place) -> Text? {
-  survey = try place.survey
+  level = try place.site.floods_at
   name = printf.replace_control_chars(place.name)
-  learned = survey.learned.map(mm => "{mm}") else "none"
-  "{name} has a surveyed level of {survey.level}, and its notes alone give {learned}."
+  learned = place.learned_level.map(mm => "{mm}") else "none"
+  "{name} has a surveyed level of {level}, and its notes alone give {learned}."
 }
 
 // This spells out the direction, so that a wrong sign in the log is noticed.

@@ -20,6 +20,7 @@ spec fn is_from_inside(wave: Point, arc: Arc?, sea: Sea) -> Bool {
 // Whether waves this high, and not from outside the arc, were recorded during the tide, or after it
 // and by one of its wet notes.
 spec fn had_waves(mm: Int, name: Str, arc: Arc?, tide: Tide, sea: Sea, written: [Note]) -> Bool {
+  opaque
   span = tide.high.span
   any wave in sea.waves.points {
     wave.mm == mm
@@ -33,6 +34,7 @@ spec fn had_waves(mm: Int, name: Str, arc: Arc?, tide: Tide, sea: Sea, written: 
 
 // Whether waves this high had been recorded by the first reading at or after one of the wet notes.
 spec fn had_arrived(mm: Int, name: Str, arc: Arc?, tide: Tide, sea: Sea, written: [Note]) -> Bool {
+  opaque
   any note in written {
     note.state is :wet and note.is_about(name, tide) and any wave in sea.waves.points {
       mm == (if is_from_outside(wave, arc, sea) { 0 } else { wave.mm })
@@ -51,6 +53,7 @@ spec fn was_dry_after(
   sea: Sea,
   written: [Note],
 ) -> Bool {
+  opaque
   any note in written {
     note.state is :dry and note.is_about(name, tide) and any wave in sea.waves.points {
       tide.high.span.has(wave.time)
@@ -123,24 +126,30 @@ pub proof fn episodes_follow_successive_floods(found: Findings, earlier: Int, la
 }
 
 // Rules 6 and 10.
-spec fn Findings.only_blames_high_waves(self, sea: Sea, written: [Note], sites: Sites) -> Bool {
+spec fn Findings.only_blames_high_waves(self, sea: Sea, written: [Note]) -> Bool {
   every i, tide in @tides {
     every flood in @floods[i] {
       if flood.cause is :waves | :maybe_waves {
-        flood.waves is some(mm)
-          and mm >= sites.of(flood.place).high_waves
-          and had_waves(mm, flood.place, sites.of(flood.place).arc, tide, sea, written)
+        any place in @places {
+          place.name == flood.place
+            and flood.waves is some(mm)
+            and mm >= place.site.high_waves
+            and had_waves(mm, place.name, place.site.arc, tide, sea, written)
+        }
       }
     }
   }
 }
 
 // Rule 6. Waves can't have caused a flood that was only seen before they came.
-spec fn Findings.only_counts_arrived_waves(self, sea: Sea, written: [Note], sites: Sites) -> Bool {
+spec fn Findings.only_counts_arrived_waves(self, sea: Sea, written: [Note]) -> Bool {
   every i, tide in @tides {
     every flood in @floods[i] {
       if flood.is_seen and flood.waves is some(mm) {
-        had_arrived(mm, flood.place, sites.of(flood.place).arc, tide, sea, written)
+        any place in @places {
+          place.name == flood.place
+            and had_arrived(mm, place.name, place.site.arc, tide, sea, written)
+        }
       }
     }
   }
@@ -166,28 +175,37 @@ spec fn Findings.only_clears_a_measured_sea(self, sea: Sea) -> Bool {
   }
 }
 
-// Rules 8 and 10. A flood by waves is repeated on each tide that may be as bad and has no dry note,
-// unless the place was seen dry after waves as high had come from inside its arc.
-spec fn Findings.only_withstands_earlier_waves(
+// Whether a flood by waves is repeated on each tide that may be as bad and has no dry note, unless
+// the place was seen dry after waves as high had come from inside its arc.
+spec fn Findings.repeats(
   self,
+  seen: Flood,
+  tide: Tide,
+  arc: Arc?,
   sea: Sea,
   written: [Note],
-  sites: Sites,
 ) -> Bool {
+  opaque
+  (any other in @tides {
+    was_dry_after(seen.waves, seen.place, arc, other, sea, written)
+  })
+    or every k, other in @tides {
+      if reaches(other.peak?.measured, tide.peak?.measured)
+          and was_exposed_to(seen.waves, arc, other, sea)
+          and not was_noted(:dry, seen.place, other, written) {
+        any flood in @floods[k] { flood.place == seen.place }
+      }
+    }
+}
+
+// Rules 8 and 10.
+spec fn Findings.only_withstands_earlier_waves(self, sea: Sea, written: [Note]) -> Bool {
   every i, tide in @tides {
     every seen in @floods[i] {
       if seen.is_seen and seen.cause is :waves | :maybe_waves {
-        arc = sites.of(seen.place).arc
-        (any other in @tides {
-          was_dry_after(seen.waves, seen.place, arc, other, sea, written)
-        })
-          or every k, other in @tides {
-            if reaches(other.peak?.measured, tide.peak?.measured)
-                and was_exposed_to(seen.waves, arc, other, sea)
-                and not was_noted(:dry, seen.place, other, written) {
-              any flood in @floods[k] { flood.place == seen.place }
-            }
-          }
+        any place in @places {
+          place.name == seen.place and @repeats(seen, tide, place.site.arc, sea, written)
+        }
       }
     }
   }
@@ -195,37 +213,42 @@ spec fn Findings.only_withstands_earlier_waves(
 
 // The rest of this file is only for the proof.
 
-spec fn follows_notes(place: Place, sea: Sea, written: [Note], site: Site) -> Bool {
-  place.high_waves == site.high_waves
-    and place.evidence.size == sea.tides.size
-    and every i, tide in sea.tides {
-      (place.evidence[i] is :wet(_)) == was_noted(:wet, place.name, tide, written)
-        and sea.has_highest_waves(tide.high.span, site.arc, :possible, place.waves_during(i))
-        and (if place.evidence[i] is :dry_up_to(_, _) {
-          was_noted(:dry, place.name, tide, written)
-        })
-        and (if place.evidence[i] is :dry_up_to(_, some(mm)) and mm >= site.high_waves {
-          was_dry_after(mm, place.name, site.arc, tide, sea, written)
-        })
-        and if place.evidence[i] is :wet(some(mm)) {
-          (if mm >= site.high_waves { had_waves(mm, place.name, site.arc, tide, sea, written) })
-            and had_arrived(mm, place.name, site.arc, tide, sea, written)
-        }
+// Whether these waves are as high as any that may have reached the place during the tide, and
+// weren't from outside its arc if they're high.
+spec fn are_waves_during(waves: Int?, tide: Tide, sea: Sea, site: Site) -> Bool {
+  (every wave in sea.waves.points {
+    if tide.high.span.has(wave.time) and not is_from_outside(wave, site.arc, sea) {
+      reaches(waves, wave.mm)
+    }
+  })
+    and if waves is some(mm) and mm >= site.high_waves {
+      any wave in sea.waves.points {
+        tide.high.span.has(wave.time) and wave.mm == mm and not is_from_outside(wave, site.arc, sea)
+      }
     }
 }
 
-proof fn learning_follows_notes(
-  filed: PlaceNotes,
-  place: Place,
-  sea: Sea,
-  written: [Note],
-  site: Site,
-) {
+spec fn follows_notes(place: Place, sea: Sea, written: [Note]) -> Bool {
+  site = place.site
+  place.evidence.size == sea.tides.size and every i, tide in sea.tides {
+    (place.evidence[i] is :wet(_)) == was_noted(:wet, place.name, tide, written)
+      and are_waves_during(place.waves_during(i), tide, sea, site)
+      and (if place.evidence[i] is :dry_up_to(_, _) { was_noted(:dry, place.name, tide, written) })
+      and (if place.evidence[i] is :dry_up_to(_, some(mm)) and mm >= site.high_waves {
+        was_dry_after(mm, place.name, site.arc, tide, sea, written)
+      })
+      and if place.evidence[i] is :wet(some(mm)) {
+        (if mm >= site.high_waves { had_waves(mm, place.name, site.arc, tide, sea, written) })
+          and had_arrived(mm, place.name, site.arc, tide, sea, written)
+      }
+  }
+}
+
+proof fn learning_follows_notes(filed: PlaceNotes, place: Place, sea: Sea, written: [Note]) {
   require filed.has_all(written, sea.tides) and filed.has_only(written, sea.tides)
   require place.name == filed.name and place.evidence.size == sea.tides.size
-  require place.high_waves == site.high_waves
   require every i, tide in sea.tides {
-    sea.has_highest_waves(tide.high.span, site.arc, :possible, place.waves_during(i))
+    sea.has_highest_waves(tide.high.span, place.site.arc, :possible, place.waves_during(i))
   }
 
   require every i, shown in place.evidence {
@@ -235,15 +258,39 @@ proof fn learning_follows_notes(
       place.delay else 0s,
       sea.tides[i],
       sea,
-      site,
+      place.site,
     )
   }
 
-  claim follows_notes(place, sea, written, site)
+  claim follows_notes(place, sea, written)
+
+  prove every i, tide in sea.tides {
+    (place.evidence[i] is :wet(_)) == was_noted(:wet, place.name, tide, written)
+  }
+
+  prove every i, tide in sea.tides {
+    if place.evidence[i] is :dry_up_to(_, _) { was_noted(:dry, place.name, tide, written) }
+  }
+
+  prove every i, tide in sea.tides {
+    are_waves_during(place.waves_during(i), tide, sea, place.site)
+  }
+
+  prove every i, tide in sea.tides {
+    if place.evidence[i] is :dry_up_to(_, some(mm)) and mm >= place.site.high_waves {
+      was_dry_after(mm, place.name, place.site.arc, tide, sea, written)
+    }
+  }
+
+  prove every i, tide in sea.tides {
+    if place.evidence[i] is :wet(some(mm)) and mm >= place.site.high_waves {
+      had_waves(mm, place.name, place.site.arc, tide, sea, written)
+    }
+  }
 
   prove every i, tide in sea.tides {
     if place.evidence[i] is :wet(some(mm)) {
-      had_arrived(mm, place.name, site.arc, tide, sea, written)
+      had_arrived(mm, place.name, place.site.arc, tide, sea, written)
     }
   } by {
     if place.evidence[i] is :wet(some(mm)) and filed.times(i, :wet).last() is some(last) {
@@ -251,21 +298,40 @@ proof fn learning_follows_notes(
         note.state is :wet and note.is_about(place.name, tide) and note.time == last
       }
 
-      prove any wave in sea.waves.points {
-        sea.height_within(site.arc, :possible, wave) == mm
-          and every other in sea.waves.points { not (last <= other.time < wave.time) }
-      }
+      waves_had_arrived(mm, last, place.name, tide, sea, written, place.site)
     }
   }
 }
 
-proof fn rules_hold(found: Findings, sea: Sea, written: [Note], sites: Sites) {
+proof fn waves_had_arrived(
+  mm: Int,
+  last: Moment,
+  name: Str,
+  tide: Tide,
+  sea: Sea,
+  written: [Note],
+  site: Site,
+) {
+  require places.are_waves_of(mm, last, tide, sea, site)
+  require any note in written {
+    note.state is :wet and note.is_about(name, tide) and note.time == last
+  }
+
+  claim had_arrived(mm, name, site.arc, tide, sea, written)
+
+  prove any wave in sea.waves.points {
+    mm == (if is_from_outside(wave, site.arc, sea) { 0 } else { wave.mm })
+      and every other in sea.waves.points { not (last <= other.time < wave.time) }
+  }
+}
+
+proof fn rules_hold(found: Findings, sea: Sea, written: [Note]) {
   require found.tides == sea.tides
   require every k, place in found.places {
     every j in 0..k { not are_one_place(found.places[j].name, place.name) }
   }
 
-  require every place in found.places { follows_notes(place, sea, written, sites.of(place.name)) }
+  require every place in found.places { follows_notes(place, sea, written) }
   require every i, of_tide in found.floods { are_floods_on(of_tide, i, found.places, sea.tides) }
 
   require every note in written {
@@ -280,10 +346,10 @@ proof fn rules_hold(found: Findings, sea: Sea, written: [Note], sites: Sites) {
   claim found.keeps_every_wet_note(written)
   claim found.marks_just_noted_floods_as_seen(written)
   claim found.has_no_flood_twice()
-  claim found.only_blames_high_waves(sea, written, sites)
-  claim found.only_counts_arrived_waves(sea, written, sites)
+  claim found.only_blames_high_waves(sea, written)
+  claim found.only_counts_arrived_waves(sea, written)
   claim found.only_clears_a_measured_sea(sea)
-  claim found.only_withstands_earlier_waves(sea, written, sites)
+  claim found.only_withstands_earlier_waves(sea, written)
 
   prove every i in 0..sea.tides.size {
     every flood in found.floods[i] {
@@ -296,6 +362,53 @@ proof fn rules_hold(found: Findings, sea: Sea, written: [Note], sites: Sites) {
       if floods.has_flood(place, sea.tides, i) {
         any flood in found.floods[i] { flood.describes(place, sea.tides, i) }
       }
+    }
+  }
+
+  prove every i, tide in sea.tides {
+    every place in found.places {
+      site = place.site
+      if floods.waves_of_flood(place, i) is some(mm) and mm >= site.high_waves {
+        had_waves(mm, place.name, site.arc, tide, sea, written)
+      }
+    }
+  }
+
+  prove every i, tide in sea.tides {
+    every seen in found.floods[i] {
+      every place in found.places {
+        if seen.describes(place, sea.tides, i) and seen.is_seen and seen.cause.blames_waves() {
+          found.repeats(seen, tide, place.site.arc, sea, written)
+        }
+      }
+    }
+  } by {
+    a_flood_by_waves_repeats(found, place, seen, i, sea, written)
+  }
+}
+
+proof fn a_flood_by_waves_repeats(
+  found: Findings,
+  place: Place,
+  seen: Flood,
+  index: Int,
+  sea: Sea,
+  written: [Note],
+) {
+  require found.tides == sea.tides and follows_notes(place, sea, written)
+  require seen.describes(place, sea.tides, index) and seen.is_seen and seen.cause.blames_waves()
+  require every k, of_tide in found.floods {
+    if floods.has_flood(place, sea.tides, k) {
+      any flood in of_tide { flood.place == place.name }
+    }
+  }
+
+  claim found.repeats(seen, sea.tides[index], place.site.arc, sea, written)
+
+  prove reaches(seen.waves, place.site.high_waves)
+  prove every k, other in sea.tides {
+    if was_exposed_to(seen.waves, place.site.arc, other, sea) {
+      reaches(place.waves_during(k), seen.waves)
     }
   }
 }
