@@ -81,12 +81,22 @@ pub fn Findings.new(sea: Sea, written: [Note], sites: Sites) -> Findings {
   claim result.only_counts_arrived_waves(sea, written)
   claim result.only_clears_a_measured_sea(sea)
   claim result.only_withstands_earlier_waves(sea, written)
+  claim result.needs_a_direction_for_shelter(sea, written)
+  claim every place in result.places { is_only_cleared_safely(place, sea, written) }
 
   sorted = notes.sort_notes(written, sea.tides, sites.names())
   learned = sorted.places.map(place => places.learn(place, sea, sites.of(place.name)))
 
   prove every k, place in learned { follows_notes(place, sea, written) } by {
     learning_follows_notes(sorted.places[k], place, sea, written)
+  }
+
+  prove every k, place in learned { counts_waves_by_its_notes(place, sea, written) } by {
+    learning_counts_waves(sorted.places[k], place, sea, written)
+  }
+
+  prove every place in learned { is_only_cleared_safely(place, sea, written) } by {
+    clearing_is_safe(place, sea, written)
   }
 
   by_tide = floods_by_tide(learned, sea.tides)
@@ -108,6 +118,7 @@ pub fn Findings.new(sea: Sea, written: [Note], sites: Sites) -> Findings {
   }
 
   proof rules_hold(found, sea, written)
+  proof no_doubt_shelters(found, sea, written)
   found
 }
 

@@ -268,3 +268,20 @@ test "the first thousand samples with a places file match the full model" {
   expect surveyed.any(place => place.learned_level is not none and place.levels.overruled > 1)
   expect surveyed.any(place => place.levels.dry_at is not none)
 }
+
+fn floods_at(name: Str, found: Findings) -> List<(Tide, Flood)> {
+  found.entries().filter(entry => entry.flood.place == name).map(entry => (entry.tide, entry.flood))
+}
+
+test "one place's row never changes when another floods, or why" (seed: Int) {
+  records = samples.with_places(seed)
+  found = findings_of(records)
+  for row in records.places {
+    without =
+      findings_of(Records { ..records, places: records.places.filter(other => other != row) })
+    for place in found.places.filter(other => other.name != row.name) {
+      expect without.places.has(place)
+      expect floods_at(place.name, without) == floods_at(place.name, found)
+    }
+  }
+}

@@ -367,6 +367,16 @@ pub fn learn(place: PlaceNotes, sea: Sea, site: Site) -> Place {
   }
 }
 
+// However a place's arc is drawn, it has the delay and the levels that it would have with none.
+pub proof fn an_arc_changes_no_level_or_delay(place: PlaceNotes, sea: Sea, site: Site) {
+  claim if learn(place, sea, site) returns within
+      and learn(place, sea, site.open_all_round()) returns open {
+    within.delay == open.delay
+      and within.levels == open.levels
+      and within.learned_level == open.learned_level
+  }
+}
+
 spec fn Evidence.differs_only_in_waves(self, other: Evidence) -> Bool {
   match self {
     :wet(_) => other is :wet(_)

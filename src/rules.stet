@@ -211,6 +211,62 @@ spec fn Findings.only_withstands_earlier_waves(self, sea: Sea, written: [Note]) 
   }
 }
 
+// Whether `mm` is as high as each of the tide's waves that isn't known to have come from outside
+// the arc. For a seen flood, that's only those that had come by a wet note.
+spec fn counts_every_wave(
+  flood: Flood,
+  mm: Int,
+  arc: Arc?,
+  tide: Tide,
+  sea: Sea,
+  written: [Note],
+) -> Bool {
+  opaque
+  every wave in sea.waves.points {
+    had_come = not flood.is_seen or any note in written {
+      note.state is :wet and note.is_about(flood.place, tide) and wave.time <= note.time
+    }
+
+    if tide.high.span.has(wave.time) and had_come and not is_from_outside(wave, arc, sea) {
+      wave.mm <= mm
+    }
+  }
+}
+
+// Rule 10. A flood's waves are never made lower by a reading's missing direction.
+spec fn Findings.needs_a_direction_for_shelter(self, sea: Sea, written: [Note]) -> Bool {
+  every i, tide in @tides {
+    every flood in @floods[i] {
+      if flood.waves is some(mm) {
+        any place in @places {
+          place.name == flood.place
+            and counts_every_wave(flood, mm, place.site.arc, tide, sea, written)
+        }
+      }
+    }
+  }
+}
+
+// Rules 8 to 10. It takes a dry note to clear a place, whatever a survey says. If high waves may
+// have reached it on that tide, it was noted dry after waves as high came from inside its arc.
+spec fn is_only_cleared_safely(place: Place, sea: Sea, written: [Note]) -> Bool {
+  opaque
+  every i, tide in sea.tides {
+    every flood_waves: Int? {
+      if floods.is_ruled_out(place, sea.tides, i, flood_waves) {
+        (any other in sea.tides { was_noted(:dry, place.name, other, written) })
+          and every wave in sea.waves.points {
+            if tide.high.span.has(wave.time)
+                and wave.mm >= place.site.high_waves
+                and not is_from_outside(wave, place.site.arc, sea) {
+              was_dry_after(wave.mm, place.name, place.site.arc, tide, sea, written)
+            }
+          }
+      }
+    }
+  }
+}
+
 // The rest of this file is only for the proof.
 
 // Whether these waves are as high as any that may have reached the place during the tide, and
@@ -409,6 +465,81 @@ proof fn a_flood_by_waves_repeats(
   prove every k, other in sea.tides {
     if was_exposed_to(seen.waves, place.site.arc, other, sea) {
       reaches(place.waves_during(k), seen.waves)
+    }
+  }
+}
+
+proof fn clearing_is_safe(place: Place, sea: Sea, written: [Note]) {
+  require follows_notes(place, sea, written)
+  require if place.levels.dry_at is not none {
+    any shown in place.evidence { shown is :dry_up_to(_, _) }
+  }
+
+  claim is_only_cleared_safely(place, sea, written)
+}
+
+spec fn counts_waves_by_its_notes(place: Place, sea: Sea, written: [Note]) -> Bool {
+  opaque
+  every i, tide in sea.tides {
+    if place.evidence.get(i) is some(:wet(some(mm))) {
+      every wave in sea.waves.points {
+        every note in written {
+          if note.state is :wet
+              and note.is_about(place.name, tide)
+              and wave.time <= note.time
+              and tide.high.span.has(wave.time)
+              and not is_from_outside(wave, place.site.arc, sea) {
+            wave.mm <= mm
+          }
+        }
+      }
+    }
+  }
+}
+
+proof fn learning_counts_waves(filed: PlaceNotes, place: Place, sea: Sea, written: [Note]) {
+  require filed.has_all(written, sea.tides) and filed.is_in_order(sea.tides)
+  require place.name == filed.name and place.evidence.size == sea.tides.size
+  require every i, tide in sea.tides {
+    if place.evidence[i] is :wet(waves) {
+      filed.times(i, :wet).last() is some(last)
+        and places.are_waves_of(waves, last, tide, sea, place.site)
+    }
+  }
+
+  claim counts_waves_by_its_notes(place, sea, written)
+
+  prove every i, tide in sea.tides {
+    every note in written {
+      if note.state is :wet and note.is_about(place.name, tide) {
+        filed.times(i, :wet).last() is some(last) and note.time <= last
+      }
+    }
+  }
+}
+
+proof fn no_doubt_shelters(found: Findings, sea: Sea, written: [Note]) {
+  require found.tides == sea.tides
+  require every place in found.places {
+    follows_notes(place, sea, written) and counts_waves_by_its_notes(place, sea, written)
+  }
+
+  require every i, of_tide in found.floods { are_floods_on(of_tide, i, found.places, sea.tides) }
+  claim found.needs_a_direction_for_shelter(sea, written)
+
+  prove every i in 0..sea.tides.size {
+    every flood in found.floods[i] {
+      any place in found.places { flood.describes(place, sea.tides, i) }
+    }
+  }
+
+  prove every i, tide in sea.tides {
+    every flood in found.floods[i] {
+      every place in found.places {
+        if flood.describes(place, sea.tides, i) and flood.waves is some(mm) {
+          counts_every_wave(flood, mm, place.site.arc, tide, sea, written)
+        }
+      }
     }
   }
 }
