@@ -14,6 +14,10 @@ PLACES = {
     "Taro pit": (2950, 150, False),
 }
 
+# Waves only reach these from within an arc, in degrees.
+SHORES = {"East shore": (3600, 0, True), "West shore": (3600, 0, True)}
+ARCS = {"East shore": (45, 135), "West shore": (225, 315)}
+
 
 def wave(minute, hours, phase=0.0):
     return math.cos(2 * math.pi * minute / 60 / hours + phase)
@@ -32,9 +36,21 @@ def waves(minute):
     return round(1.4 + 0.2 * wave(minute, 53) + 2.4 * max(wave(minute, 431, -0.7), 0) ** 30, 1)
 
 
+def direction(minute):
+    """The swells come from the east and from the west in turn."""
+    swell = round(minute / 60 / 431)
+    return round((270 if swell % 2 else 90) + 20 * wave(minute, 97))
+
+
+def faces(place, minute):
+    first, last = ARCS.get(place, (0, 360))
+    return first <= direction(minute) <= last
+
+
 def is_wet(place, minute):
-    level, delay, is_exposed = PLACES[place]
-    runup = 300 * waves(minute) if is_exposed and waves(minute) >= 2.8 else 0
+    level, delay, is_exposed = PLACES.get(place) or SHORES[place]
+    is_reached = is_exposed and faces(place, minute)
+    runup = 300 * waves(minute) if is_reached and waves(minute) >= 2.8 else 0
     return sea(minute - delay) + runup >= level
 
 
@@ -42,7 +58,7 @@ def stamp(minute):
     return f"{START + timedelta(minutes=minute):%Y-%m-%d %H:%M}"
 
 
-def write(folder, days, step, visits):
+def write(folder, days, step, visits, places=PLACES):
     """Writes a reading every `step` minutes, and about `visits` notes a day for each place."""
     rng = random.Random(1)
     end = days * 1440
@@ -61,10 +77,10 @@ def write(folder, days, step, visits):
     def notes():
         for minute in range(0, end, 10):
             is_daylight = 6 * 60 <= (minute + 720) % 1440 < 20 * 60
-            for place in PLACES:
+            for place in places:
                 wet = is_wet(place, minute)
                 # People are likelier to look at high tide, and to write a flood down.
-                interest = 3 if wet else 2 if predicted(minute - PLACES[place][1]) > 2650 else 0.2
+                interest = 3 if wet else 2 if predicted(minute - places[place][1]) > 2650 else 0.2
                 if is_daylight and rng.random() < interest * visits / 84:
                     yield f"{stamp(minute + 720)},{place},{'wet' if wet else 'dry'}"
 
@@ -73,5 +89,6 @@ def write(folder, days, step, visits):
     save("gauge.csv", "time,level_mm", (f"{stamp(m)}Z,{reading(m)}" for m in minutes))
     save("predictions.csv", "time,level_mm", (f"{stamp(m)}Z,{predicted(m)}" for m in minutes))
     save("zero.csv", "time,raised_mm", (f"{stamp(at)}Z,{mm}" for at, mm in changes))
-    save("waves.csv", "time,height_m", (f"{stamp(m)}Z,{waves(m)}" for m in range(0, end, 180)))
+    save("waves.csv", "time,height_m,from_deg",
+         (f"{stamp(m)}Z,{waves(m)},{direction(m)}" for m in range(0, end, 180)))
     save("notes.csv", "time,place,state", notes())

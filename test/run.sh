@@ -22,6 +22,14 @@ here=$(dirname "$0")
 expect_exit 0 "$PROGRAM" "$here/../example" --utc-offset +12:00
 diff "$here/example-report.txt" out
 
+expect_exit 0 "$PROGRAM" "$here/../example" --utc-offset +12:00 --places "$here/../example/places.csv"
+diff "$here/example-places-report.txt" out
+
+# The places file may be outside the folder.
+echo 'place,open_from_deg,open_to_deg,high_waves_m,floods_at_mm' > blank.csv
+expect_exit 0 "$PROGRAM" "$here/../example" --utc-offset +12:00 --places blank.csv
+diff "$here/example-report.txt" out
+
 expect_exit 1 "$PROGRAM" "$here/../example"
 expect_text err 'notes.csv, line 2'
 
