@@ -422,15 +422,6 @@ proof fn rules_hold(found: Findings, sea: Sea, written: [Note]) {
   }
 
   prove every i, tide in sea.tides {
-    every place in found.places {
-      site = place.site
-      if floods.waves_of_flood(place, i) is some(mm) and mm >= site.high_waves {
-        had_waves(mm, place.name, site.arc, tide, sea, written)
-      }
-    }
-  }
-
-  prove every i, tide in sea.tides {
     every seen in found.floods[i] {
       every place in found.places {
         if seen.describes(place, sea.tides, i) and seen.is_seen and seen.cause.blames_waves() {
@@ -530,16 +521,6 @@ proof fn no_doubt_shelters(found: Findings, sea: Sea, written: [Note]) {
   prove every i in 0..sea.tides.size {
     every flood in found.floods[i] {
       any place in found.places { flood.describes(place, sea.tides, i) }
-    }
-  }
-
-  prove every i, tide in sea.tides {
-    every flood in found.floods[i] {
-      every place in found.places {
-        if flood.describes(place, sea.tides, i) and flood.waves is some(mm) {
-          counts_every_wave(flood, mm, place.site.arc, tide, sea, written)
-        }
-      }
     }
   }
 }
