@@ -283,6 +283,10 @@ pub fn learn(place: PlaceNotes, sea: Sea, site: Site) -> Place {
     are_learned_from(result.levels, all_round, sea.tides, site.high_waves, site.floods_at)
   }
 
+  claim if weigh_tides(place, result.delay else 0s, sea, site.open_all_round()) returns all_round {
+    learn_levels(all_round, sea.tides, site.high_waves, none).floods_at == result.learned_level
+  }
+
   claim result.levels.floods_at == (site.floods_at else result.learned_level)
 
   // A place counts as wet on just the tides with a wet note, and as dry only with a dry note.
