@@ -8,13 +8,16 @@ probably happened when nobody was looking.
     stet build -o out/water-rise
     out/water-rise example --utc-offset +12:00
     out/water-rise example --utc-offset +12:00 --high-waves 3 --csv floods
+    out/water-rise example --utc-offset +12:00 --places example/places.csv
 
-example/ holds ten days of made-up records, and [this is their report](test/example-report.txt).
+example/ holds ten days of made-up records. Here is [their report](test/example-report.txt), and
+[the one with `--places`](test/example-places-report.txt).
 
 | Option | What it does |
 |-|-|
 | `--utc-offset +12:00` | Sets the local time of the output, and of any time that has no offset of its own. Without it, the output is in UTC, and such times are refused. |
-| `--high-waves METERS` | Sets the height from which waves may flood a place. It's 2.5 by default. |
+| `--high-waves METERS` | Sets the height from which waves may flood a place. It's 2.5 by default, and can't be 0 with `--places`. |
+| `--places FILE` | Says which way places face, what waves are high there, and how high they lie. See below. |
 | `--csv floods`, `--csv tides` | Prints every flood, or every high tide, as CSV in place of the report. Remarks about the records then go to standard error. |
 
 It exits with 1 for a mistake in the records, 2 for a wrong option or a file that it can't read, and
@@ -32,22 +35,52 @@ other reading is believed.
 | gauge.csv | `time,level_mm` | Readings as the gauge gave them, at least hourly. |
 | predictions.csv | `time,level_mm` | The predicted tide above the gauge's original zero, at least hourly. Where the readings are finer, high water is the top of a parabola through three even predictions, which can be a few millimeters out. |
 | zero.csv | `time,raised_mm` | Each change of the zero. It's positive if the zero went up, so that the same sea reads lower from then on. If the predictions have another zero, log the difference as a change before the first reading. |
-| waves.csv | `time,height_m` | Wave heights, at least every 6 hours. |
+| waves.csv | `time,height_m` | Wave heights, at least every 6 hours. With `--places`, a column `from_deg` may say where they came from, or be blank if that's unknown. |
 | notes.csv | `time,place,state` | `wet` or `dry`, for flooding from the sea. Dry notes matter as much as wet ones, and tell the most at the place's own high water. |
 
+## The places file
+It's read like the records, and needs all five columns, though any cell but the name may be blank.
+This is example/places.csv:
+
+    place,open_from_deg,open_to_deg,high_waves_m,floods_at_mm
+    Airstrip,,,,3020
+    Clinic,,,,3125
+    Lagoon road,225,315,,
+    Ocean road,45,135,2.8,
+
+| Column | What it says |
+|-|-|
+| `place` | The name, which matches the notes in any case, and is printed as it's spelled here. List each place once. It's reported even if it has no notes. |
+| `open_from_deg`, `open_to_deg` | The arc from which waves reach it. It runs clockwise, includes its ends, and may cross north. Give both ends or neither. If they're in the same direction, it's open all round. |
+| `high_waves_m` | The height from which waves may flood it, in place of `--high-waves`. It has to be above 0. |
+| `floods_at_mm` | Its surveyed flooding level, above the gauge's original zero. |
+
+Directions are degrees from 0 to 360, with at most 3 decimals, and both 0 and 360 are north. An arc
+needs waves.csv to have `from_deg`. For that place, a reading from outside the arc counts as 0 m. One
+with no direction counts in full, but the place never counts as withstanding it. An arc may be drawn
+too narrow, so the place's level and delay are still learned with waves from every direction, and
+`--csv tides` shows all waves too.
+
+A survey replaces the learned "Floods at", whatever the notes say, and "About the records" gives
+both. It's no dry note, so it neither removes a "?" nor rules out a flood beside an episode. So in
+the example, the clinic has a likely flood by a "raised sea?", though nobody ever noted it.
+
 ## Reading the report
-A place's **Floods at** is the lowest peak that was seen to flood it without high waves, and **Dry
-at** is the highest sea below that at which it was seen dry. Its true flooding level should be
-between them. **Overruled** counts the tides that were left out of both because their notes
-disagree. **Delay** runs from the sea's peak to the middle of a flood there. A peak with `>=` has
-a gap in its tide's readings, and may have been higher.
+A place's **Floods at** is the lowest peak that was seen to flood it without high waves, unless it
+was surveyed, and **Dry at** is the highest sea below that at which it was seen dry. Its true flooding
+level should be between them. **Overruled** counts the tides that were left out of both because
+their notes disagree with others, or with the survey. **Delay** runs from the sea's peak to the middle
+of a flood there. A peak with `>=` has a gap in its tide's readings, and may have been higher. The
+**Waves** of a flood are those that count at its place.
 
 A flood is **seen** if it has a wet note. It's **likely** if the sea reached the flooding level, or
 if both the sea and the waves were as high as in a flood by waves that was seen there, unless a dry
 note rules it out.
 
 An episode **may have gone on**, or **begun earlier**, if the tide beside it wasn't fully measured,
-or if no note rules out a flood then at a place that flooded at that end. Those places are named.
+or if no note rules out a flood then at a place that flooded at that end. Those places are named. A
+dry note doesn't rule one out if higher waves came after it, and were high. Nor does "Dry at", if the
+flood had high waves and the tide beside it has no wave reading.
 
 | Cause | What it means |
 |-|-|
@@ -55,7 +88,7 @@ or if no note rules out a flood then at a place that flooded at that end. Those 
 | raised sea | The sea reached it only with the additional rise. |
 | waves | The sea didn't reach it, or it isn't known, and the waves were high. |
 | raised sea?, waves? | The same, but no dry note shows that the place stays dry without that cause. |
-| unexplained | The sea didn't reach it, and the waves were low. It may have been rain. |
+| unexplained | The sea didn't reach it, and the waves were low. It may have been rain, or a swell from outside an arc that's too narrow. |
 | unknown | The gauge or the wave record has a gap. |
 
 ## Limits
@@ -67,6 +100,8 @@ or if no note rules out a flood then at a place that flooded at that end. Those 
   misleads if the buoy fails in storms.
 - **The first wave reading after a note may show a swell that came later.** It still counts for that
   flood, so the further apart the readings are, the likelier waves are to be wrongly blamed.
+- **A wave reading has only one direction,** so a second swell is missed. If the buoy gives a western
+  swell's direction, an eastern shore counts as sheltered, even if another is running from the east.
 
 ## What's proved
 The proofs begin with the records once they've been read, and end with the list of floods that's to
@@ -80,19 +115,27 @@ the terms, and src/rules.stet has the claims about the whole analysis.
   gauges that read the same sea give the same levels and peaks, however their zeros were moved.
 - **Tides.** The high tides are just the predicted high waters. Which are successive, and which
   readings and notes belong to each, follow NOTES.md. No note belongs to two tides.
-- **Seen floods.** Every wet note is in a seen flood at its place and tide, or is set apart because
-  no tide was predicted then. A flood is marked as seen just if it has a wet note.
+- **Seen floods.** Whatever a survey says, every wet note is in a seen flood at its place and tide,
+  or is set apart because no tide was predicted then. A flood is marked as seen just if it has a wet
+  note.
 - **Silence.** A place only counts as dry on a tide if it has a dry note then. Without one, a peak
   that reached its flooding level is always a flood. So it is with one, if the peak was more than
   50 mm above the sea that the note shows.
 - **Likely floods.** A flood is likely in just the cases that are given above.
-- **Levels.** A flooding level is a fully measured peak that was seen to flood the place. Of the
-  tides that can teach a level, no other level overrules fewer, and no higher one as few. If those
+- **Levels.** A learned flooding level is a fully measured peak that was seen to flood the place. Of
+  the tides that can teach a level, no other level overrules fewer, and no higher one as few. If those
   include a flood and don't disagree, a level is always learned, and it's the lowest such flood.
+- **Surveys.** A surveyed level is the place's flooding level. "Dry at" is then the highest dry tide
+  below it, and the tides that disagree with it are counted. A place with no dry note is never cleared.
+- **Arcs.** Waves from outside a place's arc are never blamed for its floods. The waves that are given
+  for a flood are as high as each reading of its tide that isn't known to be from outside, up to its
+  last wet note if it was seen. Only waves that are known to be from inside count as withstood. An arc
+  never changes a place's levels or delay.
 - **Episodes.** Each flood is listed once, with its own tide. Two floods are in the same episode just
   if every tide from one to the other flooded, and those tides are successive. The places that
   are found for a warning are just those that flooded on one tide, and that NOTES.md doesn't clear on
-  the other.
+  the other. If high waves may have reached a place on that tide, it's only cleared if it was noted dry
+  after waves as high.
 - **Causes.** Each flood has the cause that the table above gives for its own peak and waves, and its
   place's levels. Waves are only blamed if high ones were recorded during that tide, or by its last
   wet note, and no reading of the tide reached a known flooding level. A raised sea is only blamed
@@ -118,13 +161,17 @@ the terms, and src/rules.stet has the claims about the whole analysis.
 - **The length of a delay.** It's only proved that a place has one just if a flood there had a fully
   measured peak, and that it isn't negative. What's proved of dry notes takes the delay as given.
 - **The sea between two readings,** which is only proved to lie between their levels.
-- **Which spellings are one place,** and the order of the places.
+- **Which spellings are one place,** which of them is printed, and the order of the places.
+- **That one place's row leaves the other places' floods alone.** It's only proved that each place is
+  worked out from its own notes and its own row.
 - **That the analysis finishes.** Overflow, indexes and the order of the readings are checked as it
   runs, wherever they aren't proved.
 
 The tests compare the analysis with a plain model of all the rules, on a thousand sets of made-up
-records with gaps, ties, late peaks, delays and changes of the zero. They follow 60 of those from the
-files to each kind of output. They also run the built program on ten simulated years whose true
-levels and delays are known. It hasn't been tried on a real atoll's records.
+records with gaps, ties, late peaks, delays and changes of the zero, with and without a places file.
+They follow 60 of those from the files to each kind of output. They also run the built program on ten
+simulated years whose true levels and delays are known, and on two years at two shores that face
+opposite ways. It hasn't been tried on a real atoll's records.
 
-Ten years of readings for every minute take about a second and 400 MB.
+Ten years of readings for every minute take about two seconds and 400 MB. A thousand listed places
+with arcs add about a second and a half.
