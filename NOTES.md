@@ -1,14 +1,14 @@
 # Notes
 
 ## Open questions
-- **Should a dry note clear a place with an arc, after high waves with no direction?** It doesn't,
-  unless waves as high are known to have come from inside the arc by then, since the place never
-  counts as withstanding the others. So the report warns more when the buoy loses its compass. The
-  alternative is to count them in full as "recorded by the note's time", but then a swell that may
-  have missed the place would excuse a later one that hit it.
-- **Should a surveyed level of -9999, -999 or 9999 be refused?** It is, as one of today's limits on a
-  level, since a survey has no neighboring reading to show that it's real. A place that truly lies
-  there has to be listed a millimeter off. The alternative is to refuse only levels beyond 30,000 mm.
+- **Should a spike be judged before or after the zero is corrected?** It's judged after, as rule 3
+  needs. That only matters where the zero changed between a reading's two neighbors. The alternative
+  is to compare the numbers in gauge.csv, but then a logged change could cut the top off a real tide,
+  or hide a spike. The remark still gives the number that's in gauge.csv.
+- **Should a -9999, -999 or 9999 be refused if only a spike made it believable?** It is, after the
+  remarks about spikes, since it would be if the spike were blanked by hand (rule 14). So `--spike`
+  can refuse a gauge.csv that's accepted without it. The alternative is to believe that level, but
+  then a mark for missing data could pass for the sea.
 
 ## Rules that must always hold
 1. The predicted tide and the additional rise add up to the measured level, in whole millimeters.
@@ -25,6 +25,9 @@
     counts as shelter.
 11. An arc never changes a place's level or delay.
 12. One place's row in the places file never changes when another place floods, or why.
+13. No reading is left out as a spike without a remark that names it.
+14. Apart from those remarks, every answer is what it would be with the named readings blanked.
+15. Without `--spike`, no reading is left out.
 
 ## Other rules
 - A high tide is a prediction that's the highest within 3 hours on each side, with an hour of
@@ -83,11 +86,18 @@
   goes for the first tide and the one before.
 - A tide's dry note clears a place if it shows a sea at most 50 mm below the peak, unless the place's
   waves on that tide were high, and higher than any that it had withstood on that tide by the note.
+- At a place with an arc, waves with no direction are never withstood. So after high ones, a dry note
+  only clears it if waves as high are known to have come from inside the arc by then.
 - "Dry at" clears a place if the peak is no higher, and its waves on that tide weren't high. On a tide
   with no wave reading, it doesn't if the place's flood at that end of the episode had high waves.
 - Names that differ only in case are one place, spelled as in the places file, or else as in its
   earliest note.
 - A reading at the very time of a change of the zero uses the new zero.
+- With `--spike MM`, a gauge reading is a spike if its corrected level is more than MM above both of
+  its neighbors', or more than MM below both, and each is at most an hour from it. Neighbors go by
+  time, without blanks or repeats, and may be spikes themselves.
+- The remarks about spikes are in order of time, after those about the zero and before any about gaps.
+- Whatever is refused without `--spike` is refused with it, even if the reading would be a spike.
 - A repeated reading counts once, but two heights for one time are refused, and so are two changes
   of the zero at one time. With `--places`, so are two directions for one wave reading, where a blank
   differs from any direction, and 0 is the same as 360.
@@ -99,4 +109,4 @@
   have swallowed, with a time between its commas or line breaks.
 - Levels and changes beyond 30,000 mm either way, and waves above 30 m, are refused, since they're
   marks for missing data. So is a level of -9999, -999 or 9999, unless there's a different level
-  within an hour and a meter of it, which a surveyed level never has.
+  within an hour and a meter of it, which a surveyed level never has. A spike doesn't count as one.
