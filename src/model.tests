@@ -59,6 +59,17 @@ fn highest(points: [Point], start: Moment, end: Moment) -> Point? {
   best
 }
 
+// Returns the times of the readings that `--spike` leaves out.
+pub fn spike_times(records: Records, mm: Int) -> List<Moment> {
+  records.sea.filter_map(point => {
+    before = try records.sea.last_where(other => point.time - 1h <= other.time < point.time)
+    after = try records.sea.first_where(other => point.time < other.time <= point.time + 1h)
+    is_above = point.mm > before.mm + mm and point.mm > after.mm + mm
+    is_below = point.mm < before.mm - mm and point.mm < after.mm - mm
+    if is_above or is_below { point.time } else { none }
+  })
+}
+
 // Returns the time of low water between two crests, or none if they aren't successive.
 fn low_water(predictions: [Point], earlier: Point?, later: Point?) -> Moment? {
   first = (try earlier).time

@@ -158,3 +158,15 @@ pub fn with_places(seed: Int) -> Records {
 
   made
 }
+
+// Makes about one in eight of the readings wild, in the same records.
+pub fn with_spikes(seed: Int) -> Records {
+  var rng = random.new(seed + 1_000_000), made = with_places(seed)
+  for edit level in made.sea {
+    if rng.below(8) == 0 {
+      level.mm += pick(edit rng, [-401, -400, 200, 201, 400, 401, 1500])
+    }
+  }
+
+  made
+}
