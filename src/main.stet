@@ -6,11 +6,14 @@ import io
 import system
 import ./export
 import ./findings { Findings }
+import ./gauge { ZeroChange }
 import ./input { InputError, WaveHeight }
 import ./remarks
 import ./report
 import ./sea { Sea }
+import ./series { Point, Series }
 import ./sites { Sites }
+import ./spikes { Screened }
 import ./times { UtcOffset }
 
 // Explains an atoll's floods. FOLDER holds these CSV files, with these columns:
@@ -26,16 +29,19 @@ data Options {
   high_waves: WaveHeight = 2.5,  // the height from which waves may flood a place
   csv: Table?,                   // print a table as CSV, in place of the report
   places: cli.File?,             // which way each place faces, and how high it lies
+  spike: SpikeLimit?,            // leave out readings more than MM above or below both neighbors
 } where places is none or high_waves > 0, "--high-waves has to be above 0 with --places"
 
 type Table = floods | tides
+type SpikeLimit = Int where 1 <= it <= 30_000
 
 Options is cli.Cli {
   folder as "FOLDER",
   utc_offset as "--utc-offset OFFSET",
   high_waves as "--high-waves METERS",
   csv as "--csv",
-  places as "--places FILE"
+  places as "--places FILE",
+  spike as "--spike MM"
 }
 
 data BadRecords { message: Text }
@@ -52,8 +58,14 @@ fn load<T: Owned>(folder: Path, name: Str, parse: fn(Str) -> T fails InputError)
   load_file("{folder}/{name}", name, parse)
 }
 
-// Also returns whether the directions of the waves were read, which they only are with --places.
-fn load_sea(options: Options) -> (Sea, Bool) {
+fn screen(take readings: Series, changes: [ZeroChange], options: Options) -> Screened {
+  limit = options.spike else return Screened { kept: readings, spikes: [] }
+  spikes.screen(readings, changes, limit)
+}
+
+// Also returns the spikes that were left out, and whether the directions of the waves were read,
+// which they only are with --places.
+fn load_sea(options: Options) -> (Sea, List<Point>, Bool) {
   (folder, local) = (options.folder.path(), options.utc_offset)
   readings = load(folder, "gauge.csv", text => input.read_levels(text, local))
   predictions = load(folder, "predictions.csv", text => input.read_levels(text, local))
@@ -64,12 +76,13 @@ fn load_sea(options: Options) -> (Sea, Bool) {
   })
 
   has_directions = directions is not none
-  loaded = Sea.new(readings, zero_changes, predictions, waves, directions else Map())
+  screened = screen(readings, zero_changes, options)
+  loaded = Sea.new(screened.kept, zero_changes, predictions, waves, directions else Map())
   if loaded.tides.is_empty() {
     fail BadRecords { message: "predictions.csv has no high tide: it needs a level every hour" }
   }
 
-  (loaded, has_directions)
+  (loaded, screened.spikes, has_directions)
 }
 
 fn load_sites(options: Options, has_directions: Bool) -> Sites {
@@ -80,14 +93,14 @@ fn load_sites(options: Options, has_directions: Bool) -> Sites {
 
 fn run(options: Options) -> Text {
   folder = options.folder.path()
-  (loaded, has_directions) = load_sea(options)
+  (loaded, left_out, has_directions) = load_sea(options)
   notes = load(folder, "notes.csv", text => input.read_notes(text, options.utc_offset))
   found = Findings.new(loaded, notes, load_sites(options, has_directions))
   offset = options.utc_offset else times.utc
-  chosen = options.csv else return report.report(found, offset)
+  chosen = options.csv else return report.report(found, left_out, offset)
 
   // A table has no place for the remarks, and some of them are about floods that it leaves out.
-  for remark in remarks.remarks(found, offset) { io.print_error("water-rise: {remark}") }
+  for remark in remarks.remarks(found, left_out, offset) { io.print_error("water-rise: {remark}") }
   match chosen {
     :floods => export.floods_csv(found, offset)
     :tides => export.tides_csv(found.tides, offset)

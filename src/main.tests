@@ -1,4 +1,5 @@
 // These tests run the real main on a simulated machine.
+import math
 import server/scenarios { CommandResult, run_command, start_command, write_file }
 import ./fixtures { tides_of, without_hours }
 import ./gauge { ZeroChange }
@@ -213,6 +214,18 @@ test "an arc needs a column of directions, which is only read with --places" wit
     rows = "1970-01-01 03:00Z,1.5,NE\n1970-01-01 09:00Z,2.25,90\n1970-01-01 09:00Z,2.25,270\n"
     write_file("in/waves.csv", "time,height_m,from_deg\n" + rows)
     expect run_command("in") == plain
+  })
+}
+
+test "--spike is a whole number of millimeters from 1 to 30000" with scenarios {
+  with_tool(() => {
+    expect run_command("in --spike 1").exit_code == 0
+    expect run_command("in --spike 30000") == run_command("in")
+
+    refused =
+      run_command("in --spike {each("0", "-1", "30001", "1.5", "3e2", "0x10", "1_0", "x", "")}")
+    expect refused.exit_code == 2 and refused.stdout.is_empty()
+    expect refused.stderr.contains("--spike")
   })
 }
 
@@ -668,6 +681,7 @@ table rise_to(crest: Int) -> List<Int> {
   2750 => [1000, 1117, 1438, 1875, 2312, 2633]
   2800 => [1000, 1121, 1450, 1900, 2350, 2679]
   2900 => [1000, 1127, 1475, 1950, 2425, 2773]
+  3000 => [1000, 1134, 1500, 2000, 2500, 2866]
   else => panic("no case has such a tide")
 }
 
@@ -990,4 +1004,225 @@ test "999 isn't a direction" with scenarios {
     "waves.csv, line 4: from_deg \"999\" isn't a number of degrees from 0 to 360, "
       + "with at most 3 decimals",
   )
+}
+
+// The same as `with_crests`, but with a level every half hour, and calm waves.
+fn half_hourly(crests: [Int]) -> Records {
+  heights = crests.flat_map(crest => {
+    List.filled_by(24, i => {
+      share = (1.0 - (math.pi * F64(i) / 12.0).cos()) / 2.0
+      1000 + ((F64(crest - 1000) * share).round().to_int() else panic("a tide is finite"))
+    })
+  })
+
+  levels = spaced(30m, heights + [1000])
+  waves = spaced(3h, List.filled(4 * crests.size + 1, 1000))
+  Records { predictions: levels, sea: levels, waves }
+}
+
+// Puts these levels in place of the sea's own.
+fn misread(take records: Records, wrong: [(Str, Int)]) -> Records {
+  for (time, mm) in wrong {
+    edit level = records.sea.first_where(point => point.time == january(time))
+      else panic("the gauge read then")
+    level.mm = mm
+  }
+
+  records
+}
+
+const jetty_notes: List<Text> = ["2026-01-01 06:00Z,Jetty,wet", "2026-01-01 18:00Z,Jetty,dry"]
+
+test "a spike floods nothing once it's left out" with scenarios {
+  records = misread(half_hourly([3000, 2800, 2800, 2800]), [("02 07:00", 4179)])
+  expected = """
+    4 high tides, from 2026-01-01 06:00 to 2026-01-02 18:00 (UTC+00:00).
+    1 episode, with 1 flood seen and 0 more likely.
+    Levels are in millimeters above the gauge's original zero, and waves are in meters.
+    A cause has a "?" if no dry note shows that the place stays dry without it.
+
+    Places
+      Place  Floods at  Dry at  Delay  Tides wet  Tides dry  Overruled
+      Jetty       3000    2800   0h00          1          1          0
+
+    Episode 1: 1 high tide
+      Peak              Measured  Predicted  Rise  Waves  Place  Flood  Cause
+      2026-01-01 06:00      3000       3000     0    1.0  Jetty  seen   tide alone
+      It may have begun earlier: the tide before it wasn't fully measured.
+
+    Likely floods that nobody noted
+      None.
+
+    Floods better explained by waves
+      None.
+
+    About the records
+      The gauge's reading of 4179 at 2026-01-02 07:00 was left out as a spike.
+
+    """
+  expect_output(records, jetty_notes, "--spike 300", expected)
+}
+
+test "without --spike, a wild reading is believed" with scenarios {
+  records = misread(half_hourly([3000, 2800, 2800, 2800]), [("02 07:00", 4179)])
+  expected = """
+    episode,place,flood,cause,high_tide,peak_time,gauge,measured_mm,predicted_mm,rise_mm,waves_m
+    1,Jetty,seen,tide alone,2026-01-01 06:00+00:00,2026-01-01 06:00+00:00,complete,3000,3000,0,1
+    2,Jetty,likely,raised sea,2026-01-02 06:00+00:00,2026-01-02 07:00+00:00,complete,4179,2800,1379,1
+
+    """
+  expect_output(records, jetty_notes, "--csv floods", expected)
+}
+
+test "a reading that's just MM from a neighbor is kept, whether above or below" with scenarios {
+  records = misread(half_hourly([2800, 2800, 2800, 2800]), [
+    ("01 06:00", 3069),
+    ("01 18:00", 3070),
+    ("02 07:00", 2236),
+    ("02 19:00", 2235),
+  ])
+  expected = """
+    4 high tides, from 2026-01-01 06:00 to 2026-01-02 18:00 (UTC+00:00).
+    0 episodes, with 0 floods seen and 0 more likely.
+    Levels are in millimeters above the gauge's original zero, and waves are in meters.
+    A cause has a "?" if no dry note shows that the place stays dry without it.
+
+    Places
+      None.
+
+    Likely floods that nobody noted
+      None.
+
+    Floods better explained by waves
+      None.
+
+    About the records
+      The gauge's reading of 3070 at 2026-01-01 18:00 was left out as a spike.
+      The gauge's reading of 2235 at 2026-01-02 19:00 was left out as a spike.
+
+    """
+  expect_output(records, [], "--spike 300", expected)
+}
+
+test "a spike among hourly readings leaves a gap" with scenarios {
+  records = misread(with_crests([3000, 2800, 2800], List.filled(13, 1000)), [("01 18:00", 3700)])
+  expected = """
+    3 high tides, from 2026-01-01 06:00 to 2026-01-02 06:00 (UTC+00:00).
+    1 episode, with 1 flood seen and 0 more likely.
+    Levels are in millimeters above the gauge's original zero, and waves are in meters.
+    A cause has a "?" if no dry note shows that the place stays dry without it.
+
+    Places
+      Place  Floods at  Dry at  Delay  Tides wet  Tides dry  Overruled
+      Jetty       3000       -   0h00          1          0          0
+
+    Episode 1: 1 high tide
+      Peak              Measured  Predicted  Rise  Waves  Place  Flood  Cause
+      2026-01-01 06:00      3000       3000     0    1.0  Jetty  seen   tide alone
+      It may have begun earlier: the tide before it wasn't fully measured.
+      It may have gone on: the tide after it wasn't fully measured.
+
+    Likely floods that nobody noted
+      None.
+
+    Floods better explained by waves
+      None.
+
+    About the records
+      The gauge's reading of 3700 at 2026-01-01 18:00 was left out as a spike.
+      The gauge didn't fully measure the high tide of 2026-01-01 18:00.
+
+    """
+  expect_output(records, jetty_notes[..1], "--spike 300", expected)
+}
+
+test "the first reading, one beside a gap and two in a row are believed" with scenarios {
+  var records = misread(half_hourly([2800, 2800, 2800]), [
+    ("01 00:00", 3500),
+    ("01 18:00", 3700),
+    ("02 06:00", 3700),
+    ("02 06:30", 3669),
+  ])
+  records.sea.retain(level => not (january("01 18:30") <= level.time <= january("01 19:00")))
+  expected = """
+    high_tide,peak_time,gauge,measured_mm,predicted_mm,rise_mm,waves_m
+    2026-01-01 06:00+00:00,2026-01-01 00:00+00:00,partial,3500,2800,700,1
+    2026-01-01 18:00+00:00,2026-01-01 18:00+00:00,partial,3700,2800,900,1
+    2026-01-02 06:00+00:00,2026-01-02 06:00+00:00,complete,3700,2800,900,1
+
+    """
+  expect_output(records, [], "--spike 300 --csv tides", expected)
+}
+
+test "neighbors go by time, skip blanks and repeats, and may be spikes" with scenarios {
+  var records =
+    misread(half_hourly([2800, 2800]), [("01 05:30", 3669), ("01 06:30", 3669), ("01 18:00", 3700)])
+  records.sea.retain(level => level.time != january("01 18:30"))
+  expected = """
+    2 high tides, from 2026-01-01 05:00 to 2026-01-01 17:30 (UTC+00:00).
+    0 episodes, with 0 floods seen and 0 more likely.
+    Levels are in millimeters above the gauge's original zero, and waves are in meters.
+    A cause has a "?" if no dry note shows that the place stays dry without it.
+
+    Places
+      None.
+
+    Likely floods that nobody noted
+      None.
+
+    Floods better explained by waves
+      None.
+
+    About the records
+      The gauge's reading of 3669 at 2026-01-01 05:30 was left out as a spike.
+      The gauge's reading of 2800 at 2026-01-01 06:00 was left out as a spike.
+      The gauge's reading of 3669 at 2026-01-01 06:30 was left out as a spike.
+      The gauge's reading of 3700 at 2026-01-01 18:00 was left out as a spike.
+      The gauge didn't fully measure the 2 high tides from 2026-01-01 06:00 to 2026-01-01 18:00.
+
+    """
+  with_tool(() => {
+    write_records(records)
+    header = "time,level_mm\n"
+    rows = levels_csv(records.sea.reversed()).trim_prefix(header)
+    write_file("in/gauge.csv", "{header}2026-01-01 18:30Z,\n2026-01-01 18:00Z,3700\n{rows}")
+    expect run_command("in --spike 300") == CommandResult { stdout: expected }
+  })
+}
+
+test "a spike's remark has the gauge's own number, and comes before the gaps" with scenarios {
+  var records = misread(half_hourly([3000, 2800, 2800]), [("02 06:00", 3800)])
+  records.changes = [ZeroChange { time: january("01 00:00") - 1h, raised_mm: 100 }]
+  records.waves.truncate(8)
+  records.places = [Row { name: "Jetty", floods_at: 2950 }]
+  expected = """
+    3 high tides, from 2026-01-01 06:00 to 2026-01-02 05:30 (UTC+00:00).
+    1 episode, with 1 flood seen and 0 more likely.
+    Levels are in millimeters above the gauge's original zero, and waves are in meters.
+    A cause has a "?" if no dry note shows that the place stays dry without it.
+
+    Places
+      Place  Floods at  Dry at  Delay  Tides wet  Tides dry  Overruled
+      Jetty       2950       -   0h00          1          0          0
+
+    Episode 1: 1 high tide
+      Peak              Measured  Predicted  Rise  Waves  Place  Flood  Cause
+      2026-01-01 06:00      3000       3000     0    1.0  Jetty  seen   tide alone
+      It may have begun earlier: the tide before it wasn't fully measured.
+      It may have gone on: no note rules out a flood on the tide after it (Jetty).
+
+    Likely floods that nobody noted
+      None.
+
+    Floods better explained by waves
+      None.
+
+    About the records
+      Jetty has a surveyed level of 2950, and its notes alone give 3000.
+      The gauge's zero was raised 100 mm at 2025-12-31 23:00, so that's added to its readings from then on.
+      The gauge's reading of 3700 at 2026-01-02 06:00 was left out as a spike.
+      There's no wave record for the high tide of 2026-01-02 06:00.
+
+    """
+  expect_output(records, jetty_notes[..1], "--places places.csv --spike 300", expected)
 }

@@ -4,6 +4,7 @@ import ./findings { Findings }
 import ./gauge { ZeroChange }
 import ./places { Place }
 import ./sea { Tide }
+import ./series { Point }
 import ./times { UtcOffset }
 
 // A survey outranks the notes, so this lets a reader see how far apart they are.
@@ -24,6 +25,10 @@ fn zero_remark(change: ZeroChange, offset: UtcOffset) -> Text {
 
   "The gauge's zero was {moved} {change.raised_mm.abs()} mm at {offset.show(change.time)}, "
     + "so that's {corrected} its readings from then on."
+}
+
+fn spike_remark(spike: Point, offset: UtcOffset) -> Text {
+  "The gauge's reading of {spike.mm} at {offset.show(spike.time)} was left out as a spike."
 }
 
 // Makes a remark about each run of tides that lack something.
@@ -51,10 +56,11 @@ fn gap_remarks(
   found
 }
 
-pub fn remarks(findings: Findings, offset: UtcOffset) -> List<Text> {
+pub fn remarks(findings: Findings, spikes: [Point], offset: UtcOffset) -> List<Text> {
   tides = findings.tides
   var found = findings.places.filter_map(survey_remark)
   found.append(findings.zero_changes.map(change => zero_remark(change, offset)))
+  found.append(spikes.map(spike => spike_remark(spike, offset)))
   for i in 1..tides.size {
     if tides[i].high.follows_previous { continue }
 

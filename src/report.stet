@@ -7,6 +7,7 @@ import ./findings { Entry, Findings }
 import ./places { Place }
 import ./remarks
 import ./sea { Tide }
+import ./series { Point }
 import ./times { UtcOffset }
 
 // Lays out a table under its headings, or says that there's nothing to put in it.
@@ -158,7 +159,7 @@ fn summary(findings: Findings, entries: [Entry], offset: UtcOffset) -> Text {
     """
 }
 
-pub fn report(findings: Findings, offset: UtcOffset) -> Text {
+pub fn report(findings: Findings, spikes: [Point], offset: UtcOffset) -> Text {
   require not findings.tides.is_empty()
 
   entries = findings.entries()
@@ -175,7 +176,7 @@ pub fn report(findings: Findings, offset: UtcOffset) -> Text {
   parts.push(flood_section("Likely floods that nobody noted", unobserved, offset))
   parts.push(flood_section("Floods better explained by waves", by_waves, offset))
 
-  about = remarks.remarks(findings, offset)
+  about = remarks.remarks(findings, spikes, offset)
   if not about.is_empty() {
     parts.push("About the records\n" + about.map(remark => "  {remark}\n").join(""))
   }

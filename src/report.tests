@@ -39,7 +39,7 @@ test "wherever a place was really flooded beside an episode, the report warns" (
 
   levels = tides_of(events.map(event => 1200 + 20 * event.height))
   found = Findings.new(Sea.new(levels, [], levels, series_of(waves)), written, Sites.new(2500))
-  text = report(found, times.utc)
+  text = report(found, [], times.utc)
   sections = text.split_text("\n\n").filter(part => part.starts_with("Episode "))
   for i, episode in found.episodes {
     if events.get(episode.first - 1) is some(before) and before.floods(truth) {
@@ -55,7 +55,7 @@ test "wherever a place was really flooded beside an episode, the report warns" (
 test "a warning names a likely flood's place too, and shows no control characters" {
   levels = tides_of([1500, 1500, 1499])
   sea = Sea.new(levels, [], levels, series_of([]))
-  text = report(Findings.new(sea, [wet("Pit\u{1b}\n2", crest(0))], Sites.new(2500)), times.utc)
+  text = report(Findings.new(sea, [wet("Pit\u{1b}\n2", crest(0))], Sites.new(2500)), [], times.utc)
   expect text.contains("a flood on the tide after it (Pit\u{fffd}\u{fffd}2).\n")
 }
 
@@ -64,7 +64,7 @@ test "a tide with no wave reading only leaves a doubt beside a flood in high wav
   (mm, is_warned) = each((2499, false), (2500, true))
   sea = Sea.new(levels, [], levels, series_of([(18, mm)]))
   found = Findings.new(sea, [wet("Pit", crest(1)), dry("Pit", crest(3))], Sites.new(2500))
-  text = report(found, times.utc)
+  text = report(found, [], times.utc)
   expect text.contains("on the tide before it (Pit)") == is_warned
   expect text.contains("on the tide after it (Pit)") == is_warned
 }
