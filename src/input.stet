@@ -25,6 +25,9 @@ type Degrees = Decimal(3)
 
 pub data InputError { line: Int, message: Text }
 
+// A file's heights, and the line of each one that could be a mark for missing data.
+pub data Heights { series: Series, possible_marks: List<(Point, Int)> }
+
 const cell_ends = ascii_set(",\n")
 
 fn is_time(text: Str) -> Bool {
@@ -122,6 +125,15 @@ fn stands_alone(point: Point, all: Series) -> Bool {
   not nearby.any(other => 0 < (other.mm - point.mm).abs() <= max_move_mm)
 }
 
+// Refuses any of these that's in the series, with no other level there to show that it's real.
+pub fn refuse_marks(possible_marks: [(Point, Int)], all: Series) {
+  for (point, line) in possible_marks {
+    if all.first_from(point.time) == point and stands_alone(point, all) {
+      fail InputError { line, message: "level_mm \"{point.mm}\" {looks_like_a_mark}" }
+    }
+  }
+}
+
 // A blank height is a gap. Downloads often overlap, so a row may be repeated, but not contradicted.
 fn read_series(
   text: Str,
@@ -129,7 +141,7 @@ fn read_series(
   column: Str,
   marks: [Int],
   height: fn(csv.Reader, Str) -> Int fails InputError,
-) -> Series {
+) -> Heights {
   var rows = List<(Point, Int)>()
   each_row(text, ["time", column], row => {
     time = time_of(row, local)
@@ -150,22 +162,18 @@ fn read_series(
   }
 
   all = Series { points }
-  for (point, line) in rows {
-    if marks.has(point.mm) and stands_alone(point, all) {
-      fail InputError { line, message: "{column} \"{point.mm}\" {looks_like_a_mark}" }
-    }
-  }
-
-  all
+  possible_marks = rows.filter(((point, _)) => marks.has(point.mm))
+  refuse_marks(possible_marks, all)
+  Heights { series: all, possible_marks }
 }
 
 // Reads gauge readings or tide predictions.
-pub fn read_levels(text: Str, local: UtcOffset?) -> Series {
+pub fn read_levels(text: Str, local: UtcOffset?) -> Heights {
   read_series(text, local, "level_mm", level_marks, millimeters)
 }
 
 pub fn read_waves(text: Str, local: UtcOffset?) -> Series {
-  read_series(text, local, "height_m", [], wave_millimeters)
+  read_series(text, local, "height_m", [], wave_millimeters).series
 }
 
 // Reads where the waves came from, for each reading that says. Returns none if waves.csv has no

@@ -7,7 +7,7 @@ test "levels are sorted, a blank is a gap, and a repeated row counts once" {
     + ",,\r\n"
     + "a, 1970-01-01 00:00 , 12 \r\n"
     + "b,1970-01-01T14:00+12:00,-5\r\n"
-  expect read_levels(text, times.utc) == series_of([(0, 12), (2, -5)])
+  expect read_levels(text, times.utc).series == series_of([(0, 12), (2, -5)])
 }
 
 test "two heights for one time are refused" {
@@ -62,7 +62,7 @@ test "a level or a change may reach 30000 mm either way, and no further" {
   (mm, is_allowed) = each((-30_001, false), (-30_000, true), (30_000, true), (30_001, false))
   text = "time,level_mm,raised_mm\n1970-01-01 00:00Z,{mm},{mm}\n"
   if is_allowed {
-    expect read_levels(text, none) == series_of([(0, mm)])
+    expect read_levels(text, none).series == series_of([(0, mm)])
     expect read_zero_changes(text, none) == [ZeroChange { time: hour(0), raised_mm: mm }]
   } else {
     expect read_levels(text, none) fails InputError { line: 2, .. }
@@ -122,7 +122,7 @@ test "a mark for missing data is refused, wherever it is and however long it las
 
 test "a sea that really passes through the value of a mark is believed" (at: Hour) {
   points = tides_above(each(-9999, -999, 9999) - tides_above(0)[at].mm)
-  expect read_levels(levels_csv(points), none).points == points
+  expect read_levels(levels_csv(points), none).series.points == points
 }
 
 test "ditto marks in a column of comments don't swallow a note" {
@@ -140,7 +140,7 @@ fn rows_read(text: Str) -> List<Int?> {
   [
     some(read_notes(text, none).size) catch _ { none },
     some(read_zero_changes(text, none).size) catch _ { none },
-    some(read_levels(text, none).points.size) catch _ { none },
+    some(read_levels(text, none).series.points.size) catch _ { none },
     some(read_waves(text, none).points.size) catch _ { none },
   ]
 }

@@ -7,11 +7,11 @@ import system
 import ./export
 import ./findings { Findings }
 import ./gauge { ZeroChange }
-import ./input { InputError, WaveHeight }
+import ./input { Heights, InputError, WaveHeight }
 import ./remarks
 import ./report
 import ./sea { Sea }
-import ./series { Point, Series }
+import ./series { Point }
 import ./sites { Sites }
 import ./spikes { Screened }
 import ./times { UtcOffset }
@@ -46,11 +46,15 @@ Options is cli.Cli {
 
 data BadRecords { message: Text }
 
+fn mistake_in(name: Str, e: InputError) -> BadRecords {
+  BadRecords { message: "{name}, line {e.line}: {e.message}" }
+}
+
+fn print_remark(remark: Str) { io.print_error("water-rise: {remark}") }
+
 fn load_file<T: Owned>(path: Path, name: Str, parse: fn(Str) -> T fails InputError) -> T {
   text = io.read_text(path)
-  parse(text) catch e {
-    fail BadRecords { message: "{name}, line {e.line}: {e.message}" }
-  }
+  parse(text) catch e { fail mistake_in(name, e) }
 }
 
 // Every file has to be there, or a misnamed zero.csv would pass for a change in the sea.
@@ -58,9 +62,18 @@ fn load<T: Owned>(folder: Path, name: Str, parse: fn(Str) -> T fails InputError)
   load_file("{folder}/{name}", name, parse)
 }
 
-fn screen(take readings: Series, changes: [ZeroChange], options: Options) -> Screened {
-  limit = options.spike else return Screened { kept: readings, spikes: [] }
-  spikes.screen(readings, changes, limit)
+fn screen(take readings: Heights, changes: [ZeroChange], options: Options) -> Screened {
+  limit = options.spike else return Screened { kept: take readings.series, spikes: [] }
+  screened = spikes.screen(readings.series, changes, limit)
+
+  // A spike counts as blank, so it can no longer show that a level beside it is real.
+  input.refuse_marks(readings.possible_marks, screened.kept) catch e {
+    offset = options.utc_offset else times.utc
+    for spike in screened.spikes { print_remark(remarks.spike_remark(spike, offset)) }
+    fail mistake_in("gauge.csv", e)
+  }
+
+  screened
 }
 
 // Also returns the spikes that were left out, and whether the directions of the waves were read,
@@ -68,7 +81,7 @@ fn screen(take readings: Series, changes: [ZeroChange], options: Options) -> Scr
 fn load_sea(options: Options) -> (Sea, List<Point>, Bool) {
   (folder, local) = (options.folder.path(), options.utc_offset)
   readings = load(folder, "gauge.csv", text => input.read_levels(text, local))
-  predictions = load(folder, "predictions.csv", text => input.read_levels(text, local))
+  predictions = load(folder, "predictions.csv", text => input.read_levels(text, local).series)
   zero_changes = load(folder, "zero.csv", text => input.read_zero_changes(text, local))
   (waves, directions) = load(folder, "waves.csv", text => {
     heights = input.read_waves(text, local)
@@ -100,7 +113,7 @@ fn run(options: Options) -> Text {
   chosen = options.csv else return report.report(found, left_out, offset)
 
   // A table has no place for the remarks, and some of them are about floods that it leaves out.
-  for remark in remarks.remarks(found, left_out, offset) { io.print_error("water-rise: {remark}") }
+  for remark in remarks.remarks(found, left_out, offset) { print_remark(remark) }
   match chosen {
     :floods => export.floods_csv(found, offset)
     :tides => export.tides_csv(found.tides, offset)

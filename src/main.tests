@@ -410,6 +410,92 @@ test "the report and both tables say what the full model does" with scenarios {
   })
 }
 
+// Splits what was printed into the remarks about spikes and all the rest.
+fn without_spike_remarks(ran: CommandResult) -> (List<Text>, CommandResult) {
+  named = remarks_with("as a spike", ran.stdout + ran.stderr)
+  (stdout, stderr) = (without_spike_lines(ran.stdout), without_spike_lines(ran.stderr))
+  (named, CommandResult { ..ran, stdout: stdout.trim_suffix("\nAbout the records\n"), stderr })
+}
+
+fn without_spike_lines(output: Str) -> Text {
+  output.lines().filter(line => not line.contains("as a spike")).map(line => "{line}\n").join("")
+}
+
+// Expects --spike to name just the readings at these times, and otherwise to answer as the tool
+// does once they're blanked by hand.
+fn expect_as_if_blanked(readings: [Point], wild: [Moment], mm: Int, options: Str) {
+  command = "in --utc-offset +12:00 {options}"
+  write_file("in/gauge.csv", levels_csv(readings))
+  (named, rest) = without_spike_remarks(run_command("{command} --spike {mm}"))
+  expect named == readings.filter(reading => wild.has(reading.time)).map(reading => {
+    "The gauge's reading of {reading.mm} at {local(reading.time)} was left out as a spike."
+  })
+
+  rows = readings.map(reading => {
+    if wild.has(reading.time) { "{reading.time},\n" } else { "{reading.time},{reading.mm}\n" }
+  })
+
+  write_file("in/gauge.csv", "time,level_mm\n" + rows.join(""))
+  expect rest == run_command(command)
+}
+
+test "apart from its remarks, --spike answers as if the spikes had been blanked" with scenarios {
+  records = samples.with_spikes(each(0..30))
+  mm = each(99, 300)
+  with_tool(() => {
+    write_records(records)
+    for options in ["", "--places places.csv", "--csv floods", "--csv tides"] {
+      expect_as_if_blanked(records.readings(), model.spike_times(records, mm), mm, options)
+    }
+  })
+}
+
+// Makes a reading every half hour from the start of 1970.
+fn readings_of(heights: [Int]) -> List<Point> {
+  List.filled_by(heights.size, i => Point { time: Moment.epoch() + 30m * i, mm: heights[i] })
+}
+
+test "a mark for missing data is refused, even where it would be a spike" with scenarios {
+  with_tool(() => {
+    write_file("in/gauge.csv", levels_csv(readings_of([
+      1000,
+      each(-9999, -999, 9999, 30_001),
+      1000,
+    ])))
+    expect run_command("in").exit_code == 1
+    expect run_command("in --spike 300") == run_command("in")
+  })
+}
+
+test "a mark is refused if only a spike made it believable" with scenarios {
+  with_tool(() => {
+    readings = readings_of([1000, -999, -999, -100, -999, -999, 1000])
+    write_file("in/gauge.csv", levels_csv(readings))
+    expect run_command("in").exit_code == 0
+    expect run_command("in --spike 300") == CommandResult {
+      exit_code: 1,
+      stderr: "water-rise: The gauge's reading of -100 at 1970-01-01 01:30 was left out as a spike.\n"
+        + "water-rise: gauge.csv, line 3: level_mm \"-999\" looks like a mark for missing data, "
+        + "so leave it blank\n",
+    }
+
+    expect_as_if_blanked(readings, [readings[3].time], 300, each("", "--csv tides"))
+  })
+}
+
+test "a believable mark is left out if it's a spike, and kept if it isn't" with scenarios {
+  with_tool(() => {
+    (heights, wild) = each<(List<Int>, List<Int>)>(
+      ([1000, -100, -999, 1000], [2]),
+      ([1000, -999, -100, -999, 1000], [1, 2, 3]),
+      ([-1100, -999, -400, -800], [2]),
+    )
+    readings = readings_of(heights)
+    expect_as_if_blanked(readings, wild.map(i => readings[i].time), 300, "")
+    expect run_command("in").exit_code == 0
+  })
+}
+
 // The rest of this file has cases that observers sent in. They all begin on 1 January 2026.
 
 fn january(day_and_time: Str) -> Moment { times.read_time("2026-01-{day_and_time}", times.utc) }

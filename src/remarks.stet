@@ -27,7 +27,7 @@ fn zero_remark(change: ZeroChange, offset: UtcOffset) -> Text {
     + "so that's {corrected} its readings from then on."
 }
 
-fn spike_remark(spike: Point, offset: UtcOffset) -> Text {
+pub fn spike_remark(spike: Point, offset: UtcOffset) -> Text {
   "The gauge's reading of {spike.mm} at {offset.show(spike.time)} was left out as a spike."
 }
 
