@@ -6,7 +6,7 @@ import ./series { Point, Series }
 pub data ZeroChange { time: Moment, raised_mm: Int }
 
 // How far the zero is above the original one at this time.
-spec fn zero_at(changes: [ZeroChange], time: Moment) -> Int {
+pub spec fn zero_at(changes: [ZeroChange], time: Moment) -> Int {
   changes.sum(change => if change.time <= time { change.raised_mm } else { 0 })
 }
 

@@ -57,6 +57,9 @@ fn gap_remarks(
 }
 
 pub fn remarks(findings: Findings, spikes: [Point], offset: UtcOffset) -> List<Text> {
+  // Rule 13.
+  claim every spike in spikes { result.has(spike_remark(spike, offset)) }
+
   tides = findings.tides
   var found = findings.places.filter_map(survey_remark)
   found.append(findings.zero_changes.map(change => zero_remark(change, offset)))
