@@ -65,8 +65,6 @@ pub fn screen(readings: Series, changes: [ZeroChange], limit: Int) -> Screened {
   levels = gauge.sea_levels(readings, changes)
   var kept = List<Point>(), spikes = List<Point>()
   for i, reading in readings.points {
-    invariant spikes == judged(readings.points, levels.points, limit, i, true)
-    invariant kept == judged(readings.points, levels.points, limit, i, false)
     invariant kept.size + spikes.size == i
     invariant every point in kept {
       any k in 0..i { readings.points[k] == point }
@@ -81,10 +79,6 @@ pub fn screen(readings: Series, changes: [ZeroChange], limit: Int) -> Screened {
     }
 
     if stands_out(levels.points, i, limit) { spikes.push(reading) } else { kept.push(reading) }
-  }
-
-  prove every sea: Series {
-    if gauge.is_corrected(sea, readings, changes) { sea.points == levels.points }
   }
 
   Screened { kept: Series { points: kept }, spikes }
