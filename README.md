@@ -9,6 +9,7 @@ probably happened when nobody was looking.
     out/water-rise example --utc-offset +12:00
     out/water-rise example --utc-offset +12:00 --high-waves 3 --csv floods
     out/water-rise example --utc-offset +12:00 --places example/places.csv
+    out/water-rise example --utc-offset +12:00 --spike 300
 
 example/ holds ten days of made-up records. Here is [their report](test/example-report.txt), and
 [the one with `--places`](test/example-places-report.txt).
@@ -18,6 +19,7 @@ example/ holds ten days of made-up records. Here is [their report](test/example-
 | `--utc-offset +12:00` | Sets the local time of the output, and of any time that has no offset of its own. Without it, the output is in UTC, and such times are refused. |
 | `--high-waves METERS` | Sets the height from which waves may flood a place. It's 2.5 by default, and can't be 0 with `--places`. |
 | `--places FILE` | Says which way places face, what waves are high there, and how high they lie. See below. |
+| `--spike MM` | Leaves out the gauge's lone wild readings. MM is a whole number of millimeters from 1 to 30000. See below. |
 | `--csv floods`, `--csv tides` | Prints every flood, or every high tide, as CSV in place of the report. Remarks about the records then go to standard error. |
 
 It exits with 1 for a mistake in the records, 2 for a wrong option or a file that it can't read, and
@@ -28,7 +30,7 @@ The folder needs all five files, in UTF-8, though zero.csv, waves.csv and notes.
 a header. Rows may be in any order, and other columns are ignored. A time is written like
 `2026-02-18 17:30` or `2026-02-18T05:30:00Z`. Leave a level or a height blank where it's missing, and
 blank out any faulty readings. The usual marks for missing data, such as -9999, are refused, but any
-other reading is believed.
+other reading is believed, unless `--spike` leaves it out.
 
 | File | Columns | What it holds |
 |-|-|-|
@@ -37,6 +39,23 @@ other reading is believed.
 | zero.csv | `time,raised_mm` | Each change of the zero. It's positive if the zero went up, so that the same sea reads lower from then on. If the predictions have another zero, log the difference as a change before the first reading. |
 | waves.csv | `time,height_m` | Wave heights, at least every 6 hours. With `--places`, a column `from_deg` may say where they came from, or be blank if that's unknown. |
 | notes.csv | `time,place,state` | `wet` or `dry`, for flooding from the sea. Dry notes matter as much as wet ones, and tell the most at the place's own high water. |
+
+## Spikes
+With `--spike MM`, a reading in gauge.csv is a spike if it's more than MM above both the reading before
+it and the one after it, or more than MM below both.
+
+- Both neighbors must be at most an hour from it, so the first and last readings are always kept.
+- Neighbors go by time. Blank rows are skipped, and a repeated reading counts once.
+- Every reading is judged once, before any is left out, so a spike still serves as a neighbor.
+- Readings are compared after the zero is corrected, so a logged change neither makes nor hides a spike.
+
+A spike then counts as blank, and may leave a gap. "About the records" names each one, with the
+number that's in gauge.csv and the local time:
+
+    The gauge's reading of 4179 at 2026-01-02 07:00 was left out as a spike.
+
+Predictions and waves aren't screened. A mark for missing data, such as -9999, is still refused, and
+so is one that only passed for a real level because a spike was near it.
 
 ## The places file
 It's read like the records, and needs all five columns, though any cell but the name may be blank.
@@ -102,6 +121,12 @@ flood had high waves and the tide beside it has no wave reading.
   flood, so the further apart the readings are, the likelier waves are to be wrongly blamed.
 - **A wave reading has only one direction,** so a second swell is missed. If the buoy gives a western
   swell's direction, an eastern shore counts as sheltered, even if another is running from the east.
+- **Two bad readings in a row are believed,** even with `--spike`, unless they're more than MM apart.
+- **A real surge that shows in only one reading is left out** by `--spike`.
+- **Too small an MM cuts the tops off real tides** where readings are hourly. A tide with a range of
+  2 m falls about 130 mm in the hour after high water.
+- **A spike can take a good neighbor with it,** where the tide moves more than MM between readings.
+  Both are named.
 
 ## What's proved
 The proofs begin with the records once they've been read, and end with the list of floods that's to
@@ -113,6 +138,9 @@ the terms, and src/rules.stet has the claims about the whole analysis.
   rise add up to the peak, in whole millimeters.
 - **The zero.** The correction adds exactly the changes that were logged by each reading's time. Two
   gauges that read the same sea give the same levels and peaks, however their zeros were moved.
+- **Spikes.** The readings that `--spike` sets apart are just the spikes, in order of time, and the
+  rest are kept as they were read. Each spike has a remark in the list that's to be printed. Which
+  are spikes, and the levels that remain, are the same however the gauge's zero was moved.
 - **Tides.** The high tides are just the predicted high waters. Which are successive, and which
   readings and notes belong to each, follow NOTES.md. No note belongs to two tides.
 - **Seen floods.** Whatever a survey says, every wet note is in a seen flood at its place and tide,
@@ -156,6 +184,8 @@ the terms, and src/rules.stet has the claims about the whole analysis.
 - **Printing** the report, its remarks and the CSV tables. That includes the `>=` on a partial peak,
   the warnings that an episode may have gone on or begun earlier, which tides those compare, and the
   remark for a wet note that was set apart.
+- **That `--spike` answers as if the spikes had been blanked by hand,** apart from their remarks, and
+  that nothing is left out without it.
 - **How near the parabola is to a real tide.** A sea that follows a tide with a range of up to 2 m
   shows a rise of at most 3 mm.
 - **The length of a delay.** It's only proved that a place has one just if a flood there had a fully
@@ -171,7 +201,9 @@ The tests compare the analysis with a plain model of all the rules, on a thousan
 records with gaps, ties, late peaks, delays and changes of the zero, with and without a places file.
 They follow 60 of those from the files to each kind of output. They also run the built program on ten
 simulated years whose true levels and delays are known, and on two years at two shores that face
-opposite ways. It hasn't been tried on a real atoll's records.
+opposite ways. With 21 wild readings, the ten years have 45 more floods, and with `--spike`, none. It
+hasn't been tried on a real atoll's records.
 
 Ten years of readings for every minute take about two seconds and 400 MB. A thousand listed places
-with arcs add about a second and a half.
+with arcs add about a second and a half. `--spike` adds a few tenths of a second, but if every one of
+those readings is a spike, the run takes up to five seconds and 1.8 GB.
