@@ -133,50 +133,51 @@ The proofs begin with the records once they've been read, and end with the list 
 be printed. They hold for any records on which the analysis finishes. [NOTES.md](NOTES.md) defines
 the terms, and src/rules.stet has the claims about the whole analysis.
 
-- **Peaks.** Each tide's peak is its highest corrected reading. Its predicted tide is that tide's
-  predicted high water, by the parabola where NOTES.md calls for it, and that and the additional
-  rise add up to the peak, in whole millimeters.
-- **The zero.** The correction adds exactly the changes that were logged by each reading's time. Two
+A note's tide is chosen by the clock alone: it's the next one from 4 hours before that tide's predicted
+high water. The rules below take that choice as given. It can be the wrong tide in a storm, or where
+the tides aren't evenly spaced, as [REVIEWS.md](REVIEWS.md) shows.
+
+- **Peaks.** Each tide's peak is its highest corrected reading. The predicted high water and the
+  additional rise add up to it, in whole millimeters. The parabola is used just where NOTES.md says.
+- **The zero.** Each reading is corrected by exactly the changes that were logged by its time. Two
   gauges that read the same sea give the same levels and peaks, however their zeros were moved.
-- **Spikes.** The readings that `--spike` sets apart are just the spikes, in order of time, and the
-  rest are kept as they were read. Each spike has a remark in the list that's to be printed. Which
-  are spikes, and the levels that remain, are the same however the gauge's zero was moved.
+- **Spikes.** `--spike` picks out every spike and nothing else, in order of time, and keeps the other
+  readings as they were. Moving the gauge's zero neither makes nor hides a spike.
 - **Tides.** The high tides are just the predicted high waters. Which are successive, and which
   readings and notes belong to each, follow NOTES.md. No note belongs to two tides.
 - **Seen floods.** Whatever a survey says, every wet note is in a seen flood at its place and tide,
   or is set apart because no tide was predicted then. A flood is marked as seen just if it has a wet
   note.
-- **Silence.** A place only counts as dry on a tide if it has a dry note then. Without one, a peak
-  that reached its flooding level is always a flood. So it is with one, if the peak was more than
-  50 mm above the sea that the note shows.
-- **Likely floods.** A flood is likely in just the cases that are given above.
-- **Levels.** A learned flooding level is a fully measured peak that was seen to flood the place. Of
-  the tides that can teach a level, no other level overrules fewer, and no higher one as few. If those
-  include a flood and don't disagree, a level is always learned, and it's the lowest such flood.
-- **Surveys.** A surveyed level is the place's flooding level. "Dry at" is then the highest dry tide
-  below it, and the tides that disagree with it are counted. A place with no dry note is never cleared.
-- **Arcs.** Waves from outside a place's arc are never blamed for its floods. The waves that are given
-  for a flood are as high as each reading of its tide that isn't known to be from outside, up to its
-  last wet note if it was seen. Only waves that are known to be from inside count as withstood. An arc
-  never changes a place's levels or delay.
+- **Silence.** A peak that reached a place's flooding level is a flood, unless the place has a dry note
+  on that tide, in a sea at most 50 mm below the peak. No tide counts as dry without a dry note.
+- **Likely floods.** A flood is likely in just the cases under "Reading the report". NOTES.md says
+  which dry notes rule one out.
+- **Levels.** A learned flooding level is a fully measured peak that was seen to flood the place. It
+  overrules as few tides as it can, and a tie goes to the higher level, or to none. If any flood can
+  teach a level and the notes agree, the level is the lowest such flood.
+- **Surveys.** A surveyed level is the place's flooding level, and "Dry at" is the highest dry tide
+  below it. "Overruled" counts the dry tides at or above it, and the floods below it that could teach
+  a level.
+- **Arcs.** Waves that are known to be from outside a place's arc are never blamed for its floods. A
+  missing direction never makes a flood's waves lower, and the place never counts as withstanding
+  such waves. An arc never changes a place's levels or delay.
 - **Episodes.** Each flood is listed once, with its own tide. Two floods are in the same episode just
-  if every tide from one to the other flooded, and those tides are successive. The places that
-  are found for a warning are just those that flooded on one tide, and that NOTES.md doesn't clear on
-  the other. If high waves may have reached a place on that tide, it's only cleared if it was noted dry
-  after waves as high.
-- **Causes.** Each flood has the cause that the table above gives for its own peak and waves, and its
-  place's levels. Waves are only blamed if high ones were recorded during that tide, or by its last
-  wet note, and no reading of the tide reached a known flooding level. A raised sea is only blamed
-  when the peak was above its predicted high water, which is never below that high water's highest
-  prediction.
-- **Late waves.** A seen flood's waves never come from a reading that's later than the first one at
-  or after its last wet note. A place only counts as withstanding waves that had been recorded by
-  its dry note, though that note can still rule out a flood on its own tide.
-- **Gaps.** A peak counts as fully measured just if the gauge has no gap in its tide, apart from the
-  tide's first and last hour, and none within an hour of the peak or the predicted high water.
-  Otherwise it teaches no flooding level, and no cause says that it was too low. A dry note shows
-  nothing about a time that's in a gap. A seen flood's waves only count as low if their record has no
-  gap of over 6 hours from high water to its last wet note.
+  if every tide from one to the other flooded, and those tides are successive.
+- **Warnings.** A flooded place is picked for a warning unless a dry note or its "Dry at" rules out a
+  flood on the tide beside, as NOTES.md says. If high waves were recorded on that tide and count at the
+  place, it takes a dry note after waves as high. Waves that the buoy missed may bring no warning.
+- **Causes.** Each flood has the cause that the table above gives. Waves are only blamed if high ones
+  were recorded during its tide or by its last wet note, and no reading of that tide reached a known
+  flooding level. A raised sea is only blamed if the peak was above the predicted high water.
+- **Late waves.** A seen flood's waves stop at the first reading at or after its last wet note. A place
+  only counts as withstanding waves that were recorded by its dry note. That note can still rule out
+  a flood on its own tide, even if a swell came later.
+- **Gaps in the gauge.** A peak is fully measured just if its tide has no gap, apart from the first and
+  last hour, and there's none within an hour of the peak or the predicted high water. Any other peak
+  teaches no flooding level, and no cause says that it was too low. A dry note shows nothing about a
+  time that's in a gap.
+- **Gaps in the waves.** A seen flood's waves only count as low if their record has no gap of over 6
+  hours from high water to its last wet note. On a tide with no wet note, one low reading is enough.
 
 ## What's only tested
 - **Reading the files and the options,** including times and their offsets, marks for missing data
@@ -184,14 +185,17 @@ the terms, and src/rules.stet has the claims about the whole analysis.
 - **Printing** the report, its remarks and the CSV tables. That includes the `>=` on a partial peak,
   the warnings that an episode may have gone on or begun earlier, which tides those compare, and the
   remark for a wet note that was set apart.
+- **That each spike is named, with the right number and time.** It's only proved that the list of
+  remarks has one for each spike that it's given.
 - **That `--spike` answers as if the spikes had been blanked by hand,** apart from their remarks, and
   that nothing is left out without it.
 - **How near the parabola is to a real tide.** A sea that follows a tide with a range of up to 2 m
-  shows a rise of at most 3 mm.
+  shows a rise of at most 3 mm. An hourly gauge can miss the top, so its rise can be about 35 mm too low.
 - **The length of a delay.** It's only proved that a place has one just if a flood there had a fully
   measured peak, and that it isn't negative. What's proved of dry notes takes the delay as given.
 - **The sea between two readings,** which is only proved to lie between their levels.
 - **Which spellings are one place,** which of them is printed, and the order of the places.
+- **That a listed place is reported even if it has no notes.**
 - **That one place's row leaves the other places' floods alone.** It's only proved that each place is
   worked out from its own notes and its own row.
 - **That the analysis finishes.** Overflow, indexes and the order of the readings are checked as it
