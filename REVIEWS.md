@@ -82,3 +82,96 @@ These follow README.md or NOTES.md, but could mislead. Here, predictions are
 - A simulated year of two even tides a day, with storms and delays up to 6 hours: no false flood.
 - Ten years of one-minute readings, with 30 places and 200,000 notes: 1.5 s and 600 MB. With a change
   of the zero every day, it's 11 s.
+
+## 2027-01-09, of e13140b
+A second review of the same code, which looked where the first didn't. Its made-up records follow the
+same conventions, and predictions are 1000 + 500 cos(2π(h − 6)/12) unless they're given.
+
+### Bugs
+**1. A dry note from before a brief surge counts as dry at its top, and hides the flood.** The gauge
+reads every minute, and reads 600 more from 06:04 to 06:08 on January 3. Road is surveyed at 1700. The
+only note is `2026-01-03 05:55,Road,dry`, when the gauge read 1500.
+
+- Right: one likely flood at the peak of 2100, and "Dry at" 1500. README.md calls it proved that such a
+  peak is a flood unless there's a dry note "in a sea at most 50 mm below the peak". This sea was 600
+  below. With the note at 05:53, the flood is reported.
+- Got: "0 episodes", and "Overruled" is 1, though the note agrees with the survey. Without the survey,
+  "Dry at" is 2100, a sea in which nobody saw the road.
+
+This follows the 10-minute rule in NOTES.md, which README.md doesn't mention.
+
+**2. A sea that's exactly as predicted shows a rise, and a false flood, at the ends of the predictions.**
+It happens where one of the day's tides is much lower than the other. Predictions are
+1000 + 200 cos(2πh/12) + 600 cos(2πh/24), the gauge reads the same, Reef is surveyed at 700, and there
+are no notes.
+
+- Right: every rise is 0, and none of the 12:00 tides, which all peak at 600, floods. README.md says
+  that a sea that follows a tide with a range of up to 2 m shows a rise of at most 3 mm.
+- Got: the first tide has a "complete" peak of 800 at 06:00, on the ebb of the tide before, with a rise
+  of +200 and a likely flood by a "raised sea?". The last tide has a rise of +72. No remark is about
+  either.
+- Blanking the one prediction at `2026-01-03 01:00` does the same in the middle of the record: the
+  12:00 tides on each side get +72 and +200. Then there's a remark about the gap, but both peaks are
+  still "complete".
+
+In simulated months with six tidal constituents, it showed in 11 of 300 where the tides were strongly
+mixed (up to +145), in 2 of 300 where they were less so, and in none where they were nearly even.
+
+**3. Ditto marks can still swallow a wet note, if its time has a no-break space after it.** This one
+takes two slips at once. In this notes.csv, `␣` stands for U+00A0, as pasted text may have:
+
+    time,place,state,who
+    2026-01-01 06:00,Road,dry,"
+    2026-01-01 18:00␣,Road,wet,"
+
+- Right: it's refused, as it is without that space, or else the flood is reported (rule 4), as it is
+  with `same` in place of each mark.
+- Got: exit 0, and "0 floods seen".
+
+### For the owner to decide
+These follow NOTES.md or a ticket, but could mislead. In the first three, one more true note removes a
+likely flood from the report.
+
+- **Should an overruled wet note set the delay?** Road is surveyed at 1700. The January 3 06:00 tide
+  peaks at 1900, and Road is noted dry at 11:00, in a sea of 967, so it has a likely flood. Now add a
+  puddle, `2026-01-01 11:00,Road,wet`. It's overruled and "unexplained", yet it gives a delay of 5h00,
+  so the dry note counts as dry at 1900, and the flood is gone. A flood by waves that's noted 4 hours
+  after its peak does the same to a dry note that's as late.
+- **Should a second wet note undo the first?** A pit is seen wet in a calm, at a peak of 1700 at 06:00.
+  That teaches its level, and a later peak of 1900 is a likely flood. If it's also noted wet at 09:00,
+  when waves of 4.0 arrive, the cause becomes "waves?", and the level and that flood are gone. A ticket
+  says to go by the last wet note, but rule 6 says not to blame waves if the sea is known to be enough.
+- **Should a place withstand a swell that was over before the note?** Waves of 3.0 flood a road at
+  1500, and are last read at the next low water. Six hours later it's noted dry at 1500, in waves of
+  1.0. That counts as withstanding 3.0, so a later peak of 1900 with waves of 6.0 is no longer a flood.
+- **Should a warning cover every place in the episode?** A pit floods at 1700, and on the next tide
+  waves flood only a road. The tide after that peaks at 1699, with a dry note for just the road. There's
+  no "may have gone on" (rule 9), though nothing rules out a flood at the pit.
+- **Should one late puddle outweigh nine dry notes?** A road is noted dry at nine peaks of 1500, and
+  wet at one of 1900. One more wet note, 5 hours after another peak of 1500, makes the delay 2h30.
+  Then "Floods at" is 1500, nothing is overruled, and all 12 tides flood, including those nine.
+- **Should the report warn if every note was made at the sea's high water?** In five runs of a
+  simulated year, a pit floods from 2900, an hour late, and each note is true. The delay came out as
+  0h00, and "Dry at" as 3005 to 3031, though README.md says that the true level should be above it.
+- **Should a stuck gauge be believed?** If it reads 1000 for a whole day, its peaks are "complete".
+  One wet note on that day gave "Floods at" 1000, a delay of 6h00, and floods on all 12 tides.
+- **Should readings be allowed a second late?** If every other hourly reading is stamped :00:01, no
+  tide is fully measured, and nothing is learned. The report does name those tides.
+- **Should the CSV output warn that an episode may have gone on?** Only the report does. It's in
+  neither `--csv floods` nor the remarks on standard error.
+- **Should marks for missing data be refused in the other records?** A `raised_mm` of -9999, -999 or
+  9999 is believed, with the usual remark. So are waves of 9.99 and 9.999, with none.
+
+Two small things differ from NOTES.md. The remark for a wet note that matches no tide spells the place
+as that note does, and not as the earliest one does. And columns may share a name if it's empty.
+
+### Tried, with nothing found
+- 1,500 random ragged records with arcs, surveys and gaps, of which 84 were refused for having no high
+  tide. None crashed. The floods stayed the same when the notes were doubled and shuffled, the zero was
+  moved, or all directions were turned together. An arc changed nothing in the Places table, one
+  place's row left another's floods alone, and the report's counts matched the CSV.
+- Files with bare CRs, semicolons, inch marks or trailing NULs, and in UTF-16 or Latin-1, which are all
+  refused. Odd ways to write times, offsets and numbers. Negative levels in the CSV output. A folder
+  that's given as `.`, through `..` or through a link.
+- Fifty years of hourly readings in constant high waves, with 350,000 notes: 6 s. Ten years with 5,000
+  places: 0.9 s and 1.1 GB.
