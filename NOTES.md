@@ -1,14 +1,7 @@
 # Notes
 
 ## Open questions
-- **Should a spike be judged before or after the zero is corrected?** It's judged after, as rule 3
-  needs. That only matters where the zero changed between a reading's two neighbors. The alternative
-  is to compare the numbers in gauge.csv, but then a logged change could cut the top off a real tide,
-  or hide a spike. The remark still gives the number that's in gauge.csv.
-- **Should a -9999, -999 or 9999 be refused if only a spike made it believable?** It is, after the
-  remarks about spikes, since it would be if the spike were blanked by hand (rule 14). So `--spike`
-  can refuse a gauge.csv that's accepted without it. The alternative is to believe that level, but
-  then a mark for missing data could pass for the sea.
+None.
 
 ## Rules that must always hold
 1. The predicted tide and the additional rise add up to the measured level, in whole millimeters.
@@ -97,7 +90,8 @@
   its neighbors', or more than MM below both, and each is at most an hour from it. Neighbors go by
   time, without blanks or repeats, and may be spikes themselves.
 - The remarks about spikes are in order of time, after those about the zero and before any about gaps.
-- Whatever is refused without `--spike` is refused with it, even if the reading would be a spike.
+- Whatever is refused without `--spike` is refused with it, even if the reading would be a spike. A
+  mark for missing data that only a spike made believable is refused after the remarks about spikes.
 - A repeated reading counts once, but two heights for one time are refused, and so are two changes
   of the zero at one time. With `--places`, so are two directions for one wave reading, where a blank
   differs from any direction, and 0 is the same as 360.
