@@ -100,8 +100,8 @@ fn slots_of(records: Records) -> List<Slot> {
       and has_no_gap(predictions, point.time - 1h, point.time + 1h)
   })
 
-  List.filled_by(crests.size, i => {
-    crest = crests[i]
+  var slots = List<Slot>()
+  for i, crest in crests {
     low_before = low_water(predictions, crests.get(i - 1), crest)
     low_after = low_water(predictions, crest, crests.get(i + 1))
     start = low_before else (crest.time - 6h)
@@ -113,14 +113,31 @@ fn slots_of(records: Records) -> List<Slot> {
     waves = highest(records.waves, start, end)?.mm
     predicted = predicted_at(crest, records)
     follows_previous = low_before is not none
-    Slot {
-      tide: Tide { crest, predicted, follows_previous, peak, is_complete, waves },
-      start,
-      end,
-      notes_start: crest.time - 4h,
-      notes_end: if low_after is none { crest.time + 8h } else { crests[i + 1].time - 4h },
+    tide = Tide { crest, predicted, follows_previous, peak, is_complete, waves }
+    notes_start = if follows_previous { slots[i - 1].notes_end } else { crest.time - 4h }
+    if i > 0 {
+      slots[i - 1].notes_end = min(slots[i - 1].notes_end, notes_start)
     }
-  })
+
+    notes_end = max(end, first_limit(tide, crests.get(i + 1), records.sea))
+    slots.push(Slot { tide, start, end, notes_start, notes_end })
+  }
+
+  slots
+}
+
+// Returns the earliest of the times that end a tide's notes, once its low water has passed.
+fn first_limit(tide: Tide, next: Point?, sea: [Point]) -> Moment {
+  var limits: List<Moment> = [tide.crest.time + 8h]
+  if tide.is_complete and tide.peak is some(peak) {
+    if peak.time > tide.crest.time { limits = [peak.time + 8h] }
+
+    higher = sea.filter(reading => reading.time > peak.time and reading.mm > peak.mm)
+    limits += higher.map(reading => reading.time - 1h)
+  }
+
+  if next is some(crest) { limits.push(crest.time - 1h) }
+  limits.sorted()[0]
 }
 
 // One tide at one place.

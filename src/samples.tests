@@ -77,8 +77,8 @@ fn with_half_hours(edit rng: Rng, hourly: [Point], odds: Int) -> List<Point> {
 
 // These are on both sides of each limit in NOTES.md, for delays of none and of two hours.
 const minutes_after_crest: List<Int> = [
-  -241, -240, -120, -30, -11, -10, 0, 0, 0, 0, 10, 11, 60, 109, 110, 120, 120, 130, 131, 360, 420,
-  479, 480,
+  -241, -240, -120, -61, -60, -30, -11, -10, 0, 0, 0, 0, 10, 11, 60, 109, 110, 120, 120, 130, 131,
+  359, 360, 420, 479, 480, 539, 540, 659, 660,
 ]
 
 const spellings: List<Text> = ["Pit", "Pit", "PIT", "road", "Road"]

@@ -65,6 +65,22 @@ pub fn Sea.new(
       and tides.is_height_of(tide.predicted, tide.high.crest, predictions, result.levels)
   }
 
+  // A note that's made before a tide's ebb has ended is never put down to a later tide, and one
+  // that's made at its high water is always about it.
+  claim every k, tide in result.tides {
+    tide.high.notes_span.has(tide.high.crest.time)
+      and every i in 0..k { result.tides[i].high.span.end <= tide.high.notes_span.start }
+  }
+
+  // A note is never put down to a fully measured peak that's over, while the sea stands higher.
+  claim every tide in result.tides {
+    every reading in result.levels.points {
+      if tide.peak is some(peak) and peak.is_complete and peak.time < reading.time {
+        if tide.high.notes_span.has(reading.time) { reading.mm <= peak.measured }
+      }
+    }
+  }
+
   levels = gauge.sea_levels(readings, zero_changes)
   measured = tides.high_tides(predictions).map(high => {
     predicted = tides.high_water_height(high.crest, predictions, levels)
