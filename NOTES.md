@@ -21,6 +21,7 @@ None.
 13. No reading is left out as a spike without a remark that names it.
 14. Apart from those remarks, every answer is what it would be with the named readings blanked.
 15. Without `--spike`, no reading is left out.
+16. A wet note made between a tide's two low waters never goes to a later tide, and no note goes to two.
 
 ## Other rules
 - A high tide is a prediction that's the highest within 3 hours on each side, with an hour of
@@ -47,9 +48,13 @@ None.
 - A seen flood's waves only count as low if the whole record has readings at most 6 hours apart on
   both sides of the predicted high water and its last wet note, and between. Otherwise, unless its
   own waves were high, it counts as having no wave record.
-- A note belongs to a tide from 4 hours before its predicted high water until 4 hours before the
-  next one, or for 8 hours after it if the next isn't known. A wet note that matches no tide is
-  listed under "About the records".
+- A tide's notes end at the earliest of these, but never before the low water that follows it:
+  - 8 hours after its predicted high water, or after its peak if that's later and fully measured.
+  - An hour before the next predicted high water.
+  - If its peak is fully measured, an hour before the first later reading that's above that peak.
+- A successive tide's notes begin at that very time. Any other tide's begin 4 hours before its
+  predicted high water, and the earlier tide's end by then. A wet note that matches no tide is listed
+  under "About the records".
 - A place that's noted both wet and dry during one tide flooded.
 - A dry note shows that the place was dry at the level that the sea had one delay earlier, or at the
   peak if that's within 10 minutes and was fully measured. It shows nothing if that time is in a

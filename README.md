@@ -113,7 +113,11 @@ flood had high waves and the tide beside it has no wave reading.
 ## Limits
 - **Floods on every other tide are separate episodes.** Where one of the day's two high tides is much
   lower, each day of a king tide is an episode of its own.
-- **Delays of 8 hours or more can't be learned.** Such a wet note goes to the next tide.
+- **A note made after low water can still go to the wrong tide,** most of all at a place with a long
+  delay. It stays with the earlier tide for at most 8 hours after high water or a late peak, and
+  leaves it an hour before the next high water or a higher sea. [NOTES.md](NOTES.md) has the rule.
+- **Delays of 8 hours or more can't be learned,** unless the flood comes before low water, or the peak
+  was early. Such a wet note goes to the next tide.
 - **A gauge that dries out at low water teaches no levels,** since a gap makes its tide's peak partial.
 - **Floods with no wave record may teach a level,** if the place has none in a known calm. That
   misleads if the buoy fails in storms.
@@ -133,9 +137,8 @@ The proofs begin with the records once they've been read, and end with the list 
 be printed. They hold for any records on which the analysis finishes. [NOTES.md](NOTES.md) defines
 the terms, and src/rules.stet has the claims about the whole analysis.
 
-A note's tide is chosen by the clock alone: it's the next one from 4 hours before that tide's predicted
-high water. The rules below take that choice as given. It can be the wrong tide in a storm, or where
-the tides aren't evenly spaced, as [REVIEWS.md](REVIEWS.md) shows.
+A note's tide is chosen by the rule in NOTES.md, and the claims below take that choice as given. It can
+still be the wrong tide, as "Limits" says.
 
 - **Peaks.** Each tide's peak is its highest corrected reading. The predicted high water and the
   additional rise add up to it, in whole millimeters. The parabola is used just where NOTES.md says.
@@ -144,7 +147,10 @@ the tides aren't evenly spaced, as [REVIEWS.md](REVIEWS.md) shows.
 - **Spikes.** `--spike` picks out every spike and nothing else, in order of time, and keeps the other
   readings as they were. Moving the gauge's zero neither makes nor hides a spike.
 - **Tides.** The high tides are just the predicted high waters. Which are successive, and which
-  readings and notes belong to each, follow NOTES.md. No note belongs to two tides.
+  readings and notes belong to each, follow NOTES.md.
+- **A note's tide.** A note made before a tide's ebb has reached low water never goes to a later tide,
+  and no note goes to two. One made at a predicted high water goes to that tide. None goes to a fully
+  measured peak that's over, if the gauge read higher at the time of the note.
 - **Seen floods.** Whatever a survey says, every wet note is in a seen flood at its place and tide,
   or is set apart because no tide was predicted then. A flood is marked as seen just if it has a wet
   note.

@@ -139,10 +139,10 @@ test "whatever the gauge read, each wet note is in a seen flood or is set apart"
   seen = found.entries().filter(entry => entry.flood.is_seen)
   for note in written {
     expect found.unmatched_notes.has(note)
-      != seen.any(entry => entry.tide.high.notes_span.has(note.time))
+      != seen.any(entry => entry.tide.notes_span.has(note.time))
   }
 
-  expect seen.all(entry => written.any(note => entry.tide.high.notes_span.has(note.time)))
+  expect seen.all(entry => written.any(note => entry.tide.notes_span.has(note.time)))
 }
 
 fn direction(angle: Int) -> Direction { angle % arcs.full_circle }

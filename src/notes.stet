@@ -24,11 +24,11 @@ pub spec fn are_one_place(name: Str, other: Str) -> Bool {
 }
 
 pub spec fn Note.is_about(self, name: Str, tide: Tide) -> Bool {
-  are_one_place(@place, name) and tide.high.notes_span.has(@time)
+  are_one_place(@place, name) and tide.notes_span.has(@time)
 }
 
 pub spec fn has_a_tide(note: Note, tides: [Tide]) -> Bool {
-  any tide in tides { tide.high.notes_span.has(note.time) }
+  any tide in tides { tide.notes_span.has(note.time) }
 }
 
 // When the place was seen in this state, during the tide with this index.
@@ -86,11 +86,11 @@ fn PlaceNotes.add(edit self, index: Int, note: Note) {
 fn tide_index(tides: [Tide], time: Moment) -> Int? {
   proved require sea.share_no_notes(tides)
   claim if result is some(index) { 0 <= index < tides.size }
-  claim every index, tide in tides { (result == index) == tide.high.notes_span.has(time) }
+  claim every index, tide in tides { (result == index) == tide.notes_span.has(time) }
 
-  index = tides.partition_point(tide => tide.high.notes_span.end <= time)
+  index = tides.partition_point(tide => tide.notes_span.end <= time)
   tide = try tides.get(index)
-  if tide.high.notes_span.has(time) { index } else { none }
+  if tide.notes_span.has(time) { index } else { none }
 }
 
 pub spec fn are_distinct(places: [PlaceNotes]) -> Bool {

@@ -90,7 +90,7 @@ spec fn Findings.needs_a_note_for_dry(self, written: [Note]) -> Bool {
 spec fn Findings.keeps_every_wet_note(self, written: [Note]) -> Bool {
   every note in written {
     (notes.has_a_tide(note, @tides) or @unmatched_notes.has(note)) and every i, tide in @tides {
-      if note.state is :wet and tide.high.notes_span.has(note.time) {
+      if note.state is :wet and tide.notes_span.has(note.time) {
         any flood in @floods[i] { flood.is_seen and are_one_place(note.place, flood.place) }
       }
     }

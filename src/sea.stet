@@ -1,6 +1,7 @@
 // What the instruments say about each high tide.
 import ./arcs { Arc, Direction }
 import ./gauge { ZeroChange }
+import ./handovers
 import ./peaks { Peak }
 import ./series { Point, Series, Span }
 import ./tides { HighTide }
@@ -9,7 +10,8 @@ pub data Tide {
   high: HighTide,
   predicted: Int,  // the height of high water, which may be above the highest prediction
   peak: Peak?,
-  waves: Int?,  // the highest that were recorded from any direction, in millimeters
+  waves: Int?,       // the highest that were recorded from any direction, in millimeters
+  notes_span: Span,  // when a note is taken to be about this tide
 }
 
 // Returns the peak, unless the gauge may have missed it.
@@ -23,8 +25,8 @@ pub fn Tide.complete_peak(self) -> Peak? {
 // Whether the spans for notes are in order, so that no note can belong to two tides.
 pub spec fn share_no_notes(all: [Tide]) -> Bool {
   every k, tide in all {
-    tide.high.notes_span.start <= tide.high.notes_span.end
-      and every i in 0..k { all[i].high.notes_span.end <= tide.high.notes_span.start }
+    tide.notes_span.start <= tide.notes_span.end
+      and every i in 0..k { all[i].notes_span.end <= tide.notes_span.start }
   }
 }
 
@@ -49,6 +51,44 @@ pub type Sea {
     }
   }
 
+fn measure(highs: [HighTide], predictions: Series, levels: Series, waves: Series) -> List<Tide> {
+  proved require every high in highs { predictions.points.has(high.crest) }
+  proved require tides.are_in_order(highs)
+  claim result.size == highs.size
+  claim every k, tide in result {
+    tide.high == highs[k]
+      and tide.predicted >= tide.high.crest.mm
+      and tides.is_height_of(tide.predicted, tide.high.crest, predictions, levels)
+      and peaks.is_peak_of(tide.peak, tide.high, tide.predicted, levels)
+      and waves.has_greatest_height(tide.high.span, tide.waves)
+  }
+
+  claim handovers.are_notes_spans(result, levels)
+
+  heights = highs.map(high => tides.high_water_height(high.crest, predictions, levels))
+  tops = List.filled_by(highs.size, k => peaks.peak_of(highs[k], heights[k], levels))
+  ends = List.filled_by(
+    highs.size,
+    k => handovers.notes_end(highs[k], tops[k], highs.get(k + 1), levels),
+  )
+  List.filled_by(highs.size, k => {
+    high = highs[k]
+    start = if high.follows_previous {
+      ends[k - 1]
+    } else {
+      high.crest.time - handovers.notes_before
+    }
+
+    Tide {
+      high,
+      predicted: heights[k],
+      peak: tops[k],
+      waves: waves.highest(high.span)?.mm,
+      notes_span: Span { start, end: ends[k] },
+    }
+  })
+}
+
 pub fn Sea.new(
   readings: Series,
   zero_changes: [ZeroChange],
@@ -65,29 +105,37 @@ pub fn Sea.new(
       and tides.is_height_of(tide.predicted, tide.high.crest, predictions, result.levels)
   }
 
+  // The tides depend on the gauge's readings only through the corrected levels.
+  claim if measure(
+    tides.high_tides(predictions),
+    predictions,
+    result.levels,
+    old waves,
+  ) returns all {
+    result.tides == all
+  }
+
+  claim handovers.are_notes_spans(result.tides, result.levels)
+
   // A note that's made before a tide's ebb has ended is never put down to a later tide, and one
   // that's made at its high water is always about it.
   claim every k, tide in result.tides {
-    tide.high.notes_span.has(tide.high.crest.time)
-      and every i in 0..k { result.tides[i].high.span.end <= tide.high.notes_span.start }
+    tide.notes_span.has(tide.high.crest.time)
+      and every i in 0..k { result.tides[i].high.span.end <= tide.notes_span.start }
   }
 
   // A note is never put down to a fully measured peak that's over, while the sea stands higher.
   claim every tide in result.tides {
     every reading in result.levels.points {
       if tide.peak is some(peak) and peak.is_complete and peak.time < reading.time {
-        if tide.high.notes_span.has(reading.time) { reading.mm <= peak.measured }
+        if tide.notes_span.has(reading.time) { reading.mm <= peak.measured }
       }
     }
   }
 
   levels = gauge.sea_levels(readings, zero_changes)
-  measured = tides.high_tides(predictions).map(high => {
-    predicted = tides.high_water_height(high.crest, predictions, levels)
-    peak = peaks.peak_of(high, predicted, levels)
-    Tide { high, predicted, peak, waves: waves.highest(high.span)?.mm }
-  })
-
+  measured = measure(tides.high_tides(predictions), predictions, levels, waves)
+  proof handovers.no_note_strays(measured, levels)
   Sea { levels, zero_changes, waves, directions, tides: measured }
 }
 

@@ -10,16 +10,11 @@ const one_tide_apart = 15h
 // How far a tide reaches from its crest on a side where it has no known neighbor.
 const half_tide = 6h
 
-// Water can seep up long after a crest, so a tide's notes reach further after it than before it.
-const notes_before = 4h
-const notes_after = 8h
-
 pub data HighTide {
   crest: Point,  // the highest prediction, whose time is that of high water
   // false for the first tide, and where the predictions may have missed one
   follows_previous: Bool,
-  span: Span,        // from low water to low water
-  notes_span: Span,  // when a note is taken to be about this tide
+  span: Span,  // from low water to low water
 }
 
 // Whether a prediction is the highest within 3 hours, with an hour of predictions on each side.
@@ -79,6 +74,18 @@ fn low_water_between(predictions: Series, earlier: Point, later: Point) -> Momen
   lowest.time
 }
 
+// Whether each tide holds its crest, and either meets the one before or is well clear of it.
+pub spec fn are_in_order(all: [HighTide]) -> Bool {
+  every k, tide in all {
+    tide.span.start <= tide.crest.time < tide.span.end
+      and if tide.follows_previous {
+        k > 0 and all[k - 1].span.end == tide.span.start
+      } else {
+        k == 0 or all[k - 1].span.end < tide.crest.time - 6h
+      }
+  }
+}
+
 pub fn high_tides(predictions: Series) -> List<HighTide> {
   // These are all the predicted high waters, in order.
   claim every tide in result { is_high_water(predictions, tide.crest) }
@@ -107,35 +114,28 @@ pub fn high_tides(predictions: Series) -> List<HighTide> {
     }
   }
 
-  // A tide's notes run from 4 hours before its crest until the next tide's, or else for 8 hours.
   claim every k, tide in result {
-    tide.notes_span.start <= tide.notes_span.end
-      and every i in 0..k { result[i].notes_span.end <= tide.notes_span.start }
-  }
-
-  claim every tide in result { tide.notes_span.start == tide.crest.time - 4h }
-  claim every k, tide in result {
-    if k + 1 < result.size and result[k + 1].follows_previous {
-      tide.notes_span.end == result[k + 1].notes_span.start
-    } else {
-      tide.notes_span.end == tide.crest.time + 8h and tide.span.end == tide.crest.time + 6h
+    if not (k + 1 < result.size and result[k + 1].follows_previous) {
+      tide.span.end == tide.crest.time + 6h
     }
   }
 
+  claim are_in_order(result)
+
   var found = List<HighTide>()
   for crest in crests(predictions) {
+    invariant are_in_order(found)
+
     var tide = HighTide {
       crest,
       follows_previous: false,
       span: Span { start: crest.time - half_tide, end: crest.time + half_tide },
-      notes_span: Span { start: crest.time - notes_before, end: crest.time + notes_after },
     }
 
     if edit found.last() is some(previous) and are_successive(predictions, previous.crest, crest) {
       tide.follows_previous = true
       tide.span.start = low_water_between(predictions, previous.crest, crest)
       previous.span.end = tide.span.start
-      previous.notes_span.end = tide.notes_span.start
     }
 
     found.push(tide)

@@ -8,19 +8,17 @@ fn crest_times(predictions: Series) -> List<Moment> {
   high_tides(predictions).map(tide => tide.crest.time)
 }
 
-test "successive tides meet at low water, and their notes meet four hours before a crest" {
+test "successive tides meet at low water" {
   expect high_tides(tides_of([1200, 600])) == [
     HighTide {
       crest: Point { time: hour(6), mm: 1200 },
       follows_previous: false,
       span: Span { start: hour(0), end: hour(12) },
-      notes_span: Span { start: hour(2), end: hour(14) },
     },
     HighTide {
       crest: Point { time: hour(18), mm: 600 },
       follows_previous: true,
       span: Span { start: hour(12), end: hour(24) },
-      notes_span: Span { start: hour(14), end: hour(26) },
     },
   ]
 }
@@ -66,9 +64,6 @@ test "whatever is predicted, a tide holds its crest and doesn't overlap the next
   found = high_tides(series_of(pairs))
   for i, tide in found {
     expect tide.span.has(tide.crest.time)
-    if i > 0 {
-      expect found[i - 1].span.end <= tide.span.start
-      expect found[i - 1].notes_span.end <= tide.notes_span.start
-    }
+    if i > 0 { expect found[i - 1].span.end <= tide.span.start }
   }
 }
