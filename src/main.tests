@@ -1464,3 +1464,52 @@ test "a tide's notes end 8 hours after a late peak, if that was fully measured" 
     """
   expect_output(records, written, "--places places.csv", expected)
 }
+
+// The jetty and the path are noted dry in seas 50 and 51 mm below the surge's top.
+test "a dry note from nine minutes before a brief surge doesn't hide it" with scenarios {
+  var records = repeating(even_tide, 2)
+  heights = records.sea.map(level => level.mm)
+  records.predictions = spaced(1h, heights, [("02 05:55", 1499), ("02 06:05", 1499)])
+  records.sea = spaced(1h, heights, [
+    ("02 05:55", 1500),
+    ("02 06:03", 1500),
+    ("02 06:04", 2100),
+    ("02 06:05", 2050),
+    ("02 06:06", 2049),
+    ("02 06:07", 1500),
+  ])
+  records.places = [Row { name: "Road", floods_at: 1700 }]
+  written = [
+    "2026-01-02 05:55Z,Road,dry",
+    "2026-01-02 06:05Z,Jetty,dry",
+    "2026-01-02 06:06Z,Path,dry",
+  ]
+  expected = """
+    4 high tides, from 2026-01-01 06:00 to 2026-01-02 18:00 (UTC+00:00).
+    1 episode, with 0 floods seen and 1 more likely.
+    Levels are in millimeters above the gauge's original zero, and waves are in meters.
+    A cause has a "?" if no dry note shows that the place stays dry without it.
+
+    Places
+      Place  Floods at  Dry at  Delay  Tides wet  Tides dry  Overruled
+      Jetty          -    2100      -          0          1          0
+      Path           -    2049      -          0          1          0
+      Road        1700    1500      -          0          1          0
+
+    Episode 1: 1 high tide, which nobody noted
+      Peak              Measured  Predicted  Rise  Waves  Place  Flood   Cause
+      2026-01-02 06:04      2100       1500  +600    1.0  Road   likely  raised sea
+
+    Likely floods that nobody noted
+      Peak              Measured  Predicted  Rise  Waves  Place  Flood   Cause
+      2026-01-02 06:04      2100       1500  +600    1.0  Road   likely  raised sea
+
+    Floods better explained by waves
+      None.
+
+    About the records
+      Road has a surveyed level of 1700, and its notes alone give none.
+
+    """
+  expect_output(records, written, "--places places.csv", expected)
+}
