@@ -22,6 +22,7 @@ None.
 14. Apart from those remarks, every answer is what it would be with the named readings blanked.
 15. Without `--spike`, no reading is left out.
 16. A wet note made between a tide's two low waters never goes to a later tide, and no note goes to two.
+17. A dry note never shows a level more than 50 mm above the sea one delay earlier.
 
 ## Other rules
 - A high tide is a prediction that's the highest within 3 hours on each side, with an hour of

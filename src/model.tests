@@ -210,12 +210,18 @@ fn delay_of(measured_floods: [Visit]) -> Duration? {
 }
 
 fn sea_at(time: Moment, visit: Visit, sea: [Point]) -> Int? {
-  if visit.slot.tide.is_complete and -10m <= time - visit.peak().time <= 10m {
+  if visit.slot.tide.is_complete
+      and -10m <= time - visit.peak().time <= 10m
+      and at_least(between_readings(time, sea), visit.peak().mm - 50) {
     return visit.peak().mm
   }
 
   if time < visit.slot.start or time >= visit.slot.end { return none }
 
+  between_readings(time, sea)
+}
+
+fn between_readings(time: Moment, sea: [Point]) -> Int? {
   before = try sea.last_where(point => point.time <= time)
   after = try sea.first_where(point => point.time >= time)
   if before == after { return before.mm }

@@ -300,6 +300,15 @@ pub fn learn(place: PlaceNotes, sea: Sea, site: Site) -> Place {
     }
   }
 
+  // Rule 17. A place never counts as dry in a sea well above the one that a dry note saw.
+  claim every i, shown in result.evidence {
+    if shown is :dry_up_to(mm, _) {
+      any time in place.times(i, :dry) {
+        sea.levels.height_at(time - (result.delay else 0s)) is some(level) and mm <= level + 50
+      }
+    }
+  }
+
   // With no dry note, there's no level at which the place is taken to stay dry.
   claim if result.levels.dry_at is some(mm) {
     any shown in result.evidence { shown is :dry_up_to(felt, _) and felt == mm }

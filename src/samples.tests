@@ -75,6 +75,19 @@ fn with_half_hours(edit rng: Rng, hourly: [Point], odds: Int) -> List<Point> {
   points
 }
 
+// Adds a brief surge five minutes after some of the readings that a note was made at.
+fn with_surges(edit rng: Rng, sea: [Point], written: [Note]) -> List<Point> {
+  var points = List<Point>()
+  for point in sea {
+    points.push(point)
+    if written.any(note => note.time == point.time) and rng.below(3) == 0 {
+      points.push(Point { time: point.time + 5m, mm: point.mm + pick(edit rng, [50, 51, 600]) })
+    }
+  }
+
+  points
+}
+
 // These are on both sides of each limit in NOTES.md, for delays of none and of two hours.
 const minutes_after_crest: List<Int> = [
   -241, -240, -120, -61, -60, -30, -11, -10, 0, 0, 0, 0, 10, 11, 60, 109, 110, 120, 120, 130, 131,
@@ -122,6 +135,7 @@ pub fn records(seed: Int) -> Records {
     made.predictions = with_half_hours(edit rng, made.predictions, 8)
   }
 
+  made.sea = with_surges(edit rng, made.sea, made.notes)
   made
 }
 
