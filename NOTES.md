@@ -58,8 +58,9 @@ None.
   under "About the records".
 - A place that's noted both wet and dry during one tide flooded.
 - A dry note shows that the place was dry at the level that the sea had one delay earlier, or at the
-  peak if that's within 10 minutes and was fully measured. It shows nothing if that time is in a
-  gap, or beyond its tide's low waters. An unknown delay counts as none.
+  peak if that's within 10 minutes, was fully measured, and is at most 50 mm above that level.
+  Otherwise it shows nothing if that time is in a gap, or beyond its tide's low waters. An unknown
+  delay counts as none.
 - A place's delay is the median over its floods with fully measured peaks, rounded down to a minute.
   It's never negative, and only comes from floods in high waves if there are no others.
 - A flood teaches no level if the waves were high or its peak wasn't fully measured. One with no wave

@@ -92,6 +92,9 @@ their notes disagree with others, or with the survey. **Delay** runs from the se
 of a flood there. A peak with `>=` has a gap in its tide's readings, and may have been higher. The
 **Waves** of a flood are those that count at its place.
 
+A dry note shows the sea as it was one delay earlier. Within 10 minutes of a fully measured peak it
+shows that peak, but only if the sea was then at most 50 mm below it.
+
 A flood is **seen** if it has a wet note. It's **likely** if the sea reached the flooding level, or
 if both the sea and the waves were as high as in a flood by waves that was seen there, unless a dry
 note rules it out.
@@ -155,7 +158,9 @@ still be the wrong tide, as "Limits" says.
   or is set apart because no tide was predicted then. A flood is marked as seen just if it has a wet
   note.
 - **Silence.** A peak that reached a place's flooding level is a flood, unless the place has a dry note
-  on that tide, in a sea at most 50 mm below the peak. No tide counts as dry without a dry note.
+  on that tide, and the sea one delay before it was at most 50 mm below the peak. No tide counts as
+  dry without a dry note.
+- **Dry notes.** A dry note never shows a level more than 50 mm above the sea one delay earlier.
 - **Likely floods.** A flood is likely in just the cases under "Reading the report". NOTES.md says
   which dry notes rule one out.
 - **Levels.** A learned flooding level is a fully measured peak that was seen to flood the place. It

@@ -6,10 +6,11 @@ import ./sea { Sea, Tide }
 import ./series { Span }
 import ./sites { Site }
 
-// A dry note this near to a place's own high water shows that it stayed dry at the peak. The
-// sea falls by only a few millimeters in this time. Any longer, and a note could miss a brief
-// flood.
+// A dry note this near to a place's own high water shows that it stayed dry at the peak. A tide
+// falls by only a few millimeters in this time, but a surge can come and go, so the sea has to have
+// been near the peak's height too.
 const near_peak = 10m
+const max_below_peak_mm = 50
 
 // Wave readings that are further apart than this have a gap between them.
 const max_wave_step = 6h
@@ -91,18 +92,20 @@ fn learn_delay(place: PlaceNotes, sea: Sea, high_waves: Int) -> Duration? {
   max(typical, 0s).round_down(1m)
 }
 
-// The sea level during this tide at one time. It's the peak within 10 minutes of a fully measured
-// one, and is otherwise unknown in a gap.
+// The sea level during this tide at one time, which is unknown in a gap. It's a fully measured peak
+// if that's within 10 minutes, and the sea was at most 50 mm below it.
 spec fn level_at(time: Moment, tide: Tide, sea: Sea) -> Int? {
-  if tide.peak is some(peak) and peak.is_complete and -10m <= time - peak.time <= 10m {
+  if not sea.levels.has_no_gap(time, time) { return none }
+
+  level = try sea.levels.height_at(time)
+  if tide.peak is some(peak)
+      and peak.is_complete
+      and -10m <= time - peak.time <= 10m
+      and level >= peak.measured - 50 {
     return peak.measured
   }
 
-  if tide.high.span.has(time) and sea.levels.has_no_gap(time, time) {
-    sea.levels.height_at(time)
-  } else {
-    none
-  }
+  if tide.high.span.has(time) { level } else { none }
 }
 
 // Whether these are the highest waves of a flood that was last seen at this time, or are none
@@ -160,13 +163,16 @@ fn felt_level(time: Moment, delay: Duration, tide: Tide, sea: Sea) -> Int? {
   claim result == level_at(time - delay, tide, sea)
 
   earlier = time - delay
+  level = try sea.levels.height_at(earlier)
 
   // The highest reading beside a gap may be on a slope, where the sea changes quickly.
-  if tide.complete_peak() is some(peak) and (earlier - peak.time).abs() <= near_peak {
+  if tide.complete_peak() is some(peak)
+      and (earlier - peak.time).abs() <= near_peak
+      and peak.measured - level <= max_below_peak_mm {
     return peak.measured
   }
 
-  if tide.high.span.has(earlier) { sea.levels.height_at(earlier) } else { none }
+  if tide.high.span.has(earlier) { level } else { none }
 }
 
 fn weigh(sightings: Sightings?, delay: Duration, tide: Tide, sea: Sea, site: Site) -> Evidence {
