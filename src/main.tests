@@ -1513,3 +1513,23 @@ test "a dry note from nine minutes before a brief surge doesn't hide it" with sc
     """
   expect_output(records, written, "--places places.csv", expected)
 }
+
+test "a low tide with no neighbor doesn't take its peak from a higher one's slope" with scenarios {
+  day = [
+    1800, 1753, 1620, 1424, 1200, 982, 800, 672, 600, 576, 580, 594,
+    600, 594, 580, 576, 600, 672, 800, 982, 1200, 1424, 1620, 1753,
+  ]
+  var records = repeating(day, 4)
+  records.predictions.retain(level => level.time != january("03 01:00"))
+  expected = """
+    high_tide,peak_time,gauge,measured_mm,predicted_mm,rise_mm,waves_m
+    2026-01-01 12:00+00:00,2026-01-01 12:00+00:00,complete,600,600,0,1
+    2026-01-02 00:00+00:00,2026-01-02 00:00+00:00,complete,1800,1800,0,1
+    2026-01-02 12:00+00:00,2026-01-02 12:00+00:00,complete,600,600,0,1
+    2026-01-03 12:00+00:00,2026-01-03 12:00+00:00,complete,600,600,0,1
+    2026-01-04 00:00+00:00,2026-01-04 00:00+00:00,complete,1800,1800,0,1
+    2026-01-04 12:00+00:00,2026-01-04 12:00+00:00,complete,600,600,0,1
+
+    """
+  expect_output(records, [], "--csv tides", expected)
+}
