@@ -76,7 +76,22 @@ fn low_water(predictions: [Point], earlier: Point?, later: Point?) -> Moment? {
   last = (try later).time
   if last - first > 15h and not has_no_gap(predictions, first, last) { return none }
 
+  lowest_between(predictions, first, last)
+}
+
+fn lowest_between(predictions: [Point], first: Moment, last: Moment) -> Moment {
   predictions.filter(point => first < point.time < last).sorted_by(point => point.mm)[0].time
+}
+
+// Returns the time of low water on a side with no successive tide, which is -1 for before or 1.
+fn lone_low_water(predictions: [Point], crest: Point, side: Int) -> Moment {
+  distances = predictions
+    .filter(point => point.mm > crest.mm)
+    .map(point => (point.time - crest.time) * side)
+    .filter(distance => 0s < distance <= 6h)
+  nearest = distances.min() else return crest.time + 6h * side
+  higher = crest.time + nearest * side
+  lowest_between(predictions, min(crest.time, higher), max(crest.time, higher))
 }
 
 fn predicted_at(b: Point, records: Records) -> Int {
@@ -104,8 +119,8 @@ fn slots_of(records: Records) -> List<Slot> {
   for i, crest in crests {
     low_before = low_water(predictions, crests.get(i - 1), crest)
     low_after = low_water(predictions, crest, crests.get(i + 1))
-    start = low_before else (crest.time - 6h)
-    end = low_after else (crest.time + 6h)
+    start = low_before else lone_low_water(predictions, crest, -1)
+    end = low_after else lone_low_water(predictions, crest, 1)
     peak = highest(records.sea, start, end)
     is_complete = peak is some(top)
       and has_no_gap(records.sea, start + 1h, end - 1h)

@@ -31,6 +31,27 @@ test "a sea that follows the tide has no rise, however often each is given" (
   }
 }
 
+type Hour = Int where 0 <= it <= 72
+
+test "a sea that's just as predicted has no rise, however uneven the tides and wherever they stop" (
+  twice_daily: Amplitude,
+  daily: Amplitude,
+  phase: Minute,
+  ends: (Hour, Hour),
+  blank: Hour,
+) {
+  var pairs = List<(Int, Int)>()
+  for number in min(ends.0, ends.1)..=max(ends.0, ends.1) {
+    height = F64(twice_daily) * (tau * F64(number) / 12.42).cos()
+      + F64(daily) * (tau * (F64(number) / 23.93 + F64(phase) / 60.0)).cos()
+    mm = height.round().to_int() else panic("a cosine is finite")
+    if number != blank { pairs.push((number, mm)) }
+  }
+
+  levels = series_of(pairs)
+  for tide in Sea.new(levels, [], levels, series_of([])).tides { expect tide.peak?.rise == 0 }
+}
+
 test "waves from outside an arc count as 0 m, and those with no direction only may have come" {
   (from, possible, certain) =
     each<(Direction?, Int, Int)>((90_000, 3000, 3000), (270_000, 0, 0), (none, 3000, 0))

@@ -122,6 +122,19 @@ pub fn high_tides(predictions: Series) -> List<HighTide> {
 
   claim are_in_order(result)
 
+  // Where a tide has no neighbor, it never takes in the slope of a higher one that isn't listed.
+  claim every k, tide in result {
+    every point in predictions.points {
+      has_neighbor = if point.time < tide.crest.time {
+        tide.follows_previous
+      } else {
+        result.get(k + 1)?.follows_previous == true
+      }
+
+      if tide.span.has(point.time) and not has_neighbor { point.mm <= tide.crest.mm }
+    }
+  }
+
   var found = List<HighTide>()
   for crest in crests(predictions) {
     invariant are_in_order(found)
