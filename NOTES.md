@@ -39,7 +39,10 @@ None.
   flood during a swell from outside its arc teaches no level, and may be "unexplained".
 - Readings or predictions more than an hour apart have a gap between them.
 - Two high tides are successive if the predictions have no gap between them, or if they're at most
-  15 hours apart. On a side with no successive tide, low water is taken to be 6 hours away.
+  15 hours apart.
+- On a side with no successive tide, low water is 6 hours away, unless a prediction on that side, at
+  most 6 hours away, is above the one at high water. Then it's the lowest prediction between the high
+  water and the nearest such one, or the earliest of a tie.
 - A tide's peak is its highest reading from low water to low water, or the earliest of a tie. It's
   fully measured if there's no gap from an hour after one low water to an hour before the next, or
   within an hour of the peak or the predicted high water.

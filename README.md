@@ -121,6 +121,9 @@ flood had high waves and the tide beside it has no wave reading.
   leaves it an hour before the next high water or a higher sea. [NOTES.md](NOTES.md) has the rule.
 - **Delays of 8 hours or more can't be learned,** unless the flood comes before low water, or the peak
   was early. Such a wet note goes to the next tide.
+- **Predictions that stop too soon can show a false rise,** and a false flood. Where they end, or have
+  a gap, before they climb above a low tide's high water, that tide still reaches 6 hours. So it may
+  take its peak from the slope of a higher one. Give predictions for 6 hours beyond the tides you need.
 - **A gauge that dries out at low water teaches no levels,** since a gap makes its tide's peak partial.
 - **Floods with no wave record may teach a level,** if the place has none in a known calm. That
   misleads if the buoy fails in storms.
@@ -150,7 +153,8 @@ still be the wrong tide, as "Limits" says.
 - **Spikes.** `--spike` picks out every spike and nothing else, in order of time, and keeps the other
   readings as they were. Moving the gauge's zero neither makes nor hides a spike.
 - **Tides.** The high tides are just the predicted high waters. Which are successive, and which
-  readings and notes belong to each, follow NOTES.md.
+  readings and notes belong to each, follow NOTES.md. On a side with no successive tide, a tide never
+  takes in a prediction that's above the one at its high water.
 - **A note's tide.** A note made before a tide's ebb has reached low water never goes to a later tide,
   and no note goes to two. One made at a predicted high water goes to that tide. None goes to a fully
   measured peak that's over, if the gauge read higher at the time of the note.

@@ -112,12 +112,10 @@ test "a flood before a swell teaches its level and its delay, as any calm one do
 }
 
 test "a flood has no wave record if all of its tide's waves came too late" {
-  // The second tide begins at hour 4, so a note that's filed under it here is before its waves.
-  levels = series_of([(0, 0), (1, 900), (2, 800), (3, 700), (4, 0), (5, 500), (6, 950), (7, 0)])
+  // The only tide begins two hours before its crest, so its notes begin before its waves do.
+  levels = series_of([(1, 1100), (2, 1000), (3, 700), (4, 0), (5, 500), (6, 950), (7, 0)])
   sea = Sea.new(levels, [], levels, series_of([(2, 900), (3, 900), (4, 3000), (6, 3000)]))
-  by_tide = Map.of_pairs([(1, Sightings { wet: [fixtures.hour(3)] })])
-  place = learn(PlaceNotes { name: "Pit", by_tide }, sea, Site { name: "Pit", high_waves: 2500 })
-  expect place.evidence[1] == :wet(none)
+  expect learn_from([wet("Pit", fixtures.hour(3))], sea).evidence == [:wet(none)]
 }
 
 test "a flood whose peak the gauge missed teaches nothing" {

@@ -7,7 +7,7 @@ const crest_reach = 3h
 // No whole tide can hide in a gap of the predictions between crests that are this close.
 const one_tide_apart = 15h
 
-// How far a tide reaches from its crest on a side where it has no known neighbor.
+// The furthest that a tide reaches from its crest on a side where it has no known neighbor.
 const half_tide = 6h
 
 pub data HighTide {
@@ -28,12 +28,32 @@ spec fn turns_at(points: [Point], i: Int) -> Bool {
   0 < i < points.size - 1 and points[i - 1].mm < points[i].mm and points[i + 1].mm <= points[i].mm
 }
 
-// Whether the predictions are at their lowest between two crests at this time.
+// Whether the predictions are at their lowest between two points at this time, and not before.
 spec fn is_low_water(predictions: Series, earlier: Point, later: Point, time: Moment) -> Bool {
   earlier.time < time < later.time and any low in predictions.points {
     low.time == time and every point in predictions.points {
-      if earlier.time < point.time < later.time { low.mm <= point.mm }
+      if earlier.time < point.time < later.time {
+        low.mm < point.mm or (low.mm == point.mm and time <= point.time)
+      }
     }
+  }
+}
+
+// Whether this is low water before a crest that follows no tide.
+spec fn is_lone_start(predictions: Series, crest: Point, time: Moment) -> Bool {
+  near = Span { start: crest.time - 6h, end: crest.time }
+  match predictions.points.last_where(point => near.has(point.time) and point.mm > crest.mm) {
+    some(higher) => is_low_water(predictions, higher, crest, time)
+    none => time == crest.time - 6h
+  }
+}
+
+// Whether this is low water after a crest that no tide follows.
+spec fn is_lone_end(predictions: Series, crest: Point, time: Moment) -> Bool {
+  near = Span { start: crest.time, end: crest.time + 6h + 1us }
+  match predictions.points.first_where(point => near.has(point.time) and point.mm > crest.mm) {
+    some(higher) => is_low_water(predictions, crest, higher, time)
+    none => time == crest.time + 6h
   }
 }
 
@@ -74,6 +94,28 @@ fn low_water_between(predictions: Series, earlier: Point, later: Point) -> Momen
   lowest.time
 }
 
+// A low tide can be less than 6 hours from the slope of a higher one, whose crest isn't predicted.
+fn lone_span(predictions: Series, crest: Point) -> Span {
+  claim is_lone_start(predictions, crest, result.start)
+  claim is_lone_end(predictions, crest, result.end)
+  claim every point in predictions.points {
+    if result.has(point.time) and point.time != crest.time { point.mm <= crest.mm }
+  }
+
+  var span = Span { start: crest.time - half_tide, end: crest.time + half_tide }
+  before = predictions.during(Span { start: span.start, end: crest.time })
+  if before.last_where(point => point.mm > crest.mm) is some(higher) {
+    span.start = low_water_between(predictions, higher, crest)
+  }
+
+  after = predictions.during(Span { start: crest.time, end: span.end + 1us })
+  if after.first_where(point => point.mm > crest.mm) is some(higher) {
+    span.end = low_water_between(predictions, crest, higher)
+  }
+
+  span
+}
+
 // Whether each tide holds its crest, and either meets the one before or is well clear of it.
 pub spec fn are_in_order(all: [HighTide]) -> Bool {
   every k, tide in all {
@@ -83,6 +125,21 @@ pub spec fn are_in_order(all: [HighTide]) -> Bool {
       } else {
         k == 0 or all[k - 1].span.end < tide.crest.time - 6h
       }
+  }
+}
+
+// Whether no tide takes in the slope of a higher one, on a side where it has no neighbor.
+spec fn stay_below_crests(all: [HighTide], predictions: Series) -> Bool {
+  every k, tide in all {
+    every point in predictions.points {
+      has_neighbor = if point.time < tide.crest.time {
+        tide.follows_previous
+      } else {
+        k + 1 < all.size and all[k + 1].follows_previous
+      }
+
+      if tide.span.has(point.time) and not has_neighbor { point.mm <= tide.crest.mm }
+    }
   }
 }
 
@@ -110,41 +167,25 @@ pub fn high_tides(predictions: Series) -> List<HighTide> {
       result[k - 1].span.end == tide.span.start
         and is_low_water(predictions, result[k - 1].crest, tide.crest, tide.span.start)
     } else {
-      tide.span.start == tide.crest.time - 6h
+      is_lone_start(predictions, tide.crest, tide.span.start)
     }
   }
 
   claim every k, tide in result {
     if not (k + 1 < result.size and result[k + 1].follows_previous) {
-      tide.span.end == tide.crest.time + 6h
+      is_lone_end(predictions, tide.crest, tide.span.end)
     }
   }
 
   claim are_in_order(result)
-
-  // Where a tide has no neighbor, it never takes in the slope of a higher one that isn't listed.
-  claim every k, tide in result {
-    every point in predictions.points {
-      has_neighbor = if point.time < tide.crest.time {
-        tide.follows_previous
-      } else {
-        result.get(k + 1)?.follows_previous == true
-      }
-
-      if tide.span.has(point.time) and not has_neighbor { point.mm <= tide.crest.mm }
-    }
-  }
+  claim stay_below_crests(result, predictions)
 
   var found = List<HighTide>()
   for crest in crests(predictions) {
     invariant are_in_order(found)
+    invariant stay_below_crests(found, predictions)
 
-    var tide = HighTide {
-      crest,
-      follows_previous: false,
-      span: Span { start: crest.time - half_tide, end: crest.time + half_tide },
-    }
-
+    var tide = HighTide { crest, follows_previous: false, span: lone_span(predictions, crest) }
     if edit found.last() is some(previous) and are_successive(predictions, previous.crest, crest) {
       tide.follows_previous = true
       tide.span.start = low_water_between(predictions, previous.crest, crest)

@@ -53,6 +53,20 @@ test "low water comes after the crest, even if the predictions never fall betwee
   expect found.map(tide => tide.span.end) == [hour(2), hour(11)]
 }
 
+test "with no neighbor, low water is 6 hours away, or before the nearest higher prediction" {
+  (slope, reach_back, reach_on) = each<(List<Int>, Int, Int)>(
+    ([4, 3, 2, 3, 4, 5, 6], 6, 6),  // It's only higher 7 hours away.
+    ([4, 3, 2, 3, 4, 6, 7], 3, 3),
+    ([4, 2, 2, 6, 7, 8, 9], 3, 2),  // The earliest of a tie counts.
+    ([4, 3, 4, 6, 0, 8, 9], 2, 2),
+    ([4, 3, 2, 3], 6, 6),
+  )
+  predictions = hourly(slope.reversed() + [5] + slope)
+  top = slope.size
+  tide = high_tides(predictions).first_where(found => found.crest.time == hour(top))
+  expect tide?.span == Span { start: hour(top - reach_back), end: hour(top + reach_on) }
+}
+
 test "whatever is predicted, a tide holds its crest and doesn't overlap the next" (
   heights: List<u8?>,
 ) {
