@@ -1533,3 +1533,31 @@ test "a low tide with no neighbor doesn't take its peak from a higher one's slop
     """
   expect_output(records, [], "--csv tides", expected)
 }
+
+fn expect_swallowed(file: Str, text: Str, line: Int) {
+  with_tool(() => {
+    write_records(repeating(even_tide, 1))
+    write_file(file, text)
+    place = "{file.trim_prefix("in/")}, line {line}"
+    expect run_command("in --places places.csv") == CommandResult {
+      exit_code: 1,
+      stderr: "water-rise: {place}: a quote here isn't closed until a later row\n",
+    }
+  })
+}
+
+test "two ditto marks don't lose a row of the places file" with scenarios {
+  text = """
+    place,open_from_deg,open_to_deg,high_waves_m,floods_at_mm,source
+    Airstrip,,,,1600,2025 survey
+    Clinic,,,,1700,"
+    School,,,,1450,"
+
+    """
+  expect_swallowed("places.csv", text, 3)
+}
+
+test "two ditto marks don't lose a wet note whose time has a no-break space" with scenarios {
+  rows = "2026-01-01 06:00Z,Road,dry,\"\n2026-01-01 18:00Z\u{a0},Road,wet,\"\n"
+  expect_swallowed("in/notes.csv", "time,place,state,who\n" + rows, 2)
+}
