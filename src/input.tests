@@ -1,3 +1,4 @@
+import random
 import ./fixtures { hour, series_of, tides_of }
 
 test "levels are sorted, a blank is a gap, and a repeated row counts once" {
@@ -278,4 +279,76 @@ test "a repeated wave reading has to have the same direction" {
     line: 4,
     message: "line 2 has another from_deg for this time",
   }
+}
+
+const swallowed = "a quote here isn't closed until a later row"
+
+// Counts the rows that any of the six files would give, or is none if the file is refused.
+fn count_rows(text: Str) -> Int? {
+  var count = 0
+  each_row(text, [], _ => { count += 1 }) catch _ { return none }
+  count
+}
+
+table Cell | typed: Str {
+  ditto    | "\""
+  word     | "x"
+  empty    | ""
+  quoted   | "\"Pit, north\""
+}
+
+// Nothing here looks like a time, so a swallowed row can only be known by its shape.
+test "wherever ditto marks are, every row is read or the file is refused" (seed: Int) {
+  var rng = random.new(seed)
+  for _ in 0..100 {
+    (width, height) = (2 + rng.below(6), 2 + rng.below(3))
+    ending = ["\n", "\r\n", "\n\n"][rng.below(3)]
+    var rows = List.filled_by(height, _ => {
+      List.filled_by(width, _ => Cell.all[rng.below(Cell.all.size)])
+    })
+
+    // A row of nothing but empty cells would be skipped.
+    for edit row in rows { row[rng.below(width)] = :word }
+
+    header = List.filled_by(width, i => "c{i}").join(",")
+    lines = rows.map(row => row.map(value => value.typed).join(","))
+    count = count_rows("{header}{ending}{lines.join(ending)}")
+    expect count == height or (count is none and rows.any(row => row.has(:ditto)))
+  }
+}
+
+test "a quoted cell is refused if each of its lines has as many cells as the header" {
+  (opening, closing) = each(("\"", "\""), ("\"deep", "6\""))
+  between = each("", "\n", " \r\n", "x,\"\",x\n")
+  (first, last) = each(
+    ("{opening},x,x", "{closing},x,x"),
+    ("\"Pit, north\",{opening},x", "x,{closing},\"Pit, north\""),
+    ("x,\"deep\nwater\",{opening}", "x,x,{closing}"),
+  )
+  rows = "{first}\n{between}{last}\n"
+  expect each_row("a,b,c\nx,x,x\n{rows}", [], _ => {}) fails InputError {
+    line: 3,
+    message: swallowed,
+  }
+}
+
+test "a header that swallows a row is refused at the line where it begins" {
+  (above, line) = each(("", 1), ("\n\n", 3))
+  expect each_row("{above}a,b,\"\nx,x,\"\n", [], _ => {}) fails InputError {
+    line,
+    message: swallowed,
+  }
+}
+
+test "a comment of several lines is read, if one of them has too many cells or too few" {
+  comment = each(
+    "deep, brown\nwater, at, noon",
+    "deep\nwater, at noon",
+    "deep\nwater, at, high, noon",
+    "deep\nbrown\nwater, at, noon",
+    "deep\n",
+    "\nwater, at, noon\n",
+    "\n\n",
+  )
+  expect count_rows("a,b,c\nx,x,\"{comment}\"\nx,x,x\n") == 2
 }

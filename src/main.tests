@@ -1479,11 +1479,13 @@ test "a dry note from nine minutes before a brief surge doesn't hide it" with sc
     ("02 06:07", 1500),
   ])
   records.places = [Row { name: "Road", floods_at: 1700 }]
-  written = [
-    "2026-01-02 05:55Z,Road,dry",
-    "2026-01-02 06:05Z,Jetty,dry",
-    "2026-01-02 06:06Z,Path,dry",
-  ]
+  written = """
+    time,place,state,comment
+    2026-01-02 05:55Z,Road,dry,"Looked at the road, the field, the pit, and the ramp.
+    All dry, so far."
+    2026-01-02 06:05Z,Jetty,dry,
+    2026-01-02 06:06Z,Path,dry,
+    """
   expected = """
     4 high tides, from 2026-01-01 06:00 to 2026-01-02 18:00 (UTC+00:00).
     1 episode, with 0 floods seen and 1 more likely.
@@ -1511,7 +1513,11 @@ test "a dry note from nine minutes before a brief surge doesn't hide it" with sc
       Road has a surveyed level of 1700, and its notes alone give none.
 
     """
-  expect_output(records, written, "--places places.csv", expected)
+  with_tool(() => {
+    write_records(records)
+    write_file("in/notes.csv", written)
+    expect run_command("in --places places.csv") == CommandResult { stdout: expected }
+  })
 }
 
 test "a low tide with no neighbor doesn't take its peak from a higher one's slope" with scenarios {
