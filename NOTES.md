@@ -110,7 +110,9 @@ None.
   direction aren't an arc, so they don't need one.
 - Every row needs as many cells as the header, and two columns can't share a name, even ignored ones.
 - A quoted cell may have several lines, but it's refused if it looks like rows that two stray quotes
-  have swallowed, with a time between its commas or line breaks.
+  have swallowed. It does if it has a time between its commas or line breaks. It also does if each of
+  its lines that isn't blank would have as many cells as the header, were its quotes ordinary
+  characters. The message has the line where the row begins.
 - Levels and changes beyond 30,000 mm either way, and waves above 30 m, are refused, since they're
   marks for missing data. So is a level of -9999, -999 or 9999, unless there's a different level
   within an hour and a meter of it, which a surveyed level never has. A spike doesn't count as one.

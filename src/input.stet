@@ -35,10 +35,28 @@ fn is_time(text: Str) -> Bool {
   true
 }
 
-// Two stray quotes, such as ditto marks, make one cell of the rows between them, times and all.
+// Whether each line of this cell would be blank or a whole row, if its quotes were ordinary.
+fn is_made_of_rows(value: Str, column: Int, width: Int) -> Bool {
+  lines = value.split('\n').list()
+  for i, line in lines {
+    (is_first, is_last) = (i == 0, i == lines.size - 1)
+    if not is_first and not is_last and unicode.trim(line).is_empty() { continue }
+
+    before = if is_first { column } else { 0 }
+    after = if is_last { width - column - 1 } else { 0 }
+    if before + line.count(",") + 1 + after != width { return false }
+  }
+
+  true
+}
+
+// Two stray quotes, such as ditto marks, make one cell of the rows between them.
 fn refuse_swallowed_rows(cells: [Text], line: Int) {
-  for value in cells {
-    if value.has('\n') and value.has(',') and value.split_in(cell_ends).any(is_time) {
+  for column, value in cells {
+    if not value.has('\n') { continue }
+
+    has_time = value.has(',') and value.split_in(cell_ends).any(is_time)
+    if has_time or is_made_of_rows(value, column, cells.size) {
       fail InputError { line, message: "a quote here isn't closed until a later row" }
     }
   }
@@ -51,7 +69,7 @@ fn malformed(e: csv.ParseError) -> InputError {
 fn read_header(text: Str) -> csv.Reader {
   {
     var reader = csv.named_reader(text, ',')
-    refuse_swallowed_rows(reader.names, 1)
+    refuse_swallowed_rows(reader.names, reader.line)
     reader.rename_columns(name => name.trim().lower_ascii())
     reader
   } catch csv.ParseError(e) {
