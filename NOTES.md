@@ -23,6 +23,7 @@ None.
 15. Without `--spike`, no reading is left out.
 16. A wet note made between a tide's two low waters never goes to a later tide, and no note goes to two.
 17. A dry note never shows a level more than 50 mm above the sea one delay earlier.
+18. Ditto marks never lose a whole row without a refusal.
 
 ## Other rules
 - A high tide is a prediction that's the highest within 3 hours on each side, with an hour of
@@ -113,6 +114,9 @@ None.
   have swallowed. It does if it has a time between its commas or line breaks. It also does if each of
   its lines that isn't blank would have as many cells as the header, were its quotes ordinary
   characters. The message has the line where the row begins.
+- A row of several lines is also refused if a line after its first would be a whole row, were all its
+  ditto marks ordinary characters. Those are pairs of quotes that would each be a cell by itself. A
+  comment that begins and ends with a line break isn't enough for that.
 - Levels and changes beyond 30,000 mm either way, and waves above 30 m, are refused, since they're
   marks for missing data. So is a level of -9999, -999 or 9999, unless there's a different level
   within an hour and a meter of it, which a surveyed level never has. A spike doesn't count as one.

@@ -30,7 +30,8 @@ The folder needs all five files, in UTF-8, though zero.csv, waves.csv and notes.
 a header. Rows may be in any order, and other columns are ignored. A time is written like
 `2026-02-18 17:30` or `2026-02-18T05:30:00Z`. Leave a level or a height blank where it's missing, and
 blank out any faulty readings. The usual marks for missing data, such as -9999, are refused, but any
-other reading is believed, unless `--spike` leaves it out.
+other reading is believed, unless `--spike` leaves it out. A quoted comment may have several lines,
+but it's refused if they look like rows between two ditto marks (`"`).
 
 | File | Columns | What it holds |
 |-|-|-|

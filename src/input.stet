@@ -4,6 +4,7 @@ import unicode
 import ./arcs { Arc, Direction }
 import ./gauge { ZeroChange }
 import ./notes { Note, State }
+import ./quotes
 import ./series { Point, Series, Span, max_step }
 import ./sites { Site, Sites }
 import ./times { UtcOffset }
@@ -28,37 +29,9 @@ pub data InputError { line: Int, message: Text }
 // A file's heights, and the line of each one that could be a mark for missing data.
 pub data Heights { series: Series, possible_marks: List<(Point, Int)> }
 
-const cell_ends = ascii_set(",\n")
-
-fn is_time(text: Str) -> Bool {
-  _ = times.read_time(text.trim(), times.utc) catch _ { return false }
-  true
-}
-
-// Whether each line of this cell would be blank or a whole row, if its quotes were ordinary.
-fn is_made_of_rows(value: Str, column: Int, width: Int) -> Bool {
-  lines = value.split('\n').list()
-  for i, line in lines {
-    (is_first, is_last) = (i == 0, i == lines.size - 1)
-    if not is_first and not is_last and unicode.trim(line).is_empty() { continue }
-
-    before = if is_first { column } else { 0 }
-    after = if is_last { width - column - 1 } else { 0 }
-    if before + line.count(",") + 1 + after != width { return false }
-  }
-
-  true
-}
-
-// Two stray quotes, such as ditto marks, make one cell of the rows between them.
 fn refuse_swallowed_rows(cells: [Text], line: Int) {
-  for column, value in cells {
-    if not value.has('\n') { continue }
-
-    has_time = value.has(',') and value.split_in(cell_ends).any(is_time)
-    if has_time or is_made_of_rows(value, column, cells.size) {
-      fail InputError { line, message: "a quote here isn't closed until a later row" }
-    }
+  if quotes.swallow_rows(cells) {
+    fail InputError { line, message: "a quote here isn't closed until a later row" }
   }
 }
 

@@ -332,6 +332,16 @@ test "a quoted cell is refused if each of its lines has as many cells as the hea
   }
 }
 
+test "ditto marks are refused if they hide a whole row among other marks, or beside a short row" {
+  rows = each(
+    "Clinic,\",\",\"\nSchool,\",\",\"\n",
+    "Clinic,\",x,x\nSchool,\",\",x\nChurch,x,\",x\n",
+    "Clinic,x,x,\"\nChurch,x,x\nSchool,x,x,\"\n",
+    "Clinic,x,x,\" \nSchool,x,x,x\nChurch,x, \"\n",
+  )
+  expect each_row("a,b,c,d\n{rows}", [], _ => {}) fails InputError { line: 2, message: swallowed }
+}
+
 test "a header that swallows a row is refused at the line where it begins" {
   (above, line) = each(("", 1), ("\n\n", 3))
   expect each_row("{above}a,b,\"\nx,x,\"\n", [], _ => {}) fails InputError {
