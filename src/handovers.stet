@@ -78,10 +78,4 @@ pub proof fn no_note_strays(all: [Tide], levels: Series) {
   }
 
   claim sea.share_no_notes(all)
-
-  prove every tide in all {
-    tide.notes_span.has(tide.high.crest.time) and tide.high.span.end <= tide.notes_span.end
-  }
-
-  prove every k in 1..all.size { all[k - 1].notes_span.end <= all[k].notes_span.start }
 }

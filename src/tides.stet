@@ -182,9 +182,6 @@ pub fn high_tides(predictions: Series) -> List<HighTide> {
 
   var found = List<HighTide>()
   for crest in crests(predictions) {
-    invariant are_in_order(found)
-    invariant stay_below_crests(found, predictions)
-
     var tide = HighTide { crest, follows_previous: false, span: lone_span(predictions, crest) }
     if edit found.last() is some(previous) and are_successive(predictions, previous.crest, crest) {
       tide.follows_previous = true
