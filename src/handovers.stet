@@ -70,12 +70,27 @@ pub fn notes_end(tide: HighTide, peak: Peak?, next: HighTide?, levels: Series) -
   max(end, tide.span.end)
 }
 
+// Whether no note is put down to a fully measured peak that's over, while the sea stands higher.
+pub spec fn yields_to_a_higher_sea(tide: Tide, levels: Series) -> Bool {
+  opaque
+  every reading in levels.points {
+    if tide.peak is some(peak) and peak.is_complete and peak.time < reading.time {
+      if tide.notes_span.has(reading.time) { reading.mm <= peak.measured }
+    }
+  }
+}
+
 // Rule 16.
 pub proof fn no_note_strays(all: [Tide], levels: Series) {
   require are_notes_spans(all, levels) and tides.are_in_order(all.map(tide => tide.high))
+  require every tide in all {
+    peaks.is_peak_of(tide.peak, tide.high, tide.predicted, levels)
+  }
+
   claim every tide in all {
     tide.notes_span.has(tide.high.crest.time) and tide.high.span.end <= tide.notes_span.end
   }
 
   claim sea.share_no_notes(all)
+  claim every tide in all { yields_to_a_higher_sea(tide, levels) }
 }

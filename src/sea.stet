@@ -124,14 +124,7 @@ pub fn Sea.new(
       and every i in 0..k { result.tides[i].high.span.end <= tide.notes_span.start }
   }
 
-  // A note is never put down to a fully measured peak that's over, while the sea stands higher.
-  claim every tide in result.tides {
-    every reading in result.levels.points {
-      if tide.peak is some(peak) and peak.is_complete and peak.time < reading.time {
-        if tide.notes_span.has(reading.time) { reading.mm <= peak.measured }
-      }
-    }
-  }
+  claim every tide in result.tides { handovers.yields_to_a_higher_sea(tide, result.levels) }
 
   levels = gauge.sea_levels(readings, zero_changes)
   measured = measure(tides.high_tides(predictions), predictions, levels, waves)
