@@ -125,6 +125,8 @@ flood had high waves and the tide beside it has no wave reading.
 - **Predictions that stop too soon can show a false rise,** and a false flood. Where they end, or have
   a gap, before they climb above a low tide's high water, that tide still reaches 6 hours. So it may
   take its peak from the slope of a higher one. Give predictions for 6 hours beyond the tides you need.
+- **Ditto marks can swallow a row that has too few or too many cells,** unless they also swallow a
+  whole row, or a time.
 - **A gauge that dries out at low water teaches no levels,** since a gap makes its tide's peak partial.
 - **Floods with no wave record may teach a level,** if the place has none in a known calm. That
   misleads if the buoy fails in storms.
@@ -197,7 +199,7 @@ still be the wrong tide, as "Limits" says.
 
 ## What's only tested
 - **Reading the files and the options,** including times and their offsets, marks for missing data
-  and stray quotes.
+  and stray quotes, and that ditto marks never lose a whole row.
 - **Printing** the report, its remarks and the CSV tables. That includes the `>=` on a partial peak,
   the warnings that an episode may have gone on or begun earlier, which tides those compare, and the
   remark for a wet note that was set apart.
@@ -206,7 +208,9 @@ still be the wrong tide, as "Limits" says.
 - **That `--spike` answers as if the spikes had been blanked by hand,** apart from their remarks, and
   that nothing is left out without it.
 - **How near the parabola is to a real tide.** A sea that follows a tide with a range of up to 2 m
-  shows a rise of at most 3 mm. An hourly gauge can miss the top, so its rise can be about 35 mm too low.
+  shows a rise of at most 3 mm, unless the predictions stop too soon. An hourly gauge can miss the
+  top, so its rise can be about 35 mm too low.
+- **That uneven tides show no rise** where the gauge reads just what's predicted.
 - **The length of a delay.** It's only proved that a place has one just if a flood there had a fully
   measured peak, and that it isn't negative. What's proved of dry notes takes the delay as given.
 - **The sea between two readings,** which is only proved to lie between their levels.
@@ -218,11 +222,11 @@ still be the wrong tide, as "Limits" says.
   runs, wherever they aren't proved.
 
 The tests compare the analysis with a plain model of all the rules, on a thousand sets of made-up
-records with gaps, ties, late peaks, delays and changes of the zero, with and without a places file.
-They follow 60 of those from the files to each kind of output. They also run the built program on ten
-simulated years whose true levels and delays are known, and on two years at two shores that face
-opposite ways. With 21 wild readings, the ten years have 45 more floods, and with `--spike`, none. It
-hasn't been tried on a real atoll's records.
+records with gaps, ties, late peaks, brief surges, delays and changes of the zero, with and without a
+places file. They follow 60 of those from the files to each kind of output. They also run the built
+program on ten simulated years whose true levels and delays are known, and on two years at two shores
+that face opposite ways. With 21 wild readings, the ten years have 45 more floods, and with `--spike`,
+none. It hasn't been tried on a real atoll's records.
 
 Ten years of readings for every minute take about two seconds and 400 MB. A thousand listed places
 with arcs add about a second and a half. `--spike` adds a few tenths of a second, but if every one of

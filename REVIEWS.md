@@ -1,5 +1,6 @@
 # Reviews
-The owner has settled every question below as the program answered it at 156afb6.
+The five bugs below have been mended, and the owner has settled every question as the program
+answered it at 156afb6.
 
 ## 2027-01-09, of 451a9b8
 Everything here was seen in the built program. In the made-up records, `h` is the hours since

@@ -1,5 +1,6 @@
 // The harms that NOTES.md rules out, in terms of the notes and the records. `Findings.new` claims
-// those that are spec functions. Rules 1 and 3 are proved in peaks.stet and sea.stet.
+// those that are spec functions. Rules 1, 3, 16 and 17 are proved in peaks.stet, sea.stet,
+// handovers.stet and places.stet.
 part of findings
 
 spec fn was_noted(state: State, name: Str, tide: Tide, written: [Note]) -> Bool {
