@@ -80,7 +80,7 @@ pub spec fn yields_to_a_higher_sea(tide: Tide, levels: Series) -> Bool {
   }
 }
 
-// Rule 16.
+// Rule 14 of NOTES.md. A tide keeps its notes until its ebb has ended, and shares none.
 pub proof fn no_note_strays(all: [Tide], levels: Series) {
   require are_notes_spans(all, levels) and tides.are_in_order(all.map(tide => tide.high))
   require every tide in all {

@@ -306,7 +306,7 @@ pub fn learn(place: PlaceNotes, sea: Sea, site: Site) -> Place {
     }
   }
 
-  // Rule 17. A place never counts as dry in a sea well above the one that a dry note saw.
+  // Rule 8 of NOTES.md. A place never counts as dry in a sea well above the one that a note saw.
   claim every i, shown in result.evidence {
     if shown is :dry_up_to(mm, _) {
       any time in place.times(i, :dry) {

@@ -57,7 +57,7 @@ fn gap_remarks(
 }
 
 pub fn remarks(findings: Findings, spikes: [Point], offset: UtcOffset) -> List<Text> {
-  // Rule 13.
+  // Rule 13 of NOTES.md. Each reading that was left out is named.
   claim every spike in spikes { result.has(spike_remark(spike, offset)) }
 
   tides = findings.tides

@@ -1,6 +1,6 @@
 // The harms that NOTES.md rules out, in terms of the notes and the records. `Findings.new` claims
-// those that are spec functions. Rules 1, 3, 16 and 17 are proved in peaks.stet, sea.stet,
-// handovers.stet and places.stet.
+// those that are spec functions. Rules 1, 3 and 14 are proved in peaks.stet, sea.stet and
+// handovers.stet, and the part of rule 8 about levels in places.stet.
 part of findings
 
 spec fn was_noted(state: State, name: Str, tide: Tide, written: [Note]) -> Bool {
@@ -98,14 +98,14 @@ spec fn Findings.keeps_every_wet_note(self, written: [Note]) -> Bool {
   }
 }
 
-// Rule 4.
+// Rule 4. A flood is marked as seen just if the place has a wet note on that tide.
 spec fn Findings.marks_just_noted_floods_as_seen(self, written: [Note]) -> Bool {
   every i, tide in @tides {
     every flood in @floods[i] { flood.is_seen == was_noted(:wet, flood.place, tide, written) }
   }
 }
 
-// Rule 5.
+// Rule 5. No place has two floods on one tide.
 spec fn Findings.has_no_flood_twice(self) -> Bool {
   every of_tide in @floods {
     every k, flood in of_tide {
@@ -126,7 +126,7 @@ pub proof fn episodes_follow_successive_floods(found: Findings, earlier: Int, la
     }
 }
 
-// Rules 6 and 10.
+// Rules 6 and 10. Waves are only blamed if high ones were recorded, and not from outside the arc.
 spec fn Findings.only_blames_high_waves(self, sea: Sea, written: [Note]) -> Bool {
   every i, tide in @tides {
     every flood in @floods[i] {
@@ -199,7 +199,7 @@ spec fn Findings.repeats(
     }
 }
 
-// Rules 8 and 10.
+// Rules 8 and 10. A flood by waves predicts others, unless a dry note came after waves as high.
 spec fn Findings.only_withstands_earlier_waves(self, sea: Sea, written: [Note]) -> Bool {
   every i, tide in @tides {
     every seen in @floods[i] {

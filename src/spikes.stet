@@ -54,7 +54,8 @@ pub fn screen(readings: Series, changes: [ZeroChange], limit: Int) -> Screened {
     }
   }
 
-  // Rule 13. No reading goes missing without being listed, and what's kept is just as it was read.
+  // Rule 13 of NOTES.md. No reading goes missing without being listed, and what's kept is just as
+  // it was read.
   claim every reading in readings.points {
     result.kept.points.has(reading) != result.spikes.has(reading)
   }
@@ -107,8 +108,8 @@ proof fn judging_keeps_the_correction(
   }
 }
 
-// Rule 3. What's left out, and the levels that remain, depend on the sea alone. So they're the same
-// for two gauges that read the same sea, however their zeros were moved.
+// Rule 3 of NOTES.md. What's left out, and the levels that remain, depend on the sea alone. So
+// they're the same for two gauges that read the same sea, however their zeros were moved.
 pub proof fn the_zero_never_makes_or_hides_a_spike(
   levels: Series,
   readings: Series,
