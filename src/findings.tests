@@ -1,5 +1,5 @@
 // These tests compare the whole analysis with plain models, and check the rules on any records.
-import ./fixtures { crest, dry, hour, series_of, tides_of, wet }
+import ./fixtures { crest, dry, hour, hourly_with_gaps, series_of, tides_of, wet }
 import ./arcs { Direction }
 import ./causes { Cause }
 import ./model
@@ -128,12 +128,8 @@ test "whatever the gauge read, each wet note is in a seen flood or is set apart"
   heights: List<i16?>,
   wet_hours: List<u8>,
 ) {
-  var pairs = List<(Int, Int)>()
-  for i, height in heights {
-    if height is some(mm) { pairs.push((i, Int(mm))) }
-  }
-
-  sea = Sea.new(series_of(pairs), [], tides_of([900, 900, 900]), series_of([]))
+  readings = hourly_with_gaps(heights.map(height => height.map(mm => Int(mm))))
+  sea = Sea.new(readings, [], tides_of([900, 900, 900]), series_of([]))
   written = wet_hours.map(number => wet("Pit", hour(Int(number) % 48)))
   found = Findings.new(sea, written, Sites.new(2000))
   seen = found.entries().filter(entry => entry.flood.is_seen)

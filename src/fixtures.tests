@@ -11,6 +11,18 @@ pub fn series_of(pairs: [(Int, Int)]) -> Series {
   Series { points: pairs.map(((number, mm)) => Point { time: hour(number), mm }) }
 }
 
+// Makes a series with a height for each hour from hour 0, and a gap wherever there's none.
+pub fn hourly_with_gaps(heights: [Int?]) -> Series {
+  var pairs = List<(Int, Int)>()
+  for number, height in heights {
+    if height is some(mm) { pairs.push((number, mm)) }
+  }
+
+  series_of(pairs)
+}
+
+pub fn hourly(heights: [Int]) -> Series { hourly_with_gaps(heights.map(mm => some(mm))) }
+
 // Makes an hourly series with a tide every 12 hours. The first has its low water at hour 0 and its
 // crest at hour 6. The water is at 0 at each low, and rises and falls in straight lines.
 pub fn tides_of(crests: [Int]) -> Series {
@@ -40,3 +52,9 @@ pub fn crest(index: Int) -> Moment { hour(12 * index + 6) }
 pub fn wet(place: Str, time: Moment) -> Note { Note { time, place, state: :wet } }
 
 pub fn dry(place: Str, time: Moment) -> Note { Note { time, place, state: :dry } }
+
+pub fn levels_csv(points: [Point]) -> Text {
+  "time,level_mm\n" + points.map(point => "{point.time},{point.mm}\n").join("")
+}
+
+pub const places_header = "place,open_from_deg,open_to_deg,high_waves_m,floods_at_mm\n"

@@ -1,4 +1,4 @@
-import ./fixtures { hour, series_of, tides_of, without_hours }
+import ./fixtures { hour, hourly_with_gaps, series_of, tides_of, without_hours }
 import ./sea { Sea }
 import ./series { Point, Span }
 
@@ -44,20 +44,13 @@ test "a tide that isn't successive has its notes from four hours before, whateve
   expect notes_spans(levels, with_reading(levels, 11, 900)) == [hours(2, 18), hours(18, 30)]
 }
 
-fn hourly(heights: [u8?]) -> Series {
-  var pairs = List<(Int, Int)>()
-  for i, height in heights {
-    if height is some(mm) { pairs.push((i, Int(mm))) }
-  }
-
-  series_of(pairs)
-}
-
 test "whatever is predicted or read, a tide keeps its notes until low water, and shares none" (
   predicted: List<u8?>,
   measured: List<u8?>,
 ) {
-  found = Sea.new(hourly(measured), [], hourly(predicted), series_of([])).tides
+  readings = hourly_with_gaps(measured.map(height => height.map(mm => Int(mm))))
+  predictions = hourly_with_gaps(predicted.map(height => height.map(mm => Int(mm))))
+  found = Sea.new(readings, [], predictions, series_of([])).tides
   for i, tide in found {
     expect tide.notes_span.has(tide.high.crest.time) and tide.high.span.end <= tide.notes_span.end
     if i > 0 { expect found[i - 1].notes_span.end <= tide.notes_span.start }

@@ -1,5 +1,5 @@
 import random
-import ./fixtures { hour, series_of, tides_of }
+import ./fixtures { hour, levels_csv, places_header, series_of, tides_of }
 
 test "levels are sorted, a blank is a gap, and a repeated row counts once" {
   text = "\u{feff}Station, Time ,LEVEL_MM\r\n"
@@ -88,10 +88,6 @@ test "changes of the zero are put in order of time" {
 test "-9999 in the middle of a tide isn't taken for a low sea" {
   text = "time,level_mm\n1970-01-01 05:00Z,1400\n1970-01-01 06:00Z,-9999\n1970-01-01 07:00Z,1400\n"
   expect read_levels(text, none) fails InputError { line: 3, .. }
-}
-
-fn levels_csv(points: [Point]) -> Text {
-  "time,level_mm\n" + points.map(point => "{point.time},{point.mm}\n").join("")
 }
 
 // Two tides of 2 m, on a gauge that reads this much at low water.
@@ -184,8 +180,6 @@ test "whatever quotes are in a comment, every row is read or the file is refused
     expect count == (if is_well_quoted { comments.size - 1 } else { none })
   }
 }
-
-const places_header = "place,open_from_deg,open_to_deg,high_waves_m,floods_at_mm\n"
 
 fn sites_in(rows: Str) -> Sites { read_sites(places_header + rows, 2500, true) }
 

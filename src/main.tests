@@ -1,15 +1,11 @@
 // These tests run the real main on a simulated machine.
 import math
 import server/scenarios { CommandResult, run_command, start_command, write_file }
-import ./fixtures { tides_of, without_hours }
+import ./fixtures { levels_csv, places_header, tides_of, without_hours }
 import ./gauge { ZeroChange }
 import ./model
 import ./samples { Records, Row }
 import ./series { Point, Series }
-
-fn levels_csv(points: [Point]) -> Text {
-  "time,level_mm\n" + points.map(point => "{point.time},{point.mm}\n").join("")
-}
 
 // The gauge's zero is raised by 100 mm at hour 12. It misses the third crest and the whole fourth.
 fn gauge_csv() -> Text {
@@ -236,8 +232,6 @@ test "a reader that goes away ends the tool with 141" with scenarios {
     expect process.wait_for_exit(1m) == 141
   })
 }
-
-const places_header = "place,open_from_deg,open_to_deg,high_waves_m,floods_at_mm\n"
 
 // Writes a sample's files. The notes are in local time, 12 hours ahead, and the readings backward.
 fn write_records(records: Records) {

@@ -1,5 +1,5 @@
 import math { tau }
-import ./fixtures { hour, series_of, tides_of }
+import ./fixtures { hour, hourly_with_gaps, series_of, tides_of }
 
 type Amplitude = Int where 100 <= it <= 1000
 type Minute = Int where 0 <= it < 60
@@ -40,15 +40,14 @@ test "a sea that's just as predicted has no rise, however uneven the tides and w
   ends: (Hour, Hour),
   blank: Hour,
 ) {
-  var pairs = List<(Int, Int)>()
-  for number in min(ends.0, ends.1)..=max(ends.0, ends.1) {
+  heights = List.filled_by(max(ends.0, ends.1) + 1, number => {
     height = F64(twice_daily) * (tau * F64(number) / 12.42).cos()
       + F64(daily) * (tau * (F64(number) / 23.93 + F64(phase) / 60.0)).cos()
     mm = height.round().to_int() else panic("a cosine is finite")
-    if number != blank { pairs.push((number, mm)) }
-  }
+    if number >= min(ends.0, ends.1) and number != blank { some(mm) } else { none }
+  })
 
-  levels = series_of(pairs)
+  levels = hourly_with_gaps(heights)
   for tide in Sea.new(levels, [], levels, series_of([])).tides { expect tide.peak?.rise == 0 }
 }
 

@@ -1,10 +1,6 @@
-import ./fixtures { hour, series_of }
+import ./fixtures { hour, hourly, series_of }
 import ./model
 import ./samples
-
-fn hourly(heights: [Int]) -> Series {
-  series_of(List.filled_by(heights.size, i => (i, heights[i])))
-}
 
 fn spikes_in(heights: [Int]) -> List<Int> {
   screen(hourly(heights), [], 300).spikes.map(spike => spike.mm)

@@ -1,8 +1,4 @@
-import ./fixtures { hour, series_of, tides_of, without_hours }
-
-fn hourly(heights: [Int]) -> Series {
-  Series { points: List.filled_by(heights.size, i => Point { time: hour(i), mm: heights[i] }) }
-}
+import ./fixtures { hour, hourly, hourly_with_gaps, series_of, tides_of, without_hours }
 
 fn crest_times(predictions: Series) -> List<Moment> {
   high_tides(predictions).map(tide => tide.crest.time)
@@ -70,12 +66,7 @@ test "with no neighbor, low water is 6 hours away, or before the nearest higher 
 test "whatever is predicted, a tide holds its crest and doesn't overlap the next" (
   heights: List<u8?>,
 ) {
-  var pairs = List<(Int, Int)>()
-  for i, height in heights {
-    if height is some(mm) { pairs.push((i, Int(mm))) }
-  }
-
-  found = high_tides(series_of(pairs))
+  found = high_tides(hourly_with_gaps(heights.map(height => height.map(mm => Int(mm)))))
   for i, tide in found {
     expect tide.span.has(tide.crest.time)
     if i > 0 { expect found[i - 1].span.end <= tide.span.start }
