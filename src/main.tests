@@ -490,23 +490,76 @@ test "a believable mark is left out if it's a spike, and kept if it isn't" with 
   })
 }
 
-// The rest of this file has cases that observers sent in. They all begin on 1 January 2026.
+// The rest of this file has made-up cases. They all begin on 1 January 2026.
 
 fn january(day_and_time: Str) -> Moment { times.read_time("2026-01-{day_and_time}", times.utc) }
 
-// Makes a point at each step from the start of the month, and any others that are given.
-fn spaced(step: Duration, heights: [Int], others: [(Str, Int)] = []) -> List<Point> {
+// Makes a point at each step from the start of the month.
+fn spaced(step: Duration, heights: [Int]) -> List<Point> {
   start = january("01 00:00")
-  regular = List.filled_by(heights.size, i => Point { time: start + step * i, mm: heights[i] })
-  extra = others.map(((time, mm)) => Point { time: january(time), mm })
-  (regular + extra).sorted_by(point => point.time)
+  List.filled_by(heights.size, i => Point { time: start + step * i, mm: heights[i] })
 }
 
-// Makes an hourly record of waves that are a meter high, apart from the swells.
-fn calm_except(hours: Int, swells: [(Str, Int)]) -> List<Point> {
-  spaced(1h, List.filled(hours + 1, 1000)).map(point => {
-    swell = swells.first_where(((time, _)) => january(time) == point.time) else return point
-    Point { ..point, mm: swell.1 }
+fn with_points(points: [Point], others: [(Str, Int)]) -> List<Point> {
+  extra = others.map(((time, mm)) => Point { time: january(time), mm })
+  (extra + points).sorted_by(point => point.time)
+}
+
+// Makes a tide for each crest, from low water to low water. The crests are at 06:00 and 18:00.
+fn curve(crests: [Int], low: Int = 1000, step: Duration = 1h) -> List<Point> {
+  steps = 12h / step
+  heights = crests.flat_map(crest => {
+    List.filled_by(steps, i => {
+      share = (1.0 - (math.tau * F64(i) / F64(steps)).cos()) / 2.0
+      low + ((F64(crest - low) * share).round().to_int() else panic("a tide is finite"))
+    })
+  })
+
+  spaced(step, heights + [low])
+}
+
+// Makes records of a sea that does just what's predicted, in waves that are a meter high.
+fn as_predicted(levels: [Point], wave_step: Duration = 3h) -> Records {
+  length = levels[levels.size - 1].time - levels[0].time
+  waves = spaced(wave_step, List.filled(length / wave_step + 1, 1000))
+  Records { predictions: levels, sea: levels, waves }
+}
+
+// Changes the wave reading at one time, or all of those until another, including both. `from` is in
+// whole degrees.
+fn set_waves(edit records: Records, mm: Int, first: Str, until: Str? = none, from: Int? = none) {
+  for edit wave in records.waves {
+    if not (january(first) <= wave.time <= january(until else first)) { continue }
+
+    wave.mm = mm
+    _ = records.directions.swap_remove(wave.time)
+    if from is some(degrees) { records.directions[wave.time] = 1000 * degrees }
+  }
+}
+
+// Puts these levels in place of the sea's own.
+fn set_levels(edit records: Records, levels: [(Str, Int)]) {
+  for (time, mm) in levels {
+    edit level = records.sea.first_where(point => point.time == january(time))
+      else panic("the gauge read then")
+    level.mm = mm
+  }
+}
+
+// Raises the sea from one time until another, including both.
+fn raise_sea(edit records: Records, mm: Int, first: Str, until: Str) {
+  for edit level in records.sea {
+    if january(first) <= level.time <= january(until) { level.mm += mm }
+  }
+}
+
+// Expects a run with --places to be refused, once one of its files has been given this text.
+fn expect_refusal(records: Records, file: Str, text: Str, message: Str) {
+  with_tool(() => {
+    write_records(records)
+    write_file(file, text)
+    expect run_command("in --places places.csv")
+      == CommandResult { exit_code: 1, stderr: "water-rise: {message}\n" }
   })
 }
 
@@ -533,7 +586,7 @@ test "a sea that's just as predicted isn't called raised between hourly predicti
       1000, 1000, 1032, 1127, 1278, 1475, 1704, 1950, 2196, 2425, 2622, 2773,
       2868, 2900, 2868, 2773, 2622, 2425, 2196, 1950, 1704, 1475, 1278, 1127, 1032,
     ]),
-    waves: calm_except(24, []),
+    waves: spaced(1h, List.filled(25, 1000)),
   }
 
   written = ["2026-01-01 06:00Z,Airstrip,wet", "2026-01-01 18:30Z,Airstrip,wet"]
@@ -564,10 +617,10 @@ test "high water is between even predictions only if the gauge read between them
     ("03 07:30", 2728),
   ]
   records = Records {
-    predictions: spaced(1h, predicted, [("02 17:30", 2811)]),
-    sea: spaced(1h, predicted, finer),
+    predictions: with_points(spaced(1h, predicted), [("02 17:30", 2811)]),
+    sea: with_points(spaced(1h, predicted), finer),
     changes: [ZeroChange { time: january("01 18:10"), raised_mm: 100 }],
-    waves: calm_except(60, []),
+    waves: spaced(1h, List.filled(61, 1000)),
   }
 
   expected = """
@@ -582,19 +635,9 @@ test "high water is between even predictions only if the gauge read between them
   expect_output(records, [], "--csv tides", expected)
 }
 
-// Makes records of a sea that does just what its hourly predictions say.
-fn as_predicted(heights: [Int], swells: [(Str, Int)]) -> Records {
-  levels = spaced(1h, heights)
-  Records { predictions: levels, sea: levels, waves: calm_except(heights.size - 1, swells) }
-}
-
 test "a swell that comes five hours after a wet note isn't blamed for it" with scenarios {
-  heights = [
-    1000, 1127, 1475, 1950, 2425, 2773, 2900, 2773, 2425, 1950, 1475, 1127,
-    1000, 1114, 1425, 1850, 2275, 2586, 2700, 2586, 2275, 1850, 1425, 1114,
-    1000, 1131, 1487, 1975, 2463, 2819, 2950, 2819, 2463, 1975, 1487, 1131, 1000,
-  ]
-  records = as_predicted(heights, [("01 11:00", 4000)])
+  var records = as_predicted(curve([2900, 2700, 2950]), wave_step: 1h)
+  set_waves(edit records, 4000, "01 11:00")
   expected = """
     episode,place,flood,cause,high_tide,peak_time,gauge,measured_mm,predicted_mm,rise_mm,waves_m
     1,Taro pit,seen,tide alone,2026-01-01 06:00+00:00,2026-01-01 06:00+00:00,complete,2900,2900,0,1
@@ -605,8 +648,10 @@ test "a swell that comes five hours after a wet note isn't blamed for it" with s
 }
 
 test "a flood's waves end with the first reading at or after its last wet note" with scenarios {
-  heights = [1000, 1127, 1475, 1950, 2425, 2773, 2900, 2773, 2425, 1950, 1475, 1127, 1000]
-  records = as_predicted(heights, [("01 07:00", 3000), ("01 08:00", 3500), ("01 09:00", 4000)])
+  var records = as_predicted(curve([2900]), wave_step: 1h)
+  set_waves(edit records, 3000, "01 07:00")
+  set_waves(edit records, 3500, "01 08:00")
+  set_waves(edit records, 4000, "01 09:00")
   written = [
     "2026-01-01 05:30Z,Jetty,wet",
     "2026-01-01 06:00Z,Lagoon road,wet",
@@ -626,14 +671,10 @@ test "a flood's waves end with the first reading at or after its last wet note" 
 }
 
 test "a road that's dry an hour before a swell hasn't withstood it" with scenarios {
-  heights = [
-    1000, 1114, 1425, 1850, 2275, 2586, 2700, 2586, 2275, 1850, 1425, 1114,
-    1000, 1107, 1400, 1800, 2200, 2493, 2600, 2493, 2200, 1800, 1400, 1107,
-    1000, 1127, 1475, 1950, 2425, 2773, 2900, 2773, 2425, 1950, 1475, 1127,
-    1000, 1107, 1400, 1800, 2200, 2493, 2600, 2493, 2200, 1800, 1400, 1107,
-    1000, 1117, 1438, 1875, 2312, 2633, 2750, 2633, 2312, 1875, 1438, 1117, 1000,
-  ]
-  records = as_predicted(heights, [("01 06:00", 3000), ("02 07:00", 3500), ("03 06:00", 3200)])
+  var records = as_predicted(curve([2700, 2600, 2900, 2600, 2750]), wave_step: 1h)
+  set_waves(edit records, 3000, "01 06:00")
+  set_waves(edit records, 3500, "02 07:00")
+  set_waves(edit records, 3200, "03 06:00")
   written = [
     "2026-01-01 06:00Z,Ocean road,wet",
     "2026-01-01 06:00Z,Point,wet",
@@ -651,14 +692,7 @@ test "a road that's dry an hour before a swell hasn't withstood it" with scenari
 }
 
 test "a tide that nobody noted, 1 mm under a flood, ends an episode with a warning" with scenarios {
-  heights = [
-    1000, 1121, 1450, 1900, 2350, 2679, 2800, 2679, 2350, 1900, 1450, 1121,
-    1000, 1127, 1475, 1950, 2425, 2773, 2900, 2773, 2425, 1950, 1475, 1127,
-    1000, 1127, 1475, 1949, 2424, 2772, 2899, 2772, 2424, 1950, 1475, 1127,
-    1000, 1127, 1475, 1950, 2425, 2773, 2900, 2773, 2425, 1950, 1475, 1127,
-    1000, 1121, 1450, 1900, 2350, 2679, 2800, 2679, 2350, 1900, 1450, 1121, 1000,
-  ]
-  records = as_predicted(heights, [])
+  records = as_predicted(curve([2800, 2900, 2899, 2900, 2800]), wave_step: 1h)
   written = [
     "2026-01-01 06:00Z,Airstrip,dry",
     "2026-01-01 18:00Z,Airstrip,wet",
@@ -696,18 +730,10 @@ test "a tide that nobody noted, 1 mm under a flood, ends an episode with a warni
 
 // The dry notes at the jetty and the pit show seas 50 and 51 mm below the second peak.
 test "the warning names each place that no note clears" with scenarios {
-  heights = [
-    1000, 1127, 1475, 1950, 2425, 2773, 2900, 2773, 2425, 1950, 1475, 1127,
-    1000, 1124, 1463, 1925, 2387, 2726, 2850, 2726, 2388, 1925, 1463, 1124,
-    1000, 1100, 1375, 1750, 2125, 2400, 2500, 2400, 2125, 1750, 1375, 1100,
-    1000, 1107, 1400, 1800, 2200, 2493, 2600, 2493, 2200, 1800, 1400, 1107,
-    1000, 1104, 1388, 1775, 2162, 2446, 2550, 2446, 2162, 1775, 1388, 1104, 1000,
-  ]
-  records = Records {
-    ..as_predicted(heights, [("02 18:00", 3000), ("03 06:00", 2500)]),
-    sea: spaced(1h, heights, [("01 18:30", 2800), ("01 18:40", 2799)]),
-  }
-
+  var records = as_predicted(curve([2900, 2850, 2500, 2600, 2550]), wave_step: 1h)
+  records.sea = with_points(records.sea, [("01 18:30", 2800), ("01 18:40", 2799)])
+  set_waves(edit records, 3000, "02 18:00")
+  set_waves(edit records, 2500, "03 06:00")
   written = [
     "2026-01-01 06:00Z,Airstrip,wet",
     "2026-01-01 06:00Z,Jetty,wet",
@@ -754,32 +780,10 @@ test "the warning names each place that no note clears" with scenarios {
   expect_output(records, written, "", expected)
 }
 
-// The hourly heights of a rising tide, from low water to the hour before its crest.
-table rise_to(crest: Int) -> List<Int> {
-  2600 => [1000, 1107, 1400, 1800, 2200, 2493]
-  2700 => [1000, 1114, 1425, 1850, 2275, 2586]
-  2750 => [1000, 1117, 1438, 1875, 2312, 2633]
-  2800 => [1000, 1121, 1450, 1900, 2350, 2679]
-  2900 => [1000, 1127, 1475, 1950, 2425, 2773]
-  3000 => [1000, 1134, 1500, 2000, 2500, 2866]
-  else => panic("no case has such a tide")
-}
-
-// Makes records of a tide every 12 hours, just as predicted, with a wave reading every 3.
-fn with_crests(crests: [Int], waves: [Int]) -> Records {
-  heights = crests.flat_map(crest => rise_to(crest) + [crest] + rise_to(crest)[1..].reversed())
-  levels = spaced(1h, heights + [1000])
-  Records { predictions: levels, sea: levels, waves: spaced(3h, waves) }
-}
-
 test "a dry note doesn't clear a road if a swell came after it" with scenarios {
-  records = with_crests(
-    [2600, 2600, 2600, 2600, 2900],
-    [
-      1000, 1000, 1000, 1000, 1000, 3000, 3000, 1000, 1000, 1000, 1000, 3200,
-      1000, 1000, 1000, 1000, 1000, 1000, 1000, 1000, 1000,
-    ],
-  )
+  var records = as_predicted(curve([2600, 2600, 2600, 2600, 2900]))
+  set_waves(edit records, 3000, "01 15:00", until: "01 18:00")
+  set_waves(edit records, 3200, "02 09:00")
   written = [
     "2026-01-01 06:00Z,Ocean road,dry",
     "2026-01-01 18:00Z,Ocean road,wet",
@@ -814,13 +818,8 @@ test "a dry note doesn't clear a road if a swell came after it" with scenarios {
 
 test "\"Dry at\" doesn't clear a road if the buoy failed after a flood in high waves"
     with scenarios {
-  var records = with_crests(
-    [2600, 2800, 2600, 2700],
-    [
-      1000, 1000, 1000, 1000, 1000, 3000, 3000, 1000, 1000, 1000, 1000, 1000,
-      1000, 1000, 1000, 1000, 1000,
-    ],
-  )
+  var records = as_predicted(curve([2600, 2800, 2600, 2700]))
+  set_waves(edit records, 3000, "01 15:00", until: "01 18:00")
   records.waves.retain(wave => not (january("02 00:00") <= wave.time < january("02 12:00")))
   written = ["2026-01-01 18:00Z,Ocean road,wet", "2026-01-02 18:00Z,Ocean road,dry"]
   expected = """
@@ -853,8 +852,8 @@ test "\"Dry at\" doesn't clear a road if the buoy failed after a flood in high w
 }
 
 test "a survey overrules a puddle, and floods a place that nobody noted" with scenarios {
-  var records = with_crests([2600, 2750, 2900, 2700], List.filled(17, 1000))
-  for edit reading in records.sea[12..24] { reading.mm += 60 }
+  var records = as_predicted(curve([2600, 2750, 2900, 2700]))
+  raise_sea(edit records, 60, "01 12:00", until: "01 23:00")
   records.places = [
     Row { name: "Airstrip", floods_at: 2800 },
     Row { name: "Clinic", floods_at: 2900 },
@@ -909,39 +908,13 @@ test "a survey overrules a puddle, and floods a place that nobody noted" with sc
   expect_output(records, written, "--places places.csv", expected)
 }
 
-// The same as `with_crests`, but each wave reading may say where it came from, in whole degrees.
-fn with_swells(crests: [Int], waves: [(Int, Int?)]) -> Records {
-  var records = with_crests(crests, waves.map(((mm, _)) => mm))
-  for i, (_, from) in waves {
-    if from is some(degrees) { records.directions[records.waves[i].time] = 1000 * degrees }
-  }
-
-  records
-}
-
 test "each shore is flooded only by the swells that it faces" with scenarios {
-  var records = with_swells(
-    [2600, 2700, 2700, 2700],
-    [
-      (1000, 90),
-      (3000, 90),
-      (3000, 90),
-      (3000, 90),
-      (1000, 90),
-      (3500, 270),
-      (3500, 270),
-      (3500, 270),
-      (1000, 90),
-      (3000, 100),
-      (3000, 100),
-      (3000, 100),
-      (1000, 90),
-      (3500, 260),
-      (3500, 260),
-      (3500, 260),
-      (1000, 90),
-    ],
-  )
+  var records = as_predicted(curve([2600, 2700, 2700, 2700]))
+  set_waves(edit records, 1000, "01 00:00", until: "03 00:00", from: 90)
+  set_waves(edit records, 3000, "01 03:00", until: "01 09:00", from: 90)
+  set_waves(edit records, 3500, "01 15:00", until: "01 21:00", from: 270)
+  set_waves(edit records, 3000, "02 03:00", until: "02 09:00", from: 100)
+  set_waves(edit records, 3500, "02 15:00", until: "02 21:00", from: 260)
   records.places = [
     Row { name: "East road", arc: (45_000, 135_000) },
     Row { name: "West shore", arc: (225_000, 315_000) },
@@ -964,40 +937,15 @@ test "each shore is flooded only by the swells that it faces" with scenarios {
 
 test "an arc crosses north with its ends, and no swell without a direction is withstood"
     with scenarios {
-  var records = with_swells(
-    [2600, 2600, 2600, 2600, 2600, 2600, 2600],
-    [
-      (1000, 90),
-      (3000, 360),
-      (3000, 360),
-      (3000, 360),
-      (1000, 90),
-      (3000, 315),
-      (3000, 315),
-      (3000, 315),
-      (1000, 90),
-      (3000, 314),
-      (3000, 314),
-      (3000, 314),
-      (1000, 90),
-      (3000, 45),
-      (3000, 45),
-      (3000, 45),
-      (1000, 90),
-      (3000, 46),
-      (3000, 46),
-      (3000, 46),
-      (1000, 90),
-      (3000, none),
-      (3000, none),
-      (3000, none),
-      (1000, 90),
-      (3000, none),
-      (3000, none),
-      (3000, none),
-      (1000, 90),
-    ],
-  )
+  var records = as_predicted(curve(List.filled(7, 2600)))
+  set_waves(edit records, 1000, "01 00:00", until: "04 12:00", from: 90)
+  set_waves(edit records, 3000, "01 03:00", until: "01 09:00", from: 360)
+  set_waves(edit records, 3000, "01 15:00", until: "01 21:00", from: 315)
+  set_waves(edit records, 3000, "02 03:00", until: "02 09:00", from: 314)
+  set_waves(edit records, 3000, "02 15:00", until: "02 21:00", from: 45)
+  set_waves(edit records, 3000, "03 03:00", until: "03 09:00", from: 46)
+  set_waves(edit records, 3000, "03 15:00", until: "03 21:00", from: none)
+  set_waves(edit records, 3000, "04 03:00", until: "04 09:00", from: none)
   records.places = [Row { name: "North Point", arc: (315_000, 45_000) }]
   written = ["2026-01-01 06:00Z,north point,wet", "2026-01-04 06:00Z,north point,dry"]
   expected = """
@@ -1012,28 +960,11 @@ test "an arc crosses north with its ends, and no swell without a direction is wi
 }
 
 test "a place has its own high waves, and a swell outside an arc teaches no level" with scenarios {
-  var records = with_swells(
-    [2600, 2700, 2800, 2900],
-    [
-      (1000, 90),
-      (1800, 90),
-      (1800, 90),
-      (1800, 90),
-      (1000, 90),
-      (3000, 270),
-      (3000, 270),
-      (3000, 270),
-      (1000, 90),
-      (1800, 90),
-      (1800, 90),
-      (1800, 90),
-      (1000, 90),
-      (1000, 90),
-      (1000, 90),
-      (1000, 90),
-      (1000, 90),
-    ],
-  )
+  var records = as_predicted(curve([2600, 2700, 2800, 2900]))
+  set_waves(edit records, 1000, "01 00:00", until: "03 00:00", from: 90)
+  set_waves(edit records, 1800, "01 03:00", until: "01 09:00", from: 90)
+  set_waves(edit records, 3000, "01 15:00", until: "01 21:00", from: 270)
+  set_waves(edit records, 1800, "02 03:00", until: "02 09:00", from: 90)
   records.places = [
     Row { name: "Causeway", high_waves: 1800 },
     Row { name: "East road", arc: (45_000, 135_000) },
@@ -1060,61 +991,35 @@ test "a place has its own high waves, and a swell outside an arc teaches no leve
   expect_output(records, written, "--places places.csv --csv floods", expected)
 }
 
-fn expect_refusal(records: Records, place_rows: Str, message: Str) {
-  with_tool(() => {
-    write_records(records)
-    write_file("places.csv", places_header + place_rows)
-    expect run_command("in --places places.csv")
-      == CommandResult { exit_code: 1, stderr: "water-rise: {message}\n" }
-  })
-}
-
 test "half an arc is refused with its line" with scenarios {
+  var records = as_predicted(curve([2600]))
+  set_waves(edit records, 1000, "01 00:00", until: "01 12:00", from: 90)
   expect_refusal(
-    with_swells([2600], [(1000, 90), (1000, 90), (1000, 90), (1000, 90), (1000, 90)]),
-    "Airstrip,,,,2800\nEast road,45,,,\n",
+    records,
+    "places.csv",
+    places_header + "Airstrip,,,,2800\nEast road,45,,,\n",
     "places.csv, line 3: an arc needs both open_from_deg and open_to_deg",
   )
 }
 
 test "999 isn't a direction" with scenarios {
+  var records = as_predicted(curve([2600]))
+  set_waves(edit records, 1000, "01 00:00", until: "01 12:00", from: 90)
+  set_waves(edit records, 1000, "01 06:00", from: 999)
   expect_refusal(
-    with_swells([2600], [(1000, 90), (1000, 90), (1000, 999), (1000, 90), (1000, 90)]),
-    "East road,45,135,,\n",
+    records,
+    "places.csv",
+    places_header + "East road,45,135,,\n",
     "waves.csv, line 4: from_deg \"999\" isn't a number of degrees from 0 to 360, "
       + "with at most 3 decimals",
   )
 }
 
-// The same as `with_crests`, but with a level every half hour, and calm waves.
-fn half_hourly(crests: [Int]) -> Records {
-  heights = crests.flat_map(crest => {
-    List.filled_by(24, i => {
-      share = (1.0 - (math.pi * F64(i) / 12.0).cos()) / 2.0
-      1000 + ((F64(crest - 1000) * share).round().to_int() else panic("a tide is finite"))
-    })
-  })
-
-  levels = spaced(30m, heights + [1000])
-  waves = spaced(3h, List.filled(4 * crests.size + 1, 1000))
-  Records { predictions: levels, sea: levels, waves }
-}
-
-// Puts these levels in place of the sea's own.
-fn misread(take records: Records, wrong: [(Str, Int)]) -> Records {
-  for (time, mm) in wrong {
-    edit level = records.sea.first_where(point => point.time == january(time))
-      else panic("the gauge read then")
-    level.mm = mm
-  }
-
-  records
-}
-
 const jetty_notes: List<Text> = ["2026-01-01 06:00Z,Jetty,wet", "2026-01-01 18:00Z,Jetty,dry"]
 
 test "a spike floods nothing once it's left out" with scenarios {
-  records = misread(half_hourly([3000, 2800, 2800, 2800]), [("02 07:00", 4179)])
+  var records = as_predicted(curve([3000, 2800, 2800, 2800], step: 30m))
+  set_levels(edit records, [("02 07:00", 4179)])
   expected = """
     4 high tides, from 2026-01-01 06:00 to 2026-01-02 18:00 (UTC+00:00).
     1 episode, with 1 flood seen and 0 more likely.
@@ -1144,7 +1049,8 @@ test "a spike floods nothing once it's left out" with scenarios {
 }
 
 test "without --spike, a wild reading is believed" with scenarios {
-  records = misread(half_hourly([3000, 2800, 2800, 2800]), [("02 07:00", 4179)])
+  var records = as_predicted(curve([3000, 2800, 2800, 2800], step: 30m))
+  set_levels(edit records, [("02 07:00", 4179)])
   expected = """
     episode,place,flood,cause,high_tide,peak_time,gauge,measured_mm,predicted_mm,rise_mm,waves_m
     1,Jetty,seen,tide alone,2026-01-01 06:00+00:00,2026-01-01 06:00+00:00,complete,3000,3000,0,1
@@ -1155,7 +1061,8 @@ test "without --spike, a wild reading is believed" with scenarios {
 }
 
 test "a reading that's just MM from a neighbor is kept, whether above or below" with scenarios {
-  records = misread(half_hourly([2800, 2800, 2800, 2800]), [
+  var records = as_predicted(curve([2800, 2800, 2800, 2800], step: 30m))
+  set_levels(edit records, [
     ("01 06:00", 3069),
     ("01 18:00", 3070),
     ("02 07:00", 2236),
@@ -1185,7 +1092,8 @@ test "a reading that's just MM from a neighbor is kept, whether above or below" 
 }
 
 test "a spike among hourly readings leaves a gap" with scenarios {
-  records = misread(with_crests([3000, 2800, 2800], List.filled(13, 1000)), [("01 18:00", 3700)])
+  var records = as_predicted(curve([3000, 2800, 2800]))
+  set_levels(edit records, [("01 18:00", 3700)])
   expected = """
     3 high tides, from 2026-01-01 06:00 to 2026-01-02 06:00 (UTC+00:00).
     1 episode, with 1 flood seen and 0 more likely.
@@ -1217,7 +1125,8 @@ test "a spike among hourly readings leaves a gap" with scenarios {
 }
 
 test "the first reading, one beside a gap and two in a row are believed" with scenarios {
-  var records = misread(half_hourly([2800, 2800, 2800]), [
+  var records = as_predicted(curve([2800, 2800, 2800], step: 30m))
+  set_levels(edit records, [
     ("01 00:00", 3500),
     ("01 18:00", 3700),
     ("02 06:00", 3700),
@@ -1235,8 +1144,8 @@ test "the first reading, one beside a gap and two in a row are believed" with sc
 }
 
 test "neighbors go by time, skip blanks and repeats, and may be spikes" with scenarios {
-  var records =
-    misread(half_hourly([2800, 2800]), [("01 05:30", 3669), ("01 06:30", 3669), ("01 18:00", 3700)])
+  var records = as_predicted(curve([2800, 2800], step: 30m))
+  set_levels(edit records, [("01 05:30", 3669), ("01 06:30", 3669), ("01 18:00", 3700)])
   records.sea.retain(level => level.time != january("01 18:30"))
   expected = """
     2 high tides, from 2026-01-01 05:00 to 2026-01-01 17:30 (UTC+00:00).
@@ -1271,7 +1180,8 @@ test "neighbors go by time, skip blanks and repeats, and may be spikes" with sce
 }
 
 test "a spike's remark has the gauge's own number, and comes before the gaps" with scenarios {
-  var records = misread(half_hourly([3000, 2800, 2800]), [("02 06:00", 3800)])
+  var records = as_predicted(curve([3000, 2800, 2800], step: 30m))
+  set_levels(edit records, [("02 06:00", 3800)])
   records.changes = [ZeroChange { time: january("01 00:00") - 1h, raised_mm: 100 }]
   records.waves.truncate(8)
   records.places = [Row { name: "Jetty", floods_at: 2950 }]
@@ -1307,29 +1217,13 @@ test "a spike's remark has the gauge's own number, and comes before the gaps" wi
   expect_output(records, jetty_notes[..1], "--places places.csv --spike 300", expected)
 }
 
-// Makes records of a sea that does the same each day, as predicted, in waves of one height.
-fn repeating(day: [Int], days: Int, waves: Int = 1000) -> Records {
-  levels = spaced(1h, List.filled_by(24 * days + 1, i => day[i % day.size]))
-  Records { predictions: levels, sea: levels, waves: spaced(3h, List.filled(8 * days + 1, waves)) }
-}
-
-// Raises the sea from one time to another, including both.
-fn raised(take records: Records, mm: Int, first: Str, last: Str) -> Records {
-  for edit level in records.sea {
-    if january(first) <= level.time <= january(last) { level.mm += mm }
-  }
-
-  records
-}
-
-const even_tide: List<Int> = [500, 567, 750, 1000, 1250, 1433, 1500, 1433, 1250, 1000, 750, 567]
-
 test "with one tide a day, a wet note five hours before a peak is about that peak" with scenarios {
   day = [
     600, 614, 654, 717, 800, 896, 1000, 1104, 1200, 1283, 1346, 1386,
     1400, 1386, 1346, 1283, 1200, 1104, 1000, 896, 800, 717, 654, 614,
   ]
-  records = raised(repeating(day, 3), 400, "02 00:00", "02 23:00")
+  var records = as_predicted(spaced(1h, day.repeat(3) + [day[0]]))
+  raise_sea(edit records, 400, "02 00:00", until: "02 23:00")
   expected = """
     3 high tides, from 2026-01-01 12:00 to 2026-01-03 12:00 (UTC+00:00).
     1 episode, with 1 flood seen and 0 more likely.
@@ -1357,12 +1251,9 @@ test "with one tide a day, a wet note five hours before a peak is about that pea
 }
 
 test "a wet note at the top of an early surge is about that surge" with scenarios {
-  tide = [850, 870, 925, 1000, 1075, 1130, 1150, 1130, 1075, 1000, 925, 870]
-  var records = misread(repeating(tide, 2, waves: 3000), [
-    ("01 12:00", 1100),
-    ("01 13:00", 1500),
-    ("01 14:00", 1300),
-  ])
+  var records = as_predicted(curve(List.filled(4, 1150), low: 850))
+  set_levels(edit records, [("01 12:00", 1100), ("01 13:00", 1500), ("01 14:00", 1300)])
+  set_waves(edit records, 3000, "01 00:00", until: "03 00:00")
   records.places = [Row { name: "Road", floods_at: 1400 }, Row { name: "Jetty", floods_at: 1400 }]
   written = ["2026-01-01 13:00Z,Road,wet", "2026-01-01 12:50Z,Jetty,wet"]
   expected = """
@@ -1379,7 +1270,8 @@ test "a late flood stays with its tide, though a lower one comes ten hours later
     1407, 1463, 1435, 1348, 1237, 1140, 1085, 1085, 1130, 1197, 1250, 1256,
     1193, 1057, 865, 652, 463, 340, 315, 396, 570, 803, 1050, 1263,
   ]
-  records = raised(repeating(day, 3), 100, "01 20:00", "02 05:00")
+  var records = as_predicted(spaced(1h, day.repeat(3) + [day[0]]))
+  raise_sea(edit records, 100, "01 20:00", until: "02 05:00")
   expected = """
     6 high tides, from 2026-01-01 01:00 to 2026-01-03 11:00 (UTC+00:00).
     1 episode, with 1 flood seen and 0 more likely.
@@ -1410,8 +1302,8 @@ test "a late flood stays with its tide, though a lower one comes ten hours later
 }
 
 test "a tide's notes end 8 hours after a late peak, if that was fully measured" with scenarios {
-  var records =
-    misread(repeating(even_tide, 3), [("01 19:00", 1700), ("01 20:00", 1900), ("01 21:00", 1500)])
+  var records = as_predicted(curve(List.filled(6, 1500), low: 500))
+  set_levels(edit records, [("01 19:00", 1700), ("01 20:00", 1900), ("01 21:00", 1500)])
   records.sea.retain(level => not (january("02 15:00") <= level.time <= january("02 21:00")))
   records.places = ["Pit", "Road", "Well"].map(name => Row { name, floods_at: 1800 })
   written = [
@@ -1461,10 +1353,9 @@ test "a tide's notes end 8 hours after a late peak, if that was fully measured" 
 
 // The jetty and the path are noted dry in seas 50 and 51 mm below the surge's top.
 test "a dry note from nine minutes before a brief surge doesn't hide it" with scenarios {
-  var records = repeating(even_tide, 2)
-  heights = records.sea.map(level => level.mm)
-  records.predictions = spaced(1h, heights, [("02 05:55", 1499), ("02 06:05", 1499)])
-  records.sea = spaced(1h, heights, [
+  var records = as_predicted(curve(List.filled(4, 1500), low: 500))
+  records.predictions = with_points(records.predictions, [("02 05:55", 1499), ("02 06:05", 1499)])
+  records.sea = with_points(records.sea, [
     ("02 05:55", 1500),
     ("02 06:03", 1500),
     ("02 06:04", 2100),
@@ -1519,7 +1410,7 @@ test "a low tide with no neighbor doesn't take its peak from a higher one's slop
     1800, 1753, 1620, 1424, 1200, 982, 800, 672, 600, 576, 580, 594,
     600, 594, 580, 576, 600, 672, 800, 982, 1200, 1424, 1620, 1753,
   ]
-  var records = repeating(day, 4)
+  var records = as_predicted(spaced(1h, day.repeat(4) + [day[0]]))
   records.predictions.retain(level => level.time != january("03 01:00"))
   expected = """
     high_tide,peak_time,gauge,measured_mm,predicted_mm,rise_mm,waves_m
@@ -1534,17 +1425,7 @@ test "a low tide with no neighbor doesn't take its peak from a higher one's slop
   expect_output(records, [], "--csv tides", expected)
 }
 
-fn expect_swallowed(file: Str, text: Str, line: Int) {
-  with_tool(() => {
-    write_records(repeating(even_tide, 1))
-    write_file(file, text)
-    place = "{file.trim_prefix("in/")}, line {line}"
-    expect run_command("in --places places.csv") == CommandResult {
-      exit_code: 1,
-      stderr: "water-rise: {place}: a quote here isn't closed until a later row\n",
-    }
-  })
-}
+const swallowed = "a quote here isn't closed until a later row"
 
 test "two ditto marks don't lose a row of the places file" with scenarios {
   text = """
@@ -1554,10 +1435,13 @@ test "two ditto marks don't lose a row of the places file" with scenarios {
     School,,,,1450,"
 
     """
-  expect_swallowed("places.csv", text, 3)
+  records = as_predicted(curve([1500, 1500], low: 500))
+  expect_refusal(records, "places.csv", text, "places.csv, line 3: {swallowed}")
 }
 
 test "two ditto marks don't lose a wet note whose time has a no-break space" with scenarios {
   rows = "2026-01-01 06:00Z,Road,dry,\"\n2026-01-01 18:00Z\u{a0},Road,wet,\"\n"
-  expect_swallowed("in/notes.csv", "time,place,state,who\n" + rows, 2)
+  text = "time,place,state,who\n" + rows
+  records = as_predicted(curve([1500, 1500], low: 500))
+  expect_refusal(records, "in/notes.csv", text, "notes.csv, line 2: {swallowed}")
 }
