@@ -1,6 +1,9 @@
 // These tests run the real main on a simulated machine.
-import math
 import server/scenarios { CommandResult, run_command, start_command, write_file }
+import ./cases/setup {
+  as_predicted, curve, expect_output, expect_refusal, in_meters, january, local, raise_sea,
+  remarks_with, set_levels, set_waves, spaced, with_points, write_records,
+}
 import ./fixtures { levels_csv, places_header, tides_of, without_hours }
 import ./gauge { ZeroChange }
 import ./model
@@ -26,7 +29,8 @@ const notes_csv = """
   1970-01-05 20:00Z,Pit,wet
   """
 
-fn with_tool(scene: fn()) {
+// Runs a scene on a machine that has the tool, and a few days of records in the folder "in".
+pub fn with_tool(scene: fn()) {
   scenarios.run(main, autostart: false, files: [("in/zero.csv", "")], () => {
     write_file("in/gauge.csv", gauge_csv())
     write_file("in/predictions.csv", levels_csv(tides_of([1250, 1200, 1200, 1200]).points))
@@ -233,177 +237,6 @@ test "a reader that goes away ends the tool with 141" with scenarios {
   })
 }
 
-// Writes a sample's files. The notes are in local time, 12 hours ahead, and the readings backward.
-fn write_records(records: Records) {
-  write_file("in/gauge.csv", levels_csv(records.readings().reversed()))
-  write_file("in/predictions.csv", levels_csv(records.predictions))
-  changes = records.changes.map(change => "{change.time},{change.raised_mm}\n")
-  write_file("in/zero.csv", "time,raised_mm\n" + changes.join(""))
-  waves = records.waves.map(point => {
-    "{point.time},{in_meters(point.mm)},{in_degrees(records.directions.get(point.time))}\n"
-  })
-
-  write_file("in/waves.csv", "time,height_m,from_deg\n" + waves.join(""))
-  written = records.notes.map(note => "{local(note.time)},{note.place},{note.state.name}\n")
-  write_file("in/notes.csv", "time,place,state\n" + written.join(""))
-  rows = records.places.map(row => {
-    level = row.floods_at.map(mm => "{mm}") else ""
-    arc = "{in_degrees(row.arc?.0)},{in_degrees(row.arc?.1)}"
-    "{row.name},{arc},{row.high_waves.map(in_meters) else ""},{level}\n"
-  })
-
-  write_file("places.csv", places_header + rows.join(""))
-}
-
-fn local(time: Moment) -> Text { "{time + 12h}"[.."1970-01-01T00:00".size].replace("T", " ") }
-fn in_meters(mm: Int) -> Text { "{F64(mm) / 1000.0}" }
-fn in_degrees(angle: Int?) -> Text { angle.map(known => "{F64(known) / 1000.0}") else "" }
-fn or_dash(mm: Int?) -> Text { mm.map(known => "{known}") else "-" }
-
-fn tide_cells(tide: model.Tide, waves: Int?) -> Text {
-  crest = tide.crest
-  height = waves.map(in_meters) else ""
-  peak = tide.peak else return "{local(crest.time)}+12:00,,missing,,{tide.predicted},,{height}"
-  gauge = if tide.is_complete { "complete" } else { "partial" }
-  "{local(crest.time)}+12:00,{local(peak.time)}+12:00,{gauge},"
-    + "{peak.mm},{tide.predicted},{peak.mm - tide.predicted},{height}"
-}
-
-fn status(flood: model.Flood) -> Text {
-  if flood.is_seen { "seen" } else { "likely" }
-}
-
-// Returns the rows of the report's table, with one space between words.
-fn flood_rows(floods: [model.Flood]) -> List<Text> {
-  if floods.is_empty() { return ["None."] }
-
-  var rows: List<Text> = ["Peak Measured Predicted Rise Waves Place Flood Cause"]
-  for i, flood in floods {
-    predicted = flood.tide.predicted
-    mark = if flood.tide.is_complete { "" } else { ">=" }
-    split = if i > 0 and floods[i - 1].tide == flood.tide {
-      ""
-    } else if flood.tide.peak is some(peak) {
-      sign = if peak.mm > predicted { "+" } else { "" }
-      "{local(peak.time)} {mark}{peak.mm} {predicted} {mark}{sign}{peak.mm - predicted} "
-    } else {
-      "{local(flood.tide.crest.time)} - {predicted} - "
-    }
-
-    waves = flood.waves.map(mm => if mm % 1000 == 0 { "{mm / 1000}.0" } else { in_meters(mm) })
-    rows.push("{split}{waves else "-"} {flood.place} {status(flood)} {flood.cause}")
-  }
-
-  rows
-}
-
-fn uncleared(expected: model.Results, flooded: Int, beside: Int) -> Text? {
-  names = expected.floods
-    .filter(flood => flood.tide == expected.tides[flooded] and not expected.clear(flood, beside))
-    .map(flood => flood.place)
-  if names.is_empty() { none } else { names.join(", ") }
-}
-
-fn episode_lines(floods: [model.Flood], expected: model.Results) -> List<Text> {
-  tides = expected.tides
-  first = tides.find(floods[0].tide) else panic("a flood is on a tide")
-  last = tides.find(floods[floods.size - 1].tide) else panic("a flood is on a tide")
-  length = (last - first + 1).with_noun("high tide", "high tides")
-  unseen = if floods.all(flood => not flood.is_seen) { ", which nobody noted" } else { "" }
-  var lines: List<Text> = ["Episode {floods[0].episode}: {length}{unseen}"]
-  lines += flood_rows(floods)
-  if not tides[first].follows_previous or not tides[first - 1].is_complete {
-    lines.push("It may have begun earlier: the tide before it wasn't fully measured.")
-  } else if uncleared(expected, first, first - 1) is some(names) {
-    lines.push(
-      "It may have begun earlier: no note rules out a flood on the tide before it ({names})."
-    )
-  }
-
-  if not (tides.get(last + 1) is some(next) and next.follows_previous and next.is_complete) {
-    lines.push("It may have gone on: the tide after it wasn't fully measured.")
-  } else if uncleared(expected, last, last + 1) is some(names) {
-    lines.push("It may have gone on: no note rules out a flood on the tide after it ({names}).")
-  }
-
-  lines
-}
-
-fn expect_report(report: Str, expected: model.Results) {
-  lines = report.lines().map(line => line.words().list().join(" "))
-  sections = lines.split_where(line => line.is_empty())
-  floods = expected.floods
-  seen = floods.count(flood => flood.is_seen)
-  expect lines[1].ends_with(
-    "with {seen.with_noun("flood", "floods")} seen and {floods.size - seen} more likely."
-  )
-
-  for i, place in expected.places {
-    delay = place.delay.map(known => "{known / 1h}h{(known % 1h / 1m).zero_pad(2)}") else "-"
-    row = sections[1][i + 2]
-    expect row.starts_with(
-      "{place.name} {or_dash(place.floods_at)} {or_dash(place.dry_at)} {delay} "
-    )
-    expect row.ends_with(" {place.overruled}")
-  }
-
-  var tables = floods.chunks_by(flood => flood.episode).map(run => episode_lines(run, expected))
-  tables.push(["Likely floods that nobody noted"] + flood_rows(floods.filter(f => not f.is_seen)))
-  by_waves = floods.filter(flood => flood.cause.starts_with("waves"))
-  tables.push(["Floods better explained by waves"] + flood_rows(by_waves))
-  for i, table_lines in tables { expect sections[i + 2] == table_lines }
-}
-
-fn csv_rows(output: Str) -> List<Text> { output.lines()[1..].map(line => line.replace("\"", "")) }
-
-fn lost_floods(output: Str) -> List<Text> { remarks_with("seen wet", output) }
-
-fn remarks_with(words: Str, output: Str) -> List<Text> {
-  output.lines()
-    .filter(line => line.contains(words))
-    .map(line => { "{line.trim_prefix("water-rise:").trim()}" })
-}
-
-// The proofs stop at the findings, so this follows the records from the files to each output.
-test "the report and both tables say what the full model does" with scenarios {
-  seed = each(0..60)
-  (records, option) =
-    each((samples.records(seed), ""), (samples.with_places(seed), " --places places.csv"))
-  expected = model.results(records)
-  lost = expected.unmatched.filter(note => note.state is :wet).map(note => {
-    name = model.row_of(note.place, records).name
-    "{name} was seen wet at {local(note.time)}, but the predictions don't cover that tide."
-  })
-
-  surveys = expected.places.filter_map(place => {
-    level = try model.row_of(place.name, records).floods_at
-    learned = place.learned.map(mm => "{mm}") else "none"
-    "{place.name} has a surveyed level of {level}, and its notes alone give {learned}."
-  })
-
-  with_tool(() => {
-    write_records(records)
-    command = "in --utc-offset +12:00 --high-waves {in_meters(samples.high_waves)}{option}"
-    report = run_command(command).stdout
-    expect_report(report, expected)
-    expect lost_floods(report) == lost
-    expect remarks_with("surveyed", report) == surveys
-
-    tides = run_command("{command} --csv tides")
-    expect csv_rows(tides.stdout) == expected.tides.map(tide => tide_cells(tide, tide.waves))
-    expect lost_floods(tides.stderr) == lost
-
-    floods = run_command("{command} --csv floods")
-    expect csv_rows(floods.stdout) == expected.floods.map(flood => {
-      "{flood.episode},{flood.place},{status(flood)},{flood.cause},"
-        + tide_cells(flood.tide, flood.waves)
-    })
-
-    expect lost_floods(floods.stderr) == lost
-    expect remarks_with("surveyed", floods.stderr) == surveys
-  })
-}
-
 // Splits what was printed into the remarks about spikes and all the rest.
 fn without_spike_remarks(ran: CommandResult) -> (List<Text>, CommandResult) {
   named = remarks_with("as a spike", ran.stdout + ran.stderr)
@@ -487,89 +320,6 @@ test "a believable mark is left out if it's a spike, and kept if it isn't" with 
     readings = readings_of(heights)
     expect_as_if_blanked(readings, wild.map(i => readings[i].time), 300, "")
     expect run_command("in").exit_code == 0
-  })
-}
-
-// The rest of this file has made-up cases. They all begin on 1 January 2026.
-
-fn january(day_and_time: Str) -> Moment { times.read_time("2026-01-{day_and_time}", times.utc) }
-
-// Makes a point at each step from the start of the month.
-fn spaced(step: Duration, heights: [Int]) -> List<Point> {
-  start = january("01 00:00")
-  List.filled_by(heights.size, i => Point { time: start + step * i, mm: heights[i] })
-}
-
-fn with_points(points: [Point], others: [(Str, Int)]) -> List<Point> {
-  extra = others.map(((time, mm)) => Point { time: january(time), mm })
-  (extra + points).sorted_by(point => point.time)
-}
-
-// Makes a tide for each crest, from low water to low water. The crests are at 06:00 and 18:00.
-fn curve(crests: [Int], low: Int = 1000, step: Duration = 1h) -> List<Point> {
-  steps = 12h / step
-  heights = crests.flat_map(crest => {
-    List.filled_by(steps, i => {
-      share = (1.0 - (math.tau * F64(i) / F64(steps)).cos()) / 2.0
-      low + ((F64(crest - low) * share).round().to_int() else panic("a tide is finite"))
-    })
-  })
-
-  spaced(step, heights + [low])
-}
-
-// Makes records of a sea that does just what's predicted, in waves that are a meter high.
-fn as_predicted(levels: [Point], wave_step: Duration = 3h) -> Records {
-  length = levels[levels.size - 1].time - levels[0].time
-  waves = spaced(wave_step, List.filled(length / wave_step + 1, 1000))
-  Records { predictions: levels, sea: levels, waves }
-}
-
-// Changes the wave reading at one time, or all of those until another, including both. `from` is in
-// whole degrees.
-fn set_waves(edit records: Records, mm: Int, first: Str, until: Str? = none, from: Int? = none) {
-  for edit wave in records.waves {
-    if not (january(first) <= wave.time <= january(until else first)) { continue }
-
-    wave.mm = mm
-    _ = records.directions.swap_remove(wave.time)
-    if from is some(degrees) { records.directions[wave.time] = 1000 * degrees }
-  }
-}
-
-// Puts these levels in place of the sea's own.
-fn set_levels(edit records: Records, levels: [(Str, Int)]) {
-  for (time, mm) in levels {
-    edit level = records.sea.first_where(point => point.time == january(time))
-      else panic("the gauge read then")
-    level.mm = mm
-  }
-}
-
-// Raises the sea from one time until another, including both.
-fn raise_sea(edit records: Records, mm: Int, first: Str, until: Str) {
-  for edit level in records.sea {
-    if january(first) <= level.time <= january(until) { level.mm += mm }
-  }
-}
-
-// Expects a run with --places to be refused, once one of its files has been given this text.
-fn expect_refusal(records: Records, file: Str, text: Str, message: Str) {
-  with_tool(() => {
-    write_records(records)
-    write_file(file, text)
-    expect run_command("in --places places.csv")
-      == CommandResult { exit_code: 1, stderr: "water-rise: {message}\n" }
-  })
-}
-
-fn expect_output(records: Records, note_rows: [Str], options: Str, expected: Str) {
-  with_tool(() => {
-    write_records(records)
-    write_file("in/notes.csv", "time,place,state\n" + note_rows.join("\n"))
-    ran = run_command("in {options}")
-    expect ran.exit_code == 0
-    expect ran.stdout == expected
   })
 }
 
