@@ -1,8 +1,11 @@
 // Each tide's peak, and the predicted high water that it's split against.
-import server/scenarios
+import server/scenarios { CommandResult, run_command, write_file }
 import ../gauge { ZeroChange }
+import ../main { with_tool }
 import ../samples { Records }
-import ./setup { as_predicted, expect_output, january, spaced, with_points }
+import ./setup {
+  as_predicted, curve, expect_output, january, raise_sea, write_records, spaced, with_points,
+}
 
 test "a sea that's just as predicted isn't called raised between hourly predictions"
     with scenarios {
@@ -84,4 +87,48 @@ test "a low tide with no neighbor doesn't take its peak from a higher one's slop
 
     """
   expect_output(records, [], "--csv tides", expected)
+}
+
+test "a rise is found across a change of the zero, with the notes and the log in local time"
+    with scenarios {
+  var records = as_predicted(curve([2700, 2900, 2750]))
+  raise_sea(edit records, 60, "01 12:00", until: "01 23:00")
+
+  // So far the times are local ones, which are 11 hours behind UTC.
+  for edit point in records.predictions { point.time += 11h }
+  for edit point in records.sea { point.time += 11h }
+  for edit point in records.waves { point.time += 11h }
+  records.changes = [ZeroChange { time: january("01 16:00") + 11h, raised_mm: -80 }]
+  expected = """
+    3 high tides, from 2026-01-01 06:00 to 2026-01-02 06:00 (UTC-11:00).
+    1 episode, with 1 flood seen and 0 more likely.
+    Levels are in millimeters above the gauge's original zero, and waves are in meters.
+    A cause has a "?" if no dry note shows that the place stays dry without it.
+
+    Places
+      Place     Floods at  Dry at  Delay  Tides wet  Tides dry  Overruled
+      Taro pit       2960    2700   1h30          1          1          0
+
+    Episode 1: 1 high tide
+      Peak              Measured  Predicted  Rise  Waves  Place     Flood  Cause
+      2026-01-01 18:00      2960       2900   +60    1.0  Taro pit  seen   raised sea?
+      It may have gone on: no note rules out a flood on the tide after it (Taro pit).
+
+    Likely floods that nobody noted
+      None.
+
+    Floods better explained by waves
+      None.
+
+    About the records
+      The gauge's zero was lowered 80 mm at 2026-01-01 16:00, so that's taken off its readings from then on.
+
+    """
+  with_tool(() => {
+    write_records(records)
+    write_file("in/zero.csv", "time,raised_mm\n2026-01-01 16:00,-80\n")
+    written = "2026-01-01 07:30,Taro pit,dry\n2026-01-01 19:30,Taro pit,wet\n"
+    write_file("in/notes.csv", "time,place,state\n" + written)
+    expect run_command("in --utc-offset -11:00") == CommandResult { stdout: expected }
+  })
 }

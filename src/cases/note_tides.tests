@@ -138,3 +138,58 @@ test "a tide's notes end 8 hours after a late peak, if that was fully measured" 
     """
   expect_output(records, written, "--places places.csv", expected)
 }
+
+test "a wet note with no tide is set apart, and keeps its own spelling" with scenarios {
+  var records = as_predicted(curve([2900, 2700, 2700, 2800, 2600]))
+  records.predictions.retain(
+    level => not (january("02 02:00") <= level.time <= january("02 10:00"))
+  )
+  records.sea.retain(level => level.time < january("03 00:00"))
+  records.waves.retain(wave => wave.time < january("02 12:00"))
+  written = [
+    "2026-01-01 06:00Z,Jetty,wet",
+    "2026-01-02 06:00Z,JETTY,wet",
+    "2026-01-02 06:30Z,Jetty,dry",
+    "2026-01-04 18:00Z,Jetty,dry",
+    "2026-01-02 18:00Z,Jetty,wet",
+    "2026-01-03 06:00Z,Jetty,wet",
+  ]
+  expected = """
+    4 high tides, from 2026-01-01 06:00 to 2026-01-03 06:00 (UTC+00:00).
+    2 episodes, with 3 floods seen and 0 more likely.
+    Levels are in millimeters above the gauge's original zero, and waves are in meters.
+    A cause has a "?" if no dry note shows that the place stays dry without it.
+
+    Places
+      Place  Floods at  Dry at  Delay  Tides wet  Tides dry  Overruled
+      Jetty       2900       -   0h00          3          0          0
+
+    Episode 1: 1 high tide
+      Peak              Measured  Predicted  Rise  Waves  Place  Flood  Cause
+      2026-01-01 06:00      2900       2900     0    1.0  Jetty  seen   tide alone
+      It may have begun earlier: the tide before it wasn't fully measured.
+      It may have gone on: no note rules out a flood on the tide after it (Jetty).
+
+    Episode 2: 2 high tides
+      Peak              Measured  Predicted  Rise  Waves  Place  Flood  Cause
+      2026-01-02 18:00      2800       2800     0      -  Jetty  seen   unknown (no wave record)
+      2026-01-03 06:00         -       2600     -      -  Jetty  seen   unknown (gauge gap)
+      It may have begun earlier: the tide before it wasn't fully measured.
+      It may have gone on: the tide after it wasn't fully measured.
+
+    Likely floods that nobody noted
+      None.
+
+    Floods better explained by waves
+      None.
+
+    About the records
+      The predictions have a gap between the high tides of 2026-01-01 18:00 and 2026-01-02 18:00.
+      The gauge didn't fully measure the high tide of 2026-01-03 06:00.
+      There's no wave record for the 2 high tides from 2026-01-02 18:00 to 2026-01-03 06:00.
+      JETTY was seen wet at 2026-01-02 06:00, but the predictions don't cover that tide.
+      The predictions don't cover 2 dry notes.
+
+    """
+  expect_output(records, written, "", expected)
+}
