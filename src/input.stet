@@ -26,8 +26,16 @@ type Degrees = Decimal(3)
 
 pub data InputError { line: Int, message: Text }
 
-// A file's heights, and the line of each one that could be a mark for missing data.
-pub data Heights { series: Series, possible_marks: List<(Point, Int)> }
+// What one row says of one time: a level in millimeters, or a `Wave`.
+pub data Reading<T> { time: Moment, value: T, line: Int }
+
+data Wave { mm: Int, from: Direction? }
+
+// A file's levels, and those among them that could be marks for missing data.
+pub data Heights { series: Series, possible_marks: List<Reading<Int>> }
+
+// `directions` has the readings that say where they came from. It's none if no column was read.
+pub data Waves { heights: Series, directions: Map<Moment, Direction>? }
 
 fn refuse_swallowed_rows(cells: [Text], line: Int) {
   if quotes.swallow_rows(cells) {
@@ -117,75 +125,106 @@ fn stands_alone(point: Point, all: Series) -> Bool {
 }
 
 // Refuses any of these that's in the series, with no other level there to show that it's real.
-pub fn refuse_marks(possible_marks: [(Point, Int)], all: Series) {
-  for (point, line) in possible_marks {
+pub fn refuse_marks(possible_marks: [Reading<Int>], all: Series) {
+  for mark in possible_marks {
+    point = Point { time: mark.time, mm: mark.value }
     if all.first_from(point.time) == point and stands_alone(point, all) {
-      fail InputError { line, message: "level_mm \"{point.mm}\" {looks_like_a_mark}" }
+      fail InputError { line: mark.line, message: "level_mm \"{point.mm}\" {looks_like_a_mark}" }
     }
   }
 }
 
-// A blank height is a gap. Downloads often overlap, so a row may be repeated, but not contradicted.
-fn read_series(
+// Returns the readings in order of time, and then of line. `value_of` returns none for a gap.
+fn read_readings<T: Plain>(
   text: Str,
   local: UtcOffset?,
   column: Str,
-  marks: [Int],
-  height: fn(csv.Reader, Str) -> Int fails InputError,
-) -> Heights {
-  var rows = List<(Point, Int)>()
+  value_of: fn(csv.Reader) -> T? fails InputError,
+) -> List<Reading<T>> {
+  var readings = List<Reading<T>>()
   each_row(text, ["time", column], row => {
     time = time_of(row, local)
-    if not cell(row, column).is_empty() {
-      rows.push((Point { time, mm: height(row, column) }, row.line))
-    }
+    if value_of(row) is some(value) { readings.push(Reading { time, value, line: row.line }) }
   })
 
-  rows.sort_by_int(((point, _)) => point.time.micros())
+  readings.sort_by_int(reading => reading.time.micros())
+  readings
+}
 
-  var points = List<Point>()
-  for i, (point, line) in rows {
-    if i == 0 or rows[i - 1].0.time != point.time {
-      points.push(point)
-    } else if rows[i - 1].0 != point {
-      fail InputError { line, message: "line {rows[i - 1].1} has another height for this time" }
+// Two lines that say different things of one time.
+data Contradiction { earlier_line: Int, line: Int }
+
+fn Contradiction.about(self, subject: Str) -> InputError {
+  InputError { line: @line, message: "line {@earlier_line} has another {subject} for this time" }
+}
+
+// Downloads often overlap, so a row may be repeated, but not contradicted.
+fn contradictions<T, V: Equal>(readings: [Reading<T>], part: fn(T) -> V) -> List<Contradiction> {
+  var found = List<Contradiction>()
+  for i in 1..readings.size {
+    (earlier, later) = (readings[i - 1], readings[i])
+    if earlier.time == later.time and part(earlier.value) != part(later.value) {
+      found.push(Contradiction { earlier_line: earlier.line, line: later.line })
     }
   }
 
-  all = Series { points }
-  possible_marks = rows.filter(((point, _)) => marks.has(point.mm))
-  refuse_marks(possible_marks, all)
-  Heights { series: all, possible_marks }
+  found
+}
+
+fn heights_of<T>(readings: [Reading<T>], height: fn(T) -> Int) -> Series {
+  if contradictions(readings, height).first() is some(found) { fail found.about("height") }
+
+  var points = readings.map(reading => Point { time: reading.time, mm: height(reading.value) })
+  points.dedup()
+  Series { points }
 }
 
 // Reads gauge readings or tide predictions.
 pub fn read_levels(text: Str, local: UtcOffset?) -> Heights {
-  read_series(text, local, "level_mm", level_marks, millimeters)
-}
-
-pub fn read_waves(text: Str, local: UtcOffset?) -> Series {
-  read_series(text, local, "height_m", [], wave_millimeters).series
-}
-
-// Reads where the waves came from, for each reading that says. Returns none if waves.csv has no
-// column for that.
-pub fn read_directions(text: Str, local: UtcOffset?) -> Map<Moment, Direction>? {
-  if not read_header(text).names.has("from_deg") { return none }
-
-  var known = Map<Moment, Direction>(), lines = Map<Moment, Int>()
-  each_row(text, ["time", "height_m"], row => {
-    (time, from) = (time_of(row, local), direction(row, "from_deg"))
-    if cell(row, "height_m").is_empty() { return }
-
-    if lines.get(time) is some(line) and known.get(time) != from {
-      fail InputError { line: row.line, message: "line {line} has another from_deg for this time" }
-    }
-
-    lines[time] = row.line
-    if from is some(given) { known[time] = given }
+  readings = read_readings<Int>(text, local, "level_mm", row => {
+    if cell(row, "level_mm").is_empty() { none } else { millimeters(row, "level_mm") }
   })
 
+  all = heights_of(readings, mm => mm)
+  possible_marks = readings.filter(reading => level_marks.has(reading.value))
+  refuse_marks(possible_marks, all)
+  Heights { series: all, possible_marks }
+}
+
+// Fails with the first mistake in the file: a direction that couldn't be read, or a contradiction.
+fn directions_of(readings: [Reading<Wave>], unreadable: InputError?) -> Map<Moment, Direction> {
+  first = contradictions(readings, wave => wave.from).min_by(found => found.line)
+  if unreadable is some(e) and not (first is some(found) and found.line < e.line) { fail e }
+  if first is some(found) { fail found.about("from_deg") }
+
+  var known = Map<Moment, Direction>()
+  for reading in readings {
+    if reading.value.from is some(from) { known[reading.time] = from }
+  }
+
   known
+}
+
+// Unless `wants_directions`, from_deg is ignored like any other column.
+pub fn read_waves(text: Str, local: UtcOffset?, wants_directions: Bool = false) -> Waves {
+  has_directions = wants_directions and read_header(text).names.has("from_deg")
+
+  // Any other mistake in the file is reported before one in a direction, so this one has to wait.
+  var unreadable: InputError? = none
+  readings = read_readings<Wave>(text, local, "height_m", row => {
+    var from: Direction? = none
+    if has_directions and unreadable is none {
+      { from = direction(row, "from_deg") } catch e { unreadable = e }
+    }
+
+    if cell(row, "height_m").is_empty() { return none }
+
+    Wave { mm: wave_millimeters(row, "height_m"), from }
+  })
+
+  heights = heights_of(readings, wave => wave.mm)
+  directions = if has_directions { directions_of(readings, unreadable) } else { none }
+  Waves { heights, directions }
 }
 
 // A change that was logged twice would move the sea, so two at the same time are refused.

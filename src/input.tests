@@ -33,7 +33,7 @@ test "a missing column, a short row and a bad time are refused with their lines"
 }
 
 test "waves are read in meters" {
-  expect read_waves("time,height_m\n1970-01-01 00:00,2.75\n1970-01-01 03:00,3\n", times.utc)
+  expect read_waves("time,height_m\n1970-01-01 00:00,2.75\n1970-01-01 03:00,3\n", times.utc).heights
     == series_of([(0, 2750), (3, 3000)])
   expect read_waves(
     "time,height_m\n1970-01-01 00:00,{each("-1", "99.00", "1.2345")}\n",
@@ -72,7 +72,7 @@ test "a level or a change may reach 30000 mm either way, and no further" {
 }
 
 test "waves may be anything from a flat calm to 30 m" {
-  expect read_waves("time,height_m\n1970-01-01 00:00Z,0\n1970-01-01 01:00Z,30\n", none)
+  expect read_waves("time,height_m\n1970-01-01 00:00Z,0\n1970-01-01 01:00Z,30\n", none).heights
     == series_of([(0, 0), (1, 30_000)])
   expect read_waves("time,height_m\n1970-01-01 00:00Z,30.001\n", none) fails InputError {
     line: 2,
@@ -138,7 +138,7 @@ fn rows_read(text: Str) -> List<Int?> {
     some(read_notes(text, none).size) catch _ { none },
     some(read_zero_changes(text, none).size) catch _ { none },
     some(read_levels(text, none).series.points.size) catch _ { none },
-    some(read_waves(text, none).points.size) catch _ { none },
+    some(read_waves(text, none).heights.points.size) catch _ { none },
   ]
 }
 
@@ -243,7 +243,7 @@ test "half an arc is refused" {
 }
 
 fn directions_in(rows: Str) -> Map<Moment, Direction>? {
-  read_directions("time,height_m, From_Deg\n" + rows, times.utc)
+  read_waves("time,height_m, From_Deg\n" + rows, times.utc, wants_directions: true).directions
 }
 
 test "a direction is from 0 to 360 degrees, with at most 3 decimals" {
@@ -253,7 +253,8 @@ test "a direction is from 0 to 360 degrees, with at most 3 decimals" {
 }
 
 test "the waves may have no column of directions, or leave any of them blank" {
-  expect read_directions("time,height_m\n1970-01-01 00:00Z,1\n", none) is none
+  text = "time,height_m\n1970-01-01 00:00Z,1\n"
+  expect read_waves(text, none, wants_directions: true).directions is none
   expect directions_in("")?.size == 0
   expect directions_in("1970-01-01 00:00,1,\n1970-01-01 01:00,,90\n1970-01-01 02:00,1,359.999\n")
     == Map.of_pairs<Moment, Direction>([(hour(2), 359_999)])

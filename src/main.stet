@@ -83,14 +83,12 @@ fn load_sea(options: Options) -> (Sea, List<Point>, Bool) {
   readings = load(folder, "gauge.csv", text => input.read_levels(text, local))
   predictions = load(folder, "predictions.csv", text => input.read_levels(text, local).series)
   zero_changes = load(folder, "zero.csv", text => input.read_zero_changes(text, local))
-  (waves, directions) = load(folder, "waves.csv", text => {
-    heights = input.read_waves(text, local)
-    (heights, if options.places is none { none } else { input.read_directions(text, local) })
-  })
-
-  has_directions = directions is not none
+  wants_directions = options.places is not none
+  waves = load(folder, "waves.csv", text => input.read_waves(text, local, wants_directions))
+  has_directions = waves.directions is not none
   screened = screen(readings, zero_changes, options)
-  loaded = Sea.new(screened.kept, zero_changes, predictions, waves, directions else Map())
+  loaded =
+    Sea.new(screened.kept, zero_changes, predictions, waves.heights, waves.directions else Map())
   if loaded.tides.is_empty() {
     fail BadRecords { message: "predictions.csv has no high tide: it needs a level every hour" }
   }
