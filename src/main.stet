@@ -7,11 +7,12 @@ import system
 import ./export
 import ./findings { Findings }
 import ./gauge { ZeroChange }
-import ./input { Heights, InputError, WaveHeight }
+import ./input { InputError, Reading, WaveHeight }
+import ./notes { Note }
 import ./remarks
 import ./report
 import ./sea { Sea }
-import ./series { Point }
+import ./series { Point, Series }
 import ./sites { Sites }
 import ./spikes { Screened }
 import ./times { UtcOffset }
@@ -44,7 +45,14 @@ Options is cli.Cli {
   spike as "--spike MM"
 }
 
-data BadRecords { message: Text }
+// The local time of all that's printed.
+fn Options.output_offset(self) -> UtcOffset { @utc_offset else times.utc }
+
+// All that the files say. `spikes` has the gauge's readings that were left out of `sea`.
+data Inputs { sea: Sea, spikes: List<Point>, notes: List<Note>, sites: Sites }
+
+// `spikes` has any readings that a reader has to know were left out, to make sense of the message.
+data BadRecords { message: Text, spikes: List<Point> = [] }
 
 fn mistake_in(name: Str, e: InputError) -> BadRecords {
   BadRecords { message: "{name}, line {e.line}: {e.message}" }
@@ -62,38 +70,18 @@ fn load<T: Owned>(folder: Path, name: Str, parse: fn(Str) -> T fails InputError)
   load_file("{folder}/{name}", name, parse)
 }
 
-fn screen(take readings: Heights, changes: [ZeroChange], options: Options) -> Screened {
-  limit = options.spike else return Screened { kept: take readings.series, spikes: [] }
-  screened = spikes.screen(readings.series, changes, limit)
-
-  // A spike counts as blank, so it can no longer show that a level beside it is real.
-  input.refuse_marks(readings.possible_marks, screened.kept) catch e {
-    offset = options.utc_offset else times.utc
-    for spike in screened.spikes { print_remark(remarks.spike_remark(spike, offset)) }
-    fail mistake_in("gauge.csv", e)
-  }
-
-  screened
+fn screen(take readings: Series, changes: [ZeroChange], limit: SpikeLimit?) -> Screened {
+  mm = limit else return Screened { kept: readings, spikes: [] }
+  spikes.screen(readings, changes, mm)
 }
 
-// Also returns the spikes that were left out, and whether the directions of the waves were read,
-// which they only are with --places.
-fn load_sea(options: Options) -> (Sea, List<Point>, Bool) {
-  (folder, local) = (options.folder.path(), options.utc_offset)
-  readings = load(folder, "gauge.csv", text => input.read_levels(text, local))
-  predictions = load(folder, "predictions.csv", text => input.read_levels(text, local).series)
-  zero_changes = load(folder, "zero.csv", text => input.read_zero_changes(text, local))
-  wants_directions = options.places is not none
-  waves = load(folder, "waves.csv", text => input.read_waves(text, local, wants_directions))
-  has_directions = waves.directions is not none
-  screened = screen(readings, zero_changes, options)
-  loaded =
-    Sea.new(screened.kept, zero_changes, predictions, waves.heights, waves.directions else Map())
-  if loaded.tides.is_empty() {
-    fail BadRecords { message: "predictions.csv has no high tide: it needs a level every hour" }
-  }
+// A spike counts as blank, so it can no longer show that a level beside it is real.
+fn refuse_marks_beside_spikes(possible_marks: [Reading<Int>], screened: Screened) {
+  if screened.spikes.is_empty() { return }
 
-  (loaded, screened.spikes, has_directions)
+  input.refuse_marks(possible_marks, screened.kept) catch e {
+    fail BadRecords { ..mistake_in("gauge.csv", e), spikes: screened.spikes }
+  }
 }
 
 fn load_sites(options: Options, has_directions: Bool) -> Sites {
@@ -102,27 +90,58 @@ fn load_sites(options: Options, has_directions: Bool) -> Sites {
   load_file(file.path(), file.text(), text => input.read_sites(text, high_waves, has_directions))
 }
 
+// Only the first mistake is reported, so a user can see the order of these steps.
+fn load_inputs(options: Options) -> Inputs {
+  (folder, local) = (options.folder.path(), options.utc_offset)
+  readings = load(folder, "gauge.csv", text => input.read_levels(text, local))
+  predictions = load(folder, "predictions.csv", text => input.read_levels(text, local).series)
+  zero_changes = load(folder, "zero.csv", text => input.read_zero_changes(text, local))
+  wants_directions = options.places is not none
+  waves = load(folder, "waves.csv", text => input.read_waves(text, local, wants_directions))
+  has_directions = waves.directions is not none
+
+  screened = screen(readings.series, zero_changes, options.spike)
+  refuse_marks_beside_spikes(readings.possible_marks, screened)
+  sea = Sea.new(
+    screened.kept,
+    zero_changes,
+    predictions,
+    waves.heights,
+    waves.directions else Map(),
+  )
+  if sea.tides.is_empty() {
+    fail BadRecords { message: "predictions.csv has no high tide: it needs a level every hour" }
+  }
+
+  notes = load(folder, "notes.csv", text => input.read_notes(text, local))
+  sites = load_sites(options, has_directions)
+  Inputs { sea, spikes: screened.spikes, notes, sites }
+}
+
 fn run(options: Options) -> Text {
-  folder = options.folder.path()
-  (loaded, left_out, has_directions) = load_sea(options)
-  notes = load(folder, "notes.csv", text => input.read_notes(text, options.utc_offset))
-  found = Findings.new(loaded, notes, load_sites(options, has_directions))
-  offset = options.utc_offset else times.utc
-  chosen = options.csv else return report.report(found, left_out, offset)
+  inputs = load_inputs(options)
+  found = Findings.new(inputs.sea, inputs.notes, inputs.sites)
+  offset = options.output_offset()
+  chosen = options.csv else return report.report(found, inputs.spikes, offset)
 
   // A table has no place for the remarks, and some of them are about floods that it leaves out.
-  for remark in remarks.remarks(found, left_out, offset) { print_remark(remark) }
+  for remark in remarks.remarks(found, inputs.spikes, offset) { print_remark(remark) }
   match chosen {
     :floods => export.floods_csv(found, offset)
     :tides => export.tides_csv(found.tides, offset)
   }
 }
 
+fn report_bad_records(bad: BadRecords, offset: UtcOffset) -> u8 {
+  for spike in bad.spikes { print_remark(remarks.spike_remark(spike, offset)) }
+  io.report(1, "water-rise: {system.unquoted_line(bad.message)}")
+}
+
 fn main() -> u8 {
   options = cli.read<Options>("water-rise") catch e { return cli.report(e) }
   output = run(options) catch e {
     return match e {
-      BadRecords(bad) => io.report(1, "water-rise: {system.unquoted_line(bad.message)}")
+      BadRecords(bad) => report_bad_records(bad, options.output_offset())
       io.Error(reason) => io.report(2, "water-rise: {reason}")
     }
   }
