@@ -1,7 +1,7 @@
 // Says what best explains a flood at one place.
 import ./levels { Levels }
 import ./peaks { Peak }
-import ./places
+import ./sites { are_high }
 
 // A cause has a question mark unless a dry note shows that the place stays dry without it.
 pub table Cause    | label: Str {
@@ -71,7 +71,7 @@ pub fn explain(peak: Peak?, waves: Int?, levels: Levels, high_waves: Int) -> Cau
 
   if not highest.is_complete { return :gauge_gap }
   if waves is none { return :no_wave_record }
-  if not places.are_high(waves, high_waves) { return :unexplained }
+  if not are_high(waves, high_waves) { return :unexplained }
 
   if stays_dry_at(levels, highest.measured) { :waves } else { :maybe_waves }
 }

@@ -4,6 +4,7 @@ part rules
 import ./arcs { Arc }
 import ./causes { reaches }
 import ./episodes { Episode, Step }
+import ./exposure
 import ./floods { Flood }
 import ./gauge { ZeroChange }
 import ./notes { Note, PlaceNotes, State, are_one_place }

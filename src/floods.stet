@@ -3,6 +3,7 @@ import ./causes { Cause, reaches }
 import ./peaks { Peak }
 import ./places { Evidence, Place }
 import ./sea { Tide }
+import ./sites { are_high }
 
 // A dry note speaks for a peak that's up to this much higher than the sea that it saw. That's about
 // what the sea falls in the half hour or so after high water.
@@ -221,6 +222,6 @@ pub fn is_cleared(place: Place, tides: [Tide], index: Int, flood_waves: Int?) ->
     return was_dry and shown is :dry_up_to(_, some(withstood_mm)) and withstood_mm >= mm
   }
 
-  swell_may_go_on = waves is none and places.are_high(flood_waves, place.site.high_waves)
+  swell_may_go_on = waves is none and are_high(flood_waves, place.site.high_waves)
   was_dry or (causes.stays_dry_at(place.levels, peak.measured) and not swell_may_go_on)
 }

@@ -1,19 +1,18 @@
 // Learns each place's delay and flooding level from its notes.
 import ./arcs { Arc }
+import ./delays { has_measured_flood, learn_delay }
+import ./exposure { are_waves_of, known_waves }
 import ./levels { Levels }
 import ./notes { PlaceNotes, Sightings }
 import ./sea { Sea, Tide }
 import ./series { Span }
-import ./sites { Site }
+import ./sites { Site, are_high }
 
 // A dry note this near to a place's own high water shows that it stayed dry at the peak. A tide
 // falls by only a few millimeters in this time, but a surge can come and go, so the sea has to have
 // been near the peak's height too.
 const near_peak = 10m
 const max_below_peak_mm = 50
-
-// Wave readings that are further apart than this have a gap between them.
-const max_wave_step = 6h
 
 // What the notes show about one place during one tide. Waves are as its arc lets them count.
 pub type Evidence =
@@ -35,63 +34,6 @@ pub data Place {
 
 pub spec fn Place.waves_during(self, index: Int) -> Int? { try @waves.get(index) }
 
-pub fn are_high(waves: Int?, high_waves: Int) -> Bool { waves is some(mm) and mm >= high_waves }
-
-// A wet note can come after its tide's low water, and the waves until then may be what caused it.
-// The next reading may show waves that had come by the note, but any after that came too late.
-fn waves_until(last_wet: Moment, tide: Tide, sea: Sea, arc: Arc?) -> Int? {
-  span = tide.high.span
-  var end = max(span.end, last_wet + 1us)
-  if sea.waves.first_from(last_wet) is some(next) { end = min(end, next.time + 1us) }
-  sea.highest_waves(Span { ..span, end }, arc, :possible)
-}
-
-// One reading can show that the waves were high, but it takes a record with no gap to show a calm.
-fn known_waves(last_wet: Moment, tide: Tide, sea: Sea, site: Site) -> Int? {
-  waves = waves_until(last_wet, tide, sea, site.arc)
-  crest = tide.high.crest.time
-  is_recorded = sea.waves.covers(min(crest, last_wet), max(crest, last_wet), max_wave_step)
-  if is_recorded or are_high(waves, site.high_waves) { waves } else { none }
-}
-
-fn median(durations: [Duration]) -> Duration? {
-  if durations.is_empty() { return none }
-
-  sorted = durations.sorted()
-  (sorted[(sorted.size - 1) / 2] + sorted[sorted.size / 2]) / 2
-}
-
-spec fn has_measured_flood(place: PlaceNotes, tides: [Tide]) -> Bool {
-  any i, tide in tides {
-    not place.times(i, :wet).is_empty() and tide.complete_peak() is not none
-  }
-}
-
-// Waves come over the shore at their own times, so their floods only count if there are no others.
-fn learn_delay(place: PlaceNotes, sea: Sea, high_waves: Int) -> Duration? {
-  claim (result is not none) == has_measured_flood(place, sea.tides)
-  claim if result is some(delay) { delay >= 0s }
-
-  var calm = List<Duration>(), rough = List<Duration>()
-  for index, sightings in place.by_tide {
-    invariant if calm.is_empty() and rough.is_empty() {
-      every i, tide in sea.tides {
-        _rest.has(i) or place.times(i, :wet).is_empty() or tide.complete_peak() is none
-      }
-    }
-
-    last = sightings.wet.last() else continue
-    peak = sea.tides[index].complete_peak() else continue
-    first = sightings.wet[0]
-    delay = first + (last - first) / 2 - peak.time
-    is_rough = are_high(waves_until(last, sea.tides[index], sea, none), high_waves)
-    if is_rough { rough.push(delay) } else { calm.push(delay) }
-  }
-
-  typical = try (median(calm) else median(rough))
-  max(typical, 0s).round_down(1m)
-}
-
 // The sea level during this tide at one time, which is unknown in a gap. It's a fully measured peak
 // if that's within 10 minutes, and the sea was at most 50 mm below it.
 spec fn level_at(time: Moment, tide: Tide, sea: Sea) -> Int? {
@@ -106,24 +48,6 @@ spec fn level_at(time: Moment, tide: Tide, sea: Sea) -> Int? {
   }
 
   if tide.high.span.has(time) { level } else { none }
-}
-
-// Whether these are the highest waves of a flood that was last seen at this time, or are none
-// because no high ones were recorded and the record has a gap.
-pub spec fn are_waves_of(waves: Int?, last: Moment, tide: Tide, sea: Sea, site: Site) -> Bool {
-  whole = Span { ..tide.high.span, end: max(tide.high.span.end, last + 1us) }
-  span = match sea.waves.points.first_where(wave => wave.time >= last) {
-    some(next) => Span { ..whole, end: min(whole.end, next.time + 1us) }
-    none => whole
-  }
-
-  crest = tide.high.crest.time
-  are_known = sea.waves.has_no_step_over(6h, min(crest, last), max(crest, last))
-    or any wave in sea.waves.points {
-      span.has(wave.time) and sea.height_within(site.arc, :possible, wave) >= site.high_waves
-    }
-
-  if are_known { sea.has_highest_waves(span, site.arc, :possible, waves) } else { waves is none }
 }
 
 // Whether these are the highest of the tide's waves that had certainly reached a place by this

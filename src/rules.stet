@@ -369,7 +369,7 @@ proof fn waves_had_arrived(
   written: [Note],
   site: Site,
 ) {
-  require places.are_waves_of(mm, last, tide, sea, site)
+  require exposure.are_waves_of(mm, last, tide, sea, site)
   require any note in written {
     note.state is :wet and note.is_about(name, tide) and note.time == last
   }
@@ -495,7 +495,7 @@ proof fn learning_counts_waves(filed: PlaceNotes, place: Place, sea: Sea, writte
   require every i, tide in sea.tides {
     if place.evidence[i] is :wet(waves) {
       filed.times(i, :wet).last() is some(last)
-        and places.are_waves_of(waves, last, tide, sea, place.site)
+        and exposure.are_waves_of(waves, last, tide, sea, place.site)
     }
   }
 

@@ -17,6 +17,9 @@ pub fn Site.open_all_round(self) -> Site {
   Site { ..self, arc: none }
 }
 
+// Missing waves are never high.
+pub fn are_high(waves: Int?, high_waves: Int) -> Bool { waves is some(mm) and mm >= high_waves }
+
 pub type Sites {
   pub readonly listed: Map<Text, Site>,  // by the key of the name
   pub readonly high_waves: Int,          // for a place that has no height of its own
