@@ -1,13 +1,14 @@
 // Decides on which tides a place flooded, whether or not anybody saw it.
 import ./causes { Cause, reaches }
+import ./evidence { Evidence }
 import ./peaks { Peak }
-import ./places { Evidence, Place }
+import ./places { Place }
 import ./sea { Tide }
 import ./sites { are_high }
 
-// A dry note speaks for a peak that's up to this much higher than the sea that it saw. That's about
-// what the sea falls in the half hour or so after high water.
-const near_peak_mm = 50
+// A dry note rules out a flood at a peak that's up to this much higher than the sea that it shows.
+// That's about what the sea falls in the half hour or so after high water.
+const rules_out_flood_within_mm = 50
 
 pub data Flood { place: Text, is_seen: Bool, waves: Int?, cause: Cause }
 
@@ -126,7 +127,7 @@ fn is_likely(place: Place, tides: [Tide], index: Int, precedents: [WaveFlood]) -
   (evidence, waves) = (place.evidence[index], place.waves[index])
   if place.levels.floods_at is some(level)
       and peak.measured >= level
-      and not was_dry_at(evidence, max(level, peak.measured - near_peak_mm)) {
+      and not was_dry_at(evidence, max(level, peak.measured - rules_out_flood_within_mm)) {
     return true
   }
 
@@ -217,7 +218,7 @@ pub fn is_cleared(place: Place, tides: [Tide], index: Int, flood_waves: Int?) ->
 
   (shown, waves) = (place.evidence[index], place.waves[index])
   peak = tides[index].complete_peak() else return false
-  was_dry = was_dry_at(shown, peak.measured - near_peak_mm)
+  was_dry = was_dry_at(shown, peak.measured - rules_out_flood_within_mm)
   if waves is some(mm) and mm >= place.site.high_waves {
     return was_dry and shown is :dry_up_to(_, some(withstood_mm)) and withstood_mm >= mm
   }
