@@ -102,16 +102,49 @@ fn weigh(sightings: Sightings?, delay: Duration, tide: Tide, sea: Sea, site: Sit
   :dry_up_to(mm, sea.highest_waves(so_far, site.arc, :certain))
 }
 
-pub fn weigh_tides(place: PlaceNotes, delay: Duration, sea: Sea, site: Site) -> List<Evidence> {
-  claim result.size == sea.tides.size
-  claim every i, shown in result {
+// Whether this is what a place's notes show about each tide.
+pub spec fn are_shown_by(
+  all: [Evidence],
+  place: PlaceNotes,
+  delay: Duration,
+  sea: Sea,
+  site: Site,
+) -> Bool {
+  all.size == sea.tides.size and every i, shown in all {
     shown.is_shown_by(place.times(i, :wet), place.times(i, :dry), delay, sea.tides[i], sea, site)
   }
+}
+
+pub fn weigh_tides(place: PlaceNotes, delay: Duration, sea: Sea, site: Site) -> List<Evidence> {
+  claim are_shown_by(result, place, delay, sea, site)
 
   List.filled_by(sea.tides.size, i => weigh(place.by_tide.get(i), delay, sea.tides[i], sea, site))
 }
 
-pub spec fn Evidence.differs_only_in_waves(self, other: Evidence) -> Bool {
+// Takes the evidence that counts waves from every direction, and weighs it again if there's an arc.
+pub fn narrow_to_arc(
+  take all_round: List<Evidence>,
+  place: PlaceNotes,
+  delay: Duration,
+  sea: Sea,
+  site: Site,
+) -> List<Evidence> {
+  proved require are_shown_by(all_round, place, delay, sea, site.open_all_round())
+  claim are_shown_by(result, place, delay, sea, site)
+  claim every i, shown in result { shown.differs_only_in_waves((old all_round)[i]) }
+
+  if site.arc is none { return all_round }
+
+  within = weigh_tides(place, delay, sea, site)
+  prove every i, tide in sea.tides { within[i].differs_only_in_waves(all_round[i]) } by {
+    (wet, dry) = (place.times(i, :wet), place.times(i, :dry))
+    an_arc_changes_only_waves(within[i], all_round[i], wet, dry, delay, tide, sea, site)
+  }
+
+  within
+}
+
+spec fn Evidence.differs_only_in_waves(self, other: Evidence) -> Bool {
   match self {
     :wet(_) => other is :wet(_)
     :dry_up_to(mm, _) => other is :dry_up_to(same, _) and same == mm
@@ -119,7 +152,7 @@ pub spec fn Evidence.differs_only_in_waves(self, other: Evidence) -> Bool {
   }
 }
 
-pub proof fn an_arc_changes_only_waves(
+proof fn an_arc_changes_only_waves(
   within: Evidence,
   all_round: Evidence,
   wet: [Moment],

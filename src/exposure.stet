@@ -1,4 +1,4 @@
-// Works out which waves count for a flood that was seen at a place.
+// Works out which waves count at a place: those of each tide, and those of a flood that was seen.
 import ./arcs { Arc }
 import ./sea { Sea, Tide }
 import ./series { Span }
@@ -6,6 +6,21 @@ import ./sites { Site, are_high }
 
 // Wave readings that are further apart than this have a gap between them.
 const max_wave_step = 6h
+
+// Whether these are the highest waves of each tide that may have reached a place with this arc.
+pub spec fn are_waves_of_tides(all: [Int?], sea: Sea, arc: Arc?) -> Bool {
+  all.size == sea.tides.size and every i, tide in sea.tides {
+    sea.has_highest_waves(tide.high.span, arc, :possible, all[i])
+  }
+}
+
+pub fn waves_of_tides(sea: Sea, arc: Arc?) -> List<Int?> {
+  claim are_waves_of_tides(result, sea, arc)
+
+  if arc is none { return sea.tides.map(tide => tide.waves) }
+
+  sea.tides.map(tide => sea.highest_waves(tide.high.span, arc, :possible))
+}
 
 // Whether these are the highest waves of a flood that was last seen at this time, or are none
 // because no high ones were recorded and the record has a gap.
