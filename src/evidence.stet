@@ -21,6 +21,14 @@ pub type Evidence =
   | dry_up_to(mm: Int, waves: Int?)
   | unknown
 
+pub spec fn dry_level(evidence: Evidence) -> Int? {
+  if evidence is :dry_up_to(mm, _) { mm } else { none }
+}
+
+pub fn was_dry_at(evidence: Evidence, level: Int) -> Bool {
+  evidence is :dry_up_to(mm, _) and mm >= level
+}
+
 // The sea level during this tide at one time, which is unknown in a gap. It's a fully measured peak
 // if that's within 10 minutes, and the sea was at most 50 mm below it.
 spec fn level_at(time: Moment, tide: Tide, sea: Sea) -> Int? {

@@ -12,6 +12,7 @@ import ./places { Place }
 import ./sea { Sea, Tide }
 import ./series { Point }
 import ./sites { Site, Sites }
+import ./warnings { Side, Warning }
 
 pub type Findings {
   pub readonly tides: List<Tide>,
@@ -123,35 +124,8 @@ pub fn Findings.new(sea: Sea, written: [Note], sites: Sites) -> Findings {
   found
 }
 
-spec fn Findings.uncleared_among(self, among: [Place], flooded: Int, beside: Int) -> [Text] {
-  of_tide = @floods.get(flooded) else return []
-  among.filter_map(place => {
-    was_wet = any flood in of_tide { flood.place == place.name }
-    waves = floods.waves_of_flood(place, flooded)
-    if was_wet and not floods.is_ruled_out(place, @tides, beside, waves) {
-      place.name
-    } else {
-      none
-    }
-  })
-}
-
-// Names the places that flooded on one tide, and that the notes don't clear on a tide beside it.
-pub fn Findings.uncleared(self, flooded: Int, beside: Int) -> List<Text> {
-  claim result == @uncleared_among(@places, flooded, beside)
-
-  wet_names = Set.of(@floods[flooded].map(flood => flood.place))
-  var names = List<Text>()
-  for at, place in @places {
-    invariant names == @uncleared_among(@places[..at], flooded, beside)
-
-    if not wet_names.has(place.name) { continue }
-
-    waves = floods.waves_on(place, flooded)
-    if not floods.is_cleared(place, @tides, beside, waves) { names.push(place.name) }
-  }
-
-  names
+pub fn Findings.warning(self, episode: Episode, side: Side) -> Warning? {
+  warnings.beside(episode, side, @tides, @places, @floods)
 }
 
 // One flood at one place, as it's reported.

@@ -205,7 +205,7 @@ fn expect_as_modeled(records: Records) {
 
   for i, tide in expected.tides {
     for (waves, modeled) in [(0, expected.cleared[i]), (30_000, expected.cleared_beside_rough[i])] {
-      cleared = found.places.filter(place => floods.is_cleared(place, found.tides, i, waves))
+      cleared = found.places.filter(place => warnings.is_cleared(place, found.tides, i, waves))
       expect cleared.map(place => place.name) == if tide.is_complete { modeled } else { [] }
     }
   }

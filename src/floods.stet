@@ -1,23 +1,18 @@
 // Decides on which tides a place flooded, whether or not anybody saw it.
 import ./causes { Cause, reaches }
-import ./evidence { Evidence }
+import ./evidence { Evidence, dry_level, was_dry_at }
 import ./peaks { Peak }
 import ./places { Place }
 import ./sea { Tide }
-import ./sites { are_high }
 
 // A dry note rules out a flood at a peak that's up to this much higher than the sea that it shows.
 // That's about what the sea falls in the half hour or so after high water.
-const rules_out_flood_within_mm = 50
+pub const rules_out_flood_within_mm = 50
 
 pub data Flood { place: Text, is_seen: Bool, waves: Int?, cause: Cause }
 
 pub fn Flood.status(self) -> Str {
   if @is_seen { "seen" } else { "likely" }
-}
-
-spec fn dry_level(evidence: Evidence) -> Int? {
-  if evidence is :dry_up_to(mm, _) { mm } else { none }
 }
 
 // Whether the place was ever seen dry in a sea at least this high, after waves that were too.
@@ -69,10 +64,6 @@ pub spec fn Flood.describes(self, place: Place, tides: [Tide], index: Int) -> Bo
 
 // A sea level and a wave height that were seen to flood a place together.
 data WaveFlood { sea: Int, waves: Int }
-
-fn was_dry_at(evidence: Evidence, level: Int) -> Bool {
-  evidence is :dry_up_to(mm, _) and mm >= level
-}
 
 // A partial peak counts too, since the sea was at least that high.
 fn WaveFlood.is_matched_by(self, peak: Peak, waves: Int?) -> Bool {
@@ -189,40 +180,4 @@ fn flood_on(place: Place, tides: [Tide], index: Int, precedents: [WaveFlood]) ->
   waves = waves_on(place, index)
   cause = causes.explain(tides[index].peak, waves, place.levels, place.site.high_waves)
   Flood { place: place.name, is_seen, waves, cause }
-}
-
-// Whether the tide's waves were high, and higher than any that its dry note shows were withstood.
-spec fn swell_came_later(shown: Evidence, waves: Int?, high_waves: Int) -> Bool {
-  reaches(waves, high_waves) and not (shown is :dry_up_to(_, earlier) and reaches(earlier, waves))
-}
-
-// Whether the notes rule out a flood at the place on this tide, which has to be fully measured.
-// `flood_waves` are those of its flood on a tide beside this one.
-pub spec fn is_ruled_out(place: Place, tides: [Tide], index: Int, flood_waves: Int?) -> Bool {
-  tide = tides.get(index) else return false
-  shown = place.evidence.get(index) else return false
-  peak = tide.peak else return false
-  waves = place.waves_during(index)
-  by_note = reaches(dry_level(shown), peak.measured - 50)
-    and not swell_came_later(shown, waves, place.site.high_waves)
-  by_level = reaches(place.levels.dry_at, peak.measured)
-    and not reaches(waves, place.site.high_waves)
-    and not (waves is none and reaches(flood_waves, place.site.high_waves))
-  peak.is_complete and (by_note or by_level)
-}
-
-// A tide that isn't a likely flood may still have been one, since the true flooding level can be
-// anywhere above `dry_at`, and waves can flood a place in a lower sea.
-pub fn is_cleared(place: Place, tides: [Tide], index: Int, flood_waves: Int?) -> Bool {
-  claim result == is_ruled_out(place, tides, index, flood_waves)
-
-  (shown, waves) = (place.evidence[index], place.waves[index])
-  peak = tides[index].complete_peak() else return false
-  was_dry = was_dry_at(shown, peak.measured - rules_out_flood_within_mm)
-  if waves is some(mm) and mm >= place.site.high_waves {
-    return was_dry and shown is :dry_up_to(_, some(withstood_mm)) and withstood_mm >= mm
-  }
-
-  swell_may_go_on = waves is none and are_high(flood_waves, place.site.high_waves)
-  was_dry or (causes.stays_dry_at(place.levels, peak.measured) and not swell_may_go_on)
 }

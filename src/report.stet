@@ -1,7 +1,6 @@
 // Writes the findings for a person to read.
 import printf
 import unicode { Align }
-import ./episodes { Episode }
 import ./export
 import ./findings { Entry, Findings }
 import ./places { Place }
@@ -9,6 +8,7 @@ import ./remarks
 import ./sea { Tide }
 import ./series { Point }
 import ./times { UtcOffset }
+import ./warnings { Side, Warning }
 
 // Lays out a table under its headings, or says that there's nothing to put in it.
 fn section(title: Str, columns: [(Str, Align)], rows: [List<Text>]) -> Text {
@@ -99,23 +99,21 @@ fn flood_section(title: Str, entries: [Entry], offset: UtcOffset) -> Text {
   section(title, flood_columns, rows)
 }
 
-// Whether the gauge shows the peak of the tide that comes just before, or just after, an episode.
-fn is_measured_before(episode: Episode, tides: [Tide]) -> Bool {
-  tides[episode.first].high.follows_previous
-    and tides[episode.first - 1].complete_peak() is not none
-}
+fn warning_line(warning: Warning, side: Side) -> Text {
+  doubt = match side {
+    :before => "begun earlier"
+    :after => "gone on"
+  }
 
-fn is_measured_after(episode: Episode, tides: [Tide]) -> Bool {
-  next = tides.get(episode.last + 1) else return false
-  next.high.follows_previous and next.complete_peak() is not none
-}
+  reason: Text = match warning {
+    :unmeasured => "the tide {side.name} it wasn't fully measured"
+    :uncleared(places) => {
+      names = printf.replace_control_chars(places.join(", "))
+      "no note rules out a flood on the tide {side.name} it ({names})"
+    }
+  }
 
-// Writes the line about one end of an episode, or nothing if every place is cleared beyond it.
-fn unnoted_warning(doubt: Str, side: Str, uncleared: [Text]) -> Text {
-  if uncleared.is_empty() { return "" }
-
-  names = printf.replace_control_chars(uncleared.join(", "))
-  "  It may have {doubt}: no note rules out a flood on the tide {side} it ({names}).\n"
+  "  It may have {doubt}: {reason}.\n"
 }
 
 fn episode_section(entries: [Entry], findings: Findings, offset: UtcOffset) -> Text {
@@ -126,18 +124,8 @@ fn episode_section(entries: [Entry], findings: Findings, offset: UtcOffset) -> T
   if not entries.any(entry => entry.flood.is_seen) { title.add(", which nobody noted") }
 
   var text = flood_section(title, entries, offset)
-  if not is_measured_before(episode, findings.tides) {
-    text.add("  It may have begun earlier: the tide before it wasn't fully measured.\n")
-  } else {
-    uncleared = findings.uncleared(episode.first, episode.first - 1)
-    text.add(unnoted_warning("begun earlier", "before", uncleared))
-  }
-
-  if not is_measured_after(episode, findings.tides) {
-    text.add("  It may have gone on: the tide after it wasn't fully measured.\n")
-  } else {
-    uncleared = findings.uncleared(episode.last, episode.last + 1)
-    text.add(unnoted_warning("gone on", "after", uncleared))
+  for side in Side.all {
+    if findings.warning(episode, side) is some(warning) { text.add(warning_line(warning, side)) }
   }
 
   text

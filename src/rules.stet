@@ -254,7 +254,7 @@ spec fn is_only_cleared_safely(place: Place, sea: Sea, written: [Note]) -> Bool 
   opaque
   every i, tide in sea.tides {
     every flood_waves: Int? {
-      if floods.is_ruled_out(place, sea.tides, i, flood_waves) {
+      if warnings.is_ruled_out(place, sea.tides, i, flood_waves) {
         (any other in sea.tides { was_noted(:dry, place.name, other, written) })
           and every wave in sea.waves.points {
             if tide.high.span.has(wave.time)
