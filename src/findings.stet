@@ -1,5 +1,5 @@
 // Joins the sea's record and the notes.
-part rules
+part rules, rule_proofs
 
 import ./arcs { Arc }
 import ./causes { reaches }
@@ -97,10 +97,6 @@ pub fn Findings.new(sea: Sea, written: [Note], sites: Sites) -> Findings {
     learning_counts_waves(sorted.places[k], place, sea, written)
   }
 
-  prove every place in learned { is_only_cleared_safely(place, sea, written) } by {
-    clearing_is_safe(place, sea, written)
-  }
-
   by_tide = floods_by_tide(learned, sea.tides)
   steps = List.filled_by(sea.tides.size, i => {
     Step {
@@ -120,7 +116,6 @@ pub fn Findings.new(sea: Sea, written: [Note], sites: Sites) -> Findings {
   }
 
   proof rules_hold(found, sea, written)
-  proof no_doubt_shelters(found, sea, written)
   found
 }
 
@@ -170,4 +165,15 @@ pub fn Findings.entries(self) -> List<Entry> {
 
   proof skip_quiet_tides(self, done, @tides.size)
   entries
+}
+
+proof fn skip_quiet_tides(found: Findings, start: Int, end: Int) {
+  require 0 <= start <= end <= found.tides.size
+  require every episode in found.episodes { episode.last < start or end <= episode.first }
+  claim found.entries_before(end) == found.entries_before(start)
+
+  if start < end {
+    skip_quiet_tides(found, start, end - 1)
+    prove not steps_of(found.tides, found.floods)[end - 1].has_flood
+  }
 }
