@@ -1,5 +1,6 @@
 // Two stray quotes, such as ditto marks, make one cell of the rows between them. This tells such a
-// cell from a comment of several lines.
+// cell from a comment of several lines. There are three checks, and each has an example of rows
+// that only it catches. quotes.tests runs them.
 import unicode
 import ./times
 
@@ -12,7 +13,18 @@ fn is_time(text: Str) -> Bool {
   true
 }
 
-// Whether each line of this cell would be blank or a whole row, if its quotes were ordinary.
+// Whether a time stands between this cell's commas or line breaks. That gives away a row of the
+// records, even if it's too short to be known by its shape:
+//
+//     2026-01-01 06:00,Pit,wet,"deep
+//     2026-01-01 18:00,Road,6"
+fn holds_a_time(value: Str) -> Bool { value.has(',') and value.split_in(cell_ends).any(is_time) }
+
+// Whether each line of this cell would be blank or a whole row, if its quotes were ordinary. That
+// gives away rows with no time, as in the places file, even if the quotes aren't ditto marks:
+//
+//     Clinic,1700,"deep
+//     School,1450,6"
 fn is_made_of_rows(value: Str, column: Int, width: Int) -> Bool {
   lines = value.split('\n').list()
   for i, line in lines {
@@ -27,24 +39,35 @@ fn is_made_of_rows(value: Str, column: Int, width: Int) -> Bool {
   true
 }
 
-// Whether each of this cell's quotes would be a cell by itself, as a ditto mark is.
-fn is_between_dittos(value: Str) -> Bool {
+// Whether each of this cell's quotes would be a cell by itself, as a ditto mark is. That's also
+// true of an honest comment that begins and ends with a line break, so it's no reason to refuse a
+// row:
+//
+//     Clinic,1700,"
+//     deep, brown, salty
+//     "
+fn may_be_dittos(value: Str) -> Bool {
   pieces = value.split_in(cell_ends).list()
   pieces.size > 1 and is_blank(pieces[0]) and is_blank(pieces[pieces.size - 1])
 }
 
-// A comment may begin and end with a line break, but it has no reason to with a comma.
-fn is_surely_dittos(value: Str) -> Bool {
-  is_between_dittos(value)
-    and (value.cut('\n').0.has(',') or value.cut_last('\n').1?.has(',') == true)
+// Whether it also has a comma on its first or last line, which such a comment doesn't.
+fn must_be_dittos(value: Str) -> Bool {
+  may_be_dittos(value) and (value.cut('\n').0.has(',') or value.cut_last('\n').1?.has(',') == true)
 }
 
 // Whether a later line would be a whole row, if all the ditto marks were ordinary characters. One
-// cell's lines don't show that if the rows have other ditto marks, or one of them is short.
+// cell's lines don't show that if one of the rows is short, or if they have other ditto marks:
+//
+//     Clinic,",","
+//     School,",","
+//
+// It takes one cell that must be ditto marks to distrust the row. Then every cell that may be is
+// taken for them.
 fn dittos_hide_a_row(cells: [Text]) -> Bool {
-  if not cells.any(value => is_surely_dittos(value)) { return false }
+  if not cells.any(value => must_be_dittos(value)) { return false }
 
-  unquoted = cells.map(value => if is_between_dittos(value) { value[..] } else { "" }).join(",")
+  unquoted = cells.map(value => if may_be_dittos(value) { value[..] } else { "" }).join(",")
   unquoted.split('\n').list()[1..].any(line => line.count(",") + 1 == cells.size)
 }
 
@@ -54,9 +77,7 @@ pub fn swallow_rows(cells: [Text]) -> Bool {
 
   for column, value in cells {
     if not value.has('\n') { continue }
-
-    has_time = value.has(',') and value.split_in(cell_ends).any(is_time)
-    if has_time or is_made_of_rows(value, column, cells.size) { return true }
+    if holds_a_time(value) or is_made_of_rows(value, column, cells.size) { return true }
   }
 
   dittos_hide_a_row(cells)
