@@ -32,17 +32,18 @@ pub fn beside(
   are_successive = tides.get(max(flooded, neighbor)) is some(later) and later.high.follows_previous
   if not are_successive or tides[neighbor].complete_peak() is none { return :unmeasured }
 
-  names = uncleared(learned, tides, by_tide[flooded], flooded, neighbor)
+  names = uncleared(learned, tides, by_tide, flooded, neighbor)
   if names.is_empty() { none } else { :uncleared(names) }
 }
 
 spec fn uncleared_among(
   among: [Place],
   tides: [Tide],
-  of_tide: [Flood],
+  by_tide: [List<Flood>],
   flooded: Int,
   neighbor: Int,
 ) -> [Text] {
+  of_tide = by_tide.get(flooded) else return []
   among.filter_map(place => {
     was_wet = any flood in of_tide { flood.place == place.name }
     waves = floods.waves_of_flood(place, flooded)
@@ -50,21 +51,20 @@ spec fn uncleared_among(
   })
 }
 
-// Names the places that have these floods of one tide, and that the notes don't clear on a tide
-// beside it.
+// Names the places that flooded on one tide, and that the notes don't clear on a tide beside it.
 fn uncleared(
   learned: [Place],
   tides: [Tide],
-  of_tide: [Flood],
+  by_tide: [List<Flood>],
   flooded: Int,
   neighbor: Int,
 ) -> List<Text> {
-  claim result == uncleared_among(learned, tides, of_tide, flooded, neighbor)
+  claim result == uncleared_among(learned, tides, by_tide, flooded, neighbor)
 
-  wet_names = Set.of(of_tide.map(flood => flood.place))
+  wet_names = Set.of(by_tide[flooded].map(flood => flood.place))
   var names = List<Text>()
   for at, place in learned {
-    invariant names == uncleared_among(learned[..at], tides, of_tide, flooded, neighbor)
+    invariant names == uncleared_among(learned[..at], tides, by_tide, flooded, neighbor)
 
     if not wet_names.has(place.name) { continue }
 
