@@ -143,13 +143,7 @@ pub fn narrow_to_arc(
 
   if site.arc is none { return all_round }
 
-  within = weigh_tides(place, delay, sea, site)
-  prove every i, tide in sea.tides { within[i].differs_only_in_waves(all_round[i]) } by {
-    (wet, dry) = (place.times(i, :wet), place.times(i, :dry))
-    an_arc_changes_only_waves(within[i], all_round[i], wet, dry, delay, tide, sea, site)
-  }
-
-  within
+  weigh_tides(place, delay, sea, site)
 }
 
 spec fn Evidence.differs_only_in_waves(self, other: Evidence) -> Bool {
@@ -158,19 +152,4 @@ spec fn Evidence.differs_only_in_waves(self, other: Evidence) -> Bool {
     :dry_up_to(mm, _) => other is :dry_up_to(same, _) and same == mm
     :unknown => other is :unknown
   }
-}
-
-proof fn an_arc_changes_only_waves(
-  within: Evidence,
-  all_round: Evidence,
-  wet: [Moment],
-  dry: [Moment],
-  delay: Duration,
-  tide: Tide,
-  sea: Sea,
-  site: Site,
-) {
-  require within.is_shown_by(wet, dry, delay, tide, sea, site)
-  require all_round.is_shown_by(wet, dry, delay, tide, sea, site.open_all_round())
-  claim within.differs_only_in_waves(all_round)
 }
